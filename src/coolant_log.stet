@@ -1,0 +1,127 @@
+// Reads a dongle's CSV export.
+import csv
+import ./units { Reading }
+
+// Within this, the difference between any two times fits in a Duration.
+const max_seconds = 5e11
+
+pub data Sample { at: Duration, coolant: Reading }
+
+// Times count from the first sample. `ambient` is the median of that column, if there is one.
+pub data CoolantLog { samples: List<Sample>, ambient: Reading? = none }
+  where every i in 1..samples.size { samples[i - 1].at < samples[i].at }
+
+// A column is recognized by any one of these words in its heading.
+table Quantity | keywords: List<Text> {
+  time         | ["time", "timestamp", "seconds", "elapsed"]
+  coolant      | ["coolant", "ect"]
+  ambient      | ["ambient", "outside"]
+}
+
+pub type Unreadable { pub readonly reason: Text }
+
+type Column { quantity: Quantity, index: Size, words: List<Text> }
+
+fn heading_words(heading: Str) -> List<Text> {
+  var letters = ""
+  for byte in heading.bytes {
+    letters.push(if byte.is_letter() { byte.lower_ascii() } else { ' ' })
+  }
+
+  letters.words().map(word => Text(word))
+}
+
+fn find_column(headings: [Text], quantity: Quantity) -> Column? {
+  var found: Column? = none
+  for index, heading in headings {
+    words = heading_words(heading)
+    if not words.any(word => quantity.keywords.has(word)) { continue }
+    if found is not none {
+      fail Unreadable { reason: "it has more than one {quantity.name} column" }
+    }
+
+    found = Column { quantity, index, words }
+  }
+
+  found
+}
+
+fn required_column(headings: [Text], quantity: Quantity) -> Column {
+  find_column(headings, quantity)
+    else fail Unreadable { reason: "it has no {quantity.name} column" }
+}
+
+fn Column.says(self, units_named: [Str]) -> Bool { @words.any(word => units_named.has(word)) }
+
+// Dongles ask for one value at a time, so many of their cells are blank.
+fn Column.is_blank(self, rows: csv.Reader) -> Bool { rows.row[@index].is_blank() }
+
+fn Column.bad_cell(self, rows: csv.Reader, problem: Str) -> Unreadable {
+  Unreadable { reason: "line {rows.line}: {@quantity.name} \"{rows.row[@index]}\" {problem}" }
+}
+
+fn Column.number(self, rows: csv.Reader) -> F64 {
+  rows.row[@index].trim().replace(",", ".").to_float() else fail @bad_cell(rows, "isn't a number")
+}
+
+fn Column.time(self, rows: csv.Reader) -> Duration {
+  seconds_each = if @says(["ms", "millis", "milliseconds"]) {
+    0.001
+  } else if @says(["min", "mins", "minutes"]) {
+    60.0
+  } else {
+    1.0
+  }
+
+  seconds = @number(rows) * seconds_each
+  if seconds.abs() > max_seconds { fail @bad_cell(rows, "is out of range") }
+  Duration.from_float_seconds(seconds) else panic("the range was checked")
+}
+
+fn Column.temperature(self, rows: csv.Reader) -> Reading {
+  number = @number(rows)
+  degrees = if @says(["f", "degf", "fahrenheit"]) { (number - 32.0) / 1.8 } else { number }
+  if units.celsius(degrees) is some(rounded) and Reading.of(rounded) is some(reading) {
+    return reading
+  }
+
+  fail @bad_cell(rows, "is outside -60 to 215 °C")
+}
+
+// Returns the lower of the two in the middle if there's an even number, and none if there are none.
+pub fn median(readings: [Reading]) -> Reading? { readings.sorted().get((readings.size - 1) / 2) }
+
+fn read_rows(text: Str) -> CoolantLog {
+  var rows = csv.named_reader(text, csv.guess_separator(text))
+  time = required_column(rows.names, :time)
+  coolant = required_column(rows.names, :coolant)
+  ambient = find_column(rows.names, :ambient)
+
+  var samples = List<Sample>(), ambients = List<Reading>()
+  while rows.next() {
+    if ambient is some(column) and not column.is_blank(rows) {
+      ambients.push(column.temperature(rows))
+    }
+
+    if coolant.is_blank(rows) { continue }
+    sample = Sample { at: time.time(rows), coolant: coolant.temperature(rows) }
+    if samples.last() is some(previous) {
+      if sample.at < previous.at { fail time.bad_cell(rows, "is earlier than the row before") }
+      if sample.at == previous.at { continue }
+    }
+
+    samples.push(sample)
+  }
+
+  CoolantLog { samples: from_zero(samples), ambient: median(ambients) }
+}
+
+fn from_zero(samples: [Sample]) -> List<Sample> {
+  first = samples.first() else return []
+  samples.map(sample => Sample { ..sample, at: sample.at - first.at })
+}
+
+pub fn parse(contents: [u8]) -> CoolantLog {
+  // Some apps write the degree sign in Latin-1, which does no harm in a heading.
+  read_rows(contents.utf8_lossy()) catch csv.ParseError(e) { fail Unreadable { reason: "{e}" } }
+}

@@ -1,0 +1,57 @@
+fn readings(text: Str) -> Text {
+  parse(text).samples.map(sample => "{sample.at} {sample.coolant}").join(", ")
+}
+
+fn problem(text: Str) -> Text {
+  _ = parse(text) catch e { return e.reason }
+  "none"
+}
+
+test "columns are found by their headings, and times count from the first sample" {
+  expect readings("rpm,Engine Coolant Temp,time_s\n900,-4,100\n950,-3.26,102.5\n")
+    == "0s -4.0, 2.5s -3.3"
+}
+
+test "a heading can name another unit" {
+  expect readings("Time (ms),Coolant (°F)\n0,32\n1500,212\n") == "0s 0.0, 1.5s 100.0"
+  expect readings("elapsed_min,ECT\n0,1\n0.5,2\n") == "0s 1.0, 30s 2.0"
+}
+
+test "a European export is read" {
+  expect readings("\u{feff}Time;Coolant\r\n0,5;7,5\r\n1,5;8\r\n") == "0s 7.5, 1s 8.0"
+  expect parse(concat(["time,coolant ", [0xb0], "F\n0,50\n"])).samples[0].coolant == 10
+}
+
+test "blank readings and repeated times aren't samples" {
+  expect readings("time,coolant\n0,5\n0,6\n1,\n2,7\n") == "0s 5.0, 2s 7.0"
+  expect readings("time,coolant\n") == ""
+}
+
+test "ambient is the median of its column" {
+  expect parse("time,coolant,outside\n0,5,30\n1,,4\n2,6,\n3,7,3\n").ambient == Reading(4)
+  expect parse("time,coolant,outside\n0,5,\n").ambient is none
+}
+
+test "a damaged log is refused, with the place" {
+  expect problem("") == "it has no time column"
+  expect problem("time,oil\n") == "it has no coolant column"
+  expect problem("time,coolant,coolant level\n") == "it has more than one coolant column"
+  expect problem("time,coolant\n0,5\n1,NaN\n") == `line 3: coolant "NaN" isn't a number`
+  expect problem("time,coolant\n0,216\n") == `line 2: coolant "216" is outside -60 to 215 °C`
+  expect problem("time,coolant\n1e300,5\n") == `line 2: time "1e300" is out of range`
+  expect problem("time,coolant\n5,5\n4,5\n") == `line 3: time "4" is earlier than the row before`
+  expect problem("time,coolant\n0,5\n1\n")
+    == "a row has a different number of cells than the header, on line 3"
+}
+
+test "times at the ends of their range don't run together" {
+  expect problem("time,coolant\n-1e12,5\n1e12,6\n1.1e12,7\n")
+    == `line 2: time "-1e12" is out of range`
+}
+
+test "damage never crashes the reader" (position: u16, new_byte: u8?) {
+  var input = copy "time,coolant,ambient\n0,5,4\n\"1.5\",6,\n3,,4\n4,8,5\n".bytes
+  index = Int(position) % input.size
+  if new_byte is some(byte) { input[index] = byte } else { input.truncate(index) }
+  _ = parse(input) catch _ { return }
+}
