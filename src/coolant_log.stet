@@ -9,7 +9,8 @@ pub data Sample { at: Duration, coolant: Reading }
 
 // Times count from the first sample. `ambient` is the median of that column, if there is one.
 pub data CoolantLog { samples: List<Sample>, ambient: Reading? = none }
-  where every i in 1..samples.size { samples[i - 1].at < samples[i].at }
+  where samples.is_empty() or samples[0].at == 0s,
+    every i in 1..samples.size { samples[i - 1].at < samples[i].at }
 
 // A column is recognized by any one of these words in its heading.
 table Quantity | keywords: List<Text> {

@@ -1,0 +1,161 @@
+// Decides what a log says about the thermostat.
+import ./coolant_log { CoolantLog, Sample }
+import ./expected
+import ./thermal
+import ./units { Ambient, Celsius, Opening, Reading }
+
+pub type SampleCount = Int where it >= 2
+pub type Gap = Duration where it > 0s
+
+pub data Settings {
+  opening: Opening = 82,
+  ambient: Ambient? = none,  // This overrides the log's.
+  min_samples: SampleCount = 20,
+  max_gap: Gap = 30s,
+}
+
+pub const warmest_cold_start: Celsius = 50
+const least_warming: Celsius = 10
+
+// A working thermostat lets the coolant dip a little as it opens.
+const normal_dip: Celsius = 10
+
+// Why a log gets no verdict.
+pub type Refusal =
+  | too_few_samples(count: Int)
+  | long_gap(from: Duration, to: Duration)
+  | warm_start(Reading)
+  | never_warmed(peak: Reading)
+  | impossible_ambient(Reading)
+  | ended_early(end: Duration, expected: Duration)
+
+pub type Verdict =
+  | healthy(opened: Duration)
+  | opened_late(opened: Duration)
+  | fell_back(opened: Duration, low: Reading)
+  | still_climbing
+  | stuck_open
+
+pub type AmbientSource = setting | column | first_reading
+
+pub data Diagnosis {
+  ambient: Ambient,
+  ambient_source: AmbientSource,
+  expected: Duration,
+  fit: thermal.Fit,
+  plateau: Celsius?,
+  verdict: Verdict,
+}
+
+spec fn has_long_gap(samples: [Sample], limit: Duration) -> Bool {
+  any i in 1..samples.size { samples[i].at - samples[i - 1].at > limit }
+}
+
+fn check_sampling(samples: [Sample], settings: Settings) {
+  if samples.size < settings.min_samples { fail Refusal.too_few_samples(samples.size) }
+  for i in 1..samples.size {
+    if samples[i].at - samples[i - 1].at > settings.max_gap {
+      fail Refusal.long_gap(samples[i - 1].at, samples[i].at)
+    }
+  }
+}
+
+// An engine that was warm already, or never ran, shows nothing about a warm-up.
+fn check_warm_up(samples: [Sample]) {
+  start = samples[0].coolant
+  if start > warmest_cold_start { fail Refusal.warm_start(start) }
+  peak = samples.map(sample => sample.coolant).max() else panic("there's a first sample")
+  if peak - start < least_warming { fail Refusal.never_warmed(peak) }
+}
+
+fn find_ambient(log: CoolantLog, settings: Settings) -> (Ambient, AmbientSource) {
+  if settings.ambient is some(ambient) { return (ambient, :setting) }
+  reading = log.ambient else log.samples[0].coolant
+  ambient = Ambient.of(reading) else fail Refusal.impossible_ambient(reading)
+  (ambient, if log.ambient is none { :first_reading } else { :column })
+}
+
+fn fitted_plateau(fit: thermal.Fit, end: Duration) -> Celsius? {
+  units.celsius(try fit.plateau(end))
+}
+
+fn measured_plateau(held: [Sample]) -> Celsius? {
+  coolant_log.median(held.map(sample => sample.coolant))
+}
+
+// Judges a log from its first sample at the opening temperature onward.
+fn judge_opened(held: [Sample], opening: Opening, expected_time: Duration) -> Verdict {
+  opened = held[0].at
+  low = held.map(sample => sample.coolant).min() else panic("there's a first sample")
+  if low < opening - normal_dip { return :fell_back(opened, low) }
+  if opened <= expected_time { :healthy(opened) } else { :opened_late(opened) }
+}
+
+// Judges a log that never reached the opening temperature.
+fn judge_unopened(
+  end: Duration,
+  plateau: Celsius?,
+  opening: Opening,
+  expected_time: Duration,
+) -> Verdict {
+  if end <= expected_time { fail Refusal.ended_early(end, expected_time) }
+  if plateau is some(level) and level < opening { :stuck_open } else { :still_climbing }
+}
+
+pub fn diagnose(log: CoolantLog, settings: Settings) -> Diagnosis {
+  // A thin log gets no verdict, for the right reason.
+  claim if log.samples.size < settings.min_samples {
+    fails Refusal.too_few_samples(count) and count == log.samples.size
+  } else if has_long_gap(log.samples, settings.max_gap) {
+    fails Refusal.long_gap(from, to) and to - from > settings.max_gap
+  } else {
+    not fails Refusal.too_few_samples(_) and not fails Refusal.long_gap(_, _)
+  }
+
+  claim if succeeds {
+    result.expected == expected.warm_up_time(result.ambient, settings.opening)
+  }
+
+  claim if succeeds and settings.ambient is some(given) { result.ambient == given }
+
+  // It's stuck open exactly when a low plateau outlasts the expected time.
+  claim if succeeds {
+    (result.verdict is :stuck_open)
+      == (result.plateau is some(level)
+        and level < settings.opening
+        and log.samples[log.samples.size - 1].at > result.expected
+        and every sample in log.samples { sample.coolant < settings.opening })
+  }
+
+  // Whatever the fit says, nobody is sent to replace a thermostat in an engine that got hot, or is
+  // told that all is well with one that didn't in time.
+  claim if succeeds and any sample in log.samples { sample.coolant >= settings.opening } {
+    result.verdict is not :stuck_open
+  }
+
+  claim if succeeds and result.verdict is :healthy(_) {
+    any sample in log.samples {
+      sample.coolant >= settings.opening and sample.at <= result.expected
+    }
+  }
+
+  samples = log.samples
+  check_sampling(samples, settings)
+  check_warm_up(samples)
+  (ambient, ambient_source) = find_ambient(log, settings)
+  expected_time = expected.warm_up_time(ambient, settings.opening)
+
+  // Once the thermostat opens it sets the temperature, so the model only applies until then.
+  opened = samples.find_where(sample => sample.coolant >= settings.opening)
+  last = opened else samples.size - 1
+  fit = thermal.fit(samples[..last + 1], ambient)
+  (plateau, verdict) = if opened is none {
+    level = fitted_plateau(fit, samples[last].at)
+    (level, judge_unopened(samples[last].at, level, settings.opening, expected_time))
+  } else {
+    held = samples[last..]
+    (measured_plateau(held), judge_opened(held, settings.opening, expected_time))
+  }
+
+  Diagnosis { ambient, ambient_source, expected: expected_time, fit, plateau, verdict }
+}

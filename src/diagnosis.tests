@@ -1,0 +1,96 @@
+import ./engines { Engine, log_of }
+
+const stuck = Engine { ambient: -8, rise: 70, time_constant: 300 }
+const sound = Engine { ambient: -8, rise: 220, time_constant: 1200, holds_at: 88.0 }
+
+fn verdict_of(log: CoolantLog) -> Verdict { diagnose(log, Settings {}).verdict }
+
+type Weather = Ambient where -40 <= it <= 45
+type SoundRise = Int where 200 <= it <= 400
+type SoundTimeConstant = Int where 500 <= it <= 1400
+type Seconds = Int where 0 <= it <= 2400
+
+test "a sound engine is never called anything but healthy, whenever its log stops" (
+  ambient: Weather,
+  rise: SoundRise,
+  time_constant: SoundTimeConstant,
+  seconds: Seconds,
+) {
+  log = Engine { ambient, rise, time_constant, holds_at: 88.0 }.drive(seconds * 1s)
+  verdict = verdict_of(log) catch _ {
+    expect seconds < 1500
+    return
+  }
+
+  expect verdict is :healthy(_)
+}
+
+type LowPlateau = Int where 56 <= it <= 80
+type StuckTimeConstant = Int where 120 <= it <= 900
+
+test "an engine that levels off low is flagged, even through noise" (
+  ambient: Weather,
+  plateau: LowPlateau,
+  time_constant: StuckTimeConstant,
+) {
+  var log = Engine { ambient, rise: plateau - ambient.to_int(:floor), time_constant }.drive(1h)
+  noisy = List.filled_by(log.samples.size, i => {
+    Sample { ..log.samples[i], coolant: log.samples[i].coolant - Celsius(i * i % 3) }
+  })
+
+  expect verdict_of(CoolantLog { ..log, samples: noisy }) == :stuck_open
+}
+
+test "the plateau is fitted if the thermostat never opens, and measured if it does" {
+  expect diagnose(stuck.drive(25m), Settings {}).plateau is some(level)
+    and (level - 62).abs() <= 0.3
+  expect diagnose(sound.drive(25m), Settings {}).plateau == Celsius(88)
+}
+
+test "a log has to go past the expected time, which depends on the ambient" {
+  log = stuck.drive(12m)
+  expect verdict_of(log) fails :ended_early(_, _)
+  expect diagnose(log, Settings { ambient: 15 }).verdict == :stuck_open
+
+  at_20 = Engine { ..stuck, ambient: 20, rise: 40 }.drive(555s).samples
+  ending_at_expected = at_20 + [Sample { at: 557s, coolant: 54 }]
+  expect verdict_of(CoolantLog { samples: ending_at_expected }) fails :ended_early(_, _)
+}
+
+test "a slow engine isn't stuck open" {
+  slow = Engine { ..sound, rise: 130 }
+  expect verdict_of(slow.drive(21m)) == :still_climbing
+  expect verdict_of(slow.drive(40m)) is :opened_late(_)
+}
+
+test "an engine may dip ten degrees after it opens, but no more" {
+  climb = List.filled_by(30, i => 3 * i)
+  expect verdict_of(log_of(climb + [72, 85])) == :healthy(280s)
+  expect verdict_of(log_of(climb + [71, 85])) == :fell_back(280s, 71)
+}
+
+test "the limits on samples and gaps are exact" {
+  expect verdict_of(log_of([])) fails :too_few_samples(0)
+  expect verdict_of(log_of(List.filled_by(19, i => 5 * i))) fails :too_few_samples(19)
+  log = log_of(List.filled_by(20, i => 5 * i))
+  expect diagnose(log, Settings { max_gap: 10s }).verdict is :healthy(_)
+  expect diagnose(log, Settings { max_gap: 9999ms }) fails :long_gap(_, _)
+}
+
+test "a log that isn't of a warm-up gets no verdict" {
+  expect verdict_of(log_of(List.filled(200, 60))) fails :warm_start(_)
+  expect verdict_of(log_of(List.filled(200, 4))) fails :never_warmed(_)
+}
+
+test "ambient comes from the setting, then the column, then the first reading" {
+  log = CoolantLog { ..stuck.drive(25m), ambient: 3 }
+  expect diagnose(log, Settings { ambient: 1 }).ambient == 1
+  expect diagnose(log, Settings {}).ambient == 3
+  expect diagnose(CoolantLog { ..log, ambient: none }, Settings {}).ambient == -8
+  expect verdict_of(CoolantLog { ..log, ambient: 215 }) fails :impossible_ambient(_)
+}
+
+test "any readings get a verdict or a reason" (bytes: List<u8>) {
+  log = log_of([0] + bytes.map(byte => Int(byte) - 40))
+  _ = diagnose(log, Settings { min_samples: 2, ambient: 60, opening: 65 }) catch _ { return }
+}
