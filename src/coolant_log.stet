@@ -1,5 +1,6 @@
 // Reads a dongle's CSV export.
 import csv
+import ./glitches
 import ./units { Reading }
 
 // Within this, the difference between any two times fits in a Duration.
@@ -8,7 +9,7 @@ const max_seconds = 5e11
 pub data Sample { at: Duration, coolant: Reading }
 
 // Times count from the first sample. `ambient` is the median of that column, if there is one.
-pub data CoolantLog { samples: List<Sample>, ambient: Reading? = none }
+pub data CoolantLog { samples: List<Sample>, ambient: Reading? = none, glitch_count: Size = 0 }
   where samples.is_empty() or samples[0].at == 0s,
     every i in 1..samples.size { samples[i - 1].at < samples[i].at }
 
@@ -114,7 +115,8 @@ fn read_rows(text: Str) -> CoolantLog {
     samples.push(sample)
   }
 
-  CoolantLog { samples: from_zero(samples), ambient: median(ambients) }
+  glitch_count = glitches.repair(edit samples)
+  CoolantLog { samples: from_zero(samples), ambient: median(ambients), glitch_count }
 }
 
 fn from_zero(samples: [Sample]) -> List<Sample> {

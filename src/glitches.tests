@@ -1,0 +1,31 @@
+import ./diagnosis
+import ./engines { Engine, log_of }
+
+fn repaired(readings: [Int]) -> Text {
+  var samples = log_of(readings).samples
+  count = repair(edit samples)
+  "{count}: {samples.map(sample => "{sample.coolant.to_int(:floor)}").join(" ")}"
+}
+
+expect repaired([1, 2, 215, 4, 5]) == "1: 1 2 4 4 5"
+expect repaired([-40, -40, 3, 4, 5, 215]) == "3: 3 3 3 4 5 4"
+expect repaired([0, 8, 16, 24, 32, 40]) == "0: 0 8 16 24 32 40"
+
+test "one stray reading, anywhere, doesn't change a verdict" {
+  is_stuck = each(true, false)
+  engine = Engine {
+    ambient: 5,
+    rise: if is_stuck { 60 } else { 250 },
+    time_constant: 400,
+    holds_at: 88.0,
+  }
+
+  var rows = engine.csv(15m).lines().map(row => Text(row))
+  index = each(0, 1, 2, 90, 179, 180)
+  rows[index + 1] = "{index * 5},{each(-40, 215)},5"
+
+  log = coolant_log.parse(rows.join("\n"))
+  expect log.glitch_count == 1
+  verdict = diagnosis.diagnose(log, diagnosis.Settings {}).verdict
+  expect if is_stuck { verdict is :stuck_open } else { verdict is :healthy(_) }
+}
