@@ -1,0 +1,100 @@
+// Puts a diagnosis, or the reason for none, into words.
+import unicode
+import ./coolant_log { CoolantLog }
+import ./diagnosis { AmbientSource, Diagnosis, Refusal, Settings, Verdict }
+import ./thermal
+import ./units { Celsius, minutes }
+
+// A plateau this close to the opening temperature, or a fit this far off, gets a caution.
+const close_call: Celsius = 3
+const poor_fit = 3.0
+
+table source_text(source: AmbientSource) -> Str {
+  :setting       => "as you set it"
+  :column        => "from the log"
+  :first_reading => "assumed from the first reading"
+}
+
+fn verdict_text(verdict: Verdict, opening: Celsius) -> Text {
+  match verdict {
+    :healthy(opened) => "healthy: reached {opening} °C at {minutes(opened)}"
+    :opened_late(opened) => "slow: reached {opening} °C, but not until {minutes(opened)}"
+    :still_climbing => "slow: still climbing toward {opening} °C when the log ends"
+    :fell_back(opened, low) =>
+      "unsteady: reached {opening} °C at {minutes(opened)}, then fell to {low} °C"
+    :stuck_open => "STUCK OPEN: stayed below {opening} °C past the expected time"
+  }
+}
+
+fn refusal_text(refusal: Refusal, settings: Settings) -> Text {
+  match refusal {
+    :too_few_samples(count) => "too few samples ({count}, and it takes {settings.min_samples})"
+    :long_gap(from, to) =>
+      "a gap of {to - from} at {minutes(from)} is longer than the limit of {settings.max_gap}"
+    :warm_start(start) => "not a cold start (it begins at {start} °C)"
+    :never_warmed(peak) => "the coolant only got to {peak} °C, so was the engine running?"
+    :impossible_ambient(reading) => "the log's ambient of {reading} °C can't be right"
+    :ended_early(end, expected) =>
+      "the log ends at {minutes(end)}, and has to go past the expected {minutes(expected)}"
+  }
+}
+
+fn samples_text(log: CoolantLog) -> Text {
+  last = log.samples.last() else return "0"
+  counted = "{log.samples.size} over {minutes(last.at)}"
+  if log.glitch_count == 0 { return counted }
+  "{counted}, with {log.glitch_count.with_noun("glitch", "glitches")} repaired"
+}
+
+fn model_text(fit: thermal.Fit) -> Text {
+  heating = "heating {(fit.heating * 60.0).to_fixed(1)} °C/min"
+
+  // A curve that doesn't bend toward a plateau has no time constant to speak of.
+  cooling = if fit.cooling > 1e-5 {
+    "time constant {(1.0 / fit.cooling / 60.0).to_fixed(1)} min"
+  } else {
+    "no cooling seen"
+  }
+
+  "{heating}, {cooling}, RMS error {fit.rms_error.to_fixed(1)} °C"
+}
+
+fn plateau_text(plateau: Celsius?) -> Text {
+  if plateau is some(level) { "{level} °C" } else { "not in sight" }
+}
+
+fn cautions(found: Diagnosis, opening: Celsius) -> List<Text> {
+  var notes = List<Text>()
+  if found.verdict is :stuck_open
+      and found.plateau is some(level)
+      and opening - level <= close_call {
+    notes.push("it's a close call, so check the thermostat's rating")
+  }
+
+  if found.fit.rms_error > poor_fit {
+    notes.push("the model fits poorly, so try a steadier drive with the engine on throughout")
+  }
+
+  notes
+}
+
+fn row(label: Str, value: Str) -> List<Text> { ["  {label}", value] }
+
+pub fn of_diagnosis(log: CoolantLog, found: Diagnosis, settings: Settings) -> Text {
+  var rows: List<List<Text>> = [
+    row("Samples", samples_text(log)),
+    row("Ambient", "{found.ambient} °C, {source_text(found.ambient_source)}"),
+    row("Model", model_text(found.fit)),
+    row("Plateau", plateau_text(found.plateau)),
+    row("Expected", "{settings.opening} °C within {minutes(found.expected)}"),
+    row("Verdict", verdict_text(found.verdict, settings.opening)),
+  ]
+  for caution in cautions(found, settings.opening) { rows.push(row("Caution", caution)) }
+  unicode.format_table(rows, [])
+}
+
+pub fn of_refusal(refusal: Refusal, settings: Settings) -> Text {
+  no_verdict(refusal_text(refusal, settings))
+}
+
+pub fn no_verdict(reason: Str) -> Text { unicode.format_table([row("No verdict", reason)], []) }
