@@ -1,0 +1,61 @@
+// Carries out commands, and returns what to print.
+import printf
+import ./command { Mistake }
+import ./coolant_log
+import ./diagnosis { Settings }
+import ./folder
+import ./report
+import ./search
+
+const runners_up_shown = 3
+
+pub type Session { logs: Path, settings: Settings = Settings {} }
+
+pub fn Session.new(logs: Path) -> Session { Session { logs } }
+
+// Returns none when it's time to quit.
+pub fn Session.run(edit self, line: Str) -> Text? {
+  match command.parse(line) {
+    :nothing => ""
+    :fit(fragment) => @fit(fragment)
+    :list(fragment) => @offers(fragment).map(name => "{shown(name)}\n").join("")
+    :help => Text(command.help)
+    :quit => none
+  }
+}
+
+fn shown(name: Str) -> Text { printf.replace_control_chars(name) }
+
+// Returns at least one name.
+fn Session.offers(self, fragment: Str) -> List<Text> {
+  names = folder.log_names(@logs) catch e { fail Mistake { message: "{e}" } }
+  if names.is_empty() {
+    fail Mistake { message: "there are no .csv logs in the folder" }
+  }
+
+  offers = search.offers(names, fragment)
+  if offers.is_empty() {
+    fail Mistake { message: "no log matches \"{fragment}\" (try list or help)" }
+  }
+
+  offers
+}
+
+fn Session.fit(self, fragment: Str) -> Text {
+  offers = @offers(fragment)
+  contents = folder.read_log(@logs, offers[0]) catch e { fail Mistake { message: "{e}" } }
+  "{shown(offers[0])}\n{examine(contents, @settings)}{runners_up(offers[1..])}"
+}
+
+fn examine(contents: [u8], settings: Settings) -> Text {
+  log = coolant_log.parse(contents) catch e { return report.no_verdict(e.reason) }
+  found = diagnosis.diagnose(log, settings) catch e { return report.of_refusal(e, settings) }
+  report.of_diagnosis(log, found, settings)
+}
+
+fn runners_up(names: [Text]) -> Text {
+  if names.is_empty() { return "" }
+  listed = names.first_items(runners_up_shown).map(name => shown(name)).join(", ")
+  hidden = names.size - runners_up_shown
+  "Also matched: {listed}{if hidden > 0 { " and {hidden} more" } else { "" }}\n"
+}
