@@ -44,6 +44,28 @@ test "list shows only logs, with their names made safe" with scenarios {
   })
 }
 
+fn verdicts(input: Str) -> List<Text> {
+  lines = answer(input).lines().map(line => Text(line.trim()))
+  lines.filter_map(line => Text(try line.strip_prefix("Verdict")?.trim().cut(':').0))
+}
+
+test "a setting applies to one fit, or with set to all that follow" with scenarios {
+  with_logs(() => {
+    expect verdicts("mild opening=92\nmild\nset opening=92\nmild\n")
+      == ["STUCK OPEN", "slow", "STUCK OPEN"]
+    expect answer("cold gap=4").contains("No verdict  a gap of 5s at 0:00")
+    expect answer("cold samples=302")
+      .contains("No verdict  too few samples (301, and it takes 302)")
+    expect answer("cold ambient=20").contains("Expected  82.0 °C within 9:17")
+  })
+}
+
+test "a set with a mistake in it changes nothing" with scenarios {
+  with_logs(() => {
+    expect run_command("logs", input: "set opening=92 gap=0\nset\n").stdout == answer("set")
+  })
+}
+
 test "a damaged log gets no verdict" with scenarios {
   with_logs(() => {
     write_file("logs/bad.csv", "time,coolant\n0,hot\n")

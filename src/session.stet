@@ -4,6 +4,7 @@ import ./command { Mistake }
 import ./coolant_log
 import ./diagnosis { Settings }
 import ./folder
+import ./options
 import ./report
 import ./search
 
@@ -17,8 +18,12 @@ pub fn Session.new(logs: Path) -> Session { Session { logs } }
 pub fn Session.run(edit self, line: Str) -> Text? {
   match command.parse(line) {
     :nothing => ""
-    :fit(fragment) => @fit(fragment)
+    :fit(fragment, words) => @fit(fragment, options.applied(@settings, words))
     :list(fragment) => @offers(fragment).map(name => "{shown(name)}\n").join("")
+    :set(words) => {
+      @settings = options.applied(@settings, words)
+      "{options.text(@settings)}\n"
+    }
     :help => Text(command.help)
     :quit => none
   }
@@ -41,10 +46,10 @@ fn Session.offers(self, fragment: Str) -> List<Text> {
   offers
 }
 
-fn Session.fit(self, fragment: Str) -> Text {
+fn Session.fit(self, fragment: Str, settings: Settings) -> Text {
   offers = @offers(fragment)
   contents = folder.read_log(@logs, offers[0]) catch e { fail Mistake { message: "{e}" } }
-  "{shown(offers[0])}\n{examine(contents, @settings)}{runners_up(offers[1..])}"
+  "{shown(offers[0])}\n{examine(contents, settings)}{runners_up(offers[1..])}"
 }
 
 fn examine(contents: [u8], settings: Settings) -> Text {
