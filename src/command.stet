@@ -5,6 +5,7 @@ pub type Command =
   | fit(fragment: Text, settings: List<Text>)
   | list(fragment: Text)
   | set(settings: List<Text>)
+  | history
   | help
   | quit
 
@@ -16,6 +17,8 @@ pub const help = """
   fit FRAGMENT     the same, for a fragment that looks like a command
   list [FRAGMENT]  show the logs that match, best first
   set [SETTINGS]   change the settings for this session, and show them
+  history          show the earlier commands
+  !! or !N         rerun one, with any new fragment or settings after it
   help, quit
 
   Settings after a fragment apply just that once, as in: cold opening=88
@@ -30,6 +33,7 @@ pub fn parse(line: Str) -> Command {
   words = line.words().map(word => Text(word))
   match words {
     [] => :nothing
+    ["history"] => :history
     ["help"] => :help
     ["quit"] | ["exit"] => :quit
     ["list", ..] => :list(words[1..].join(" "))
@@ -39,10 +43,12 @@ pub fn parse(line: Str) -> Command {
   }
 }
 
+pub fn is_setting(word: Str) -> Bool { word.has('=') }
+
 fn parse_fit(words: [Text]) -> Command {
-  fragment = words.filter(word => not word.has('=')).join(" ")
+  fragment = words.filter(word => not is_setting(word)).join(" ")
   if fragment.is_empty() { fail Mistake { message: "type part of a log's name" } }
-  :fit(fragment, words.filter(word => word.has('=')))
+  :fit(fragment, words.filter(word => is_setting(word)))
 }
 
 expect parse(" \t") == :nothing

@@ -66,6 +66,14 @@ test "a set with a mistake in it changes nothing" with scenarios {
   })
 }
 
+test "an earlier fit can be recalled, and changed" with scenarios {
+  with_logs(() => {
+    expect answer("cold opening=92\n!! mild\n!1 ambient=0")
+      == answer("cold opening=92\nmild opening=92\ncold opening=92 ambient=0")
+    expect answer("list\n!! mild\nhistory").ends_with("!1  list\n!2  list mild\n!3  history\n")
+  })
+}
+
 test "a damaged log gets no verdict" with scenarios {
   with_logs(() => {
     write_file("logs/bad.csv", "time,coolant\n0,hot\n")

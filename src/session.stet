@@ -4,18 +4,20 @@ import ./command { Mistake }
 import ./coolant_log
 import ./diagnosis { Settings }
 import ./folder
+import ./history { History }
 import ./options
 import ./report
 import ./search
 
 const runners_up_shown = 3
 
-pub type Session { logs: Path, settings: Settings = Settings {} }
+pub type Session { logs: Path, settings: Settings = Settings {}, pub readonly history: History }
 
-pub fn Session.new(logs: Path) -> Session { Session { logs } }
+pub fn Session.new(logs: Path) -> Session { Session { logs, history: History() } }
 
 // Returns none when it's time to quit.
-pub fn Session.run(edit self, line: Str) -> Text? {
+pub fn Session.run(edit self, typed: Str) -> Text? {
+  line = @history.enter(typed)
   match command.parse(line) {
     :nothing => ""
     :fit(fragment, words) => @fit(fragment, options.applied(@settings, words))
@@ -24,6 +26,7 @@ pub fn Session.run(edit self, line: Str) -> Text? {
       @settings = options.applied(@settings, words)
       "{options.text(@settings)}\n"
     }
+    :history => @history.listing()
     :help => Text(command.help)
     :quit => none
   }
