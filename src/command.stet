@@ -5,6 +5,7 @@ pub type Command =
   | fit(fragment: Text, settings: List<Text>)
   | list(fragment: Text)
   | set(settings: List<Text>)
+  | compare
   | history
   | help
   | quit
@@ -17,6 +18,7 @@ pub const help = """
   fit FRAGMENT     the same, for a fragment that looks like a command
   list [FRAGMENT]  show the logs that match, best first
   set [SETTINGS]   change the settings for this session, and show them
+  compare          show this session's fits side by side
   history          show the earlier commands
   !! or !N         rerun one, with any new fragment or settings after it
   help, quit
@@ -33,6 +35,7 @@ pub fn parse(line: Str) -> Command {
   words = line.words().map(word => Text(word))
   match words {
     [] => :nothing
+    ["compare"] => :compare
     ["history"] => :history
     ["help"] => :help
     ["quit"] | ["exit"] => :quit

@@ -74,6 +74,19 @@ test "an earlier fit can be recalled, and changed" with scenarios {
   })
 }
 
+test "compare sets a cold morning beside a mild one" with scenarios {
+  with_logs(() => {
+    lines = answer("cold opening=88\n!! mild\ncold gap=1\ncompare").lines()
+    expect lines.last_items(4) == [
+      "Log                          Ambient  Opening  Plateau  Expected  Verdict",
+      "2024-01-12_commute_cold.csv  -8.0 °C  88.0 °C  61.9 °C     16:21  STUCK OPEN",
+      "2024-04-03_commute_mild.csv  15.0 °C  88.0 °C  84.9 °C     11:21  STUCK OPEN",
+      "2024-01-12_commute_cold.csv        -        -        -         -  no verdict",
+    ]
+    expect run_command("logs", input: "compare").stderr == "warmup: nothing has been fitted yet\n"
+  })
+}
+
 test "a damaged log gets no verdict" with scenarios {
   with_logs(() => {
     write_file("logs/bad.csv", "time,coolant\n0,hot\n")

@@ -15,15 +15,23 @@ table source_text(source: AmbientSource) -> Str {
   :first_reading => "assumed from the first reading"
 }
 
+table verdict_name(verdict: Verdict) -> Str {
+  :healthy(_)                        => "healthy"
+  :opened_late(_) or :still_climbing => "slow"
+  :fell_back(_, _)                   => "unsteady"
+  :stuck_open                        => "STUCK OPEN"
+}
+
 fn verdict_text(verdict: Verdict, opening: Celsius) -> Text {
-  match verdict {
-    :healthy(opened) => "healthy: reached {opening} °C at {minutes(opened)}"
-    :opened_late(opened) => "slow: reached {opening} °C, but not until {minutes(opened)}"
-    :still_climbing => "slow: still climbing toward {opening} °C when the log ends"
-    :fell_back(opened, low) =>
-      "unsteady: reached {opening} °C at {minutes(opened)}, then fell to {low} °C"
-    :stuck_open => "STUCK OPEN: stayed below {opening} °C past the expected time"
+  why = match verdict {
+    :healthy(opened) => "reached {opening} °C at {minutes(opened)}"
+    :opened_late(opened) => "reached {opening} °C, but not until {minutes(opened)}"
+    :still_climbing => "still climbing toward {opening} °C when the log ends"
+    :fell_back(opened, low) => "reached {opening} °C at {minutes(opened)}, then fell to {low} °C"
+    :stuck_open => "stayed below {opening} °C past the expected time"
   }
+
+  "{verdict_name(verdict)}: {why}"
 }
 
 fn refusal_text(refusal: Refusal, settings: Settings) -> Text {
@@ -98,3 +106,24 @@ pub fn of_refusal(refusal: Refusal, settings: Settings) -> Text {
 }
 
 pub fn no_verdict(reason: Str) -> Text { unicode.format_table([row("No verdict", reason)], []) }
+
+// One fit of the session. `found` is none if the log got no verdict.
+pub data Outcome { name: Text, opening: Celsius, found: Diagnosis? }
+
+fn comparison_row(outcome: Outcome) -> List<Text> {
+  found = outcome.found else return [outcome.name, "-", "-", "-", "-", "no verdict"]
+  [
+    outcome.name,
+    "{found.ambient} °C",
+    "{outcome.opening} °C",
+    plateau_text(found.plateau),
+    minutes(found.expected),
+    verdict_name(found.verdict),
+  ]
+}
+
+pub fn comparison(outcomes: [Outcome]) -> Text {
+  var rows: List<List<Text>> = [["Log", "Ambient", "Opening", "Plateau", "Expected", "Verdict"]]
+  for outcome in outcomes { rows.push(comparison_row(outcome)) }
+  unicode.format_table(rows, [:left, :right, :right, :right, :right])
+}

@@ -2,7 +2,7 @@
 import printf
 import ./command { Mistake }
 import ./coolant_log
-import ./diagnosis { Settings }
+import ./diagnosis { Diagnosis, Settings }
 import ./folder
 import ./history { History }
 import ./options
@@ -11,7 +11,12 @@ import ./search
 
 const runners_up_shown = 3
 
-pub type Session { logs: Path, settings: Settings = Settings {}, pub readonly history: History }
+pub type Session {
+  logs: Path,
+  settings: Settings = Settings {},
+  pub readonly history: History,
+  outcomes: List<report.Outcome> = [],
+}
 
 pub fn Session.new(logs: Path) -> Session { Session { logs, history: History() } }
 
@@ -26,6 +31,8 @@ pub fn Session.run(edit self, typed: Str) -> Text? {
       @settings = options.applied(@settings, words)
       "{options.text(@settings)}\n"
     }
+    :compare if @outcomes.is_empty() => fail Mistake { message: "nothing has been fitted yet" }
+    :compare => report.comparison(@outcomes)
     :history => @history.listing()
     :help => Text(command.help)
     :quit => none
@@ -49,16 +56,21 @@ fn Session.offers(self, fragment: Str) -> List<Text> {
   offers
 }
 
-fn Session.fit(self, fragment: Str, settings: Settings) -> Text {
+fn Session.fit(edit self, fragment: Str, settings: Settings) -> Text {
   offers = @offers(fragment)
   contents = folder.read_log(@logs, offers[0]) catch e { fail Mistake { message: "{e}" } }
-  "{shown(offers[0])}\n{examine(contents, settings)}{runners_up(offers[1..])}"
+  (text, found) = examine(contents, settings)
+  @outcomes.push(report.Outcome { name: offers[0], opening: settings.opening, found })
+  "{shown(offers[0])}\n{text}{runners_up(offers[1..])}"
 }
 
-fn examine(contents: [u8], settings: Settings) -> Text {
-  log = coolant_log.parse(contents) catch e { return report.no_verdict(e.reason) }
-  found = diagnosis.diagnose(log, settings) catch e { return report.of_refusal(e, settings) }
-  report.of_diagnosis(log, found, settings)
+fn examine(contents: [u8], settings: Settings) -> (Text, Diagnosis?) {
+  log = coolant_log.parse(contents) catch e { return (report.no_verdict(e.reason), none) }
+  found = diagnosis.diagnose(log, settings) catch e {
+    return (report.of_refusal(e, settings), none)
+  }
+
+  (report.of_diagnosis(log, found, settings), found)
 }
 
 fn runners_up(names: [Text]) -> Text {
