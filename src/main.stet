@@ -5,6 +5,7 @@ import cli
 import io
 import system
 import ./folder
+import ./keyboard
 import ./session { Session }
 
 // Diagnoses a stuck-open thermostat from a folder of coolant logs. Type help at the prompt.
@@ -16,11 +17,15 @@ fn complain(exit_code: u8, message: Str) -> u8 {
   io.report(exit_code, "warmup: {system.unquoted_line(message)}")
 }
 
-// Returns 1 if any line couldn't be carried out.
+// Returns 1 if a line of a script couldn't be carried out.
 fn converse(logs: Path) -> u8 {
   var state = Session(logs), exit_code: u8 = 0
-  while io.read_stdin_line(system.no_limit) is some(line) {
-    answer = state.run(line.utf8_lossy()) catch mistake {
+  if keyboard.is_interactive() {
+    Console.print("Type part of a log's name, or list, or help.")
+  }
+
+  while keyboard.read_line(state.history.lines) is some(line) {
+    answer = state.run(line) catch mistake {
       exit_code = complain(1, mistake.message)
       continue
     }
@@ -29,7 +34,7 @@ fn converse(logs: Path) -> u8 {
     io.with_stdout(add => add(text))
   }
 
-  exit_code
+  if keyboard.is_interactive() { 0 } else { exit_code }
 }
 
 fn main() -> u8 {

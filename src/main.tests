@@ -1,5 +1,8 @@
 // These tests run the real main on a simulated machine.
-import server/scenarios { CommandResult, run_command, start_command, write_file }
+import extra/tui
+import server/scenarios {
+  CommandResult, HostProcess, becomes_true, run_command, start_command, write_file,
+}
 import ./engines { Engine }
 
 const cold = "2024-01-12_commute_cold.csv"
@@ -119,5 +122,31 @@ test "a reader that goes away ends the tool with 141" with scenarios {
     process.close_output()
     process.type_text("help\n")
     expect process.wait_for_exit(1m) == 141
+  })
+}
+
+fn screen(app: HostProcess) -> Text {
+  var pane = tui.Pane.new(100, 60, 0)
+  _ = pane.push(app.terminal_output().bytes)
+  pane.frame(0).text()
+}
+
+// Types the keys, and waits for the screen to show the text.
+fn press(app: HostProcess, keys: Str, expected: Str) {
+  app.type_text(keys)
+  expect becomes_true(1s, () => screen(app).contains(expected))
+}
+
+test "at a terminal, Up recalls a command, Ctrl-C drops a line and Ctrl-D quits" with scenarios {
+  with_logs(() => {
+    app = start_command("logs", has_terminal: true)
+    press(app, "", "warmup>")
+    press(app, "cold\r", "within 14:57")
+    press(app, "\u{1b}[A ambient=20\r", "within 9:17")
+    expect screen(app).contains("warmup> cold ambient=20")
+    press(app, "oops\u{3}", "oops")
+    press(app, "zzz\r", "no log matches \"zzz\"")
+    app.type_text("\u{4}")
+    expect app.wait_for_exit(1s) == 0
   })
 }
