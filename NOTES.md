@@ -15,3 +15,32 @@
 3. A log with too few samples, or a gap longer than the limit, gets no verdict, and I'm told why.
 4. Every log that I'm offered contains the letters that I typed, in order.
 5. My logs are never changed.
+
+## Other rules
+- Logs are the folder's .csv files, without hidden files or subfolders.
+- A fragment is matched against the whole file name. Case and spaces don't count, but accents do.
+  A whole name wins, with or without .csv, and a tie goes to the name that sorts last.
+- A column is found by a word in its heading: time, timestamp, seconds or elapsed; coolant or ect;
+  ambient or outside. A log in which two columns fit the same role gets no verdict.
+- Cells may be separated by commas, semicolons, tabs or bars, and a comma in a number is a decimal
+  mark. Temperatures are rounded to a tenth of a degree.
+- A row with a blank coolant cell, or the same time as the sample before, isn't a sample.
+- A broken row, a time that goes back or a reading outside -60 to 215 °C means no verdict, and the
+  reason gives the line. Dates and clock times aren't read as times.
+- A reading is replaced by the median of the five nearest if it's further from that one than 10 °C
+  plus 0.5 °C for each second between them. The report counts these glitches.
+- Times count from the first sample. A gap of exactly the limit is allowed.
+- The ambient is the user's setting, or else the median of the log's column, or else the first
+  reading. If it's above 60 °C there's no verdict.
+- The expected time depends only on the ambient and the opening temperature, so a start in a warm
+  garage doesn't shorten it.
+- There's no verdict if a log starts above 50 °C, rises by less than 10 °C, or ends by the expected
+  time without having reached the opening temperature.
+- If the coolant reaches the opening temperature, the model is fitted up to there, and the plateau is
+  the median reading from there on. Otherwise the plateau is the model's, provided that the log
+  covers at least one time constant.
+- A report has a caution if a stuck-open plateau is within 3 °C of opening, or the fit's RMS error is
+  over 3 °C.
+- Settings and history last for one session.
+- The exit code is 2 if the arguments are wrong or the folder or the input can't be read, 1 if a
+  piped command was a mistake or its log couldn't be opened, and otherwise 0, whatever the verdicts.
