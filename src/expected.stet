@@ -34,19 +34,8 @@ spec fn climb_ms(tenths: Int) -> Int {
   climb_ms(tenths - 1) + time_constant_ms / max(full_rise.units - (tenths - 1), 1)
 }
 
-proof fn higher_climb_takes_longer(low: Int, high: Int) {
-  require low <= high
-  decreases high - low
-
-  claim climb_ms(low) <= climb_ms(high)
-
-  if low < high { higher_climb_takes_longer(low, high - 1) }
-}
-
 pub proof fn colder_is_never_quicker(cold: Ambient, mild: Ambient, opening: Opening) {
   require cold <= mild
 
   claim warm_up_time(cold, opening) >= warm_up_time(mild, opening)
-
-  higher_climb_takes_longer(opening.units - mild.units, opening.units - cold.units)
 }

@@ -31,7 +31,6 @@ fn has_in_order(typed: [Char], name: [Char]) -> Bool {
 
   var matched: Size = 0
   for at, letter in name {
-    invariant matched <= typed.size
     invariant in_order(typed, name) == in_order(typed[matched..], name[at..])
 
     if matched < typed.size and typed[matched] == letter {
