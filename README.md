@@ -40,7 +40,7 @@ column, the first coolant reading stands for the ambient.
 | Verdict | The coolant |
 |-|-|
 | STUCK OPEN | never reached the opening temperature, levels off below it, and was logged past the expected time |
-| healthy | reached it by the expected time, and stayed within 10 °C below it or higher |
+| healthy | reached it by the expected time, and never fell more than 10 °C below it |
 | slow | reached it late, or was still climbing toward it after the expected time |
 | unsteady | reached it, and then fell more than 10 °C below it |
 
