@@ -97,6 +97,44 @@ test "a damaged log gets no verdict" with scenarios {
   })
 }
 
+// Writes a log with a row every 30 seconds. Each row's other cells follow its time.
+fn write_log(name: Str, headings: Str, rows: [Text]) {
+  lines = List.filled_by(rows.size, i => "{30 * i},{rows[i]}\n")
+  write_file("logs/{name}.csv", "{headings}\n{lines.join("")}")
+}
+
+const lukewarm_in_celsius = """
+  -5 1 7 12 16 21 24 28 31 34 36 38 40 42 44 45 47 48 49 50 51 52 53 53 54 55 55 56 56 56 57 57 57
+  58 58 58 58 58 59 59 59
+  """
+
+const lukewarm_in_fahrenheit = """
+  23.0 33.8 44.6 53.6 60.8 69.8 75.2 82.4 87.8 93.2 96.8 100.4 104.0 107.6 111.2 113.0 116.6 118.4
+  120.2 122.0 123.8 125.6 127.4 127.4 129.2 131.0 131.0 132.8 132.8 132.8 134.6 134.6 134.6 136.4
+  136.4 136.4 136.4 136.4 138.2 138.2 138.2
+  """
+
+test "a lukewarm engine is stuck open in a log that says ℉ or tempF" with scenarios {
+  (headings, readings) = each(
+    ("time(s),ECT(℉),Ambient(℉)", lukewarm_in_fahrenheit),
+    ("time_s,coolant_tempF,outside_TEMPF", lukewarm_in_fahrenheit),
+    ("time(s),ECT(℃),Ambient(℉)", lukewarm_in_celsius),
+  )
+
+  with_logs(() => {
+    write_log("frosty", headings, readings.words().map(reading => "{reading},23"))
+    expect answer("frosty").lines() == [
+      "frosty.csv",
+      "  Samples   41 over 20:00",
+      "  Ambient   -5.0 °C, from the log",
+      "  Model     heating 12.9 °C/min, time constant 5.0 min, RMS error 0.3 °C",
+      "  Plateau   60.1 °C",
+      "  Expected  82.0 °C within 14:16",
+      "  Verdict   STUCK OPEN: stayed below 82.0 °C past the expected time",
+    ]
+  })
+}
+
 test "a mistake is reported, and the next line still runs" with scenarios {
   with_logs(() => {
     expect run_command("logs", input: "zzz\nlist mild\n") == CommandResult {
