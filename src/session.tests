@@ -1,0 +1,72 @@
+import sim
+import ./engines { Engine }
+import ./units { Ambient, Reading }
+
+// The ways in which a heading can give its unit, as README.md lists them.
+table Spelling | text: Str      | is_fahrenheit: Bool {
+  letter_f     | "F"            | true
+  degree_f     | "°F"           | true
+  sign_f       | "℉"            | true
+  deg_f        | "degF"         | true
+  temp_f       | "tempF"        | true
+  fahrenheit   | "Fahrenheit"   | true
+  no_unit      | ""             | false
+  degree_c     | "°C"           | false
+  sign_c       | "℃"            | false
+  temp_c       | "tempC"        | false
+  longer_word  | "tempFiltered" | false
+}
+
+type Layout = in_brackets | joined | unit_first
+
+// Each bit of `capitals` makes one of the heading's characters a capital.
+data Style { layout: Layout, capitals: u32 }
+
+fn heading(name: Str, unit: Spelling, style: Style) -> Text {
+  plain = match style.layout {
+    :in_brackets => "{name}({unit.text})"
+    :joined => "{name}_{unit.text}"
+    :unit_first => "{unit.text} {name}"
+  }
+
+  var mixed = ""
+  for index, char in plain.char_list() {
+    is_capital = (style.capitals >> index) & 1 == 1
+    mixed.push_char(if is_capital { char.upper_ascii() } else { char.lower_ascii() })
+  }
+
+  mixed
+}
+
+fn cell(reading: Reading, unit: Spelling) -> Text {
+  if unit.is_fahrenheit { (F64(reading) * 1.8 + 32.0).to_fixed(2) } else { "{reading}" }
+}
+
+type Weather = Ambient where -40 <= it <= 40
+type Rise = Int where 40 <= it <= 160
+
+test "a drive gets the same report, however each heading gives its unit" (
+  ambient: Weather,
+  rise: Rise,
+  coolant_style: Style,
+  ambient_style: Style,
+) {
+  engine = Engine { ambient, rise, time_constant: 300 }
+  (in_celsius, found) = examine(engine.csv(25m), Settings {})
+  expect found is not none
+
+  samples = engine.drive(25m).samples
+  for coolant_unit in Spelling.all {
+    ambient_unit = sim.one_of(Spelling.all)
+    headings = [
+      "time",
+      heading("coolant", coolant_unit, coolant_style),
+      heading("ambient", ambient_unit, ambient_style),
+    ]
+    rows = samples.map(sample => {
+      "{sample.at.seconds()},{cell(sample.coolant, coolant_unit)},{cell(ambient, ambient_unit)}\n"
+    })
+
+    expect examine("{headings.join(",")}\n{rows.join("")}", Settings {}).0 == in_celsius
+  }
+}
