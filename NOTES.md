@@ -15,6 +15,8 @@
 3. A log with too few samples, or a gap longer than the limit, gets no verdict, and I'm told why.
 4. Every log that I'm offered contains the letters that I typed, in order.
 5. My logs are never changed.
+6. The same drive gets the same report, whichever of the ways in README.md its headings spell
+   Fahrenheit.
 
 ## Other rules
 - Logs are the folder's .csv files, without hidden files or subfolders.
@@ -22,6 +24,7 @@
   A whole name wins, with or without .csv, and a tie goes to the name that sorts last.
 - A column is found by a word in its heading: time, timestamp, seconds or elapsed; coolant or ect;
   ambient or outside. A log in which two columns fit the same role gets no verdict.
+- A heading that names both Fahrenheit and Celsius is in Fahrenheit.
 - Cells may be separated by commas, semicolons, tabs or bars, and a comma in a number is a decimal
   mark. Temperatures are rounded to a tenth of a degree.
 - A row with a blank coolant cell, or the same time as the sample before, isn't a sample.

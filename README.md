@@ -33,8 +33,13 @@ Commands can be piped in too.
 
 ## Logs
 A log is a .csv file with a heading row, such as `time_s,coolant_c,ambient_c`. Time is a number of
-seconds, and temperatures are in °C, unless the heading says `ms`, `min` or `F`. Without an ambient
-column, the first coolant reading stands for the ambient.
+seconds, unless its heading says `ms` or `min`. Without an ambient column, the first coolant reading
+stands for the ambient.
+
+A temperature column is in Fahrenheit if its own heading has the sign `℉` or `°F`, or the word `F`,
+`degF`, `tempF` or `Fahrenheit`, in any mix of capitals. A word can't touch other letters, so
+`coolant_tempF` counts, but `coolant_waterTempF` doesn't. Any other column is in Celsius, and so is
+every report.
 
 ## Verdicts
 | Verdict | The coolant |
@@ -58,8 +63,8 @@ Proved, for the samples as they are after reading and the repair of stray readin
 - The logs that match a fragment are exactly those whose names have its letters in order, once both
   are put in lower case and lose their spaces.
 
-Only tested: reading the CSV, which readings are repaired, finding the ambient, the fit and its
-plateau (against simulated engines, and no real ones), the other verdicts and reasons, the ranking
-of matches, the commands and the printed words.
+Only tested: reading the CSV, that every spelling of Fahrenheit gives the same report, which readings
+are repaired, finding the ambient, the fit and its plateau (against simulated engines, and no real
+ones), the other verdicts and reasons, the ranking of matches, the commands and the printed words.
 
 Enforced at run time: the program can't write files or use the network.

@@ -24,9 +24,10 @@ pub type Unreadable { pub readonly reason: Text }
 
 type Column { quantity: Quantity, index: Size, words: List<Text> }
 
+// Returns the runs of ASCII letters, in lower case. The sign ℉ counts as the word f, as °F does.
 fn heading_words(heading: Str) -> List<Text> {
   var letters = ""
-  for byte in heading.bytes {
+  for byte in heading.replace("℉", " f ").bytes {
     letters.push(if byte.is_letter() { byte.lower_ascii() } else { ' ' })
   }
 
@@ -82,7 +83,8 @@ fn Column.time(self, rows: csv.Reader) -> Duration {
 
 fn Column.temperature(self, rows: csv.Reader) -> Reading {
   number = @number(rows)
-  degrees = if @says(["f", "degf", "fahrenheit"]) { (number - 32.0) / 1.8 } else { number }
+  is_fahrenheit = @says(["f", "degf", "tempf", "fahrenheit"])
+  degrees = if is_fahrenheit { (number - 32.0) / 1.8 } else { number }
   if units.celsius(degrees) is some(rounded) and Reading.of(rounded) is some(reading) {
     return reading
   }

@@ -14,6 +14,7 @@ test "columns are found by their headings, and times count from the first sample
 
 test "a heading can name another unit" {
   expect readings("Time (ms),Coolant (°F)\n0,32\n1500,212\n") == "0s 0.0, 1.5s 100.0"
+  expect readings("time,ECT℉\n0,32\n") == "0s 0.0"
   expect readings("elapsed_min,ECT\n0,1\n0.5,2\n") == "0s 1.0, 30s 2.0"
 }
 
