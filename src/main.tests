@@ -135,6 +135,104 @@ test "a lukewarm engine is stuck open in a log that says ℉ or tempF" with scen
   })
 }
 
+// A thermostat that stays shut. The log's first 22 readings go up to 112 °C.
+const boiling = [
+  10, 16, 22, 28, 34, 39, 45, 50, 55, 60, 65, 70, 75, 79, 84, 88, 92, 97, 101, 105, 108, 112, 116,
+  119, 123, 126, 128, 128, 128, 128, 128, 128, 128, 128, 128, 128, 128, 128, 128, 128, 128,
+]
+
+fn cells(readings: [Int]) -> List<Text> { readings.map(reading => "{reading}") }
+
+fn write_coolant(name: Str, readings: [Text]) { write_log(name, "time_s,coolant_c", readings) }
+
+// The report on a log that warms up as `boiling` does.
+fn quick_warm_up(name: Str, samples: Str, plateau: Str, verdict: Str) -> Text {
+  """
+    {name}.csv
+      Samples   {samples}
+      Ambient   10.0 °C, assumed from the first reading
+      Model     heating 12.4 °C/min, time constant 20.9 min, RMS error 0.2 °C
+      Plateau   {plateau} °C
+      Expected  82.0 °C within 11:09
+      Verdict   {verdict}
+
+    """
+}
+
+test "an engine that boils is overheating, whatever the opening temperature" with scenarios {
+  with_logs(() => {
+    write_coolant("boil", cells(boiling))
+    verdict = "OVERHEATING: passed 115.0 °C at 11:00, and peaked at 128.0 °C"
+    expect answer("boil") == quick_warm_up("boil", "41 over 20:00", "128.0", verdict)
+    expect answer("boil opening={each(65, 110)}").contains("  Verdict   {verdict}\n")
+  })
+}
+
+test "exactly 115.0 °C isn't overheating, and a tenth more is" with scenarios {
+  with_logs(() => {
+    climb = cells(boiling[..22]) + cells([115, 115, 115, 115])
+    write_coolant("level", climb + ["115"])
+    write_coolant("over", climb + ["115.1"])
+    overheating = "OVERHEATING: passed 115.0 °C at 13:00, and peaked at 115.1 °C"
+    expect answer("level\nover\ncompare")
+      == [
+        quick_warm_up("level", "27 over 13:00", "108.0", "healthy: reached 82.0 °C at 7:00"),
+        quick_warm_up("over", "27 over 13:00", "108.0", overheating),
+        "Log        Ambient  Opening   Plateau  Expected  Verdict\n",
+        "level.csv  10.0 °C  82.0 °C  108.0 °C     11:09  healthy\n",
+        "over.csv   10.0 °C  82.0 °C  108.0 °C     11:09  OVERHEATING\n",
+      ].join("")
+  })
+}
+
+test "overheating takes the place of slow and unsteady" with scenarios {
+  with_logs(() => {
+    write_coolant("late", cells([
+      0, 4, 8, 12, 15, 19, 22, 26, 29, 32, 35, 38, 41, 44, 47, 50, 53, 55, 58, 60, 63, 65, 68, 70,
+      72, 74, 76, 79, 81, 83, 84, 86, 88, 90, 92, 93, 95, 97, 98, 100, 101, 103, 104, 105, 107, 108,
+      109, 111, 112, 113, 114, 115, 116, 117, 119, 120, 121,
+    ]))
+    expect answer("late").lines() == [
+      "late.csv",
+      "  Samples   57 over 28:00",
+      "  Ambient   0.0 °C, assumed from the first reading",
+      "  Model     heating 7.8 °C/min, time constant 21.5 min, RMS error 0.3 °C",
+      "  Plateau   104.0 °C",
+      "  Expected  82.0 °C within 13:11",
+      "  Verdict   OVERHEATING: passed 115.0 °C at 26:00, and peaked at 121.0 °C",
+    ]
+
+    write_coolant("drop", cells(boiling[..24]) + cells([121, 121, 113, 105, 97, 89, 81, 73, 65]))
+    verdict = "OVERHEATING: passed 115.0 °C at 11:00, and peaked at 121.0 °C"
+    expect answer("drop") == quick_warm_up("drop", "33 over 16:00", "101.0", verdict)
+  })
+}
+
+test "a stray 215 that's repaired isn't overheating" with scenarios {
+  with_logs(() => {
+    write_coolant("stray", cells(boiling[..16]) + cells([88, 88, 88, 88, 215, 88, 88, 88, 88]))
+    samples = "25 over 12:00, with 1 glitch repaired"
+    expect answer("stray")
+      == quick_warm_up("stray", samples, "88.0", "healthy: reached 82.0 °C at 7:00")
+  })
+}
+
+test "a log that boils still gets no verdict if it's thin or starts warm" with scenarios {
+  with_logs(() => {
+    write_coolant("gap", cells(boiling[..10]) + [""] + cells(boiling[11..]))
+    write_coolant("warm", cells(boiling[8..]))
+    write_coolant("boil", cells(boiling))
+    expect answer("gap\nwarm\nboil samples=42").lines() == [
+      "gap.csv",
+      "  No verdict  a gap of 60s at 4:30 is longer than the limit of 30s",
+      "warm.csv",
+      "  No verdict  not a cold start (it begins at 55.0 °C)",
+      "boil.csv",
+      "  No verdict  too few samples (41, and it takes 42)",
+    ]
+  })
+}
+
 test "a mistake is reported, and the next line still runs" with scenarios {
   with_logs(() => {
     expect run_command("logs", input: "zzz\nlist mild\n") == CommandResult {
