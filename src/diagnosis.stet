@@ -139,6 +139,13 @@ pub fn diagnose(log: CoolantLog, settings: Settings) -> Diagnosis {
     }
   }
 
+  // Nobody is told that all is well with an engine that ran too hot or too cold once it was warm.
+  claim if succeeds and result.verdict is :healthy(opened) {
+    every sample in log.samples {
+      sample.coolant <= 115 and (sample.at < opened or sample.coolant >= settings.opening - 10)
+    }
+  }
+
   samples = log.samples
   check_sampling(samples, settings)
   check_warm_up(samples)
