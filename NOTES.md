@@ -17,6 +17,8 @@
 5. My logs are never changed.
 6. The same drive gets the same report, whichever of the ways in README.md its headings spell
    Fahrenheit.
+7. If my log gets a verdict, it's OVERHEATING exactly when a reading, after repair, is above
+   115.0 °C.
 
 ## Other rules
 - Logs are the folder's .csv files, without hidden files or subfolders.
@@ -42,6 +44,8 @@
 - If the coolant reaches the opening temperature, the model is fitted up to there, and the plateau is
   the median reading from there on. Otherwise the plateau is the model's, provided that the log
   covers at least one time constant.
+- Only the samples' coolant readings count toward OVERHEATING, as they are after rounding. So an
+  ambient cell doesn't, and nor does 115.04 °C.
 - A report has a caution if a stuck-open plateau is within 3 °C of opening, or the fit's RMS error is
   over 3 °C.
 - Settings and history last for one session.

@@ -48,15 +48,20 @@ every report.
 | healthy | reached it by the expected time, and never fell more than 10 °C below it |
 | slow | reached it late, or was still climbing toward it after the expected time |
 | unsteady | reached it, and then fell more than 10 °C below it |
+| OVERHEATING | went above 115.0 °C, once stray readings are repaired. This takes the place of healthy, slow and unsteady, whatever the opening temperature |
 
-Any other log gets no verdict, and a reason. The expected time is that of a slow but healthy engine,
-and not of your make of car, so treat a verdict as a reason to look.
+Any other log gets no verdict, and a reason. So does one that can't be read, has too few samples or
+a long gap, or isn't of a cold start, however hot it gets. The expected time is that of a slow but
+healthy engine, and not of your make of car, so treat a verdict as a reason to look.
 
 ## What's proved, and what's tested
 Proved, for the samples as they are after reading and the repair of stray readings:
 - A verdict is STUCK OPEN exactly when the estimated plateau and every reading are below the opening
   temperature, and the log goes past the expected time. It's healthy only if a reading reached that
-  temperature in time.
+  temperature in time, and no reading is above 115.0 °C or, from the time that the verdict gives,
+  more than 10 °C below opening.
+- If a log gets a verdict, it's OVERHEATING exactly when a reading is above 115.0 °C. That verdict
+  has the time of the first such reading, and the log's highest reading.
 - For the same opening temperature, a colder ambient never gives a shorter expected time.
 - A log with too few samples, or else with a gap over the limit, gets no verdict and that reason.
   No other log gets those reasons. The repair never adds, drops or moves a sample.

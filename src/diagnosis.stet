@@ -20,6 +20,9 @@ const least_warming: Celsius = 10
 // A working thermostat lets the coolant dip a little as it opens.
 const normal_dip: Celsius = 10
 
+// This is above any opening temperature, so an engine that overheats has reached that too.
+pub const hottest_normal: Celsius = 115
+
 // Why a log gets no verdict.
 pub type Refusal =
   | too_few_samples(count: Int)
@@ -35,6 +38,7 @@ pub type Verdict =
   | fell_back(opened: Duration, low: Reading)
   | still_climbing
   | stuck_open
+  | overheating(passed: Duration, peak: Reading)
 
 pub type AmbientSource = setting | column | first_reading
 
@@ -85,6 +89,11 @@ fn measured_plateau(held: [Sample]) -> Celsius? {
 
 // Judges a log from its first sample at the opening temperature onward.
 fn judge_opened(held: [Sample], opening: Opening, expected_time: Duration) -> Verdict {
+  if held.first_where(sample => sample.coolant > hottest_normal) is some(too_hot) {
+    peak = held.map(sample => sample.coolant).max() else panic("there's a first sample")
+    return :overheating(too_hot.at, peak)
+  }
+
   opened = held[0].at
   low = held.map(sample => sample.coolant).min() else panic("there's a first sample")
   if low < opening - normal_dip { return :fell_back(opened, low) }
@@ -144,6 +153,19 @@ pub fn diagnose(log: CoolantLog, settings: Settings) -> Diagnosis {
     every sample in log.samples {
       sample.coolant <= 115 and (sample.at < opened or sample.coolant >= settings.opening - 10)
     }
+  }
+
+  // It's overheating exactly when a reading is above 115 °C.
+  claim if succeeds {
+    (result.verdict is :overheating(_, _)) == (any sample in log.samples { sample.coolant > 115 })
+  }
+
+  // That verdict has the time of the first such reading, and the highest of all.
+  claim if succeeds and result.verdict is :overheating(passed, peak) {
+    log.samples.find_where(sample => sample.coolant > 115) is some(first)
+      and log.samples[first].at == passed
+      and (any sample in log.samples { sample.coolant == peak })
+      and (every sample in log.samples { sample.coolant <= peak })
   }
 
   samples = log.samples

@@ -20,6 +20,7 @@ table verdict_name(verdict: Verdict) -> Str {
   :opened_late(_) or :still_climbing => "slow"
   :fell_back(_, _)                   => "unsteady"
   :stuck_open                        => "STUCK OPEN"
+  :overheating(_, _)                 => "OVERHEATING"
 }
 
 fn verdict_text(verdict: Verdict, opening: Celsius) -> Text {
@@ -29,6 +30,8 @@ fn verdict_text(verdict: Verdict, opening: Celsius) -> Text {
     :still_climbing => "still climbing toward {opening} °C when the log ends"
     :fell_back(opened, low) => "reached {opening} °C at {minutes(opened)}, then fell to {low} °C"
     :stuck_open => "stayed below {opening} °C past the expected time"
+    :overheating(passed, peak) =>
+      "passed {diagnosis.hottest_normal} °C at {minutes(passed)}, and peaked at {peak} °C"
   }
 
   "{verdict_name(verdict)}: {why}"
