@@ -1,12 +1,7 @@
 # Notes
 
 ## Open questions
-- **Which engine sets the expected time?** The spec names none. We use a deliberately slow healthy
-  one, with a time constant of 25 minutes, that would level off 200 °C above ambient if its
-  thermostat never opened. It hasn't been calibrated against real cars.
-- **What is the opening temperature?** Logs don't say. It's 82 °C unless the user sets it, which is
-  at the low end of common ratings, so that the default doesn't condemn a good thermostat.
-- **How few samples, and how long a gap?** 20 samples and 30 seconds, unless the user sets them.
+None.
 
 ## Rules that must always hold
 1. My thermostat is called stuck open only if the plateau stays below its opening temperature past
@@ -34,9 +29,13 @@
   reason gives the line. Dates and clock times aren't read as times.
 - A reading is replaced by the median of the five nearest if it's further from that one than 10 °C
   plus 0.5 °C for each second between them. The report counts these glitches.
+- Unless the user sets them, the opening temperature is 82 °C, a log needs 20 samples, and the
+  longest gap allowed is 30 seconds.
 - Times count from the first sample. A gap of exactly the limit is allowed.
 - The ambient is the user's setting, or else the median of the log's column, or else the first
   reading. If it's above 60 °C there's no verdict.
+- The expected time is that of a deliberately slow healthy engine, with a time constant of 25
+  minutes, that would level off 200 °C above ambient if its thermostat never opened.
 - The expected time depends only on the ambient and the opening temperature, so a start in a warm
   garage doesn't shorten it.
 - There's no verdict if a log starts above 50 °C, rises by less than 10 °C, or ends by the expected

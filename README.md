@@ -1,8 +1,11 @@
 # Thermostat warm-up diagnoser
 
-Heater lukewarm in winter? Log the coolant temperature from a cold start, with the engine running
-throughout, for about 25 minutes. This tool fits the warm-up to a lumped thermal model,
-`dT/dt = heating - cooling × (T - ambient)`, and says whether the thermostat looks stuck open.
+Heater lukewarm in winter? Log the coolant temperature from a cold start, for about 25 minutes. This
+tool fits the warm-up to a lumped thermal model, `dT/dt = heating - cooling × (T - ambient)`, and
+says whether the thermostat looks stuck open, or the engine is overheating.
+
+**Log while driving.** A sound engine that's left idling in the cold, or is switched off while the
+log goes on, can level off low and be flagged.
 
     stet build -o tmp/warmup
     tmp/warmup examples
