@@ -55,6 +55,23 @@ spec fn has_long_gap(samples: [Sample], limit: Duration) -> Bool {
   any i in 1..samples.size { samples[i].at - samples[i - 1].at > limit }
 }
 
+// The ambient is the user's setting, or else the log's column, or else the first reading.
+spec fn ambient_of(log: CoolantLog, settings: Settings) -> Reading {
+  require log.samples.size > 0
+
+  if settings.ambient is some(given) { return given }
+  log.ambient else log.samples[0].coolant
+}
+
+spec fn reaches(samples: [Sample], level: Celsius) -> Bool {
+  any sample in samples { sample.coolant >= level }
+}
+
+spec fn is_peak(peak: Reading, samples: [Sample]) -> Bool {
+  (any sample in samples { sample.coolant == peak })
+    and (every sample in samples { sample.coolant <= peak })
+}
+
 fn check_sampling(samples: [Sample], settings: Settings) {
   if samples.size < settings.min_samples { fail Refusal.too_few_samples(samples.size) }
   for i in 1..samples.size {
@@ -121,11 +138,51 @@ pub fn diagnose(log: CoolantLog, settings: Settings) -> Diagnosis {
     not fails Refusal.too_few_samples(_) and not fails Refusal.long_gap(_, _)
   }
 
+  // A long gap's two times are those of neighboring samples, and it's the log's first such gap.
+  claim if fails Refusal.long_gap(from, to) {
+    any i in 1..log.samples.size {
+      log.samples[i - 1].at == from
+        and log.samples[i].at == to
+        and not has_long_gap(log.samples[..i], settings.max_gap)
+    }
+  }
+
+  // Any other log gets a verdict, unless one of these reasons applies. It's told the first that
+  // does.
+  claim if log.samples.size >= settings.min_samples
+      and not has_long_gap(log.samples, settings.max_gap) {
+    start = log.samples[0].coolant
+    end = log.samples[log.samples.size - 1].at
+    ambient = ambient_of(log, settings)
+    if start > 50 {
+      fails Refusal.warm_start(reading) and reading == start
+    } else if not reaches(log.samples, start + 10) {
+      fails Refusal.never_warmed(peak) and is_peak(peak, log.samples)
+    } else if ambient > 60 {
+      fails Refusal.impossible_ambient(reading) and reading == ambient
+    } else if not reaches(log.samples, settings.opening)
+        and end <= expected.warm_up_time(ambient, settings.opening) {
+      fails Refusal.ended_early(ended, due)
+        and ended == end
+        and due == expected.warm_up_time(ambient, settings.opening)
+    } else {
+      succeeds
+    }
+  }
+
   claim if succeeds {
     result.expected == expected.warm_up_time(result.ambient, settings.opening)
   }
 
-  claim if succeeds and settings.ambient is some(given) { result.ambient == given }
+  // The ambient is the one for this log, and comes from where it's said to.
+  claim if succeeds { result.ambient == ambient_of(log, settings) }
+  claim if succeeds {
+    match result.ambient_source {
+      :setting => settings.ambient == result.ambient
+      :column => settings.ambient is none and log.ambient == result.ambient
+      :first_reading => settings.ambient is none and log.ambient is none
+    }
+  }
 
   // It's stuck open exactly when a low plateau outlasts the expected time.
   claim if succeeds {
@@ -164,8 +221,7 @@ pub fn diagnose(log: CoolantLog, settings: Settings) -> Diagnosis {
   claim if succeeds and result.verdict is :overheating(passed, peak) {
     log.samples.find_where(sample => sample.coolant > 115) is some(first)
       and log.samples[first].at == passed
-      and (any sample in log.samples { sample.coolant == peak })
-      and (every sample in log.samples { sample.coolant <= peak })
+      and is_peak(peak, log.samples)
   }
 
   samples = log.samples
