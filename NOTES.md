@@ -28,7 +28,8 @@ None.
 - A broken row, a time that goes back or a reading outside -60 to 215 °C means no verdict, and the
   reason gives the line. Dates and clock times aren't read as times.
 - A reading is replaced by the median of the five nearest if it's further from that one than 10 °C
-  plus 0.5 °C for each second between them. The report counts these glitches.
+  plus 0.5 °C for each second between them. The report counts these glitches. Nearest is by place
+  in the log, equal readings are ranked by time, and a log of under five samples isn't repaired.
 - Unless the user sets them, the opening temperature is 82 °C, a log needs 20 samples, and the
   longest gap allowed is 30 seconds.
 - Times count from the first sample. A gap of exactly the limit is allowed.
