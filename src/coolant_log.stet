@@ -1,7 +1,7 @@
 // Reads a dongle's CSV export.
 import csv
 import ./glitches
-import ./units { Reading }
+import ./units { Celsius, Reading }
 
 // Within this, the difference between any two times fits in a Duration.
 const max_seconds = 5e11
@@ -92,8 +92,34 @@ fn Column.temperature(self, rows: csv.Reader) -> Reading {
   fail @bad_cell(rows, "is outside -60 to 215 °C")
 }
 
+// Fewer than half of the readings are below the median, and at least half aren't above it.
+pub spec fn is_median(middle: Celsius, readings: [Reading]) -> Bool {
+  2 * readings.count(reading => reading < middle) < readings.size
+    and 2 * readings.count(reading => reading <= middle) >= readings.size
+}
+
+proof fn sorted_has_median(ranked: [Reading], at: Int) {
+  require ranked.is_sorted(), ranked.size > 0, at == (ranked.size - 1) / 2
+
+  claim is_median(ranked[at], ranked)
+
+  middle = ranked[at]
+  prove ranked[at..].count(reading => reading < middle) == 0
+  prove ranked[..at + 1].count(reading => reading <= middle) == at + 1
+  count_join(ranked[..at], ranked[at..], reading => reading < middle)
+  count_join(ranked[..at + 1], ranked[at + 1..], reading => reading <= middle)
+}
+
 // Returns the lower of the two in the middle if there's an even number, and none if there are none.
-pub fn median(readings: [Reading]) -> Reading? { readings.sorted().get((readings.size - 1) / 2) }
+pub fn median(readings: [Reading]) -> Reading? {
+  claim if result is some(middle) { is_median(middle, readings) } else { readings.is_empty() }
+
+  if readings.is_empty() { return none }
+  ranked = readings.sorted()
+  at = (readings.size - 1) / 2
+  proof sorted_has_median(ranked, at)
+  ranked[at]
+}
 
 fn read_rows(text: Str) -> CoolantLog {
   var rows = csv.named_reader(text, csv.guess_separator(text))
@@ -115,6 +141,28 @@ fn read_rows(text: Str) -> CoolantLog {
     }
 
     samples.push(sample)
+  }
+
+  assemble(samples, ambients)
+}
+
+// Makes a log from the samples as they were logged, and the ambient column's readings.
+fn assemble(take samples: List<Sample>, ambients: [Reading]) -> CoolantLog {
+  // The log has each sample, at its time since the first, with its reading after repair.
+  claim result.samples.size == (old samples).size
+  claim every i, sample in result.samples {
+    sample.at == (old samples)[i].at - (old samples)[0].at
+      and glitches.is_repair_of(sample.coolant, old samples, i)
+  }
+
+  claim result.glitch_count == range_list(0, result.samples.size)
+    .count(i => result.samples[i].coolant != (old samples)[i].coolant)
+
+  // Its ambient is the column's median.
+  claim if result.ambient is some(middle) {
+    is_median(middle, ambients)
+  } else {
+    ambients.is_empty()
   }
 
   glitch_count = glitches.repair(edit samples)

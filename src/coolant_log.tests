@@ -1,3 +1,5 @@
+import random
+
 fn readings(text: Str) -> Text {
   parse(text).samples.map(sample => "{sample.at} {sample.coolant}").join(", ")
 }
@@ -55,4 +57,50 @@ test "damage never crashes the reader" (position: u16, new_byte: u8?) {
   index = Int(position) % input.size
   if new_byte is some(byte) { input[index] = byte } else { input.truncate(index) }
   _ = parse(input) catch _ { return }
+}
+
+table Separator | text: Str {
+  comma         | ","
+  semicolon     | ";"
+  tab           | "\t"
+  bar           | "|"
+}
+
+table TimeUnit | heading: Str   | ms_each: F64 {
+  seconds      | "Time (s)"     | 1000.0
+  millis       | "timestamp_ms" | 1.0
+  minutes      | "Elapsed min"  | 60000.0
+}
+
+type StepMs = Int where 0 <= it <= 60_000
+type StartMs = Int where 0 <= it <= 2_000_000_000_000  // Some dongles count from 1970.
+data Row { step_ms: StepMs, coolant: Reading?, ambient: Reading? }
+
+fn cell(reading: Reading?) -> Text {
+  if reading is some(degrees) { "{degrees}" } else { "" }
+}
+
+test "a log is made of its own cells, whatever the columns' order, separator and time unit" (
+  rows: List<Row>,
+  start_ms: StartMs,
+  separator: Separator,
+  unit: TimeUnit,
+  seed: u8,
+) {
+  var order = [0, 1, 2, 3], rng = random.new(seed)
+  rng.shuffle(edit order)
+
+  var lines: List<List<Text>> = [[Text(unit.heading), "Coolant", "Outside", "Oil"]]
+  var ms: Int = start_ms, samples = List<Sample>()
+  for row in rows {
+    ms += row.step_ms
+    lines.push(["{F64(ms) / unit.ms_each}", cell(row.coolant), cell(row.ambient), "99"])
+    at = Duration.from_ms(ms)
+    if row.coolant is some(coolant) and not samples.any(sample => sample.at == at) {
+      samples.push(Sample { at, coolant })
+    }
+  }
+
+  text = lines.map(cells => order.map(column => cells[column]).join(separator.text)).join("\n")
+  expect parse(text) == assemble(samples, rows.filter_map(row => row.ambient))
 }

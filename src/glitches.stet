@@ -79,7 +79,8 @@ pub fn repair(edit samples: List<Sample>) -> Size {
 
   // Each reading is judged by its neighbors as they were logged, and the count is of those changed.
   claim every i in 0..samples.size { is_repair_of(samples[i].coolant, old samples, i) }
-  claim result == range_list(0, samples.size).count(i => samples[i] != (old samples)[i])
+  claim result
+    == range_list(0, samples.size).count(i => samples[i].coolant != (old samples)[i].coolant)
 
   // A real warm-up is never altered, so long as it moves by at most 0.5 °C a second.
   claim if is_gradual(old samples) { samples == old samples }
