@@ -13,6 +13,14 @@ pub data CoolantLog { samples: List<Sample>, ambient: Reading? = none, glitch_co
   where samples.is_empty() or samples[0].at == 0s,
     every i in 1..samples.size { samples[i - 1].at < samples[i].at }
 
+// Times rise through the whole log, and not only from each sample to the next.
+pub proof fn times_rise(log: CoolantLog, index: Int) {
+  require 0 <= index < log.samples.size
+
+  claim every i in 0..index { log.samples[i].at < log.samples[index].at }
+  claim every i in index + 1..log.samples.size { log.samples[index].at < log.samples[i].at }
+}
+
 // A column is recognized by any one of these words in its heading.
 table Quantity | keywords: List<Text> {
   time         | ["time", "timestamp", "seconds", "elapsed"]

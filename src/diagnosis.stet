@@ -72,6 +72,15 @@ spec fn is_peak(peak: Reading, samples: [Sample]) -> Bool {
     and (every sample in samples { sample.coolant <= peak })
 }
 
+// Whether the first reading at or above the level is at this time.
+spec fn first_reaches(samples: [Sample], level: Celsius, time: Duration) -> Bool {
+  samples.find_where(sample => sample.coolant >= level) is some(first) and samples[first].at == time
+}
+
+spec fn stays_at_least(samples: [Sample], level: Celsius, from: Duration) -> Bool {
+  every sample in samples { sample.at < from or sample.coolant >= level }
+}
+
 fn check_sampling(samples: [Sample], settings: Settings) {
   if samples.size < settings.min_samples { fail Refusal.too_few_samples(samples.size) }
   for i in 1..samples.size {
@@ -224,6 +233,48 @@ pub fn diagnose(log: CoolantLog, settings: Settings) -> Diagnosis {
       and is_peak(peak, log.samples)
   }
 
+  // Healthy, slow and unsteady are as README.md has them. No two of these conditions can both hold.
+  claim if succeeds {
+    match result.verdict {
+      :healthy(opened) => first_reaches(log.samples, settings.opening, opened)
+        and opened <= result.expected
+        and stays_at_least(log.samples, settings.opening - 10, opened)
+      :opened_late(opened) => first_reaches(log.samples, settings.opening, opened)
+        and opened > result.expected
+        and stays_at_least(log.samples, settings.opening - 10, opened)
+      :fell_back(opened, low) => first_reaches(log.samples, settings.opening, opened)
+        and low < settings.opening - 10
+        and stays_at_least(log.samples, low, opened)
+        and (any sample in log.samples { sample.at > opened and sample.coolant == low })
+      :still_climbing => not reaches(log.samples, settings.opening)
+        and log.samples[log.samples.size - 1].at > result.expected
+        and not (result.plateau is some(level) and level < settings.opening)
+      :stuck_open | :overheating(_, _) => true  // These have their own claims above.
+    }
+  }
+
+  // If the coolant never reaches the opening temperature, the model is fitted to the whole log, and
+  // the plateau is where its heating and cooling balance. There's none before one time constant.
+  claim if succeeds and not reaches(log.samples, settings.opening) {
+    model = result.fit
+    seconds = log.samples[log.samples.size - 1].at.float_seconds()
+    identical(model, thermal.fit(log.samples, result.ambient))
+      and result.plateau
+        == if model.cooling * seconds >= 1.0 {
+          Celsius.from_float(F64(result.ambient) + model.heating / model.cooling, :half_even)
+        } else {
+          none
+        }
+  }
+
+  // Otherwise it's fitted up to there, and the plateau is the median reading from there on.
+  claim if succeeds
+      and log.samples.find_where(sample => sample.coolant >= settings.opening) is some(first) {
+    identical(result.fit, thermal.fit(log.samples[..first + 1], result.ambient))
+      and result.plateau is some(level)
+      and coolant_log.is_median(level, log.samples[first..].map(sample => sample.coolant))
+  }
+
   samples = log.samples
   check_sampling(samples, settings)
   check_warm_up(samples)
@@ -239,6 +290,7 @@ pub fn diagnose(log: CoolantLog, settings: Settings) -> Diagnosis {
     (level, judge_unopened(samples[last].at, level, settings.opening, expected_time))
   } else {
     held = samples[last..]
+    proof coolant_log.times_rise(log, last)
     (measured_plateau(held), judge_opened(held, settings.opening, expected_time))
   }
 

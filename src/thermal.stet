@@ -83,6 +83,8 @@ const max_steps = 200
 pub fn fit(samples: [Sample], ambient: Ambient) -> Fit {
   require samples.size >= 2, samples[samples.size - 1].at > 0s
 
+  claim identical(result.ambient, F64(ambient))
+
   air = F64(ambient)
   var best = evaluate(first_guess(samples[0], samples[samples.size - 1], air), samples, air)
   var damping = 1e-3
