@@ -94,3 +94,11 @@ test "any readings get a verdict or a reason" (bytes: List<u8>) {
   log = log_of([0] + bytes.map(byte => Int(byte) - 40))
   _ = diagnose(log, Settings { min_samples: 2, ambient: 60, opening: 65 }) catch _ { return }
 }
+
+test "an engine that starts late, and is climbing fast when its log ends, isn't stuck open" {
+  climb = [11, 17, 23, 29, 34, 40, 45, 50, 55, 60, 65, 70, 74]
+  readings = List.filled(51, 5) + climb[..each(2..=13)]
+  samples = log_of(readings).samples.map(sample => Sample { ..sample, at: 3 * sample.at })
+  found = diagnose(CoolantLog { samples }, Settings {})
+  expect found.plateau is none and found.verdict == :still_climbing
+}

@@ -34,6 +34,8 @@ fn temperature<T: Elementary>(unknowns: [T; 3], ambient: F64, seconds: F64) -> T
 type Trial { guess: Vector, squared_error: F64, curvature: Matrix, descent: Vector }
 
 fn evaluate(guess: Vector, samples: [Sample], ambient: F64) -> Trial {
+  claim identical(result.guess, guess)
+
   var trial = Trial { guess, squared_error: 0.0, curvature: [[0.0; 3]; 3], descent: [0.0; 3] }
   unknowns = Dual.variables(guess)
   for sample in samples {
@@ -77,19 +79,43 @@ fn first_guess(first: Sample, last: Sample, ambient: F64) -> Vector {
   [F64(first.coolant), cooling * (F64(last.coolant) - ambient), cooling]
 }
 
+// Returns the best trial that has this cooling. The model is linear in the other two unknowns, so
+// one step finds them.
+fn best_with_cooling(cooling: F64, samples: [Sample], ambient: F64) -> Trial {
+  flat = evaluate([ambient, 0.0, cooling], samples, ambient)
+  (a, b, c) = (flat.curvature[0][0], flat.curvature[0][1], flat.curvature[1][1])
+  above_ambient = (c * flat.descent[0] - b * flat.descent[1]) / (a * c - b * b)
+  heating = (a * flat.descent[1] - b * flat.descent[0]) / (a * c - b * b)
+  evaluate([ambient + above_ambient, heating, cooling], samples, ambient)
+}
+
+const max_surveyed = 500
+
+// Tries time constants from 16 times the log's length to a 1024th of it, on some of the samples.
+fn surveyed_guess(samples: [Sample], ambient: F64) -> Vector {
+  span = samples[samples.size - 1].at.float_seconds()
+  stride = samples.size.ceil_div(max_surveyed)
+  surveyed = List.filled_by(samples.size.ceil_div(stride), i => samples[i * stride])
+  var best = best_with_cooling(1.0 / 16.0 / span, surveyed, ambient)
+  for doublings in -3..=10 {
+    trial = best_with_cooling((2.0).powi(doublings) / span, surveyed, ambient)
+    if trial.squared_error < best.squared_error { best = trial }
+  }
+
+  best.guess
+}
+
 const max_steps = 200
 
-// Fits the model by the Levenberg-Marquardt method.
-pub fn fit(samples: [Sample], ambient: Ambient) -> Fit {
-  require samples.size >= 2, samples[samples.size - 1].at > 0s
+// Improves a guess by the Levenberg-Marquardt method, until no small change would help.
+fn refine(guess: Vector, samples: [Sample], ambient: F64) -> Trial {
+  claim identical(result, evaluate(result.guess, samples, ambient))
 
-  claim identical(result.ambient, F64(ambient))
-
-  air = F64(ambient)
-  var best = evaluate(first_guess(samples[0], samples[samples.size - 1], air), samples, air)
-  var damping = 1e-3
+  var best = evaluate(guess, samples, ambient), damping = 1e-3
   for _ in 0..max_steps {
-    trial = evaluate(best.next_guess(damping), samples, air)
+    invariant identical(best, evaluate(best.guess, samples, ambient))
+
+    trial = evaluate(best.next_guess(damping), samples, ambient)
 
     // A step that overflowed has an error of NaN or infinity, so it's never taken.
     if trial.squared_error < best.squared_error {
@@ -102,6 +128,28 @@ pub fn fit(samples: [Sample], ambient: Ambient) -> Fit {
       if damping > 1e9 { break }
     }
   }
+
+  best
+}
+
+// Finds the curve with the least squared error. That it's the least is only tested.
+pub fn fit(samples: [Sample], ambient: Ambient) -> Fit {
+  require samples.size >= 2, samples[samples.size - 1].at > 0s
+
+  // The fit is for this ambient, and its error is that of its own curve on all of these samples.
+  claim identical(result.ambient, F64(ambient))
+  claim {
+    own = evaluate([result.start, result.heating, result.cooling], samples, F64(ambient))
+    identical(result.rms_error, (own.squared_error / F64(samples.size)).sqrt())
+  }
+
+  air = F64(ambient)
+  var best = refine(first_guess(samples[0], samples[samples.size - 1], air), samples, air)
+
+  // If the engine started late, that can settle on a sudden step to a low plateau, which would pass
+  // for a stuck thermostat. So it has to beat the best of a wide range of curves too.
+  rival = evaluate(surveyed_guess(samples, air), samples, air)
+  if rival.squared_error < best.squared_error { best = refine(rival.guess, samples, air) }
 
   [start, heating, cooling] = best.guess
   rms_error = (best.squared_error / F64(samples.size)).sqrt()
