@@ -1,7 +1,9 @@
 # Notes
 
 ## Open questions
-None.
+- Should a fitted plateau that's hardly above the first reading get no verdict? Today one reading
+  10 °C above the first is enough to count as a warm-up. So a noisy log that waits past the expected
+  time, and ends some 15 seconds after the engine starts, can be called STUCK OPEN at about ambient.
 
 ## Rules that must always hold
 1. My thermostat is called stuck open only if the plateau stays below its opening temperature past

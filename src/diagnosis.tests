@@ -1,4 +1,4 @@
-import ./engines { Engine, log_of }
+import ./engines { Dongle, Engine, log_of }
 
 const stuck = Engine { ambient: -8, rise: 70, time_constant: 300 }
 const sound = Engine { ambient: -8, rise: 220, time_constant: 1200, holds_at: 88.0 }
@@ -25,6 +25,56 @@ test "a sound engine is never called anything but healthy, whenever its log stop
   expect verdict is :healthy(_)
 }
 
+// Noise can delay a reading by a few samples, so these engines have that much time in hand.
+type BriskTimeConstant = Int where 500 <= it <= 1100
+type StartingWeather = Ambient where -40 <= it <= 40
+
+test "a sound engine is healthy through noise and stray readings, whenever its log stops" (
+  ambient: StartingWeather,
+  rise: SoundRise,
+  time_constant: BriskTimeConstant,
+  seconds: Seconds,
+  dongle: Dongle,
+) {
+  log = dongle.record(Engine { ambient, rise, time_constant, holds_at: 88.0 }.drive(seconds * 1s))
+  verdict = verdict_of(log) catch refusal {
+    expect match refusal {
+      :too_few_samples(_) | :never_warmed(_) | :ended_early(_, _) => seconds < 1200
+      // A stray first reading gives way to one up to 20 seconds later, and up to 18 °C warmer.
+      :warm_start(_) => log.glitch_count > 0 and ambient + 18 > 50
+      else => false
+    }
+
+    return
+  }
+
+  expect verdict is :healthy(_)
+}
+
+test "a sound engine isn't stuck open, however long the dongle was logging before it started" (
+  ambient: StartingWeather,
+  rise: SoundRise,
+  time_constant: SoundTimeConstant,
+  wait: Seconds,
+  seconds: Seconds,
+  dongle: Dongle,
+) {
+  engine = Engine { ambient, rise, time_constant, holds_at: 88.0, starts_at: wait }
+  log = dongle.record(engine.drive((wait + seconds / 4) * 1s))
+  verdict = verdict_of(log) catch _ { return }
+
+  // A few seconds' rise can be lost in the noise. That's the open question in NOTES.md.
+  is_barely_run = seconds / 4 < 30 and dongle.noise > 0
+  expect verdict is :healthy(_) | :opened_late(_) | :still_climbing
+    or (verdict is :stuck_open and is_barely_run)
+}
+
+test "noise in a long wait doesn't hide the start of a climb" {
+  engine = Engine { ambient: 0, rise: 297, time_constant: 500, starts_at: 1932 }
+  dongle = Dongle { noise: 1, strays: 4, has_ambient: false, seed: 0 }
+  expect verdict_of(dongle.record(engine.drive(1950s))) == :still_climbing
+}
+
 type LowPlateau = Int where 56 <= it <= 80
 type StuckTimeConstant = Int where 120 <= it <= 900
 
@@ -39,6 +89,20 @@ test "an engine that levels off low is flagged, even through noise" (
   })
 
   expect verdict_of(CoolantLog { ..log, samples: noisy }) == :stuck_open
+}
+
+type StuckPlateau = Int where 56 <= it <= 78
+
+test "a stuck engine is flagged, with its own plateau, through noise and stray readings" (
+  ambient: StartingWeather,
+  plateau: StuckPlateau,
+  time_constant: StuckTimeConstant,
+  dongle: Dongle,
+) {
+  engine = Engine { ambient, rise: plateau - ambient.to_int(:floor), time_constant }
+  found = diagnose(dongle.record(engine.drive(45m)), Settings {})
+  expect found.verdict == :stuck_open
+  expect found.plateau is some(level) and (level - ambient - Celsius(engine.rise)).abs() <= 1.5
 }
 
 test "the plateau is fitted if the thermostat never opens, and measured if it does" {

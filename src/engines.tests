@@ -1,12 +1,14 @@
 // Simulated engines, which step the heat balance and share nothing with the fitted formula.
+import random
 import ./coolant_log { CoolantLog, Sample }
-import ./units { Ambient, Reading }
+import ./units { Ambient, Celsius, Reading }
 
 pub data Engine {
   ambient: Ambient,
   rise: Int,              // how far above ambient it would level off
   time_constant: Int,     // in seconds
   holds_at: F64 = 215.0,  // where a working thermostat stops the rise
+  starts_at: Int = 0,     // in seconds from the first sample
 }
 
 // Logs whole degrees every five seconds, as a dongle does.
@@ -20,6 +22,7 @@ pub fn Engine.drive(self, time: Duration) -> CoolantLog {
       })
     }
 
+    if second < @starts_at { continue }
     degrees += (F64(@ambient) + F64(@rise) - degrees) / F64(@time_constant)
     degrees = min(degrees, @holds_at)
   }
@@ -40,4 +43,29 @@ pub fn log_of(readings: [Int]) -> CoolantLog {
       coolant: Reading(readings[i]),
     }),
   }
+}
+
+pub type Noise = Int where 0 <= it <= 2
+pub type Percent = Int where 0 <= it <= 30
+
+// A cheap dongle, whose readings are off by up to `noise` degrees, and are sometimes strays.
+pub data Dongle { noise: Noise, strays: Percent, has_ambient: Bool, seed: u16 }
+
+// Writes the log as CSV, and reads it back. At most two of any five readings are strays.
+pub fn Dongle.record(self, log: CoolantLog) -> CoolantLog {
+  var rng = random.new(@seed), strays = List<Bool>(), text = "time,coolant,ambient\n"
+  for sample in log.samples {
+    is_stray = rng.below(100) < @strays and strays.last_items(4).count(was => was) < 2
+    strays.push(is_stray)
+    coolant = if is_stray {
+      Celsius(if rng.chance(0.5) { -40 } else { 215 })
+    } else {
+      sample.coolant + Celsius(rng.between(-@noise, @noise))
+    }
+
+    ambient = if @has_ambient and log.ambient is some(air) { "{air}" } else { "" }
+    text.add("{sample.at.seconds()},{coolant},{ambient}\n")
+  }
+
+  coolant_log.parse(text)
 }

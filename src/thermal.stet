@@ -91,14 +91,21 @@ fn best_with_cooling(cooling: F64, samples: [Sample], ambient: F64) -> Trial {
 
 const max_surveyed = 500
 
-// Tries time constants from 16 times the log's length to a 1024th of it, on some of the samples.
+// How many time constants a log might cover. A negative number is for a climb that steepens, and
+// below -16 there would be too few digits left to tell the start from the heating.
+const surveyed_decays = [
+  -16.0, -8.0, -4.0, -2.0, -1.0, -0.5, 0.5, 1.0, 2.0, 4.0, 8.0, 16.0, 32.0, 64.0, 128.0, 256.0,
+  512.0, 1024.0,
+]
+
+// Returns the best of a straight line and those curves, going by some of the samples.
 fn surveyed_guess(samples: [Sample], ambient: F64) -> Vector {
   span = samples[samples.size - 1].at.float_seconds()
   stride = samples.size.ceil_div(max_surveyed)
   surveyed = List.filled_by(samples.size.ceil_div(stride), i => samples[i * stride])
-  var best = best_with_cooling(1.0 / 16.0 / span, surveyed, ambient)
-  for doublings in -3..=10 {
-    trial = best_with_cooling((2.0).powi(doublings) / span, surveyed, ambient)
+  var best = best_with_cooling(0.0, surveyed, ambient)
+  for decay in surveyed_decays {
+    trial = best_with_cooling(decay / span, surveyed, ambient)
     if trial.squared_error < best.squared_error { best = trial }
   }
 

@@ -58,7 +58,13 @@ fn least_error_at(cooling: F64, samples: [Sample]) -> F64 {
 fn error_of(found: Fit, samples: [Sample]) -> F64 {
   level = found.ambient + found.heating / found.cooling
   squares = samples.map(sample => {
-    curve = level + (found.start - level) * (-found.cooling * sample.at.float_seconds()).exp()
+    seconds = sample.at.float_seconds()
+    curve = if found.cooling.abs() < 1e-10 {
+      found.start + found.heating * seconds  // The level is too far off to subtract from.
+    } else {
+      level + (found.start - level) * (-found.cooling * seconds).exp()
+    }
+
     (curve - F64(sample.coolant)).powi(2)
   })
 
