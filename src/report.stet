@@ -23,7 +23,20 @@ table verdict_name(verdict: Verdict) -> Str {
   :overheating(_, _)                 => "OVERHEATING"
 }
 
+// The word that README.md gives each verdict, for the claims to hold `verdict_name` to.
+spec fn word_for(verdict: Verdict) -> Str {
+  match verdict {
+    :stuck_open => "STUCK OPEN"
+    :healthy(_) => "healthy"
+    :opened_late(_) | :still_climbing => "slow"
+    :fell_back(_, _) => "unsteady"
+    :overheating(_, _) => "OVERHEATING"
+  }
+}
+
 fn verdict_text(verdict: Verdict, opening: Celsius) -> Text {
+  claim result.starts_with("{word_for(verdict)}: ")
+
   why = match verdict {
     :healthy(opened) => "reached {opening} °C at {minutes(opened)}"
     :opened_late(opened) => "reached {opening} °C, but not until {minutes(opened)}"
@@ -91,7 +104,18 @@ fn cautions(found: Diagnosis, opening: Celsius) -> List<Text> {
 
 fn row(label: Str, value: Str) -> List<Text> { ["  {label}", value] }
 
-pub fn of_diagnosis(log: CoolantLog, found: Diagnosis, settings: Settings) -> Text {
+fn diagnosis_rows(log: CoolantLog, found: Diagnosis, settings: Settings) -> List<List<Text>> {
+  // The report shows this diagnosis's own ambient, plateau, expected time and verdict.
+  claim result.size >= 6
+  claim result[1][0] == "  Ambient" and result[1][1].starts_with("{found.ambient} °C, ")
+  claim result[3][0] == "  Plateau"
+    and result[3][1] == if found.plateau is some(level) { "{level} °C" } else { "not in sight" }
+  claim result[4][0] == "  Expected"
+    and result[4][1] == "{settings.opening} °C within {minutes(found.expected)}"
+  claim result[5][0] == "  Verdict"
+    and result[5][1] == verdict_text(found.verdict, settings.opening)
+  claim every i in 6..result.size { result[i][0] == "  Caution" }
+
   var rows: List<List<Text>> = [
     row("Samples", samples_text(log)),
     row("Ambient", "{found.ambient} °C, {source_text(found.ambient_source)}"),
@@ -101,7 +125,11 @@ pub fn of_diagnosis(log: CoolantLog, found: Diagnosis, settings: Settings) -> Te
     row("Verdict", verdict_text(found.verdict, settings.opening)),
   ]
   for caution in cautions(found, settings.opening) { rows.push(row("Caution", caution)) }
-  unicode.format_table(rows, [])
+  rows
+}
+
+pub fn of_diagnosis(log: CoolantLog, found: Diagnosis, settings: Settings) -> Text {
+  unicode.format_table(diagnosis_rows(log, found, settings), [])
 }
 
 pub fn of_refusal(refusal: Refusal, settings: Settings) -> Text {
@@ -114,6 +142,18 @@ pub fn no_verdict(reason: Str) -> Text { unicode.format_table([row("No verdict",
 pub data Outcome { name: Text, opening: Celsius, found: Diagnosis? }
 
 fn comparison_row(outcome: Outcome) -> List<Text> {
+  // A row has one fit's name, with that fit's own figures and the word for its verdict.
+  claim result.size == 6 and result[0] == outcome.name
+  claim if outcome.found is some(found) {
+    result[1] == "{found.ambient} °C"
+      and result[2] == "{outcome.opening} °C"
+      and result[3] == plateau_text(found.plateau)
+      and result[4] == minutes(found.expected)
+      and result[5] == word_for(found.verdict)
+  } else {
+    result[5] == "no verdict"
+  }
+
   found = outcome.found else return [outcome.name, "-", "-", "-", "-", "no verdict"]
   [
     outcome.name,
@@ -125,8 +165,16 @@ fn comparison_row(outcome: Outcome) -> List<Text> {
   ]
 }
 
-pub fn comparison(outcomes: [Outcome]) -> Text {
+fn comparison_rows(outcomes: [Outcome]) -> List<List<Text>> {
+  // Below the headings, each fit has a row, in order.
+  claim result.size == outcomes.size + 1
+  claim every i, outcome in outcomes { result[i + 1] == comparison_row(outcome) }
+
   var rows: List<List<Text>> = [["Log", "Ambient", "Opening", "Plateau", "Expected", "Verdict"]]
   for outcome in outcomes { rows.push(comparison_row(outcome)) }
-  unicode.format_table(rows, [:left, :right, :right, :right, :right])
+  rows
+}
+
+pub fn comparison(outcomes: [Outcome]) -> Text {
+  unicode.format_table(comparison_rows(outcomes), [:left, :right, :right, :right, :right])
 }

@@ -1,4 +1,5 @@
 import ./engines { Engine, log_of }
+import ./expected
 
 fn report_on(log: CoolantLog) -> Text {
   found = diagnosis.diagnose(log, Settings {}) catch refusal {
@@ -46,4 +47,70 @@ test "no verdict comes with its reason" {
   samples = stuck.drive(25m).samples.filter(sample => not (100s < sample.at < 145s))
   expect report_on(CoolantLog { samples })
     == "  No verdict  a gap of 45s at 1:40 is longer than the limit of 30s\n"
+}
+
+// The report's verdict, or its reason for none, without the label.
+fn conclusion(readings: [Int], settings: Settings, ambient: units.Reading? = none) -> Text {
+  log = CoolantLog { ..log_of(readings), ambient }
+  found = diagnosis.diagnose(log, settings) catch refusal {
+    return of_refusal(refusal, settings).trim().trim_prefix("No verdict").trim()
+  }
+
+  lines = of_diagnosis(log, found, settings).lines().map(line => Text(line.trim()))
+  verdicts = lines.filter_map(line => Text(try line.strip_prefix("Verdict")?.trim()))
+  expect verdicts.size == 1
+  verdicts[0]
+}
+
+// At this ambient and opening temperature, the expected time is 4:50.
+const custom = Settings { ambient: 54.9, opening: 90, min_samples: 5, max_gap: 15s }
+
+test "each verdict's line has its own word and figures, up to the edges of its rule" {
+  expect expected.warm_up_time(54.9, 90) == 290s
+  climb = List.filled_by(29, i => 3 * i)
+  expect conclusion(climb + [90, 80], custom) == "healthy: reached 90.0 °C at 4:50"
+  expect conclusion(climb + [89, 90, 80], custom) == "slow: reached 90.0 °C, but not until 5:00"
+  expect conclusion(climb + [87, 89], custom)
+    == "slow: still climbing toward 90.0 °C when the log ends"
+  expect conclusion(climb + [90, 79, 78, 91], custom)
+    == "unsteady: reached 90.0 °C at 4:50, then fell to 78.0 °C"
+  expect conclusion(climb + [89, 90, 79], custom)
+    == "unsteady: reached 90.0 °C at 5:00, then fell to 79.0 °C"
+  expect conclusion(climb + [90, 116, 118, 70], custom)
+    == "OVERHEATING: passed 115.0 °C at 5:00, and peaked at 118.0 °C"
+  expect conclusion([20, 50, 65, 72] + List.filled(27, 80), custom)
+    == "STUCK OPEN: stayed below 90.0 °C past the expected time"
+}
+
+test "each reason for no verdict has its own figures" {
+  expect conclusion([1, 2, 3, 4], custom) == "too few samples (4, and it takes 5)"
+  expect conclusion([1, 2, 3, 4, 5], Settings { ..custom, max_gap: 9.5s })
+    == "a gap of 10s at 0:00 is longer than the limit of 9.5s"
+  expect conclusion([51, 60, 70, 80, 90], custom) == "not a cold start (it begins at 51.0 °C)"
+  expect conclusion([4, 8, 13, 9, 7], custom)
+    == "the coolant only got to 13.0 °C, so was the engine running?"
+  expect conclusion([4, 8, 14, 9, 7], Settings { ..custom, ambient: none }, ambient: 60.1)
+    == "the log's ambient of 60.1 °C can't be right"
+  expect conclusion([4, 8, 14, 9, 7], custom)
+    == "the log ends at 0:40, and has to go past the expected 4:50"
+}
+
+test "a report says where its ambient came from" {
+  log = stuck.drive(25m)
+  given = Settings { ambient: 3 }
+  expect of_diagnosis(log, diagnosis.diagnose(log, given), given)
+    .contains("3.0 °C, as you set it\n")
+  expect report_on(CoolantLog { ..log, ambient: 2 }).contains("2.0 °C, from the log\n")
+  expect report_on(CoolantLog { ..log, ambient: none })
+    .contains("-8.0 °C, assumed from the first reading\n")
+}
+
+test "the limits on cautions are exact" {
+  found = diagnosis.diagnose(stuck.drive(25m), Settings {})
+  expect cautions(Diagnosis { ..found, plateau: 79 }, 82).size == 1
+  expect cautions(Diagnosis { ..found, plateau: 78.9 }, 82).is_empty()
+  expect cautions(Diagnosis { ..found, plateau: 82, verdict: :healthy(5m) }, 82).is_empty()
+  rms_error = each(3.0, 3.001)
+  expect cautions(Diagnosis { ..found, fit: thermal.Fit { ..found.fit, rms_error } }, 82).size
+    == if rms_error == 3.0 { 0 } else { 1 }
 }
