@@ -27,10 +27,55 @@ fn with_value(settings: Settings, key: Key, value: Str) -> Settings? {
 
 fn degrees(value: Str) -> Celsius? { units.celsius(try value.to_float()) }
 
+// What follows `key=` in the last of the words that's for this key.
+spec fn last_value(words: [Text], key: [u8]) -> [u8]? {
+  word = words.last() else return none
+  (name, value) = word.cut('=')
+  if name == key { value } else { last_value(words[..words.size - 1], key) }
+}
+
+spec fn spells_degrees(value: [u8], level: Celsius) -> Bool {
+  value.to_float() is some(number) and Celsius.from_float(number, :half_even) == level
+}
+
+// Whether each setting in `now` is the last that the words give it, or else is as it `was`.
+pub spec fn is_as_typed(now: Settings, was: Settings, words: [Text]) -> Bool {
+  has_ambient = match last_value(words, "ambient") {
+    none => now.ambient == was.ambient
+    some(value) => if now.ambient is some(given) {
+      spells_degrees(value, given)
+    } else {
+      value == "auto"
+    }
+  }
+
+  has_opening = match last_value(words, "opening") {
+    none => now.opening == was.opening
+    some(value) => spells_degrees(value, now.opening)
+  }
+
+  has_gap = match last_value(words, "gap") {
+    none => now.max_gap == was.max_gap
+    some(value) => (value.strip_suffix("s") else value).to_float() is some(seconds)
+      and Duration.from_float_seconds(seconds) == now.max_gap
+  }
+
+  has_samples = match last_value(words, "samples") {
+    none => now.min_samples == was.min_samples
+    some(value) => value.to_int() == now.min_samples
+  }
+
+  has_ambient and has_opening and has_gap and has_samples
+}
+
 // Applies words of the form key=value in order, so the last one for a key wins.
 pub fn applied(settings: Settings, words: [Text]) -> Settings {
+  claim if succeeds { is_as_typed(result, settings, words) }
+
   var changed = settings
-  for word in words {
+  for at, word in words {
+    invariant is_as_typed(changed, settings, words[..at])
+
     (name, value) = word.cut('=')
     key = Key.from_name(name)
       else fail Mistake { message: "there's no setting \"{name}\" (try help)" }
