@@ -1,4 +1,5 @@
 // What can be typed at the prompt.
+part proofs/command
 
 pub type Command =
   | nothing
@@ -31,8 +32,61 @@ pub const help = """
 
   """
 
-pub fn parse(line: Str) -> Command {
-  words = line.words().map(word => Text(word))
+pub spec fn is_word(word: [u8]) -> Bool {
+  word.size > 0 and every byte in word { byte is not ' ' | '\t' | '\n' | '\r' | 0x0c }
+}
+
+// Words that are written out with spaces between them are read back as the same words.
+pub proof fn words_read_back(words: [Text]) {
+  require every word in words { is_word(word) }
+  decreases words.size
+
+  claim words.join(" ").word_list() == words
+
+  if words.size > 0 { first_word_splits_off(words[0], words[1..].join(" ")) }
+  if words.size > 1 {
+    words_read_back(words[1..])
+    prove words.join(" ") == words[0] + " " + words[1..].join(" ")
+  }
+}
+
+pub fn words_of(line: Str) -> List<Text> {
+  claim result == line.word_list()
+  claim every word in result { is_word(word) }
+
+  proof words_are_words(line)
+  line.words().map(word => Text(word))
+}
+
+pub spec fn settings_in(words: [Text]) -> [Text] { words.filter(word => word.has('=')) }
+
+pub spec fn others_in(words: [Text]) -> [Text] { words.filter(word => not word.has('=')) }
+
+pub spec fn fragment_in(words: [Text]) -> [Text] {
+  others_in(if words.size > 0 and words[0] == "fit" { words[1..] } else { words })
+}
+
+// A line asks for a fit if it has a fragment, and isn't another command.
+pub spec fn asks_for_fit(words: [Text]) -> Bool {
+  words.size > 0
+    and fragment_in(words).size > 0
+    and words[0] is not "list" | "set"
+    and (words.size > 1 or words[0] is not "compare" | "history" | "help" | "quit" | "exit")
+}
+
+pub fn parse(line: Str) -> Command { parse_words(words_of(line)) }
+
+pub fn parse_words(words: [Text]) -> Command {
+  claim (succeeds and result is :fit(_, _)) == asks_for_fit(words)
+  claim if succeeds and result is :fit(fragment, settings) {
+    fragment == fragment_in(words).join(" ") and settings == settings_in(words)
+  }
+
+  claim if succeeds and result is :set(settings) { words[0] == "set" and settings == words[1..] }
+  claim if succeeds and result is :list(fragment) {
+    words[0] == "list" and fragment == words[1..].join(" ")
+  }
+
   match words {
     [] => :nothing
     ["compare"] => :compare
@@ -49,9 +103,9 @@ pub fn parse(line: Str) -> Command {
 pub fn is_setting(word: Str) -> Bool { word.has('=') }
 
 fn parse_fit(words: [Text]) -> Command {
-  fragment = words.filter(word => not is_setting(word)).join(" ")
+  fragment = words.filter(word => not is_setting(word))
   if fragment.is_empty() { fail Mistake { message: "type part of a log's name" } }
-  :fit(fragment, words.filter(word => is_setting(word)))
+  :fit(fragment.join(" "), words.filter(word => is_setting(word)))
 }
 
 expect parse(" \t") == :nothing
