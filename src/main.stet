@@ -13,12 +13,26 @@ data Options { logs: cli.File? }
 
 Options is cli.Cli { logs as "FOLDER" }
 
+// No log is ever changed.
+claim never uses files except [files.read]
+claim never uses programs
+
+fn print_answer(text: Str) {
+  claim if succeeds { io.printed() == text }
+
+  io.with_stdout(add => add(text))
+}
+
 fn complain(exit_code: u8, message: Str) -> u8 {
   io.report(exit_code, "warmup: {system.unquoted_line(message)}")
 }
 
 // Returns 1 if a line of a script couldn't be carried out.
 fn converse(logs: Path) -> u8 {
+  // The session is given each line as it was typed, and what's printed is its answer to that line.
+  claim before Session.run(_, line) { last keyboard.read_line(_) returned typed and typed == line }
+  claim before print_answer(text) { last Session.run(_, _) returned answer and answer == text }
+
   var state = Session(logs), exit_code: u8 = 0
   if keyboard.is_interactive() {
     Console.print("Type part of a log's name, or list, or help.")
@@ -31,7 +45,7 @@ fn converse(logs: Path) -> u8 {
     }
 
     text = answer else break
-    io.with_stdout(add => add(text))
+    print_answer(text)
   }
 
   if keyboard.is_interactive() { 0 } else { exit_code }

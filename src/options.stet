@@ -29,6 +29,10 @@ fn degrees(value: Str) -> Celsius? { units.celsius(try value.to_float()) }
 
 // What follows `key=` in the last of the words that's for this key.
 spec fn last_value(words: [Text], key: [u8]) -> [u8]? {
+  claim if result is some(value) {
+    any word in words { value.size <= word.size }
+  }
+
   word = words.last() else return none
   (name, value) = word.cut('=')
   if name == key { value } else { last_value(words[..words.size - 1], key) }
