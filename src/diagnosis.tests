@@ -166,3 +166,8 @@ test "an engine that starts late, and is climbing fast when its log ends, isn't 
   found = diagnose(CoolantLog { samples }, Settings {})
   expect found.plateau is none and found.verdict == :still_climbing
 }
+
+test "nor is one whose log is too long for every sample to be surveyed" {
+  engine = Engine { ambient: 5, rise: 250, time_constant: 1200, starts_at: each(3000, 20_000) }
+  expect verdict_of(engine.drive((engine.starts_at + each(60, 120, 300)) * 1s)) == :still_climbing
+}

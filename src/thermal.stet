@@ -98,8 +98,9 @@ const surveyed_decays = [
   512.0, 1024.0,
 ]
 
-// Returns the best of a straight line and those curves, going by some of the samples.
-fn surveyed_guess(samples: [Sample], ambient: F64) -> Vector {
+// Returns the best of a straight line and those curves, if it's better than `found`. It goes by
+// just some of a long log's samples, so that the survey takes next to no time.
+fn better_guess(found: Vector, samples: [Sample], ambient: F64) -> Vector? {
   span = samples[samples.size - 1].at.float_seconds()
   stride = samples.size.ceil_div(max_surveyed)
   surveyed = List.filled_by(samples.size.ceil_div(stride), i => samples[i * stride])
@@ -109,7 +110,11 @@ fn surveyed_guess(samples: [Sample], ambient: F64) -> Vector {
     if trial.squared_error < best.squared_error { best = trial }
   }
 
-  best.guess
+  if best.squared_error < evaluate(found, surveyed, ambient).squared_error {
+    best.guess
+  } else {
+    none
+  }
 }
 
 const max_steps = 200
@@ -155,8 +160,10 @@ pub fn fit(samples: [Sample], ambient: Ambient) -> Fit {
 
   // If the engine started late, that can settle on a sudden step to a low plateau, which would pass
   // for a stuck thermostat. So it has to beat the best of a wide range of curves too.
-  rival = evaluate(surveyed_guess(samples, air), samples, air)
-  if rival.squared_error < best.squared_error { best = refine(rival.guess, samples, air) }
+  if better_guess(best.guess, samples, air) is some(guess) {
+    rival = refine(guess, samples, air)
+    if rival.squared_error < best.squared_error { best = rival }
+  }
 
   [start, heating, cooling] = best.guess
   rms_error = (best.squared_error / F64(samples.size)).sqrt()
