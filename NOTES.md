@@ -20,7 +20,8 @@
 ## Other rules
 - Logs are the folder's .csv files, without hidden files or subfolders.
 - A fragment is matched against the whole file name. Case and spaces don't count, but accents do.
-  A whole name wins, with or without .csv, and a tie goes to the name that sorts last.
+  A whole name wins, with or without .csv, and most of all if its case and spaces are as typed. A
+  tie goes to the name that sorts last.
 - A column is found by a word in its heading: time, timestamp, seconds or elapsed; coolant or ect;
   ambient or outside. A log in which two columns fit the same role gets no verdict.
 - A heading that names both Fahrenheit and Celsius is in Fahrenheit.
@@ -37,6 +38,7 @@
 - Times count from the first sample. A gap of exactly the limit is allowed.
 - The ambient is the user's setting, or else the median of the log's column, or else the first
   reading. If it's above 60 °C there's no verdict.
+- The median of an even number of readings is the lower of the middle two.
 - The expected time is that of a deliberately slow healthy engine, with a time constant of 25
   minutes, that would level off 200 °C above ambient if its thermostat never opened.
 - The expected time depends only on the ambient and the opening temperature, so a start in a warm

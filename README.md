@@ -58,21 +58,51 @@ a long gap, or isn't of a cold start, however hot it gets. The expected time is 
 healthy engine, and not of your make of car, so treat a verdict as a reason to look.
 
 ## What's proved, and what's tested
-Proved, for the samples as they are after reading and the repair of stray readings:
-- A verdict is STUCK OPEN exactly when the estimated plateau and every reading are below the opening
-  temperature, and the log goes past the expected time. It's healthy only if a reading reached that
-  temperature in time, and no reading is above 115.0 °C or, from the time that the verdict gives,
-  more than 10 °C below opening.
+**Reading a log.** Picking the numbers out of the CSV is only tested, and so is that every spelling
+of Fahrenheit gives the same report. From those numbers on, it's proved that:
+- The repair never adds, drops or moves a sample. It replaces a reading exactly when it's too far
+  from the median of the five nearest, and counts those. Which of several equal readings it
+  measures the time from is only tested.
+- A log that moves by at most 0.5 °C a second isn't altered.
+- The ambient is your setting, or else the median of the log's column, or else the first reading.
+
+**The verdict.** Proved, for the readings after repair:
+- A log with too few samples, or else with a gap over the limit, gets no verdict and that reason.
+  The gap that it names is the first such, between two neighboring samples. Each other reason is
+  given exactly when it's the first to apply, and a log with none gets a verdict.
+- A verdict is STUCK OPEN exactly when the plateau and every reading are below the opening
+  temperature, and the log goes past the expected time.
 - If a log gets a verdict, it's OVERHEATING exactly when a reading is above 115.0 °C. That verdict
   has the time of the first such reading, and the log's highest reading.
+- Otherwise it's healthy, slow or unsteady as the table above says, with the time of the first
+  reading at the opening temperature. "Still climbing" means that no plateau was found below it.
+- The plateau is where the model that's fitted to this log levels off, provided that the log covers
+  a time constant. If the coolant reached the opening temperature, it's the median reading from
+  there on.
 - For the same opening temperature, a colder ambient never gives a shorter expected time.
-- A log with too few samples, or else with a gap over the limit, gets no verdict and that reason.
-  No other log gets those reasons. The repair never adds, drops or moves a sample.
-- The logs that match a fragment are exactly those whose names have its letters in order, once both
-  are put in lower case and lose their spaces.
 
-Only tested: reading the CSV, that every spelling of Fahrenheit gives the same report, which readings
-are repaired, finding the ambient, the fit and its plateau (against simulated engines, and no real
-ones), the other verdicts and reasons, the ranking of matches, the commands and the printed words.
+That the fitted model is a good one is only tested, and so is the expected time's formula. The fit is
+compared with plain regression, and tried on simulated engines with noise, stray readings and late
+starts. No real log has been tried.
 
-Enforced at run time: the program can't write files or use the network.
+**Choosing a log.** Proved: the logs that match a fragment are exactly those whose names have its
+letters in order, apart from case and spaces, and a file name that's typed exactly comes first. The
+log that's diagnosed and those on the "Also matched" line all match. Case is as Unicode's tables have
+it. The rest of the ranking, and which files count as logs, are only tested.
+
+**Commands.** Proved:
+- A report is made from the file that it names, with the session's settings and then those on its
+  line. The last value that you type for a setting is the one that's used, and only a `set` with no
+  mistake in it changes the session's.
+- `!!` and `!N` rerun that line. A fit keeps its settings, with any new ones after them, and keeps
+  its fragment unless you give another.
+- `compare` has a row for each fit, in order, with the name, figures and verdict that it had then.
+- A report's cells have that diagnosis's ambient, plateau and expected time, and the word that the
+  table above gives its verdict.
+
+Only tested: that every valid setting is accepted, that every answer gets printed, the rest of the
+wording, the cautions, how times and tables are laid out, what `list` and `history` print, opening a
+file by its name, the exit codes and line editing. Whole sessions are compared with a plain model.
+
+**Your files.** The compiler checks that the program only reads files and starts no other program.
+It's also enforced at run time that it can't write files or use the network.
