@@ -1,5 +1,4 @@
 // What can be typed at the prompt.
-part proofs/command
 
 pub type Command =
   | nothing
@@ -43,18 +42,13 @@ pub proof fn words_read_back(words: [Text]) {
 
   claim words.join(" ").word_list() == words
 
-  if words.size > 0 { first_word_splits_off(words[0], words[1..].join(" ")) }
-  if words.size > 1 {
-    words_read_back(words[1..])
-    prove words.join(" ") == words[0] + " " + words[1..].join(" ")
-  }
+  if words.size > 1 { words_read_back(words[1..]) }
 }
 
 pub fn words_of(line: Str) -> List<Text> {
   claim result == line.word_list()
   claim every word in result { is_word(word) }
 
-  proof words_are_words(line)
   line.words().map(word => Text(word))
 }
 

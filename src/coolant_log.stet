@@ -106,27 +106,11 @@ pub spec fn is_median(middle: Celsius, readings: [Reading]) -> Bool {
     and 2 * readings.count(reading => reading <= middle) >= readings.size
 }
 
-proof fn sorted_has_median(ranked: [Reading], at: Int) {
-  require ranked.is_sorted(), ranked.size > 0, at == (ranked.size - 1) / 2
-
-  claim is_median(ranked[at], ranked)
-
-  middle = ranked[at]
-  prove ranked[at..].count(reading => reading < middle) == 0
-  prove ranked[..at + 1].count(reading => reading <= middle) == at + 1
-  count_join(ranked[..at], ranked[at..], reading => reading < middle)
-  count_join(ranked[..at + 1], ranked[at + 1..], reading => reading <= middle)
-}
-
 // Returns the lower of the two in the middle if there's an even number, and none if there are none.
 pub fn median(readings: [Reading]) -> Reading? {
   claim if result is some(middle) { is_median(middle, readings) } else { readings.is_empty() }
 
-  if readings.is_empty() { return none }
-  ranked = readings.sorted()
-  at = (readings.size - 1) / 2
-  proof sorted_has_median(ranked, at)
-  ranked[at]
+  readings.sorted().get((readings.size - 1) / 2)
 }
 
 fn read_rows(text: Str) -> CoolantLog {

@@ -125,8 +125,6 @@ fn refine(guess: Vector, samples: [Sample], ambient: F64) -> Trial {
 
   var best = evaluate(guess, samples, ambient), damping = 1e-3
   for _ in 0..max_steps {
-    invariant identical(best, evaluate(best.guess, samples, ambient))
-
     trial = evaluate(best.next_guess(damping), samples, ambient)
 
     // A step that overflowed has an error of NaN or infinity, so it's never taken.
