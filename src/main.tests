@@ -384,6 +384,123 @@ test "a log that boils still gets no verdict if it's thin or starts warm" with s
   })
 }
 
+fn write_drive(name: Str, ambient: Int, readings: [Int]) {
+  write_log(name, "time_s,coolant_c,ambient_c", readings.map(reading => "{reading},{ambient}"))
+}
+
+const stuck_open = "  Verdict   STUCK OPEN: stayed below 82.0 °C past the expected time"
+const still_climbing = "  Verdict   slow: still climbing toward 82.0 °C when the log ends"
+
+const poor_fit =
+  "  Caution   the model fits poorly, so try a steadier drive with the engine on throughout"
+
+test "coolant that warms in town and falls on the motorway is stuck open" with scenarios {
+  with_logs(() => {
+    write_drive("motorway", 0, [
+      35, 39, 43, 46, 49, 51, 53, 55, 57, 59, 60, 61, 62, 63, 64, 65, 65, 66, 66, 67, 67, 67, 68,
+      68, 68, 68, 69, 69, 69, 69, 69, 65, 61, 58, 56, 54, 52, 50, 49, 48, 47, 46, 46, 45, 45, 44,
+      44, 44, 43, 43, 43, 43, 43, 43, 42, 42, 42, 42, 42, 42, 42,
+    ])
+    expect answer("motorway\ncompare").lines() == [
+      "motorway.csv",
+      "  Samples   61 over 30:00",
+      "  Ambient   0.0 °C, from the log",
+      "  Model     heating -7.7 °C/min, no cooling seen, RMS error 8.1 °C",
+      "  Plateau   45.0 °C",
+      "  Expected  82.0 °C within 13:11",
+      stuck_open,
+      poor_fit,
+      "Log           Ambient  Opening  Plateau  Expected  Verdict",
+      "motorway.csv   0.0 °C  82.0 °C  45.0 °C     13:11  STUCK OPEN",
+    ]
+  })
+}
+
+test "coolant that sits at 79 °C for ten minutes is stuck open, and a close call" with scenarios {
+  with_logs(() => {
+    climb = [
+      4, 12, 19, 24, 29, 33, 36, 39, 41, 43, 45, 46, 47, 48, 49, 50, 50, 51, 51, 51, 52, 52, 52, 52,
+      52, 56, 59, 61, 63, 65, 67, 68, 70, 71, 72, 73, 74, 74, 75, 75, 76, 76, 77, 77, 77, 78, 78,
+      78, 78, 78, 78,
+    ]
+    write_drive("level", 4, climb + List.filled(22, 79))
+    expect answer("level").lines() == [
+      "level.csv",
+      "  Samples   73 over 36:00",
+      "  Ambient   4.0 °C, from the log",
+      "  Model     heating 7.6 °C/min, time constant 10.4 min, RMS error 3.3 °C",
+      "  Plateau   79.0 °C",
+      "  Expected  82.0 °C within 12:21",
+      stuck_open,
+      "  Caution   it's a close call, so check the thermostat's rating",
+      poor_fit,
+    ]
+  })
+}
+
+test "exactly 180 seconds at the highest reading is still climbing, and 181 isn't" with scenarios {
+  with_logs(() => {
+    write_drive("level", 10, List.filled_by(37, i => min(10 + 2 * i, 70)))
+    level = read_file("logs/level.csv") else panic("it was just written")
+    write_file("logs/over.csv", "{level}1081,70,10\n")
+    expect answer("level\nover").lines() == [
+      "level.csv",
+      "  Samples   37 over 18:00",
+      "  Ambient   10.0 °C, from the log",
+      "  Model     heating 4.9 °C/min, time constant 29.5 min, RMS error 1.7 °C",
+      "  Plateau   not in sight",
+      "  Expected  82.0 °C within 11:09",
+      still_climbing,
+      "over.csv",
+      "  Samples   38 over 18:01",
+      "  Ambient   10.0 °C, from the log",
+      "  Model     heating 5.0 °C/min, time constant 26.1 min, RMS error 1.8 °C",
+      "  Plateau   70.0 °C",
+      "  Expected  82.0 °C within 11:09",
+      stuck_open,
+    ]
+  })
+}
+
+test "an early stray that's repaired isn't the highest reading" with scenarios {
+  with_logs(() => {
+    write_drive("stray", 10, List.filled_by(31, i => if i == 5 { 80 } else { 10 + 2 * i }))
+    expect answer("stray").lines() == [
+      "stray.csv",
+      "  Samples   31 over 15:00, with 1 glitch repaired",
+      "  Ambient   10.0 °C, from the log",
+      "  Model     heating 4.0 °C/min, no cooling seen, RMS error 0.3 °C",
+      "  Plateau   not in sight",
+      "  Expected  82.0 °C within 11:09",
+      still_climbing,
+    ]
+  })
+}
+
+test "an early peak changes neither a low fitted plateau nor a reason for no verdict"
+    with scenarios {
+  with_logs(() => {
+    write_drive("fall", 0, [
+      0, 8, 15, 21, 27, 32, 36, 40, 43, 46, 49, 51, 53, 55, 56, 58, 59, 60, 61, 62, 62, 63, 64, 64,
+      65, 65, 65, 66, 66, 66, 66, 64, 62, 60, 59, 58, 57, 56, 55, 54, 54, 53, 53, 52, 52, 52, 51,
+      51, 51, 51, 51,
+    ])
+    write_drive("short", 0, [0, 19, 32, 40, 45, 49, 51, 52, 53, 54, 54] + List.filled(14, 55))
+    expect answer("fall\nshort").lines() == [
+      "fall.csv",
+      "  Samples   51 over 25:00",
+      "  Ambient   0.0 °C, from the log",
+      "  Model     heating 22.4 °C/min, time constant 2.6 min, RMS error 4.9 °C",
+      "  Plateau   58.9 °C",
+      "  Expected  82.0 °C within 13:11",
+      stuck_open,
+      poor_fit,
+      "short.csv",
+      "  No verdict  the log ends at 12:00, and has to go past the expected 13:11",
+    ]
+  })
+}
+
 test "a mistake is reported, and the next line still runs" with scenarios {
   with_logs(() => {
     expect run_command("logs", input: "zzz\nlist mild\n") == CommandResult {
