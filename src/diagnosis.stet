@@ -221,6 +221,15 @@ pub fn diagnose(log: CoolantLog, settings: Settings) -> Diagnosis {
     }
   }
 
+  // Whatever the fit says, nobody is told that the coolant is still climbing unless it has gone
+  // higher than every reading from before the last three minutes.
+  claim if succeeds and result.verdict is :still_climbing {
+    every sample in log.samples {
+      log.samples[log.samples.size - 1].at - sample.at <= 180s
+        or any higher in log.samples { higher.coolant > sample.coolant }
+    }
+  }
+
   // It's overheating exactly when a reading is above 115 °C.
   claim if succeeds {
     (result.verdict is :overheating(_, _)) == (any sample in log.samples { sample.coolant > 115 })
