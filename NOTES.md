@@ -16,6 +16,8 @@
    Fahrenheit.
 7. If my log gets a verdict, it's OVERHEATING exactly when a reading, after repair, is above
    115.0 °C.
+8. I'm never told that the coolant is still climbing if its highest reading, after repair, first came
+   more than three minutes before the log's end.
 
 ## Other rules
 - Logs are the folder's .csv files, without hidden files or subfolders.
@@ -47,7 +49,9 @@
   time without having reached the opening temperature.
 - If the coolant reaches the opening temperature, the model is fitted up to there, and the plateau is
   the median reading from there on. Otherwise the plateau is the model's, provided that the log
-  covers at least one time constant.
+  covers at least one time constant, unless README.md's three-minute rule replaces it.
+- The three-minute rule never replaces a model's plateau that's below the opening temperature, or a
+  reason for no verdict. It leaves the Model line and the poor-fit caution as they are.
 - Only the samples' coolant readings count toward OVERHEATING, as they are after rounding. So an
   ambient cell doesn't, and nor does 115.04 °C.
 - A report has a caution if a stuck-open plateau is within 3 °C of opening, or the fit's RMS error is

@@ -53,9 +53,16 @@ every report.
 | unsteady | reached it, and then fell more than 10 °C below it |
 | OVERHEATING | went above 115.0 °C, once stray readings are repaired. This takes the place of healthy, slow and unsteady, whatever the opening temperature |
 
-Any other log gets no verdict, and a reason. So does one that can't be read, has too few samples or
-a long gap, or isn't of a cold start, however hot it gets. The expected time is that of a slow but
-healthy engine, and not of your make of car, so treat a verdict as a reason to look.
+**The three-minute rule.** The coolant is still climbing only if its highest reading, after repair,
+first comes at most 180 seconds before the last sample. If it came earlier, a log that would have
+been called still climbing is STUCK OPEN, and its plateau is the median reading from that one on,
+that one included. The rule has its limits: a fall in the last three minutes can go unnoticed, and
+noise can hide a very slow climb.
+
+A log that fits no row of the table gets no verdict, and a reason. So does one that can't be read,
+has too few samples or a long gap, or isn't of a cold start, however hot it gets. The expected time
+is that of a slow but healthy engine, and not of your make of car, so treat a verdict as a reason to
+look.
 
 ## What's proved, and what's tested
 **Reading a log.** Picking the numbers out of the CSV is only tested, and so is that every spelling
@@ -75,10 +82,12 @@ of Fahrenheit gives the same report. From those numbers on, it's proved that:
 - If a log gets a verdict, it's OVERHEATING exactly when a reading is above 115.0 °C. That verdict
   has the time of the first such reading, and the log's highest reading.
 - Otherwise it's healthy, slow or unsteady as the table above says, with the time of the first
-  reading at the opening temperature. "Still climbing" means that no plateau was found below it.
+  reading at the opening temperature. "Still climbing" means that no plateau was found below it,
+  and that the highest reading first came in the last 180 seconds.
 - The plateau is where the model that's fitted to this log levels off, provided that the log covers
   a time constant. If the coolant reached the opening temperature, it's the median reading from
-  there on.
+  there on. If it didn't, the model has no plateau below it, and the highest reading first came over
+  180 seconds before the end, it's the median from that reading on, and the verdict is STUCK OPEN.
 - For the same opening temperature, a colder ambient never gives a shorter expected time.
 
 That the fitted model is a good one is only tested, and so is the expected time's formula. The fit is

@@ -20,6 +20,9 @@ const least_warming: Celsius = 10
 // A working thermostat lets the coolant dip a little as it opens.
 const normal_dip: Celsius = 10
 
+// Coolant that goes longer than this without a new highest reading has stopped climbing.
+const longest_pause = 180s
+
 // This is above any opening temperature, so an engine that overheats has reached that too.
 pub const hottest_normal: Celsius = 115
 
@@ -81,6 +84,21 @@ spec fn stays_at_least(samples: [Sample], level: Celsius, from: Duration) -> Boo
   every sample in samples { sample.at < from or sample.coolant >= level }
 }
 
+// Whether the highest reading first comes at this index.
+spec fn first_peaks_at(samples: [Sample], index: Int) -> Bool {
+  require 0 <= index < samples.size
+
+  is_peak(samples[index].coolant, samples)
+    and every i in 0..index { samples[i].coolant < samples[index].coolant }
+}
+
+spec fn is_median_from(plateau: Celsius?, samples: [Sample], index: Int) -> Bool {
+  require 0 <= index < samples.size
+
+  plateau is some(level)
+    and coolant_log.is_median(level, samples[index..].map(sample => sample.coolant))
+}
+
 fn check_sampling(samples: [Sample], settings: Settings) {
   if samples.size < settings.min_samples { fail Refusal.too_few_samples(samples.size) }
   for i in 1..samples.size {
@@ -111,6 +129,24 @@ fn fitted_plateau(fit: thermal.Fit, end: Duration) -> Celsius? {
 
 fn measured_plateau(held: [Sample]) -> Celsius? {
   coolant_log.median(held.map(sample => sample.coolant))
+}
+
+fn find_first_peak(samples: [Sample]) -> Int {
+  claim 0 <= result < samples.size and first_peaks_at(samples, result)
+
+  samples.find_max_by(sample => sample.coolant) else panic("there's a first sample")
+}
+
+// Returns the plateau of a log that never reached the opening temperature. One curve can't follow a
+// change of load, so it may see no low plateau in coolant that stopped climbing long ago.
+fn unopened_plateau(samples: [Sample], fit: thermal.Fit, opening: Opening) -> Celsius? {
+  end = samples[samples.size - 1].at
+  fitted = fitted_plateau(fit, end)
+  if fitted is some(level) and level < opening { return fitted }
+
+  first_peak = find_first_peak(samples)
+  if end - samples[first_peak].at <= longest_pause { return fitted }
+  measured_plateau(samples[first_peak..])
 }
 
 // Judges a log from its first sample at the opening temperature onward.
@@ -264,24 +300,34 @@ pub fn diagnose(log: CoolantLog, settings: Settings) -> Diagnosis {
 
   // If the coolant never reaches the opening temperature, the model is fitted to the whole log, and
   // the plateau is where its heating and cooling balance. There's none before one time constant.
+  // But if that gives no plateau below opening, and the highest reading first came over three
+  // minutes before the end, the plateau is the median reading from there on.
   claim if succeeds and not reaches(log.samples, settings.opening) {
     model = result.fit
-    seconds = log.samples[log.samples.size - 1].at.float_seconds()
-    identical(model, thermal.fit(log.samples, result.ambient))
-      and result.plateau
-        == if model.cooling * seconds >= 1.0 {
-          Celsius.from_float(F64(result.ambient) + model.heating / model.cooling, :half_even)
+    end = log.samples[log.samples.size - 1].at
+    balance = if model.cooling * end.float_seconds() >= 1.0 {
+      Celsius.from_float(F64(result.ambient) + model.heating / model.cooling, :half_even)
+    } else {
+      none
+    }
+
+    is_low = balance is some(level) and level < settings.opening
+    identical(model, thermal.fit(log.samples, result.ambient)) and any peak in 0..log.samples.size {
+      first_peaks_at(log.samples, peak)
+        and if is_low or end - log.samples[peak].at <= 180s {
+          result.plateau == balance
         } else {
-          none
+          result.verdict is :stuck_open and is_median_from(result.plateau, log.samples, peak)
         }
+    }
   }
 
-  // Otherwise it's fitted up to there, and the plateau is the median reading from there on.
+  // If it does reach it, the model is fitted up to there, and the plateau is the median reading
+  // from there on.
   claim if succeeds
       and log.samples.find_where(sample => sample.coolant >= settings.opening) is some(first) {
     identical(result.fit, thermal.fit(log.samples[..first + 1], result.ambient))
-      and result.plateau is some(level)
-      and coolant_log.is_median(level, log.samples[first..].map(sample => sample.coolant))
+      and is_median_from(result.plateau, log.samples, first)
   }
 
   samples = log.samples
@@ -295,7 +341,10 @@ pub fn diagnose(log: CoolantLog, settings: Settings) -> Diagnosis {
   last = opened else samples.size - 1
   fit = thermal.fit(samples[..last + 1], ambient)
   (plateau, verdict) = if opened is none {
-    level = fitted_plateau(fit, samples[last].at)
+    spec peak = find_first_peak(samples)
+    prove first_peaks_at(samples, peak)
+    proof coolant_log.times_rise(log, peak)
+    level = unopened_plateau(samples, fit, settings.opening)
     (level, judge_unopened(samples[last].at, level, settings.opening, expected_time))
   } else {
     held = samples[last..]

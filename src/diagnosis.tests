@@ -127,6 +127,46 @@ test "a slow engine isn't stuck open" {
   expect verdict_of(slow.drive(40m)) is :opened_late(_)
 }
 
+// This is too straight for the model to find a plateau. Its last reading is 70 °C, at 20:00.
+fn steady_climb() -> List<Int> { List.filled_by(121, i => 10 + i / 2) }
+
+fn after_steady_climb(readings: [Int]) -> (Verdict, Celsius?) {
+  found = diagnose(log_of(steady_climb() + readings), Settings {})
+  (found.verdict, found.plateau)
+}
+
+test "only a new highest reading restarts the three minutes" {
+  dip = List.filled(18, 69)
+  expect after_steady_climb(dip + [70]) == (:stuck_open, 69)
+  expect after_steady_climb(dip + [71]) == (:still_climbing, none)
+}
+
+test "a fall in the last three minutes goes unnoticed" {
+  fall = List.filled_by(19, i => 69 - i / 2)
+  expect after_steady_climb(fall[..18]) == (:still_climbing, none)
+  expect after_steady_climb(fall) == (:stuck_open, 65)
+}
+
+test "the plateau after a peak counts the peak, and nothing before it" {
+  expect after_steady_climb(List.filled(10, 69) + List.filled(10, 68)) == (:stuck_open, 69)
+  expect after_steady_climb(List.filled(9, 69) + List.filled(10, 68)) == (:stuck_open, 68)
+  expect after_steady_climb([72] + List.filled(10, 71) + List.filled(10, 70)) == (:stuck_open, 71)
+}
+
+type StartTenths = Int where 0 <= it <= 20_000_000_000  // Some dongles count from 1970.
+
+test "the three minutes are exact, whatever time the dongle counts from" (start: StartTenths) {
+  overrun = each(0, 1)
+  var text = "time,coolant\n"
+  for i, reading in steady_climb() + List.filled(18, 70) {
+    tenths = start + 100 * i + if i > 120 { overrun } else { 0 }
+    text.add("{tenths / 10}.{tenths % 10},{reading}\n")
+  }
+
+  expect verdict_of(coolant_log.parse(text))
+    == if overrun == 0 { Verdict.still_climbing } else { Verdict.stuck_open }
+}
+
 test "an engine may dip ten degrees after it opens, but no more" {
   climb = List.filled_by(30, i => 3 * i)
   expect verdict_of(log_of(climb + [72, 85])) == :healthy(280s)
