@@ -286,6 +286,50 @@ test "a lukewarm engine is stuck open in a log that says ℉ or tempF" with scen
   })
 }
 
+test "an engine that levels off at 140 °F is stuck open, and not overheating" with scenarios {
+  headings =
+    each("time_s,coolant (degreesF),ambient (DEGREEF)", "time_s,coolant_waterTempF,outside_airDegF")
+
+  readings = [
+    23, 34, 44, 53, 62, 69, 76, 82, 87, 93, 97, 101, 105, 108, 111, 114, 116, 119, 121, 123, 124,
+    126, 127, 128, 129, 130, 131, 132, 133, 134, 134, 135, 135, 136, 136, 136, 137, 137, 137, 138,
+    138,
+  ]
+
+  with_logs(() => {
+    write_log("frosty", headings, readings.map(reading => "{reading},23"))
+    expect answer("frosty").lines() == [
+      "frosty.csv",
+      "  Samples   41 over 20:00",
+      "  Ambient   -5.0 °C, from the log",
+      "  Model     heating 13.0 °C/min, time constant 5.0 min, RMS error 0.2 °C",
+      "  Plateau   60.0 °C",
+      "  Expected  82.0 °C within 14:16",
+      stuck_open,
+    ]
+  })
+}
+
+test "other words that end in f don't mean Fahrenheit" with scenarios {
+  readings = [
+    -5, 1, 7, 12, 16, 21, 24, 28, 31, 34, 36, 38, 40, 42, 44, 46, 47, 48, 49, 50, 51, 52, 53, 54,
+    54, 55, 55, 56, 56, 56, 57, 57, 57, 58, 58, 58, 58, 58, 59, 59, 59,
+  ]
+
+  with_logs(() => {
+    write_log("frosty", "time_s,coolant_ref,ambient_roof", readings.map(reading => "{reading},-5"))
+    expect answer("frosty").lines() == [
+      "frosty.csv",
+      "  Samples   41 over 20:00",
+      "  Ambient   -5.0 °C, from the log",
+      "  Model     heating 13.0 °C/min, time constant 5.0 min, RMS error 0.3 °C",
+      "  Plateau   60.1 °C",
+      "  Expected  82.0 °C within 14:16",
+      stuck_open,
+    ]
+  })
+}
+
 // A thermostat that stays shut. The log's first 22 readings go up to 112 °C.
 const boiling = [
   10, 16, 22, 28, 34, 39, 45, 50, 55, 60, 65, 70, 75, 79, 84, 88, 92, 97, 101, 105, 108, 112, 116,
