@@ -2,31 +2,40 @@ import sim
 import ./engines { Engine }
 import ./units { Ambient, Reading }
 
-// The ways in which a heading can give its unit, as README.md lists them.
-table Spelling | text: Str      | is_fahrenheit: Bool {
-  letter_f     | "F"            | true
-  degree_f     | "°F"           | true
-  sign_f       | "℉"            | true
-  deg_f        | "degF"         | true
-  temp_f       | "tempF"        | true
-  fahrenheit   | "Fahrenheit"   | true
-  no_unit      | ""             | false
-  degree_c     | "°C"           | false
-  sign_c       | "℃"            | false
-  temp_c       | "tempC"        | false
-  longer_word  | "tempFiltered" | false
+// The ways in which a heading can give its unit, as README.md lists them, and some near misses.
+// A * stands for any letters, or none.
+table Spelling | text: Str       | is_fahrenheit: Bool {
+  letter_f     | "F"             | true
+  degree_f     | "°F"            | true
+  sign_f       | "℉"             | true
+  deg_f        | "*degF"         | true
+  degree_word  | "*degreeF"      | true
+  degrees_word | "*degreesF"     | true
+  temp_f       | "*tempF"        | true
+  fahrenheit   | "Fahrenheit"    | true
+  no_unit      | ""              | false
+  degree_c     | "°C"            | false
+  sign_c       | "℃"             | false
+  temp_c       | "*tempC"        | false
+  degrees_c    | "*degreesC"     | false
+  longer_word  | "*tempFiltered" | false
+  ends_in_f    | "*ref"          | false
 }
 
 type Layout = in_brackets | joined | unit_first
 
+type Letter = u8 where 'a' <= it <= 'z'
+type Letters = List<Letter> where it.size <= 8
+
 // Each bit of `capitals` makes one of the heading's characters a capital.
-data Style { layout: Layout, capitals: u32 }
+data Style { layout: Layout, prefix: Letters, capitals: u32 }
 
 fn heading(name: Str, unit: Spelling, style: Style) -> Text {
+  word = unit.text.replace("*", style.prefix.map(letter => "{Char(letter)}").join(""))
   plain = match style.layout {
-    :in_brackets => "{name}({unit.text})"
-    :joined => "{name}_{unit.text}"
-    :unit_first => "{unit.text} {name}"
+    :in_brackets => "{name}({word})"
+    :joined => "{name}_{word}"
+    :unit_first => "{word} {name}"
   }
 
   var mixed = ""
