@@ -39,10 +39,10 @@ A log is a .csv file with a heading row, such as `time_s,coolant_c,ambient_c`. T
 seconds, unless its heading says `ms` or `min`. Without an ambient column, the first coolant reading
 stands for the ambient.
 
-A temperature column is in Fahrenheit if its own heading has the sign `℉` or `°F`, or the word `F`,
-`degF`, `tempF` or `Fahrenheit`, in any mix of capitals. A word can't touch other letters, so
-`coolant_tempF` counts, but `coolant_waterTempF` doesn't. Any other column is in Celsius, and so is
-every report.
+A temperature column is in Fahrenheit if its own heading has the sign `℉` or `°F`, the word `F` or
+`Fahrenheit`, or a word that ends in `degF`, `degreeF`, `degreesF` or `tempF`, in any mix of
+capitals. So `coolant_waterTempF` counts, but `coolant_ref` doesn't. Any other column is in Celsius,
+and so is every report.
 
 ## Verdicts
 | Verdict | The coolant |

@@ -30,7 +30,7 @@ table Quantity | keywords: List<Text> {
 
 pub type Unreadable { pub readonly reason: Text }
 
-type Column { quantity: Quantity, index: Size, words: List<Text> }
+type Column { quantity: Quantity, index: Size, words: List<Text>, is_fahrenheit: Bool }
 
 // Returns the runs of ASCII letters, in lower case. The sign ℉ counts as the word f, as °F does.
 fn heading_words(heading: Str) -> List<Text> {
@@ -42,6 +42,12 @@ fn heading_words(heading: Str) -> List<Text> {
   letters.words().map(word => Text(word))
 }
 
+const fahrenheit_endings: List<Text> = ["degf", "degreef", "degreesf", "tempf"]
+
+fn means_fahrenheit(word: Str) -> Bool {
+  word == "f" or word == "fahrenheit" or fahrenheit_endings.any(ending => word.ends_with(ending))
+}
+
 fn find_column(headings: [Text], quantity: Quantity) -> Column? {
   var found: Column? = none
   for index, heading in headings {
@@ -51,7 +57,8 @@ fn find_column(headings: [Text], quantity: Quantity) -> Column? {
       fail Unreadable { reason: "it has more than one {quantity.name} column" }
     }
 
-    found = Column { quantity, index, words }
+    is_fahrenheit = words.any(word => means_fahrenheit(word))
+    found = Column { quantity, index, words, is_fahrenheit }
   }
 
   found
@@ -91,8 +98,7 @@ fn Column.time(self, rows: csv.Reader) -> Duration {
 
 fn Column.temperature(self, rows: csv.Reader) -> Reading {
   number = @number(rows)
-  is_fahrenheit = @says(["f", "degf", "tempf", "fahrenheit"])
-  degrees = if is_fahrenheit { (number - 32.0) / 1.8 } else { number }
+  degrees = if @is_fahrenheit { (number - 32.0) / 1.8 } else { number }
   if units.celsius(degrees) is some(rounded) and Reading.of(rounded) is some(reading) {
     return reading
   }

@@ -20,6 +20,12 @@ test "a heading can name another unit" {
   expect readings("elapsed_min,ECT\n0,1\n0.5,2\n") == "0s 1.0, 30s 2.0"
 }
 
+test "a word that ends in a unit is only about its own column, and doesn't find one" {
+  log = parse("time,coolant_c,outside_airDegF,oilTempF\n0,50,50,50\n")
+  expect log.samples[0].coolant == 50 and log.ambient == Reading(10)
+  expect problem("time,coolantTempF\n") == "it has no coolant column"
+}
+
 test "a European export is read" {
   expect readings("\u{feff}Time;Coolant\r\n0,5;7,5\r\n1,5;8\r\n") == "0s 7.5, 1s 8.0"
   expect parse(concat(["time,coolant ", [0xb0], "F\n0,50\n"])).samples[0].coolant == 10
