@@ -1,10 +1,5 @@
 # Notes
 
-## Open questions
-- Should a fitted plateau that's hardly above the first reading get no verdict? Today one reading
-  10 °C above the first is enough to count as a warm-up. So a noisy log that waits past the expected
-  time, and ends some 15 seconds after the engine starts, can be called STUCK OPEN at about ambient.
-
 ## Rules that must always hold
 1. My thermostat is called stuck open only if the plateau stays below its opening temperature past
    the expected time for that day's ambient.
@@ -47,7 +42,8 @@
 - The expected time depends only on the ambient and the opening temperature, so a start in a warm
   garage doesn't shorten it.
 - There's no verdict if a log starts above 50 °C, rises by less than 10 °C, or ends by the expected
-  time without having reached the opening temperature.
+  time without having reached the opening temperature. One reading 10 °C above the first is enough
+  of a rise, so a plateau that's hardly above the first reading still gets its verdict.
 - If the coolant reaches the opening temperature, the model is fitted up to there, and the plateau is
   the median reading from there on. Otherwise the plateau is the model's, provided that the log
   covers at least one time constant, unless README.md's three-minute rule replaces it.

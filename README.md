@@ -7,6 +7,9 @@ says whether the thermostat looks stuck open, or the engine is overheating.
 **Log while driving.** A sound engine that's left idling in the cold, or is switched off while the
 log goes on, can level off low and be flagged.
 
+**Start the log and the engine together.** Time counts from the first sample, so a wait before the
+engine starts can make a sound one look slow, or even stuck open.
+
     stet build -o tmp/warmup
     tmp/warmup examples
 

@@ -63,7 +63,8 @@ test "a sound engine isn't stuck open, however long the dongle was logging befor
   log = dongle.record(engine.drive((wait + seconds / 4) * 1s))
   verdict = verdict_of(log) catch _ { return }
 
-  // A few seconds' rise can be lost in the noise. That's the open question in NOTES.md.
+  // A few seconds' rise can be lost in the noise. Such a log still gets its verdict, so README.md
+  // says to start the log and the engine together.
   is_barely_run = seconds / 4 < 30 and dongle.noise > 0
   expect verdict is :healthy(_) | :opened_late(_) | :still_climbing
     or (verdict is :stuck_open and is_barely_run)
