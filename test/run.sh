@@ -18,3 +18,13 @@ all_day.csv
   Expected  82.0 °C within 14:57
   Verdict   STUCK OPEN: stayed below 82.0 °C past the expected time
 END
+
+# This one climbs too straight for the model to level off, and then holds for its last hour.
+awk 'BEGIN {
+  print "time,coolant_waterTempF,ambient"
+  for (i = 0; i < 864000; i++) printf "%.1f,%.2f,-8\n", i / 10, i < 828000 ? 32 + i / 6000 : 170
+}' > logs/held.csv
+
+echo held | "$PROGRAM" logs > out
+grep -Fx '  Plateau   76.7 °C' out
+grep -Fx '  Verdict   STUCK OPEN: stayed below 82.0 °C past the expected time' out
