@@ -354,6 +354,15 @@ fn quick_warm_up(name: Str, samples: Str, plateau: Str, verdict: Str) -> Text {
     """
 }
 
+test "an f in an accented word or in a code doesn't mean Fahrenheit" with scenarios {
+  heading = each("coolant_réf", "Coolant Tempfühler", "coolant für Motor", "ECT 22F405 (°C)")
+  with_logs(() => {
+    write_log("sound", "time_s,{heading}", cells(boiling[..16]) + cells(List.filled(25, 88)))
+    expect answer("sound")
+      == quick_warm_up("sound", "41 over 20:00", "88.0", "healthy: reached 82.0 °C at 7:00")
+  })
+}
+
 test "an engine that boils is overheating, whatever the opening temperature" with scenarios {
   with_logs(() => {
     write_coolant("boil", cells(boiling))
