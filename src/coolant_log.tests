@@ -31,6 +31,25 @@ test "a European export is read" {
   expect parse(concat(["time,coolant ", [0xb0], "F\n0,50\n"])).samples[0].coolant == 10
 }
 
+test "a degree sign in another encoding, or after a word in another script, still counts" {
+  // These are the bytes of DOS, Mac Roman, GBK and Shift JIS, and DOS's once it's been converted.
+  signs: List<List<u8>> = [
+    [0xf8],
+    [0xa1],
+    [0xa1, 0xe3],
+    [0x81, 0x8b],
+    copy "ø".bytes,
+    copy "温度".bytes,
+  ]
+  for sign in signs {
+    expect parse(concat(["time,coolant", sign, "F\n0,50\n"])).samples[0].coolant == 10
+  }
+}
+
+test "a byte that isn't UTF-8 doesn't spoil the rest of a heading" {
+  expect parse(concat(["time,ECT℉,caf", [0xe9], "\n0,50,\n"])).samples[0].coolant == 10
+}
+
 test "blank readings and repeated times aren't samples" {
   expect readings("time,coolant\n0,5\n0,6\n1,\n2,7\n") == "0s 5.0, 2s 7.0"
   expect readings("time,coolant\n") == ""

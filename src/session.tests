@@ -7,11 +7,14 @@ import ./units { Ambient, Reading }
 table Spelling | text: Str       | is_fahrenheit: Bool {
   letter_f     | "F"             | true
   degree_f     | "°F"            | true
+  ordinal_f    | "ºF"            | true
+  numbered     | "°F2"           | true
   sign_f       | "℉"             | true
   deg_f        | "*degF"         | true
   degree_word  | "*degreeF"      | true
   degrees_word | "*degreesF"     | true
   temp_f       | "*tempF"        | true
+  second_temp  | "*tempF2"       | true
   fahrenheit   | "Fahrenheit"    | true
   no_unit      | ""              | false
   degree_c     | "°C"            | false
@@ -77,5 +80,43 @@ test "a drive gets the same report, however each heading gives its unit" (
     })
 
     expect examine("{headings.join(",")}\n{rows.join("")}", Settings {}).0 == in_celsius
+  }
+}
+
+// Words that have an f in them, and name no unit. A * stands for an accented letter, and a # for a
+// number.
+table Remark  | text: Str {
+  ends_in_f   | "r*f"
+  starts_in_f | "f*r"
+  two_letters | "*f"
+  capitals    | "F*R"
+  longer_word | "Tempf*hler"
+  model       | "F#"
+  code        | "#F#"
+}
+
+type Latin1Letter = u8 where it >= 0xc0 and it != 0xd7 and it != 0xf7
+
+// Returns the text in UTF-8, and in Latin-1 too if that has all of its characters.
+fn encodings(text: Str) -> List<List<u8>> {
+  narrow = text.char_list().filter_map(char => u8.of(Int(char)))
+  if narrow.size == text.char_count() { [copy text.bytes, narrow] } else { [copy text.bytes] }
+}
+
+test "another word in a heading never changes its unit, in UTF-8 or in Latin-1" (
+  letter: Latin1Letter,
+  number: u16,
+  unit: Spelling,
+  style: Style,
+) {
+  accented = sim.one_of(["{Char(letter)}", "ő", "ệ", "e\u{301}"])
+  for remark in Remark.all {
+    word = remark.text.replace("*", accented).replace("#", "{number}")
+    headings =
+      "time,{heading("coolant", unit, style)} {word},{word} {heading("ambient", unit, style)}"
+    for contents in encodings("{headings}\n0,{cell(10, unit)},{cell(5, unit)}\n") {
+      log = coolant_log.parse(contents)
+      expect log.samples[0].coolant == 10 and log.ambient == Reading(5)
+    }
   }
 }
