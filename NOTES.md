@@ -21,7 +21,10 @@
   tie goes to the name that sorts last.
 - A column is found by a word in its heading: time, timestamp, seconds or elapsed; coolant or ect;
   ambient or outside. A log in which two columns fit the same role gets no verdict.
-- A word in a heading is a run of the letters A to Z, so a digit or an accented letter ends it.
+- A word that finds a column, or gives the time's unit, is a run of the letters A to Z. A word for
+  Fahrenheit has to be whole, counting accented letters too, and an F with a digit after it is a
+  code. So `réf`, `Tempfühler` and `F150` aren't units, but `°F2` and `tempF2` are.
+- A log is UTF-8 or Latin-1, and `ºF` and `øF` count as `°F`.
 - A heading that names both Fahrenheit and Celsius is in Fahrenheit.
 - Cells may be separated by commas, semicolons, tabs or bars, and a comma in a number is a decimal
   mark. Temperatures are rounded to a tenth of a degree.

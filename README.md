@@ -44,8 +44,8 @@ stands for the ambient.
 
 A temperature column is in Fahrenheit if its own heading has the sign `℉` or `°F`, the word `F` or
 `Fahrenheit`, or a word that ends in `degF`, `degreeF`, `degreesF` or `tempF`, in any mix of
-capitals. So `coolant_waterTempF` counts, but `coolant_ref` doesn't. Any other column is in Celsius,
-and so is every report.
+capitals. So `coolant_waterTempF` counts, but `coolant_ref`, `coolant_réf` and `coolant_F150` don't.
+Any other column is in Celsius, and so is every report.
 
 ## Verdicts
 | Verdict | The coolant |

@@ -32,10 +32,10 @@ pub type Unreadable { pub readonly reason: Text }
 
 type Column { quantity: Quantity, index: Size, words: List<Text>, is_fahrenheit: Bool }
 
-// Returns the runs of ASCII letters, in lower case. The sign ℉ counts as the word f, as °F does.
+// Returns the runs of ASCII letters, in lower case.
 fn heading_words(heading: Str) -> List<Text> {
   var letters = ""
-  for byte in heading.replace("℉", " f ").bytes {
+  for byte in heading.bytes {
     letters.push(if byte.is_letter() { byte.lower_ascii() } else { ' ' })
   }
 
@@ -48,6 +48,30 @@ fn means_fahrenheit(word: Str) -> Bool {
   word == "f" or word == "fahrenheit" or fahrenheit_endings.any(ending => word.ends_with(ending))
 }
 
+// This is for Latin letters, and accents that are written after one. Other scripts may have no
+// space before a unit.
+fn is_accented(char: Char) -> Bool {
+  char is 'À'..='Ö' | 'Ø'..='ö' | 'ø'..='ɏ' | 'Ḁ'..='ỿ' | '\u{300}'..='\u{36f}'
+}
+
+// ºF is typed with an ordinal sign, and øF is what becomes of DOS's °F.
+const fahrenheit_signs: List<Text> = ["℉", "°F", "°f", "ºF", "ºf", "øF"]
+
+// An f inside a word such as réf, or a code such as F150, isn't a unit.
+fn names_fahrenheit(heading: Str) -> Bool {
+  if fahrenheit_signs.any(sign => heading.contains(sign)) { return true }
+
+  var letters = " "
+  for char in heading.lower_ascii().chars {
+    continues_code = char.is_digit() and letters.ends_with(" f")
+    letters.push_char(
+      if char is 'a'..='z' or is_accented(char) or continues_code { char } else { ' ' }
+    )
+  }
+
+  letters.words().any(word => means_fahrenheit(word))
+}
+
 fn find_column(headings: [Text], quantity: Quantity) -> Column? {
   var found: Column? = none
   for index, heading in headings {
@@ -57,8 +81,7 @@ fn find_column(headings: [Text], quantity: Quantity) -> Column? {
       fail Unreadable { reason: "it has more than one {quantity.name} column" }
     }
 
-    is_fahrenheit = words.any(word => means_fahrenheit(word))
-    found = Column { quantity, index, words, is_fahrenheit }
+    found = Column { quantity, index, words, is_fahrenheit: names_fahrenheit(heading) }
   }
 
   found
@@ -172,7 +195,23 @@ fn from_zero(samples: [Sample]) -> List<Sample> {
   samples.map(sample => Sample { ..sample, at: sample.at - first.at })
 }
 
+// Some apps write Latin-1, so that's how a byte is read if it isn't UTF-8. But one that follows
+// another byte above ASCII may be half of a sign in a wider encoding, so it isn't guessed at.
+fn decoded(contents: [u8]) -> Text {
+  if contents.utf8() is some(text) { return text }
+
+  var text = "", at = 0
+  while at < contents.size {
+    is_alone = at == 0 or contents[at - 1] < 0x80
+    (char, size) =
+      contents.decode_char(at) else (if is_alone { Char(contents[at]) } else { '\u{fffd}' }, 1)
+    text.push_char(char)
+    at += size
+  }
+
+  text
+}
+
 pub fn parse(contents: [u8]) -> CoolantLog {
-  // Some apps write the degree sign in Latin-1, which does no harm in a heading.
-  read_rows(contents.utf8_lossy()) catch csv.ParseError(e) { fail Unreadable { reason: "{e}" } }
+  read_rows(decoded(contents)) catch csv.ParseError(e) { fail Unreadable { reason: "{e}" } }
 }
