@@ -441,6 +441,14 @@ fn write_drive(name: Str, ambient: Int, readings: [Int]) {
   write_log(name, "time_s,coolant_c,ambient_c", readings.map(reading => "{reading},{ambient}"))
 }
 
+test "a slow engine is slow in a log whose time is headed minute" with scenarios {
+  with_logs(() => {
+    rows = List.filled_by(46, i => "{F64(i) / 2.0},{min(2 * i, 88)}\n")
+    write_file("logs/late.csv", "time_minute,coolant\n{rows.join("")}")
+    expect answer("late").contains("  Verdict   slow: reached 82.0 °C, but not until 20:30\n")
+  })
+}
+
 const stuck_open = "  Verdict   STUCK OPEN: stayed below 82.0 °C past the expected time"
 const still_climbing = "  Verdict   slow: still climbing toward 82.0 °C when the log ends"
 
