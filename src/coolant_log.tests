@@ -97,6 +97,26 @@ table TimeUnit | heading: Str   | ms_each: F64 {
   minutes      | "Elapsed min"  | 60000.0
 }
 
+// Each way to write a unit, short or in full, which may have an s after it.
+fn TimeUnit.spellings(self) -> List<Text> {
+  match self {
+    :seconds => ["s", "sec", "second"]
+    :millis => ["ms", "msec", "milli", "millisec", "millisecond"]
+    :minutes => ["min", "minute"]
+  }
+}
+
+test "a time is the same, however its unit is spelled" (count: u16) {
+  unit = each(TimeUnit.all)
+  (before, after) = each(("time_", ""), ("Time (", ")"), ("elapsed [", "s]"))
+  for spelling in unit.spellings() {
+    for word in [spelling, spelling.upper_ascii()] {
+      log = parse("{before}{word}{after},coolant\n0,5\n{Int(count) + 1},6\n")
+      expect F64(log.samples[1].at.ms()) == F64(Int(count) + 1) * unit.ms_each
+    }
+  }
+}
+
 type StepMs = Int where 0 <= it <= 60_000
 type StartMs = Int where 0 <= it <= 2_000_000_000_000  // Some dongles count from 1970.
 data Row { step_ms: StepMs, coolant: Reading?, ambient: Reading? }
