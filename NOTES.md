@@ -24,6 +24,8 @@
 - A word that finds a column, or gives the time's unit, is a run of the letters A to Z. A word for
   Fahrenheit has to be whole, counting accented letters too, and an F with a digit after it is a
   code. So `réf`, `Tempfühler` and `F150` aren't units, but `°F2` and `tempF2` are.
+- Time is in milliseconds if its heading has the word ms, msec, milli, millisec or millisecond, or
+  else in minutes if it has min or minute. Plurals count too.
 - A log is UTF-8 or Latin-1, and `ºF` and `øF` count as `°F`.
 - A heading that names both Fahrenheit and Celsius is in Fahrenheit.
 - Cells may be separated by commas, semicolons, tabs or bars, and a comma in a number is a decimal

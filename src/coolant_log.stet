@@ -30,7 +30,7 @@ table Quantity | keywords: List<Text> {
 
 pub type Unreadable { pub readonly reason: Text }
 
-type Column { quantity: Quantity, index: Size, words: List<Text>, is_fahrenheit: Bool }
+type Column { quantity: Quantity, index: Size, seconds_each: F64, is_fahrenheit: Bool }
 
 // Returns the runs of ASCII letters, in lower case.
 fn heading_words(heading: Str) -> List<Text> {
@@ -40,6 +40,16 @@ fn heading_words(heading: Str) -> List<Text> {
   }
 
   letters.words().map(word => Text(word))
+}
+
+// Whether one of the words is one of the spellings, or its plural.
+fn says(words: [Text], spellings: [Str]) -> Bool {
+  spellings.any(spelling => words.has(spelling) or words.has("{spelling}s"))
+}
+
+fn seconds_in_unit(words: [Text]) -> F64 {
+  if says(words, ["ms", "msec", "milli", "millisec", "millisecond"]) { return 0.001 }
+  if says(words, ["min", "minute"]) { 60.0 } else { 1.0 }
 }
 
 const fahrenheit_endings: List<Text> = ["degf", "degreef", "degreesf", "tempf"]
@@ -81,7 +91,12 @@ fn find_column(headings: [Text], quantity: Quantity) -> Column? {
       fail Unreadable { reason: "it has more than one {quantity.name} column" }
     }
 
-    found = Column { quantity, index, words, is_fahrenheit: names_fahrenheit(heading) }
+    found = Column {
+      quantity,
+      index,
+      seconds_each: seconds_in_unit(words),
+      is_fahrenheit: names_fahrenheit(heading),
+    }
   }
 
   found
@@ -91,8 +106,6 @@ fn required_column(headings: [Text], quantity: Quantity) -> Column {
   find_column(headings, quantity)
     else fail Unreadable { reason: "it has no {quantity.name} column" }
 }
-
-fn Column.says(self, units_named: [Str]) -> Bool { @words.any(word => units_named.has(word)) }
 
 // Dongles ask for one value at a time, so many of their cells are blank.
 fn Column.is_blank(self, rows: csv.Reader) -> Bool { rows.row[@index].is_blank() }
@@ -106,15 +119,7 @@ fn Column.number(self, rows: csv.Reader) -> F64 {
 }
 
 fn Column.time(self, rows: csv.Reader) -> Duration {
-  seconds_each = if @says(["ms", "millis", "milliseconds"]) {
-    0.001
-  } else if @says(["min", "mins", "minutes"]) {
-    60.0
-  } else {
-    1.0
-  }
-
-  seconds = @number(rows) * seconds_each
+  seconds = @number(rows) * @seconds_each
   if seconds.abs() > max_seconds { fail @bad_cell(rows, "is out of range") }
   Duration.from_float_seconds(seconds) else panic("the range was checked")
 }
