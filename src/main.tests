@@ -441,6 +441,18 @@ fn write_drive(name: Str, ambient: Int, readings: [Int]) {
   write_log(name, "time_s,coolant_c,ambient_c", readings.map(reading => "{reading},{ambient}"))
 }
 
+test "coolant readings aren't taken for the ambient or the time" with scenarios {
+  (headings, reason) = each(
+    ("time,coolant (outside hose)", "one column's heading fits both coolant and ambient"),
+    ("t,coolant (real-time)", "one column's heading fits both time and coolant"),
+  )
+
+  with_logs(() => {
+    write_log("short", headings, lukewarm_in_celsius.words().map(word => Text(word))[..21])
+    expect answer("short") == "short.csv\n  No verdict  {reason}\n"
+  })
+}
+
 test "a slow engine is slow in a log whose time is headed minute" with scenarios {
   with_logs(() => {
     rows = List.filled_by(46, i => "{F64(i) / 2.0},{min(2 * i, 88)}\n")
