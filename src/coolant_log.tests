@@ -149,3 +149,28 @@ test "a log is made of its own cells, whatever the columns' order, separator and
   text = lines.map(cells => order.map(column => cells[column]).join(separator.text)).join("\n")
   expect parse(text) == assemble(samples, rows.filter_map(row => row.ambient))
 }
+
+// The words that a heading has.
+data Heading { time: Bool, coolant: Bool, ambient: Bool }
+
+fn Heading.text(self, index: Int) -> Text {
+  time = if @time { " time" } else { "" }
+  coolant = if @coolant { " coolant" } else { "" }
+  "{index}{time}{coolant}{if @ambient { " outside" } else { "" }}"
+}
+
+test "a log is read exactly when each quantity has a column to itself" {
+  headings = List.filled_by(3, _ => {
+    Heading { time: each(false, true), coolant: each(false, true), ambient: each(false, true) }
+  })
+
+  is_clear = headings.count(heading => heading.time) == 1
+    and headings.count(heading => heading.coolant) == 1
+    and headings.count(heading => heading.ambient) <= 1
+    and headings.all(
+      heading => [heading.time, heading.coolant, heading.ambient].count(has => has) <= 1
+    )
+
+  text = "{List.filled_by(3, i => headings[i].text(i)).join(",")}\n0,0,0\n1,2,3\n"
+  expect (problem(text) == "none") == is_clear
+}
