@@ -20,7 +20,7 @@
   A whole name wins, with or without .csv, and most of all if its case and spaces are as typed. A
   tie goes to the name that sorts last.
 - A column is found by a word in its heading: time, timestamp, seconds or elapsed; coolant or ect;
-  ambient or outside. A log in which two columns fit the same role gets no verdict.
+  ambient or outside. A log gets no verdict if two columns fit one role, or one column fits two.
 - A word that finds a column, or gives the time's unit, is a run of the letters A to Z. A word for
   Fahrenheit has to be whole, counting accented letters too, and an F with a digit after it is a
   code. So `réf`, `Tempfühler` and `F150` aren't units, but `°F2` and `tempF2` are.

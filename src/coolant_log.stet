@@ -107,6 +107,14 @@ fn required_column(headings: [Text], quantity: Quantity) -> Column {
     else fail Unreadable { reason: "it has no {quantity.name} column" }
 }
 
+fn check_apart(first: Column, second: Column) {
+  if first.index == second.index {
+    fail Unreadable {
+      reason: "one column's heading fits both {first.quantity.name} and {second.quantity.name}",
+    }
+  }
+}
+
 // Dongles ask for one value at a time, so many of their cells are blank.
 fn Column.is_blank(self, rows: csv.Reader) -> Bool { rows.row[@index].is_blank() }
 
@@ -152,6 +160,11 @@ fn read_rows(text: Str) -> CoolantLog {
   time = required_column(rows.names, :time)
   coolant = required_column(rows.names, :coolant)
   ambient = find_column(rows.names, :ambient)
+  check_apart(time, coolant)
+  if ambient is some(column) {
+    check_apart(time, column)
+    check_apart(coolant, column)
+  }
 
   var samples = List<Sample>(), ambients = List<Reading>()
   while rows.next() {
