@@ -628,3 +628,17 @@ test "at a terminal, Up recalls a command, Ctrl-C drops a line and Ctrl-D quits"
     expect app.wait_for_exit(1s) == 0
   })
 }
+
+// The keys that a terminal sends for a paste, and then Enter.
+fn pasted(text: Str) -> Text { "\u{1b}[200~{text.replace("\n", "\r")}\u{1b}[201~\r" }
+
+test "at a terminal, each pasted line is a command of its own" with scenarios {
+  with_logs(() => {
+    app = start_command("logs", has_terminal: true)
+    press(app, "", "warmup>")
+    press(app, pasted("cold\nmild"), "within 10:12")
+    expect screen(app).contains("within 14:57")
+    app.type_text("\u{4}")
+    expect app.wait_for_exit(1s) == 0
+  })
+}
