@@ -642,3 +642,24 @@ test "at a terminal, each pasted line is a command of its own" with scenarios {
     expect app.wait_for_exit(1s) == 0
   })
 }
+
+test "any session gets the same answers at a terminal, however its lines are grouped into pastes" (
+  steps: Steps,
+  breaks: u16,
+) with scenarios {
+  var model = Model {}, keys = "", paste = ""
+  for step in steps { model.take_step(step) }
+  for index, line in model.input.lines() {
+    paste.add("{line}\n")
+    if (breaks >> index) & 1 == 1 { keys.add(pasted(replace(edit paste, ""))) }
+  }
+
+  scenarios.run(main, autostart: false, () => {
+    for car in Car.all { write_file("logs/{car.file}", car.engine().csv(20m)) }
+    app = start_command("logs", has_terminal: true)
+    press(app, "", "warmup>")
+    app.type_text(keys + pasted("{paste}quit\nhelp"))
+    expect app.wait_for_exit(1m) == 0
+    expect app.stdout() == "Type part of a log's name, or list, or help.\n{model.output}"
+  })
+}
