@@ -35,7 +35,7 @@ examples/ are simulated.
 | `compare` | see this session's fits side by side |
 | `list`, `list commute`, `history`, `help`, `quit` | do what they say |
 
-Commands can be piped in too.
+Commands can be piped in too, or pasted, one to a line.
 
 ## Logs
 A log is a .csv file with a heading row, such as `time_s,coolant_c,ambient_c`. Time is a number of

@@ -9,8 +9,22 @@ const label = "warmup> "
 
 pub fn is_interactive() -> Bool { Terminal.is_terminal(:input) }
 
+// A paste can enter several lines at once, and those after the first wait here.
+pub type Keyboard { waiting: Deque<Text> }
+
+pub fn Keyboard.new() -> Keyboard { Keyboard { waiting: Deque() } }
+
 // Returns none at the end of the input. At a terminal, the arrow keys go through `history`.
-pub fn read_line(history: [Text]) -> Text? {
+pub fn Keyboard.read_line(edit self, history: [Text]) -> Text? {
+  if @waiting.is_empty() {
+    entered = try read_entry(history)
+    for line in entered.split('\n') { @waiting.push_back(line) }
+  }
+
+  @waiting.pop_front() else panic("even an empty entry has a line")
+}
+
+fn read_entry(history: [Text]) -> Text? {
   if not is_interactive() { return read_plain_line() }
 
   // The editor is made afresh, so that its history has each !! written out.
@@ -24,7 +38,7 @@ pub fn read_line(history: [Text]) -> Text? {
   }
 
   match typed {
-    :text(line) => line
+    :text(entered) => entered
     :interrupted => ""
     :eof => none
   }

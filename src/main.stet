@@ -5,7 +5,7 @@ import cli
 import io
 import system
 import ./folder
-import ./keyboard
+import ./keyboard { Keyboard }
 import ./session { Session }
 
 // Diagnoses a stuck-open thermostat from a folder of coolant logs. Type help at the prompt.
@@ -30,15 +30,18 @@ fn complain(exit_code: u8, message: Str) -> u8 {
 // Returns 1 if a line of a script couldn't be carried out.
 fn converse(logs: Path) -> u8 {
   // The session is given each line as it was typed, and what's printed is its answer to that line.
-  claim before Session.run(_, line) { last keyboard.read_line(_) returned typed and typed == line }
+  claim before Session.run(_, line) {
+    last Keyboard.read_line(_, _) returned typed and typed == line
+  }
+
   claim before print_answer(text) { last Session.run(_, _) returned answer and answer == text }
 
-  var state = Session(logs), exit_code: u8 = 0
+  var state = Session(logs), keys = Keyboard(), exit_code: u8 = 0
   if keyboard.is_interactive() {
     Console.print("Type part of a log's name, or list, or help.")
   }
 
-  while keyboard.read_line(state.history.lines) is some(line) {
+  while keys.read_line(state.history.lines) is some(line) {
     answer = state.run(line) catch mistake {
       exit_code = complain(1, mistake.message)
       continue
