@@ -108,13 +108,15 @@ it. The rest of the ranking, and which files count as logs, are only tested.
   mistake in it changes the session's.
 - `!!` and `!N` rerun that line. A fit keeps its settings, with any new ones after them, and keeps
   its fragment unless you give another.
-- `compare` has a row for each fit, in order, with the name, figures and verdict that it had then.
+- The table for `compare` has a row for each fit, in order, with the name, figures and verdict that
+  it had then.
 - A report's cells have that diagnosis's ambient, plateau and expected time, and the word that the
   table above gives its verdict.
 
-Only tested: that every valid setting is accepted, that every answer gets printed, the rest of the
-wording, the cautions, how times and tables are laid out, what `list` and `history` print, opening a
-file by its name, the exit codes and line editing. Whole sessions are compared with a plain model.
+Only tested: that every valid setting is accepted, that every answer gets printed, that those rows
+and cells are the ones that are laid out as text, the rest of the wording, the cautions, how times
+are written, what `list` and `history` print, opening a file by its name, the exit codes, line
+editing and pasting. Whole sessions, piped and pasted, are compared with a plain model.
 
 **Your files.** The compiler checks that the program only reads files and starts no other program.
 It's also enforced at run time that it can't write files or use the network.

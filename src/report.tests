@@ -114,3 +114,9 @@ test "the limits on cautions are exact" {
   expect cautions(Diagnosis { ..found, fit: thermal.Fit { ..found.fit, rms_error } }, 82).size
     == if rms_error == 3.0 { 0 } else { 1 }
 }
+
+test "compare prints a line for every fit, in order, however many there are" (count: u8) {
+  outcomes = List.filled_by(count, i => Outcome { name: "{i}.csv", opening: 82, found: none })
+  names = comparison(outcomes).lines().map(line => Text(line.cut(' ').0))
+  expect names == ["Log"] + outcomes.map(outcome => outcome.name)
+}

@@ -143,7 +143,7 @@ fn Session.fit(edit self, fragment: Str, settings: Settings) -> Text {
 }
 
 fn examine(contents: [u8], settings: Settings) -> (Text, Diagnosis?) {
-  // The text and the diagnosis are both those of these contents, and a refusal is passed on.
+  // The text and the diagnosis are both those of these contents, and any reason is passed on.
   claim if coolant_log.parse(contents) returns log {
     if diagnosis.diagnose(log, settings) returns found {
       result.0 == report.of_diagnosis(log, found, settings) and identical(result.1, some(found))
@@ -153,7 +153,9 @@ fn examine(contents: [u8], settings: Settings) -> (Text, Diagnosis?) {
       false
     }
   } else {
-    result.1 is none
+    coolant_log.parse(contents) fails unreadable
+      and result.0 == report.no_verdict(unreadable.reason)
+      and result.1 is none
   }
 
   log = coolant_log.parse(contents) catch e { return (report.no_verdict(e.reason), none) }
