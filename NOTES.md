@@ -1,5 +1,26 @@
 # Notes
 
+## Open questions for the owner
+1. **Should a log that's climbing fast at its end be STUCK OPEN?** Today it is, if the model's
+   plateau is low. An engine that idles up to 54 °C for 20 minutes, and is then driven to 80 °C in
+   three, is STUCK OPEN with a plateau of 62 °C. Such a report doesn't always have a caution. The
+   alternative is "still climbing" when a recent highest reading is well above the model's plateau.
+2. **Should the three-minute rule overrule a model that fits well?** Today it does. An engine that's
+   creeping toward 83 °C, logged in whole degrees, reads 81 for over three minutes and is STUCK OPEN,
+   as a close call. The alternative is to keep the model's plateau when its error is small.
+3. **Should a change that no engine could make mean no verdict?** Today three strays in a row are
+   believed. Three seconds of 215 make a stuck engine OVERHEATING, and three of -40 make a sound one
+   unsteady. Three of 0 at the start make a hot engine "healthy: reached 82.0 °C at 0:03". Time in
+   hours, or headed just `m`, is read as seconds, so a slow engine is healthy. The alternative is to
+   refuse a log that still moves too fast after repair, which needs a limit from you.
+4. **Should columns be found differently?** Today `coolantTempF` isn't a coolant column, and
+   `ambientTempF` is ignored, so the first reading stands in for it. But `Ambient pressure (psi)` is
+   taken for the ambient, as 14.7 °C. The alternative is to split words at capitals, and to pass over
+   a heading that says pressure, humidity or level.
+5. **Should every file name be typable?** Of `a b.csv` and `a  b.csv`, only the first can be chosen.
+   A typed `é` doesn't match one that's stored as an e and an accent, as a Mac may store it, though
+   a plain e does. The alternative is quoted fragments, and comparing names in one Unicode form.
+
 ## Rules that must always hold
 1. My thermostat is called stuck open only if the plateau stays below its opening temperature past
    the expected time for that day's ambient.
@@ -15,10 +36,13 @@
    more than three minutes before the log's end.
 
 ## Other rules
-- Logs are the folder's .csv files, without hidden files or subfolders.
+- Logs are the folder's .csv files, without hidden files or subfolders. A link with such a name is
+  listed, but can only be opened if it leads to a file inside the folder.
 - A fragment is matched against the whole file name. Case and spaces don't count, but accents do.
-  A whole name wins, with or without .csv, and most of all if its case and spaces are as typed. A
-  tie goes to the name that sorts last.
+  A whole name wins, with or without .csv, and most of all if its case and spaces are as typed,
+  where a run of typed spaces counts as one. A tie goes to the name that sorts last.
+- A typed word with `=` in it is a setting, so a name that has one is chosen by its other letters.
+  `compare`, `history`, `help` or `quit` with more words after it is a fragment, even in a recall.
 - A column is found by a word in its heading: time, timestamp, seconds or elapsed; coolant or ect;
   ambient or outside. A log gets no verdict if two columns fit one role, or one column fits two.
 - A word that finds a column, or gives the time's unit, is a run of the letters A to Z. A word for
@@ -59,5 +83,7 @@
 - A report has a caution if a stuck-open plateau is within 3 °C of opening, or the fit's RMS error is
   over 3 °C.
 - Settings and history last for one session.
-- The exit code is 2 if the arguments are wrong or the folder or the input can't be read, 1 if a
-  piped command was a mistake or its log couldn't be opened, and otherwise 0, whatever the verdicts.
+- The exit code is 2 if the arguments are wrong, the folder can't be read at the start, the input
+  can't be read or the output can't be written. It's 141 if the output is a pipe that was closed, 1
+  if a piped command was a mistake or its log couldn't be opened, and otherwise 0, whatever the
+  verdicts.

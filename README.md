@@ -60,7 +60,9 @@ Any other column is in Celsius, and so is every report.
 first comes at most 180 seconds before the last sample. If it came earlier, a log that would have
 been called still climbing is STUCK OPEN, and its plateau is the median reading from that one on,
 that one included. The rule has its limits: a fall in the last three minutes can go unnoticed, and
-noise can hide a very slow climb.
+noise or rounding to whole degrees can hide a very slow climb. It also only works one way: if the
+model levels off below the opening temperature, the log is STUCK OPEN even if it's climbing at its
+end, as it may be when a long idle is followed by a short drive.
 
 A log that fits no row of the table gets no verdict, and a reason. So does one that can't be read,
 has too few samples or a long gap, or isn't of a cold start, however hot it gets. The expected time
@@ -98,9 +100,11 @@ compared with plain regression, and tried on simulated engines with noise, stray
 starts. No real log has been tried.
 
 **Choosing a log.** Proved: the logs that match a fragment are exactly those whose names have its
-letters in order, apart from case and spaces, and a file name that's typed exactly comes first. The
-log that's diagnosed and those on the "Also matched" line all match. Case is as Unicode's tables have
-it. The rest of the ranking, and which files count as logs, are only tested.
+letters in order, apart from case and spaces, and a name that's exactly the fragment comes first. The
+fragment is the line's words with single spaces between them, without any command or settings, so it
+can't be exactly a name that has `=` or a double space. The log that's diagnosed and those on the
+"Also matched" line all match. Case is as Unicode's tables have it. The rest of the ranking, and
+which files count as logs, are only tested.
 
 **Commands.** Proved:
 - A report is made from the file that it names, with the session's settings and then those on its
