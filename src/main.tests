@@ -574,6 +574,85 @@ test "an early peak changes neither a low fitted plateau nor a reason for no ver
   })
 }
 
+test "an engine that idles and is then driven is still climbing, and not stuck open"
+    with scenarios {
+  with_logs(() => {
+    write_coolant("idle", cells([
+      0, 5, 9, 13, 16, 20, 23, 25, 28, 30, 32, 34, 36, 38, 39, 41, 42, 43, 44, 45, 46, 47, 48, 48,
+      49, 49, 50, 50, 51, 51, 52, 52, 52, 53, 53, 53, 53, 54, 54, 54, 54, 59, 63, 68, 72, 76, 80,
+    ]))
+    expect answer("idle\ncompare").lines() == [
+      "idle.csv",
+      "  Samples   47 over 23:00",
+      "  Ambient   0.0 °C, assumed from the first reading",
+      "  Model     heating 6.6 °C/min, time constant 10.8 min, RMS error 4.6 °C",
+      "  Plateau   not in sight",
+      "  Expected  82.0 °C within 13:11",
+      still_climbing,
+      poor_fit,
+      "Log       Ambient  Opening       Plateau  Expected  Verdict",
+      "idle.csv   0.0 °C  82.0 °C  not in sight     13:11  slow",
+    ]
+  })
+}
+
+test "a late reading 5.0 °C above the plateau is stuck open, and a tenth more isn't"
+    with scenarios {
+  (last, plateau, verdict) =
+    each(("65.5", "60.5 °C", stuck_open), ("65.6", "not in sight", still_climbing))
+
+  climb = [
+    0, 7, 13, 19, 24, 28, 32, 35, 38, 41, 43, 45, 47, 48, 50, 51, 52, 53, 54, 54, 55, 56, 56, 57,
+    57, 57, 58, 58, 58, 58,
+  ]
+
+  with_logs(() => {
+    write_coolant("late", cells(climb + List.filled(9, 59) + List.filled(10, 60) + [63]) + [last])
+    expect answer("late").lines() == [
+      "late.csv",
+      "  Samples   51 over 25:00",
+      "  Ambient   0.0 °C, assumed from the first reading",
+      "  Model     heating 14.9 °C/min, time constant 4.1 min, RMS error 0.9 °C",
+      "  Plateau   {plateau}",
+      "  Expected  82.0 °C within 13:11",
+      verdict,
+    ]
+  })
+}
+
+test "a climb past the plateau counts for exactly 180 seconds" with scenarios {
+  idle = [
+    0, 6, 12, 16, 20, 24, 27, 30, 33, 35, 37, 39, 40, 42, 43, 44, 45, 46, 47, 47, 48, 48, 49, 49,
+    49, 50, 50, 50, 50,
+  ]
+    + List.filled(9, 51)
+    + List.filled(13, 52)
+
+  with_logs(() => {
+    write_coolant("at", cells(idle + [57, 62] + List.filled(7, 66)))
+    at = read_file("logs/at.csv") else panic("it was just written")
+    write_file("logs/over.csv", "{at}1771,66\n")
+    expect answer("at\nover").lines() == [
+      "at.csv",
+      "  Samples   60 over 29:30",
+      "  Ambient   0.0 °C, assumed from the first reading",
+      "  Model     heating 9.8 °C/min, time constant 5.8 min, RMS error 4.1 °C",
+      "  Plateau   not in sight",
+      "  Expected  82.0 °C within 13:11",
+      still_climbing,
+      poor_fit,
+      "over.csv",
+      "  Samples   61 over 29:31",
+      "  Ambient   0.0 °C, assumed from the first reading",
+      "  Model     heating 9.5 °C/min, time constant 6.1 min, RMS error 4.2 °C",
+      "  Plateau   57.8 °C",
+      "  Expected  82.0 °C within 13:11",
+      stuck_open,
+      poor_fit,
+    ]
+  })
+}
+
 test "a mistake is reported, and the next line still runs" with scenarios {
   with_logs(() => {
     expect run_command("logs", input: "zzz\nlist mild\n") == CommandResult {
