@@ -266,6 +266,16 @@ pub fn diagnose(log: CoolantLog, settings: Settings) -> Diagnosis {
     }
   }
 
+  // Whatever the fit says, nobody is sent to replace a thermostat if the coolant has only just got
+  // to its highest reading, and that's more than 5 °C above the plateau that they're shown.
+  claim if succeeds and result.verdict is :stuck_open {
+    result.plateau is some(level) and any peak in 0..log.samples.size {
+      first_peaks_at(log.samples, peak)
+        and (log.samples[log.samples.size - 1].at - log.samples[peak].at > 180s
+          or log.samples[peak].coolant <= level + 5)
+    }
+  }
+
   // It's overheating exactly when a reading is above 115 °C.
   claim if succeeds {
     (result.verdict is :overheating(_, _)) == (any sample in log.samples { sample.coolant > 115 })
