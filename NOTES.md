@@ -1,23 +1,16 @@
 # Notes
 
 ## Open questions for the owner
-1. **Should a log that's climbing fast at its end be STUCK OPEN?** Today it is, if the model's
-   plateau is low. An engine that idles up to 54 °C for 20 minutes, and is then driven to 80 °C in
-   three, is STUCK OPEN with a plateau of 62 °C. Such a report doesn't always have a caution. The
-   alternative is "still climbing" when a recent highest reading is well above the model's plateau.
-2. **Should the three-minute rule overrule a model that fits well?** Today it does. An engine that's
-   creeping toward 83 °C, logged in whole degrees, reads 81 for over three minutes and is STUCK OPEN,
-   as a close call. The alternative is to keep the model's plateau when its error is small.
-3. **Should a change that no engine could make mean no verdict?** Today three strays in a row are
+1. **Should a change that no engine could make mean no verdict?** Today three strays in a row are
    believed. Three seconds of 215 make a stuck engine OVERHEATING, and three of -40 make a sound one
    unsteady. Three of 0 at the start make a hot engine "healthy: reached 82.0 °C at 0:03". Time in
    hours, or headed just `m`, is read as seconds, so a slow engine is healthy. The alternative is to
    refuse a log that still moves too fast after repair, which needs a limit from you.
-4. **Should columns be found differently?** Today `coolantTempF` isn't a coolant column, and
+2. **Should columns be found differently?** Today `coolantTempF` isn't a coolant column, and
    `ambientTempF` is ignored, so the first reading stands in for it. But `Ambient pressure (psi)` is
    taken for the ambient, as 14.7 °C. The alternative is to split words at capitals, and to pass over
    a heading that says pressure, humidity or level.
-5. **Should every file name be typable?** Of `a b.csv` and `a  b.csv`, only the first can be chosen.
+3. **Should every file name be typable?** Of `a b.csv` and `a  b.csv`, only the first can be chosen.
    A typed `é` doesn't match one that's stored as an e and an accent, as a Mac may store it, though
    a plain e does. The alternative is quoted fragments, and comparing names in one Unicode form.
 
@@ -34,6 +27,8 @@
    115.0 °C.
 8. I'm never told that the coolant is still climbing if its highest reading, after repair, first came
    more than three minutes before the log's end.
+9. I'm never told STUCK OPEN if the highest reading first came in the last three minutes and is more
+   than 5.0 °C above the plateau.
 
 ## Other rules
 - Logs are the folder's .csv files, without hidden files or subfolders. A link with such a name is
@@ -75,9 +70,11 @@
   of a rise, so a plateau that's hardly above the first reading still gets its verdict.
 - If the coolant reaches the opening temperature, the model is fitted up to there, and the plateau is
   the median reading from there on. Otherwise the plateau is the model's, provided that the log
-  covers at least one time constant, unless README.md's three-minute rule replaces it.
-- The three-minute rule never replaces a model's plateau that's below the opening temperature, or a
-  reason for no verdict. It leaves the Model line and the poor-fit caution as they are.
+  covers at least one time constant, unless README.md's three-minute rule or a late climb overrules
+  it.
+- The three-minute rule overrules even a model that fits well, but never a model's plateau that's
+  below the opening temperature. Neither it nor a late climb replaces a reason for no verdict, or
+  changes the Model line or the poor-fit caution.
 - Only the samples' coolant readings count toward OVERHEATING, as they are after rounding. So an
   ambient cell doesn't, and nor does 115.04 °C.
 - A report has a caution if a stuck-open plateau is within 3 °C of opening, or the fit's RMS error is

@@ -60,9 +60,13 @@ Any other column is in Celsius, and so is every report.
 first comes at most 180 seconds before the last sample. If it came earlier, a log that would have
 been called still climbing is STUCK OPEN, and its plateau is the median reading from that one on,
 that one included. The rule has its limits: a fall in the last three minutes can go unnoticed, and
-noise or rounding to whole degrees can hide a very slow climb. It also only works one way: if the
-model levels off below the opening temperature, the log is STUCK OPEN even if it's climbing at its
-end, as it may be when a long idle is followed by a short drive.
+noise or rounding to whole degrees can hide a very slow climb.
+
+**A late climb.** If the model levels off below the opening temperature, the log is STUCK OPEN,
+unless its highest reading first comes in those last 180 seconds and is more than 5.0 °C above the
+model's plateau, as when a long idle is followed by a short drive. Then it's still climbing, and its
+plateau is not in sight. So a stuck engine that's warming in a queue as its log ends may be called
+slow. **If it's still climbing, log for longer.**
 
 A log that fits no row of the table gets no verdict, and a reason. So does one that can't be read,
 has too few samples or a long gap, or isn't of a cold start, however hot it gets. The expected time
@@ -83,7 +87,8 @@ of Fahrenheit gives the same report. From those numbers on, it's proved that:
   The gap that it names is the first such, between two neighboring samples. Each other reason is
   given exactly when it's the first to apply, and a log with none gets a verdict.
 - A verdict is STUCK OPEN exactly when the plateau and every reading are below the opening
-  temperature, and the log goes past the expected time.
+  temperature, and the log goes past the expected time. It's never STUCK OPEN if the highest reading
+  first came in the last 180 seconds, and is more than 5.0 °C above the plateau.
 - If a log gets a verdict, it's OVERHEATING exactly when a reading is above 115.0 °C. That verdict
   has the time of the first such reading, and the log's highest reading.
 - Otherwise it's healthy, slow or unsteady as the table above says, with the time of the first
@@ -93,6 +98,7 @@ of Fahrenheit gives the same report. From those numbers on, it's proved that:
   a time constant. If the coolant reached the opening temperature, it's the median reading from
   there on. If it didn't, the model has no plateau below it, and the highest reading first came over
   180 seconds before the end, it's the median from that reading on, and the verdict is STUCK OPEN.
+  After a late climb there's no plateau, and the verdict is still climbing.
 - For the same opening temperature, a colder ambient never gives a shorter expected time.
 
 That the fitted model is a good one is only tested, and so is the expected time's formula. The fit is

@@ -23,6 +23,9 @@ const normal_dip: Celsius = 10
 // Coolant that goes longer than this without a new highest reading has stopped climbing.
 const longest_pause = 180s
 
+// Coolant that has just climbed further than this above the model's plateau isn't leveling off.
+const normal_overshoot: Celsius = 5
+
 // This is above any opening temperature, so an engine that overheats has reached that too.
 pub const hottest_normal: Celsius = 115
 
@@ -138,14 +141,18 @@ fn find_first_peak(samples: [Sample]) -> Int {
 }
 
 // Returns the plateau of a log that never reached the opening temperature. One curve can't follow a
-// change of load, so it may see no low plateau in coolant that stopped climbing long ago.
+// change of load, so it may see a plateau below coolant that's still climbing, or no low one in
+// coolant that stopped long ago.
 fn unopened_plateau(samples: [Sample], fit: thermal.Fit, opening: Opening) -> Celsius? {
   end = samples[samples.size - 1].at
   fitted = fitted_plateau(fit, end)
-  if fitted is some(level) and level < opening { return fitted }
-
   first_peak = find_first_peak(samples)
-  if end - samples[first_peak].at <= longest_pause { return fitted }
+  if end - samples[first_peak].at <= longest_pause {
+    is_passed = fitted is some(level) and level < samples[first_peak].coolant - normal_overshoot
+    return if is_passed { none } else { fitted }
+  }
+
+  if fitted is some(level) and level < opening { return fitted }
   measured_plateau(samples[first_peak..])
 }
 
@@ -311,7 +318,8 @@ pub fn diagnose(log: CoolantLog, settings: Settings) -> Diagnosis {
   // If the coolant never reaches the opening temperature, the model is fitted to the whole log, and
   // the plateau is where its heating and cooling balance. There's none before one time constant.
   // But if that gives no plateau below opening, and the highest reading first came over three
-  // minutes before the end, the plateau is the median reading from there on.
+  // minutes before the end, the plateau is the median reading from there on. And if it came later,
+  // and is more than 5 °C above a low plateau, there's none, and the coolant is still climbing.
   claim if succeeds and not reaches(log.samples, settings.opening) {
     model = result.fit
     end = log.samples[log.samples.size - 1].at
@@ -323,8 +331,12 @@ pub fn diagnose(log: CoolantLog, settings: Settings) -> Diagnosis {
 
     is_low = balance is some(level) and level < settings.opening
     identical(model, thermal.fit(log.samples, result.ambient)) and any peak in 0..log.samples.size {
+      is_recent = end - log.samples[peak].at <= 180s
+      is_passed = balance is some(level) and log.samples[peak].coolant > level + 5
       first_peaks_at(log.samples, peak)
-        and if is_low or end - log.samples[peak].at <= 180s {
+        and if is_low and is_recent and is_passed {
+          result.verdict is :still_climbing and result.plateau is none
+        } else if is_low or is_recent {
           result.plateau == balance
         } else {
           result.verdict is :stuck_open and is_median_from(result.plateau, log.samples, peak)
