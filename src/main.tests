@@ -310,14 +310,15 @@ test "an engine that levels off at 140 °F is stuck open, and not overheating" w
   })
 }
 
-test "other words that end in f don't mean Fahrenheit" with scenarios {
-  readings = [
-    -5, 1, 7, 12, 16, 21, 24, 28, 31, 34, 36, 38, 40, 42, 44, 46, 47, 48, 49, 50, 51, 52, 53, 54,
-    54, 55, 55, 56, 56, 56, 57, 57, 57, 58, 58, 58, 58, 58, 59, 59, 59,
-  ]
+// A thermostat that's stuck open, on a morning of -5 °C.
+const lukewarm = [
+  -5, 1, 7, 12, 16, 21, 24, 28, 31, 34, 36, 38, 40, 42, 44, 46, 47, 48, 49, 50, 51, 52, 53, 54,
+  54, 55, 55, 56, 56, 56, 57, 57, 57, 58, 58, 58, 58, 58, 59, 59, 59,
+]
 
+test "other words that end in f don't mean Fahrenheit" with scenarios {
   with_logs(() => {
-    write_log("frosty", "time_s,coolant_ref,ambient_roof", readings.map(reading => "{reading},-5"))
+    write_log("frosty", "time_s,coolant_ref,ambient_roof", lukewarm.map(reading => "{reading},-5"))
     expect answer("frosty").lines() == [
       "frosty.csv",
       "  Samples   41 over 20:00",
@@ -650,6 +651,86 @@ test "a climb past the plateau counts for exactly 180 seconds" with scenarios {
       stuck_open,
       poor_fit,
     ]
+  })
+}
+
+fn too_fast(name: Str, time: Str) -> Text {
+  reason = "the coolant changes too fast at {time}, so check the dongle and the time's unit"
+  "{name}.csv\n  No verdict  {reason}\n"
+}
+
+// A sound engine, which gets to 88 °C at 10:00.
+const sound_climb = [
+  0, 6, 11, 17, 22, 27, 32, 37, 42, 46, 51, 55, 60, 64, 68, 72, 76, 80, 83, 87, 88,
+]
+
+test "three strays in a row mean no verdict, and two are repaired" with scenarios {
+  with_logs(() => {
+    write_coolant("high", cells(lukewarm[..30]) + cells([215, 215, 215]) + cells(lukewarm[33..]))
+    expect answer("high") == too_fast("high", "15:00")
+
+    write_coolant("low", cells(sound_climb) + cells([88, 88, 88, -40, -40, -40, 88, 88, 88, 88]))
+    expect answer("low") == too_fast("low", "12:00")
+
+    rows = List.filled_by(25, i => "{i},{if i < 3 { 0 } else { 88 }}\n")
+    write_file("logs/zero.csv", "time_s,coolant_c\n{rows.join("")}")
+    expect answer("zero") == too_fast("zero", "0:03")
+
+    write_coolant("pair", cells(lukewarm[..30]) + cells([215, 215]) + cells(lukewarm[32..]))
+    expect answer("pair").lines() == [
+      "pair.csv",
+      "  Samples   41 over 20:00, with 2 glitches repaired",
+      "  Ambient   -5.0 °C, assumed from the first reading",
+      "  Model     heating 13.0 °C/min, time constant 5.0 min, RMS error 0.3 °C",
+      "  Plateau   60.1 °C",
+      "  Expected  82.0 °C within 14:16",
+      stuck_open,
+    ]
+  })
+}
+
+test "minutes that are read as seconds mean no verdict, though each step is small" with scenarios {
+  readings = [
+    0, 3, 6, 9, 12, 15, 18, 21, 24, 26, 29, 31, 34, 36, 38, 40, 42, 45, 47, 49, 50, 52, 54, 56, 58,
+    59, 61, 63, 64, 66, 67, 68, 70, 71, 73, 74, 75, 76, 77, 79, 80, 81, 82, 83, 84, 85, 86, 87, 88,
+    88, 88,
+  ]
+
+  with_logs(() => {
+    rows = List.filled_by(readings.size, i => "{F64(i) / 2.0},{readings[i]}\n")
+    write_file("logs/unit.csv", "time (m),coolant\n{rows.join("")}")
+    expect answer("unit") == too_fast("unit", "0:04")
+  })
+}
+
+test "a fall of 50 °C in 30 seconds is believed, and a tenth more isn't" with scenarios {
+  with_logs(() => {
+    write_coolant("exact", cells(sound_climb) + List.filled(5, Text("38")))
+    expect answer("exact").lines() == [
+      "exact.csv",
+      "  Samples   26 over 12:30",
+      "  Ambient   0.0 °C, assumed from the first reading",
+      "  Model     heating 11.5 °C/min, time constant 20.0 min, RMS error 0.2 °C",
+      "  Plateau   38.0 °C",
+      "  Expected  82.0 °C within 13:11",
+      "  Verdict   unsteady: reached 82.0 °C at 9:00, then fell to 38.0 °C",
+    ]
+
+    write_coolant("over", cells(sound_climb) + List.filled(5, Text("37.9")))
+    expect answer("over") == too_fast("over", "10:30")
+  })
+}
+
+test "a long gap is named before a change that's too fast, and a warm start after" with scenarios {
+  with_logs(() => {
+    strays = cells([215, 215, 215])
+    rest = cells(lukewarm[33..37]) + [""] + cells(lukewarm[38..])
+    write_coolant("gap", cells(lukewarm[..30]) + strays + rest)
+    expect answer("gap")
+      == "gap.csv\n  No verdict  a gap of 60s at 18:00 is longer than the limit of 30s\n"
+
+    write_coolant("warm", strays + cells(lukewarm[3..]))
+    expect answer("warm") == too_fast("warm", "1:30")
   })
 }
 
