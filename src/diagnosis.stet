@@ -61,6 +61,18 @@ spec fn has_long_gap(samples: [Sample], limit: Duration) -> Bool {
   any i in 1..samples.size { samples[i].at - samples[i - 1].at > limit }
 }
 
+// Whether two samples differ by more than 20 °C, plus 1 °C for each second between them.
+spec fn is_too_fast(earlier: Sample, later: Sample) -> Bool {
+  tenths = (later.coolant.units - earlier.coolant.units).abs()
+  (tenths - 200) * 100_000 > later.at.micros() - earlier.at.micros()
+}
+
+spec fn changes_too_fast(samples: [Sample]) -> Bool {
+  any later in 0..samples.size {
+    any earlier in 0..later { is_too_fast(samples[earlier], samples[later]) }
+  }
+}
+
 // The ambient is the user's setting, or else the log's column, or else the first reading.
 spec fn ambient_of(log: CoolantLog, settings: Settings) -> Reading {
   require log.samples.size > 0
@@ -198,6 +210,10 @@ pub fn diagnose(log: CoolantLog, settings: Settings) -> Diagnosis {
         and not has_long_gap(log.samples[..i], settings.max_gap)
     }
   }
+
+  // Nobody gets a verdict from readings that no engine could give, however far apart they are in
+  // the log.
+  claim if changes_too_fast(log.samples) { fails }
 
   // Any other log gets a verdict, unless one of these reasons applies. It's told the first that
   // does.
