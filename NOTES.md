@@ -1,16 +1,11 @@
 # Notes
 
 ## Open questions for the owner
-1. **Should a change that no engine could make mean no verdict?** Today three strays in a row are
-   believed. Three seconds of 215 make a stuck engine OVERHEATING, and three of -40 make a sound one
-   unsteady. Three of 0 at the start make a hot engine "healthy: reached 82.0 °C at 0:03". Time in
-   hours, or headed just `m`, is read as seconds, so a slow engine is healthy. The alternative is to
-   refuse a log that still moves too fast after repair, which needs a limit from you.
-2. **Should columns be found differently?** Today `coolantTempF` isn't a coolant column, and
+1. **Should columns be found differently?** Today `coolantTempF` isn't a coolant column, and
    `ambientTempF` is ignored, so the first reading stands in for it. But `Ambient pressure (psi)` is
    taken for the ambient, as 14.7 °C. The alternative is to split words at capitals, and to pass over
    a heading that says pressure, humidity or level.
-3. **Should every file name be typable?** Of `a b.csv` and `a  b.csv`, only the first can be chosen.
+2. **Should every file name be typable?** Of `a b.csv` and `a  b.csv`, only the first can be chosen.
    A typed `é` doesn't match one that's stored as an e and an accent, as a Mac may store it, though
    a plain e does. The alternative is quoted fragments, and comparing names in one Unicode form.
 
@@ -29,6 +24,7 @@
    more than three minutes before the log's end.
 9. I'm never told STUCK OPEN if the highest reading first came in the last three minutes and is more
    than 5.0 °C above the plateau.
+10. A log that changes faster than README.md's limit, after repair, never gets a verdict.
 
 ## Other rules
 - Logs are the folder's .csv files, without hidden files or subfolders. A link with such a name is
@@ -58,6 +54,8 @@
 - Unless the user sets them, the opening temperature is 82 °C, a log needs 20 samples, and the
   longest gap allowed is 30 seconds.
 - Times count from the first sample. A gap of exactly the limit is allowed.
+- A change that's too fast is named at the first sample that's too far from some earlier one. That
+  reason comes after too few samples and a long gap, and before a warm start and the rest.
 - The ambient is the user's setting, or else the median of the log's column, or else the first
   reading. If it's above 60 °C there's no verdict.
 - The median of an even number of readings is the lower of the middle two.

@@ -68,10 +68,16 @@ model's plateau, as when a long idle is followed by a short drive. Then it's sti
 plateau is not in sight. So a stuck engine that's warming in a queue as its log ends may be called
 slow. **If it's still climbing, log for longer.**
 
+**Impossible readings.** One or two strays in a row can be repaired. After that, a log gets no
+verdict if any two samples, neighbors or not, differ by more than 20 °C plus 1 °C for each second
+between them. That points to a faulty dongle, or to a time that isn't in the unit it's read in.
+Smaller runs of strays are still believed: with a sample every 30 seconds, three in a row can be up
+to 50 °C off.
+
 A log that fits no row of the table gets no verdict, and a reason. So does one that can't be read,
-has too few samples or a long gap, or isn't of a cold start, however hot it gets. The expected time
-is that of a slow but healthy engine, and not of your make of car, so treat a verdict as a reason to
-look.
+has too few samples or a long gap, changes too fast, or isn't of a cold start, however hot it gets.
+The expected time is that of a slow but healthy engine, and not of your make of car, so treat a
+verdict as a reason to look.
 
 ## What's proved, and what's tested
 **Reading a log.** Picking the numbers out of the CSV is only tested, and so is that every spelling
@@ -86,6 +92,8 @@ of Fahrenheit gives the same report. From those numbers on, it's proved that:
 - A log with too few samples, or else with a gap over the limit, gets no verdict and that reason.
   The gap that it names is the first such, between two neighboring samples. Each other reason is
   given exactly when it's the first to apply, and a log with none gets a verdict.
+- A log that changes too fast never gets a verdict. If that's the reason given, its time is that of
+  the first sample that's too far from an earlier one.
 - A verdict is STUCK OPEN exactly when the plateau and every reading are below the opening
   temperature, and the log goes past the expected time. It's never STUCK OPEN if the highest reading
   first came in the last 180 seconds, and is more than 5.0 °C above the plateau.

@@ -17,6 +17,9 @@ pub data Settings {
 pub const warmest_cold_start: Celsius = 50
 const least_warming: Celsius = 10
 
+// Two readings can differ by this many degrees, and by 1 °C more for each second between them.
+const largest_jump: Celsius = 20
+
 // A working thermostat lets the coolant dip a little as it opens.
 const normal_dip: Celsius = 10
 
@@ -33,6 +36,7 @@ pub const hottest_normal: Celsius = 115
 pub type Refusal =
   | too_few_samples(count: Int)
   | long_gap(from: Duration, to: Duration)
+  | too_fast(at: Duration)
   | warm_start(Reading)
   | never_warmed(peak: Reading)
   | impossible_ambient(Reading)
@@ -67,9 +71,22 @@ spec fn is_too_fast(earlier: Sample, later: Sample) -> Bool {
   (tenths - 200) * 100_000 > later.at.micros() - earlier.at.micros()
 }
 
+// Whether the sample at this index is too far from some earlier one.
+spec fn is_too_fast_at(samples: [Sample], index: Int) -> Bool {
+  require 0 <= index < samples.size
+
+  any earlier in 0..index { is_too_fast(samples[earlier], samples[index]) }
+}
+
 spec fn changes_too_fast(samples: [Sample]) -> Bool {
-  any later in 0..samples.size {
-    any earlier in 0..later { is_too_fast(samples[earlier], samples[later]) }
+  any i in 0..samples.size { is_too_fast_at(samples, i) }
+}
+
+spec fn is_first_too_fast(samples: [Sample], time: Duration) -> Bool {
+  any i in 0..samples.size {
+    samples[i].at == time
+      and is_too_fast_at(samples, i)
+      and every earlier in 0..i { not is_too_fast_at(samples, earlier) }
   }
 }
 
@@ -120,6 +137,42 @@ fn check_sampling(samples: [Sample], settings: Settings) {
     if samples[i].at - samples[i - 1].at > settings.max_gap {
       fail Refusal.long_gap(samples[i - 1].at, samples[i].at)
     }
+  }
+}
+
+// At 1 °C a second, a millionth of a degree takes a microsecond.
+fn millionths(degrees: Celsius) -> Int { degrees.units * 100_000 }
+
+fn reading_minus_time(sample: Sample) -> Int { millionths(sample.coolant) - sample.at.micros() }
+
+fn reading_plus_time(sample: Sample) -> Int { millionths(sample.coolant) + sample.at.micros() }
+
+// Holds each sample against all the earlier ones, in one pass. A rise is too fast if the reading
+// minus the time has gone up by more than a jump, and a fall if their sum has gone down by more.
+fn check_pace(samples: [Sample]) {
+  claim if changes_too_fast(samples) {
+    fails Refusal.too_fast(time) and is_first_too_fast(samples, time)
+  } else {
+    succeeds
+  }
+
+  // These are the indexes of the least difference and the greatest sum so far.
+  var lowest = 0, highest = 0
+  for index, sample in samples {
+    invariant 0 <= lowest < max(index, 1) and 0 <= highest < max(index, 1)
+    invariant every i in 0..index {
+      reading_minus_time(samples[lowest]) <= reading_minus_time(samples[i])
+        and reading_plus_time(samples[highest]) >= reading_plus_time(samples[i])
+    }
+
+    invariant every i in 0..index { not is_too_fast_at(samples, i) }
+
+    rise = reading_minus_time(sample) - reading_minus_time(samples[lowest])
+    fall = reading_plus_time(samples[highest]) - reading_plus_time(sample)
+    prove is_too_fast_at(samples, index) == (max(rise, fall) > millionths(largest_jump))
+    if max(rise, fall) > millionths(largest_jump) { fail Refusal.too_fast(sample.at) }
+    if rise < 0 { lowest = index }
+    if fall < 0 { highest = index }
   }
 }
 
@@ -215,14 +268,19 @@ pub fn diagnose(log: CoolantLog, settings: Settings) -> Diagnosis {
   // the log.
   claim if changes_too_fast(log.samples) { fails }
 
-  // Any other log gets a verdict, unless one of these reasons applies. It's told the first that
-  // does.
+  // The time that's named is that of the first sample that's too far from an earlier one.
+  claim if fails Refusal.too_fast(time) { is_first_too_fast(log.samples, time) }
+
+  // A log that isn't thin gets a verdict, unless one of these reasons applies. It's told the first
+  // that does.
   claim if log.samples.size >= settings.min_samples
       and not has_long_gap(log.samples, settings.max_gap) {
     start = log.samples[0].coolant
     end = log.samples[log.samples.size - 1].at
     ambient = ambient_of(log, settings)
-    if start > 50 {
+    if changes_too_fast(log.samples) {
+      fails Refusal.too_fast(_)
+    } else if start > 50 {
       fails Refusal.warm_start(reading) and reading == start
     } else if not reaches(log.samples, start + 10) {
       fails Refusal.never_warmed(peak) and is_peak(peak, log.samples)
@@ -370,6 +428,7 @@ pub fn diagnose(log: CoolantLog, settings: Settings) -> Diagnosis {
 
   samples = log.samples
   check_sampling(samples, settings)
+  check_pace(samples)
   check_warm_up(samples)
   (ambient, ambient_source) = find_ambient(log, settings)
   expected_time = expected.warm_up_time(ambient, settings.opening)

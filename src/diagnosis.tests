@@ -25,6 +25,19 @@ test "a sound engine is never called anything but healthy, whenever its log stop
   expect verdict is :healthy(_)
 }
 
+// In a deep frost, a stray -40 can be too near its neighbors to be repaired, and yet too far from a
+// later reading.
+fn has_stray_left(log: CoolantLog, dongle: Dongle, until: Duration) -> Bool {
+  dongle.strays > 0 and log.samples.any(sample => sample.at <= until and sample.coolant == -40)
+}
+
+test "a stray that's too small to repair can still be too fast" {
+  engine = Engine { ambient: -30, rise: 400, time_constant: 500, holds_at: 88.0 }
+  log = Dongle { noise: 2, strays: 30, has_ambient: true, seed: 6 }.record(engine.drive(150s))
+  expect log.samples[2].coolant == -40 and log.samples[3].coolant == -12
+  expect verdict_of(log) fails :too_fast(15s)
+}
+
 // Noise can delay a reading by a few samples, so these engines have that much time in hand.
 type BriskTimeConstant = Int where 500 <= it <= 1100
 type StartingWeather = Ambient where -40 <= it <= 40
@@ -42,6 +55,7 @@ test "a sound engine is healthy through noise and stray readings, whenever its l
       :too_few_samples(_) | :never_warmed(_) | :ended_early(_, _) => seconds < 1200
       // A stray first reading gives way to one up to 20 seconds later, and up to 18 °C warmer.
       :warm_start(_) => log.glitch_count > 0 and ambient + 18 > 50
+      :too_fast(at) => has_stray_left(log, dongle, at)
       else => false
     }
 
@@ -101,7 +115,12 @@ test "a stuck engine is flagged, with its own plateau, through noise and stray r
   dongle: Dongle,
 ) {
   engine = Engine { ambient, rise: plateau - ambient.to_int(:floor), time_constant }
-  found = diagnose(dongle.record(engine.drive(45m)), Settings {})
+  log = dongle.record(engine.drive(45m))
+  found = diagnose(log, Settings {}) catch refusal {
+    if refusal is :too_fast(at) and has_stray_left(log, dongle, at) { return }
+    fail refusal
+  }
+
   expect found.verdict == :stuck_open
   expect found.plateau is some(level) and (level - ambient - Celsius(engine.rise)).abs() <= 1.5
 }
@@ -168,6 +187,18 @@ test "the three minutes are exact, whatever time the dongle counts from" (start:
     == if overrun == 0 { Verdict.still_climbing } else { Verdict.stuck_open }
 }
 
+test "the limit on a change is exact, whatever time the dongle counts from" (start: StartTenths) {
+  // This moves 1.1 °C a second, so it's 20 °C over the pace after 200 seconds.
+  (first, step) = each((-50, 11), (200, -11))
+  var text = "time,coolant\n"
+  for i in 0..=201 {
+    tenths = start + 10 * i
+    text.add("{tenths / 10}.{tenths % 10},{F64(10 * first + step * i) / 10.0}\n")
+  }
+
+  expect verdict_of(coolant_log.parse(text)) fails :too_fast(201s)
+}
+
 test "an engine may dip ten degrees after it opens, but no more" {
   climb = List.filled_by(30, i => 3 * i)
   expect verdict_of(log_of(climb + [72, 85])) == :healthy(280s)
@@ -180,6 +211,10 @@ test "the limits on samples and gaps are exact" {
   log = log_of(List.filled_by(20, i => 5 * i))
   expect diagnose(log, Settings { max_gap: 10s }).verdict is :healthy(_)
   expect diagnose(log, Settings { max_gap: 9999ms }) fails :long_gap(_, _)
+}
+
+test "too few samples are named before a change that's too fast" {
+  expect verdict_of(log_of([0, 0, 90])) fails :too_few_samples(3)
 }
 
 test "a log that isn't of a warm-up gets no verdict" {
@@ -196,8 +231,12 @@ test "ambient comes from the setting, then the column, then the first reading" {
 }
 
 test "any readings get a verdict or a reason" (bytes: List<u8>) {
-  log = log_of([0] + bytes.map(byte => Int(byte) - 40))
-  _ = diagnose(log, Settings { min_samples: 2, ambient: 60, opening: 65 }) catch _ { return }
+  // With five minutes between samples, no change is too fast to be fitted.
+  stretch = each(1, 30)
+  samples = log_of([0] + bytes.map(byte => Int(byte) - 40)).samples
+    .map(sample => Sample { ..sample, at: stretch * sample.at })
+  settings = Settings { min_samples: 2, max_gap: 5m, ambient: 60, opening: 65 }
+  _ = diagnose(CoolantLog { samples }, settings) catch _ { return }
 }
 
 test "an engine that starts late, and is climbing fast when its log ends, isn't stuck open" {

@@ -76,9 +76,9 @@ test "each verdict's line has its own word and figures, up to the edges of its r
     == "unsteady: reached 90.0 °C at 4:50, then fell to 78.0 °C"
   expect conclusion(climb + [89, 90, 79], custom)
     == "unsteady: reached 90.0 °C at 5:00, then fell to 79.0 °C"
-  expect conclusion(climb + [90, 116, 118, 70], custom)
+  expect conclusion(climb + [90, 116, 118, 102, 86, 70], custom)
     == "OVERHEATING: passed 115.0 °C at 5:00, and peaked at 118.0 °C"
-  expect conclusion([20, 50, 65, 72] + List.filled(27, 80), custom)
+  expect conclusion([20, 40, 53, 62, 68, 72, 75, 77] + List.filled(23, 80), custom)
     == "STUCK OPEN: stayed below 90.0 °C past the expected time"
 }
 
@@ -86,6 +86,8 @@ test "each reason for no verdict has its own figures" {
   expect conclusion([1, 2, 3, 4], custom) == "too few samples (4, and it takes 5)"
   expect conclusion([1, 2, 3, 4, 5], Settings { ..custom, max_gap: 9.5s })
     == "a gap of 10s at 0:00 is longer than the limit of 9.5s"
+  expect conclusion([1, 2, 3, 34, 35], custom)
+    == "the coolant changes too fast at 0:30, so check the dongle and the time's unit"
   expect conclusion([51, 60, 70, 80, 90], custom) == "not a cold start (it begins at 51.0 °C)"
   expect conclusion([4, 8, 13, 9, 7], custom)
     == "the coolant only got to 13.0 °C, so was the engine running?"

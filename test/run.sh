@@ -28,3 +28,8 @@ awk 'BEGIN {
 echo held | "$PROGRAM" logs > out
 grep -Fx '  Plateau   76.7 °C' out
 grep -Fx '  Verdict   STUCK OPEN: stayed below 82.0 °C past the expected time' out
+
+# Three strays end the first log, so every sample has to be held against those before it.
+{ cat logs/all_day.csv; printf '%s,215,-8\n' 86400.0 86400.1 86400.2; } > logs/strays.csv
+echo strays | "$PROGRAM" logs > out
+grep -F '  No verdict  the coolant changes too fast at 1440:00,' out
