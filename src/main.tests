@@ -734,6 +734,28 @@ test "a long gap is named before a change that's too fast, and a warm start afte
   })
 }
 
+// A sound engine, on a morning of -15 °C.
+const frosty_climb = [
+  -15, -10, -5, 0, 4, 9, 13, 17, 21, 25, 29, 33, 37, 40, 44, 47, 50, 54, 57, 60, 63, 66, 68, 71, 74,
+  76, 79, 81, 84, 86, 88, 88, 88, 88, 88, 88, 88,
+]
+
+test "a pressure, a humidity or a level isn't taken for a temperature" with scenarios {
+  with_logs(() => {
+    rows = frosty_climb.map(reading => "{reading},14.7")
+    write_log("psi", "time,coolant,Ambient pressure (psi)", rows)
+    expect answer("psi").lines() == [
+      "psi.csv",
+      "  Samples   37 over 18:00",
+      "  Ambient   -15.0 °C, assumed from the first reading",
+      "  Model     heating 10.1 °C/min, time constant 18.3 min, RMS error 0.3 °C",
+      "  Plateau   88.0 °C",
+      "  Expected  82.0 °C within 16:35",
+      "  Verdict   healthy: reached 82.0 °C at 14:00",
+    ]
+  })
+}
+
 test "a mistake is reported, and the next line still runs" with scenarios {
   with_logs(() => {
     expect run_command("logs", input: "zzz\nlist mild\n") == CommandResult {
