@@ -2,9 +2,8 @@
 
 ## Open questions for the owner
 1. **Should columns be found differently?** Today `coolantTempF` isn't a coolant column, and
-   `ambientTempF` is ignored, so the first reading stands in for it. But `Ambient pressure (psi)` is
-   taken for the ambient, as 14.7 °C. The alternative is to split words at capitals, and to pass over
-   a heading that says pressure, humidity or level.
+   `ambientTempF` is ignored, so the first reading stands in for it. The alternative is to split
+   words at capitals.
 2. **Should every file name be typable?** Of `a b.csv` and `a  b.csv`, only the first can be chosen.
    A typed `é` doesn't match one that's stored as an e and an accent, as a Mac may store it, though
    a plain e does. The alternative is quoted fragments, and comparing names in one Unicode form.
@@ -25,6 +24,7 @@
 9. I'm never told STUCK OPEN if the highest reading first came in the last three minutes and is more
    than 5.0 °C above the plateau.
 10. A log that changes faster than README.md's limit, after repair, never gets a verdict.
+11. A pressure, humidity or level column is never taken for a temperature.
 
 ## Other rules
 - Logs are the folder's .csv files, without hidden files or subfolders. A link with such a name is

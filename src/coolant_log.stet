@@ -21,11 +21,14 @@ pub proof fn times_rise(log: CoolantLog, index: Int) {
   claim every i in index + 1..log.samples.size { log.samples[index].at < log.samples[i].at }
 }
 
-// A column is recognized by any one of these words in its heading.
-table Quantity | keywords: List<Text> {
-  time         | ["time", "timestamp", "seconds", "elapsed"]
-  coolant      | ["coolant", "ect"]
-  ambient      | ["ambient", "outside"]
+const not_temperatures: List<Text> = ["pressure", "humidity", "level"]
+
+// A column is recognized by any one of the keywords in its heading, unless another word rules it
+// out.
+table Quantity | keywords: List<Text>                        | ruled_out_by: List<Text> {
+  time         | ["time", "timestamp", "seconds", "elapsed"] | []
+  coolant      | ["coolant", "ect"]                          | not_temperatures
+  ambient      | ["ambient", "outside"]                      | not_temperatures
 }
 
 pub type Unreadable { pub readonly reason: Text }
@@ -40,6 +43,19 @@ fn heading_words(heading: Str) -> List<Text> {
   }
 
   letters.words().map(word => Text(word))
+}
+
+// Returns the heading, and then the same with a space wherever a capital follows a small letter. So
+// both `coolantTempF` and its parts, coolant, Temp and F, are words of the result.
+fn with_parts(heading: Str) -> Text {
+  var text = "{heading} ", follows_small = false
+  for char in heading.chars {
+    if follows_small and char is 'A'..='Z' { text.push(' ') }
+    text.push_char(char)
+    follows_small = char is 'a'..='z'
+  }
+
+  text
 }
 
 // Whether one of the words is one of the spellings, or its plural.
@@ -87,6 +103,7 @@ fn find_column(headings: [Text], quantity: Quantity) -> Column? {
   for index, heading in headings {
     words = heading_words(heading)
     if not words.any(word => quantity.keywords.has(word)) { continue }
+    if heading_words(with_parts(heading)).any(word => quantity.ruled_out_by.has(word)) { continue }
     if found is not none {
       fail Unreadable { reason: "it has more than one {quantity.name} column" }
     }

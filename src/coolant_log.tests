@@ -63,7 +63,7 @@ test "ambient is the median of its column" {
 test "a damaged log is refused, with the place" {
   expect problem("") == "it has no time column"
   expect problem("time,oil\n") == "it has no coolant column"
-  expect problem("time,coolant,coolant level\n") == "it has more than one coolant column"
+  expect problem("time,coolant,coolant outlet\n") == "it has more than one coolant column"
   expect problem("time,coolant\n0,5\n1,NaN\n") == `line 3: coolant "NaN" isn't a number`
   expect problem("time,coolant\n0,216\n") == `line 2: coolant "216" is outside -60 to 215 °C`
   expect problem("time,coolant\n1e300,5\n") == `line 2: time "1e300" is out of range`
