@@ -316,18 +316,33 @@ const lukewarm = [
   54, 55, 55, 56, 56, 56, 57, 57, 57, 58, 58, 58, 58, 58, 59, 59, 59,
 ]
 
+fn lukewarm_report(name: Str, ambient_source: Str) -> Text {
+  """
+    {name}.csv
+      Samples   41 over 20:00
+      Ambient   -5.0 °C, {ambient_source}
+      Model     heating 13.0 °C/min, time constant 5.0 min, RMS error 0.3 °C
+      Plateau   60.1 °C
+      Expected  82.0 °C within 14:16
+    {stuck_open}
+
+    """
+}
+
+fn fahrenheit(celsius: Int) -> Text { (F64(celsius) * 1.8 + 32.0).to_fixed(1) }
+
 test "other words that end in f don't mean Fahrenheit" with scenarios {
   with_logs(() => {
     write_log("frosty", "time_s,coolant_ref,ambient_roof", lukewarm.map(reading => "{reading},-5"))
-    expect answer("frosty").lines() == [
-      "frosty.csv",
-      "  Samples   41 over 20:00",
-      "  Ambient   -5.0 °C, from the log",
-      "  Model     heating 13.0 °C/min, time constant 5.0 min, RMS error 0.3 °C",
-      "  Plateau   60.1 °C",
-      "  Expected  82.0 °C within 14:16",
-      stuck_open,
-    ]
+    expect answer("frosty") == lukewarm_report("frosty", "from the log")
+  })
+}
+
+test "a lukewarm engine is stuck open in a log that says degreesFahrenheit" with scenarios {
+  with_logs(() => {
+    rows = lukewarm.map(reading => fahrenheit(reading))
+    write_log("word", "time_s,coolant (degreesFahrenheit)", rows)
+    expect answer("word") == lukewarm_report("word", "assumed from the first reading")
   })
 }
 
