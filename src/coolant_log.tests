@@ -230,3 +230,39 @@ test "those words don't rule out the time, and longer ones rule out nothing" {
     ("unpressured ambient", 5),
   ]) == "10.0 5.0"
 }
+
+// These letters can't spell a keyword or a unit.
+type Filler = u8 where 'u' <= it <= 'z'
+type Fillers = List<Filler> where 1 <= it.size <= 4
+
+// The word as the last, the first or a middle part of a longer one.
+fn as_parts(word: Str, fillers: Fillers) -> List<Text> {
+  other = fillers.map(letter => "{Char(letter)}").join("")
+  ["{other}{capitalized(word)}", "{other}{word.upper_ascii()}", "{word}{capitalized(other)}"]
+    + if word.size > 1 { ["{other}{capitalized(word)}{other.upper_ascii()}"] } else { List<Text>() }
+}
+
+test "a temperature's unit counts as a part of a word, but not inside a part" (fillers: Fillers) {
+  unit = each("f", "fahrenheit", "degf", "degreef", "degreesf", "tempf")
+  for word in as_parts(unit, fillers) {
+    expect temperatures([("time", 0), ("coolant {word}", 50), ("ambient", 41)]) == "10.0 41.0"
+    expect temperatures([("time", 0), ("coolant", 50), ("{word}_ambient", 41)]) == "50.0 5.0"
+  }
+
+  for word in as_parts("{unit}{each("x", "ühler")}", fillers) + ["hoseF150", "hoséF"] {
+    expect temperatures([("time", 0), ("coolant {word}", 50)]) == "50.0 "
+  }
+}
+
+test "a time's unit counts as a part of a word, but not inside a part" (fillers: Fillers) {
+  unit = each(TimeUnit.all)
+  for spelling in unit.spellings() {
+    for word in as_parts(spelling, fillers) {
+      expect F64(parse("time {word},coolant\n0,5\n1,6\n").samples[1].at.ms()) == unit.ms_each
+    }
+
+    for word in as_parts("{spelling}x", fillers) {
+      expect parse("time {word},coolant\n0,5\n1,6\n").samples[1].at == 1s
+    }
+  }
+}
