@@ -36,8 +36,8 @@
   `compare`, `history`, `help` or `quit` with more words after it is a fragment, even in a recall.
 - A column is found by a word in its heading: time, timestamp, seconds or elapsed; coolant or ect;
   ambient or outside. A log gets no verdict if two columns fit one role, or one column fits two.
-- A word that finds a column, or gives the time's unit, is a run of the letters A to Z. A word for
-  Fahrenheit has to be whole, counting accented letters too, and an F with a digit after it is a
+- A word that finds a column, or gives the time's unit, is a run of the letters A to Z. A word or part
+  for Fahrenheit has to be whole, counting accented letters too, and an F with a digit after it is a
   code. So `réf`, `Tempfühler` and `F150` aren't units, but `°F2` and `tempF2` are.
 - Time is in milliseconds if its heading has the word ms, msec, milli, millisec or millisecond, or
   else in minutes if it has min or minute. Plurals count too.

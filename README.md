@@ -51,6 +51,9 @@ A temperature column is in Fahrenheit if its own heading has the sign `℉` or `
 capitals. So `coolant_waterTempF` counts, but `coolant_ref`, `coolant_réf` and `coolant_F150` don't.
 Any other column is in Celsius, and so is every report.
 
+A part counts as a word for a column's unit. So `elapsedMs` is in milliseconds, and `coolantF` and
+`degreesFahrenheit` are in Fahrenheit, but `TempFühler` and `coolantF150` aren't.
+
 ## Verdicts
 | Verdict | The coolant |
 |-|-|

@@ -101,9 +101,10 @@ fn names_fahrenheit(heading: Str) -> Bool {
 fn find_column(headings: [Text], quantity: Quantity) -> Column? {
   var found: Column? = none
   for index, heading in headings {
-    words = heading_words(heading)
-    if not words.any(word => quantity.keywords.has(word)) { continue }
-    if heading_words(with_parts(heading)).any(word => quantity.ruled_out_by.has(word)) { continue }
+    if not heading_words(heading).any(word => quantity.keywords.has(word)) { continue }
+    parted = with_parts(heading)
+    words = heading_words(parted)
+    if words.any(word => quantity.ruled_out_by.has(word)) { continue }
     if found is not none {
       fail Unreadable { reason: "it has more than one {quantity.name} column" }
     }
@@ -112,7 +113,7 @@ fn find_column(headings: [Text], quantity: Quantity) -> Column? {
       quantity,
       index,
       seconds_each: seconds_in_unit(words),
-      is_fahrenheit: names_fahrenheit(heading),
+      is_fahrenheit: names_fahrenheit(parted),
     }
   }
 

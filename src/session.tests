@@ -50,8 +50,33 @@ fn heading(name: Str, unit: Spelling, style: Style) -> Text {
   mixed
 }
 
-fn cell(reading: Reading, unit: Spelling) -> Text {
-  if unit.is_fahrenheit { (F64(reading) * 1.8 + 32.0).to_fixed(2) } else { "{reading}" }
+// Whether the capitals cut out a part that means Fahrenheit, as they do in reF and tempfIltered.
+fn has_fahrenheit_part(heading: Str) -> Bool {
+  var parts = List<Text>()
+  for i, byte in heading.bytes {
+    if not byte.is_letter() { continue }
+    is_first = i == 0
+      or not heading[i - 1].is_letter()
+      or (heading[i - 1] is 'a'..='z' and byte is 'A'..='Z')
+    if is_first { parts.push("") }
+    parts[parts.size - 1].push_char(Char(byte.lower_ascii()))
+  }
+
+  parts.has("f") or parts.any(part => {
+    ["degf", "degreef", "degreesf", "tempf"].any(ending => part.ends_with(ending))
+  })
+}
+
+// A column's heading, and the unit that it says its cells are in.
+data Column { heading: Text, is_fahrenheit: Bool }
+
+fn column(name: Str, unit: Spelling, style: Style) -> Column {
+  text = heading(name, unit, style)
+  Column { heading: text, is_fahrenheit: unit.is_fahrenheit or has_fahrenheit_part(text) }
+}
+
+fn Column.cell(self, reading: Reading) -> Text {
+  if @is_fahrenheit { (F64(reading) * 1.8 + 32.0).to_fixed(2) } else { "{reading}" }
 }
 
 type Weather = Ambient where -40 <= it <= 40
@@ -69,17 +94,14 @@ test "a drive gets the same report, however each heading gives its unit" (
 
   samples = engine.drive(25m).samples
   for coolant_unit in Spelling.all {
-    ambient_unit = sim.one_of(Spelling.all)
-    headings = [
-      "time",
-      heading("coolant", coolant_unit, coolant_style),
-      heading("ambient", ambient_unit, ambient_style),
-    ]
+    coolant = column("coolant", coolant_unit, coolant_style)
+    air = column("ambient", sim.one_of(Spelling.all), ambient_style)
     rows = samples.map(sample => {
-      "{sample.at.seconds()},{cell(sample.coolant, coolant_unit)},{cell(ambient, ambient_unit)}\n"
+      "{sample.at.seconds()},{coolant.cell(sample.coolant)},{air.cell(ambient)}\n"
     })
 
-    expect examine("{headings.join(",")}\n{rows.join("")}", Settings {}).0 == in_celsius
+    text = "time,{coolant.heading},{air.heading}\n{rows.join("")}"
+    expect examine(text, Settings {}).0 == in_celsius
   }
 }
 
@@ -91,7 +113,9 @@ table Remark  | text: Str {
   two_letters | "*f"
   capitals    | "F*R"
   longer_word | "Tempf*hler"
+  longer_part | "TempF*hler"
   model       | "F#"
+  model_part  | "hoseF#"
   code        | "#F#"
 }
 
@@ -110,11 +134,11 @@ test "another word in a heading never changes its unit, in UTF-8 or in Latin-1" 
   style: Style,
 ) {
   accented = sim.one_of(["{Char(letter)}", "ő", "ệ", "e\u{301}"])
+  (coolant, air) = (column("coolant", unit, style), column("ambient", unit, style))
   for remark in Remark.all {
     word = remark.text.replace("*", accented).replace("#", "{number}")
-    headings =
-      "time,{heading("coolant", unit, style)} {word},{word} {heading("ambient", unit, style)}"
-    for contents in encodings("{headings}\n0,{cell(10, unit)},{cell(5, unit)}\n") {
+    headings = "time,{coolant.heading} {word},{word} {air.heading}"
+    for contents in encodings("{headings}\n0,{coolant.cell(10)},{air.cell(5)}\n") {
       log = coolant_log.parse(contents)
       expect log.samples[0].coolant == 10 and log.ambient == Reading(5)
     }
