@@ -346,6 +346,18 @@ test "a lukewarm engine is stuck open in a log that says degreesFahrenheit" with
   })
 }
 
+test "columns are found by parts of words, unless a whole word finds one" with scenarios {
+  with_logs(() => {
+    camel = List.filled_by(lukewarm.size, i => "{30_000 * i},{fahrenheit(lukewarm[i])},23\n")
+    write_file("logs/camel.csv", "elapsedMs,coolantTempF,ambientTempF\n{camel.join("")}")
+    expect answer("camel") == lukewarm_report("camel", "from the log")
+
+    run = List.filled_by(lukewarm.size, i => "{500 + 30 * i},{lukewarm[i]}")
+    write_log("run", "time_s,runTime,coolant_c", run)
+    expect answer("run") == lukewarm_report("run", "assumed from the first reading")
+  })
+}
+
 // A thermostat that stays shut. The log's first 22 readings go up to 112 °C.
 const boiling = [
   10, 16, 22, 28, 34, 39, 45, 50, 55, 60, 65, 70, 75, 79, 84, 88, 92, 97, 101, 105, 108, 112, 116,
@@ -766,6 +778,22 @@ test "a pressure, a humidity or a level isn't taken for a temperature" with scen
       "  Model     heating 10.1 °C/min, time constant 18.3 min, RMS error 0.3 °C",
       "  Plateau   88.0 °C",
       "  Expected  82.0 °C within 16:35",
+      "  Verdict   healthy: reached 82.0 °C at 14:00",
+    ]
+  })
+}
+
+test "ambientTemp is found among a level, a humidity and a pressure" with scenarios {
+  with_logs(() => {
+    headings = "time,coolant,Coolant LEVEL (%),outside humidity,ambientPressure,ambientTemp"
+    write_log("many", headings, frosty_climb.map(reading => "{reading},80,55,101,-12"))
+    expect answer("many").lines() == [
+      "many.csv",
+      "  Samples   37 over 18:00",
+      "  Ambient   -12.0 °C, from the log",
+      "  Model     heating 9.9 °C/min, time constant 18.3 min, RMS error 0.3 °C",
+      "  Plateau   88.0 °C",
+      "  Expected  82.0 °C within 15:52",
       "  Verdict   healthy: reached 82.0 °C at 14:00",
     ]
   })
