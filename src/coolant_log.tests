@@ -150,29 +150,48 @@ test "a log is made of its own cells, whatever the columns' order, separator and
   expect parse(text) == assemble(samples, rows.filter_map(row => row.ambient))
 }
 
-// The words that a heading has.
-data Heading { time: Bool, coolant: Bool, ambient: Bool }
+// How a heading has a quantity's keyword.
+type Naming = absent | word | part
 
-fn Heading.text(self, index: Int) -> Text {
-  time = if @time { " time" } else { "" }
-  coolant = if @coolant { " coolant" } else { "" }
-  "{index}{time}{coolant}{if @ambient { " outside" } else { "" }}"
+fn Naming.text(self, keyword: Str) -> Text {
+  match self {
+    :absent => ""
+    :word => " {keyword}"
+    :part => " raw{capitalized(keyword)}Value"
+  }
 }
 
-test "a log is read exactly when each quantity has a column to itself" {
-  headings = List.filled_by(3, _ => {
-    Heading { time: each(false, true), coolant: each(false, true), ambient: each(false, true) }
-  })
+// The columns that fit a quantity: those that have its word, or else those that have it as a part.
+fn fitting(namings: [Naming]) -> List<Int> {
+  best = if namings.has(:word) { Naming.word } else { Naming.part }
+  [0, 1, 2].filter(index => namings[index] == best)
+}
 
-  is_clear = headings.count(heading => heading.time) == 1
-    and headings.count(heading => heading.coolant) == 1
-    and headings.count(heading => heading.ambient) <= 1
-    and headings.all(
-      heading => [heading.time, heading.coolant, heading.ambient].count(has => has) <= 1
-    )
+test "a log is read exactly when each quantity has a column to itself, and from those columns" {
+  // These are all the ways for three headings to name one quantity.
+  ways = List.filled_by(27, n => [Naming.all[n % 3], Naming.all[n / 3 % 3], Naming.all[n / 9]])
+  time = each(ways)
+  for coolant in ways {
+    for ambient in ways {
+      headings = List.filled_by(3, i => {
+        "{i}{time[i].text("time")}{coolant[i].text("coolant")}{ambient[i].text("outside")}"
+      })
 
-  text = "{List.filled_by(3, i => headings[i].text(i)).join(",")}\n0,0,0\n1,2,3\n"
-  expect (problem(text) == "none") == is_clear
+      // Each cell of the last row is its column's index plus one.
+      text = "{headings.join(",")}\n0,0,0\n1,2,3\n1,2,3\n"
+      used = fitting(time) + fitting(coolant) + fitting(ambient)
+      is_clear = fitting(time).size == 1
+        and fitting(coolant).size == 1
+        and fitting(ambient).size <= 1
+        and Set.of(used).size == used.size
+      expect (problem(text) == "none") == is_clear
+      if not is_clear { continue }
+
+      log = parse(text)
+      expect log.samples[1] == Sample { at: (used[0] + 1) * 1s, coolant: Reading(used[1] + 1) }
+      expect log.ambient == used.get(2).map(index => Reading(index + 1))
+    }
+  }
 }
 
 // Reads one row of these columns, each a heading and its cell. Returns the log's coolant and
