@@ -1,10 +1,7 @@
 # Notes
 
 ## Open questions for the owner
-1. **Should columns be found differently?** Today `coolantTempF` isn't a coolant column, and
-   `ambientTempF` is ignored, so the first reading stands in for it. The alternative is to split
-   words at capitals.
-2. **Should every file name be typable?** Of `a b.csv` and `a  b.csv`, only the first can be chosen.
+1. **Should every file name be typable?** Of `a b.csv` and `a  b.csv`, only the first can be chosen.
    A typed `é` doesn't match one that's stored as an e and an accent, as a Mac may store it, though
    a plain e does. The alternative is quoted fragments, and comparing names in one Unicode form.
 
@@ -34,8 +31,9 @@
   where a run of typed spaces counts as one. A tie goes to the name that sorts last.
 - A typed word with `=` in it is a setting, so a name that has one is chosen by its other letters.
   `compare`, `history`, `help` or `quit` with more words after it is a fragment, even in a recall.
-- A column is found by a word in its heading: time, timestamp, seconds or elapsed; coolant or ect;
-  ambient or outside. A log gets no verdict if two columns fit one role, or one column fits two.
+- A column is found by a word in its heading, or else by a part of one: time, timestamp, seconds or
+  elapsed; coolant or ect; ambient or outside. A log gets no verdict if two columns fit one role, or
+  one column fits two.
 - A word that finds a column, or gives the time's unit, is a run of the letters A to Z. A word or part
   for Fahrenheit has to be whole, counting accented letters too, and an F with a digit after it is a
   code. So `réf`, `Tempfühler` and `F150` aren't units, but `°F2` and `tempF2` are.

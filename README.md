@@ -42,9 +42,10 @@ A log is a .csv file with a heading row, such as `time_s,coolant_c,ambient_c`. T
 seconds, unless its heading says `ms` or `min`. Without an ambient column, the first coolant reading
 stands for the ambient.
 
-Where a capital A to Z follows a small a to z, a word has parts: `ambientPressure` has ambient and
-Pressure. A heading with `pressure`, `humidity` or `level` as a word or a part, in any capitals, is
-never the coolant or the ambient.
+Where a capital A to Z follows a small a to z, a word has parts: `coolantTempF` has coolant, Temp and
+F. Parts find a quantity's column only if whole words find none, so a `runTime` column is ignored
+beside `time_s`. A heading with `pressure`, `humidity` or `level` as a word or a part, in any
+capitals, is never the coolant or the ambient.
 
 A temperature column is in Fahrenheit if its own heading has the sign `℉` or `°F`, the word `F` or
 `Fahrenheit`, or a word that ends in `degF`, `degreeF`, `degreesF` or `tempF`, in any mix of

@@ -58,6 +58,10 @@ fn with_parts(heading: Str) -> Text {
   text
 }
 
+fn has_word(heading: Str, wanted: [Text]) -> Bool {
+  heading_words(heading).any(word => wanted.has(word))
+}
+
 // Whether one of the words is one of the spellings, or its plural.
 fn says(words: [Text], spellings: [Str]) -> Bool {
   spellings.any(spelling => words.has(spelling) or words.has("{spelling}s"))
@@ -98,13 +102,12 @@ fn names_fahrenheit(heading: Str) -> Bool {
   letters.words().any(word => means_fahrenheit(word))
 }
 
-fn find_column(headings: [Text], quantity: Quantity) -> Column? {
+fn search_headings(headings: [Text], quantity: Quantity, by_parts: Bool) -> Column? {
   var found: Column? = none
   for index, heading in headings {
-    if not heading_words(heading).any(word => quantity.keywords.has(word)) { continue }
     parted = with_parts(heading)
-    words = heading_words(parted)
-    if words.any(word => quantity.ruled_out_by.has(word)) { continue }
+    if not has_word(if by_parts { parted } else { heading }, quantity.keywords) { continue }
+    if has_word(parted, quantity.ruled_out_by) { continue }
     if found is not none {
       fail Unreadable { reason: "it has more than one {quantity.name} column" }
     }
@@ -112,12 +115,18 @@ fn find_column(headings: [Text], quantity: Quantity) -> Column? {
     found = Column {
       quantity,
       index,
-      seconds_each: seconds_in_unit(words),
+      seconds_each: seconds_in_unit(heading_words(parted)),
       is_fahrenheit: names_fahrenheit(parted),
     }
   }
 
   found
+}
+
+// Whole words come first, so that a runTime column is ignored beside time_s.
+fn find_column(headings: [Text], quantity: Quantity) -> Column? {
+  search_headings(headings, quantity, by_parts: false)
+    else search_headings(headings, quantity, by_parts: true)
 }
 
 fn required_column(headings: [Text], quantity: Quantity) -> Column {

@@ -20,10 +20,15 @@ test "a heading can name another unit" {
   expect readings("elapsed_min,ECT\n0,1\n0.5,2\n") == "0s 1.0, 30s 2.0"
 }
 
-test "a word that ends in a unit is only about its own column, and doesn't find one" {
+test "a word that ends in a unit is only about its own column" {
   log = parse("time,coolant_c,outside_airDegF,oilTempF\n0,50,50,50\n")
   expect log.samples[0].coolant == 50 and log.ambient == Reading(10)
-  expect problem("time,coolantTempF\n") == "it has no coolant column"
+}
+
+test "a keyword has to be a whole word or a whole part" {
+  expect readings("time,{each("coolantTempF", "coolantF", "engineECT_F")}\n0,50\n") == "0s 10.0"
+  expect problem("time,{each("coolanttempf", "COOLANTTEMPF", "ECTTempF", "directTemp")}\n")
+    == "it has no coolant column"
 }
 
 test "a European export is read" {
