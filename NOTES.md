@@ -1,9 +1,9 @@
 # Notes
 
 ## Open questions for the owner
-1. **Should every file name be typable?** Of `a b.csv` and `a  b.csv`, only the first can be chosen.
-   A typed `é` doesn't match one that's stored as an e and an accent, as a Mac may store it, though
-   a plain e does. The alternative is quoted fragments, and comparing names in one Unicode form.
+1. **Should other words rule out a temperature too?** Today just pressure, humidity and level do. So
+   `Ambient baro (kPa)`, `Ambient (psi)` and `Coolant levels` are still taken for temperatures. The
+   alternative is to add plurals, and words such as baro, psi, kPa and %.
 
 ## Rules that must always hold
 1. My thermostat is called stuck open only if the plateau stays below its opening temperature past
@@ -28,7 +28,8 @@
   listed, but can only be opened if it leads to a file inside the folder.
 - A fragment is matched against the whole file name. Case and spaces don't count, but accents do.
   A whole name wins, with or without .csv, and most of all if its case and spaces are as typed,
-  where a run of typed spaces counts as one. A tie goes to the name that sorts last.
+  where a run of typed spaces counts as one. A tie goes to the name that sorts last. Of
+  `a b.csv` and `a  b.csv`, only the first can be chosen.
 - A typed word with `=` in it is a setting, so a name that has one is chosen by its other letters.
   `compare`, `history`, `help` or `quit` with more words after it is a fragment, even in a recall.
 - A column is found by a word in its heading, or else by a part of one: time, timestamp, seconds or

@@ -37,6 +37,9 @@ examples/ are simulated.
 
 Commands can be piped in too, or pasted, one to a line.
 
+If a name with an é isn't found, type a plain e. That finds an é that's stored as two characters, an
+e and an accent, as a Mac may store it.
+
 ## Logs
 A log is a .csv file with a heading row, such as `time_s,coolant_c,ambient_c`. Time is a number of
 seconds, unless its heading says `ms` or `min`. Without an ambient column, the first coolant reading
@@ -88,8 +91,9 @@ The expected time is that of a slow but healthy engine, and not of your make of 
 verdict as a reason to look.
 
 ## What's proved, and what's tested
-**Reading a log.** Picking the numbers out of the CSV is only tested, and so is that every spelling
-of Fahrenheit gives the same report. From those numbers on, it's proved that:
+**Reading a log.** Finding the columns and picking the numbers out of the CSV are only tested. So is
+that a pressure, humidity or level is never taken for a temperature, and that every spelling of
+Fahrenheit gives the same report. From those numbers on, it's proved that:
 - The repair never adds, drops or moves a sample. It replaces a reading exactly when it's too far
   from the median of the five nearest, and counts those. Which of several equal readings it
   measures the time from is only tested.

@@ -16,6 +16,11 @@ test "case and spaces don't count, but order and accents do" {
   expect offers(["Été.csv", "ete.csv"], "ete") == ["ete.csv"]
 }
 
+test "a plain e finds an é that's stored as two characters, and a typed é doesn't" {
+  expect offers(["cafe\u{301}.csv"], "cafe.csv") == ["cafe\u{301}.csv"]
+  expect offers(["cafe\u{301}.csv"], "caf\u{e9}").is_empty()
+}
+
 test "a whole name wins" {
   names: List<Text> = ["A.csv", "a.csv", "a.csv.csv", "a_a.csv", "z a.csv"]
   for name in names { expect offers(names, name)[0] == name }
