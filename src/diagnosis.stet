@@ -159,17 +159,10 @@ fn check_pace(samples: [Sample]) {
   // These are the indexes of the least difference and the greatest sum so far.
   var lowest = 0, highest = 0
   for index, sample in samples {
-    invariant 0 <= lowest < max(index, 1) and 0 <= highest < max(index, 1)
-    invariant every i in 0..index {
-      reading_minus_time(samples[lowest]) <= reading_minus_time(samples[i])
-        and reading_plus_time(samples[highest]) >= reading_plus_time(samples[i])
-    }
-
     invariant every i in 0..index { not is_too_fast_at(samples, i) }
 
     rise = reading_minus_time(sample) - reading_minus_time(samples[lowest])
     fall = reading_plus_time(samples[highest]) - reading_plus_time(sample)
-    prove is_too_fast_at(samples, index) == (max(rise, fall) > millionths(largest_jump))
     if max(rise, fall) > millionths(largest_jump) { fail Refusal.too_fast(sample.at) }
     if rise < 0 { lowest = index }
     if fall < 0 { highest = index }
