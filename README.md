@@ -73,11 +73,11 @@ been called still climbing is STUCK OPEN, and its plateau is the median reading 
 that one included. The rule has its limits: a fall in the last three minutes can go unnoticed, and
 noise or rounding to whole degrees can hide a very slow climb.
 
-**A late climb.** If the model levels off below the opening temperature, the log is STUCK OPEN,
-unless its highest reading first comes in those last 180 seconds and is more than 5.0 °C above the
-model's plateau, as when a long idle is followed by a short drive. Then it's still climbing, and its
-plateau is not in sight. So a stuck engine that's warming in a queue as its log ends may be called
-slow. **If it's still climbing, log for longer.**
+**A late climb.** A log that would have been STUCK OPEN is still climbing, with its plateau not in
+sight, if its highest reading first comes in those last 180 seconds and is more than 5.0 °C above the
+model's plateau. That can happen when a long idle is followed by a short drive. The rule has a limit
+too: a stuck engine that's warming in a queue as its log ends may be called slow. **If it's still
+climbing, log for longer.**
 
 **Impossible readings.** One or two strays in a row can be repaired. After that, a log gets no
 verdict if any two samples, neighbors or not, differ by more than 20 °C plus 1 °C for each second
