@@ -1,9 +1,10 @@
 # Notes
 
 ## Open questions for the owner
-1. **Should other words rule out a temperature too?** Today just pressure, humidity and level do. So
-   `Ambient baro (kPa)`, `Ambient (psi)` and `Coolant levels` are still taken for temperatures. The
-   alternative is to add plurals, and words such as baro, psi, kPa and %.
+1. **Should `2-Jan-2024`, `12-Sept-2024` or `12-January-2024` be a date?** Today the day has two
+   digits and the month three letters, as in `12-Jan-2024`, and these get "isn't a clock time".
+2. **Should a first line of `# time,PID,VALUE` be the heading row?** Today it's a comment, since it
+   has no coolant column, so such a log gets "it has no time column".
 
 ## Rules that must always hold
 1. My thermostat is called stuck open only if the plateau stays below its opening temperature past
@@ -21,7 +22,11 @@
 9. I'm never told STUCK OPEN if the highest reading first came in the last three minutes and is more
    than 5.0 °C above the plateau.
 10. A log that changes faster than README.md's limit, after repair, never gets a verdict.
-11. A pressure, humidity or level column is never taken for a temperature.
+11. A pressure, humidity or level column or PID is never taken for a temperature.
+12. The same samples and ambient readings get the same report in every layout and kind of time, apart
+    from the caution about a cut row.
+13. A plain log, with a heading row, whole rows and times in numbers, keeps its verdict and report
+    whatever other layouts are read, even if its heading row begins with `#`.
 
 ## Other rules
 - Logs are the folder's .csv files, without hidden files or subfolders. A link with such a name is
@@ -33,8 +38,24 @@
 - A typed word with `=` in it is a setting, so a name that has one is chosen by its other letters.
   `compare`, `history`, `help` or `quit` with more words after it is a fragment, even in a recall.
 - A column is found by a word in its heading, or else by a part of one: time, timestamp, seconds or
-  elapsed; coolant or ect; ambient or outside. A log gets no verdict if two columns fit one role, or
-  one column fits two.
+  elapsed; coolant or ect; ambient or outside. A log gets no verdict if two columns fit the coolant
+  or the ambient, or one column fits two roles, even a time column that's passed over.
+- Only the words pressure, humidity and level rule out a temperature. So `Ambient baro (kPa)` and
+  `Coolant levels` are taken for temperatures.
+- Several time columns are "more than one" unless one has a clock time in the first sample's row.
+  Rival columns with the very same heading get the reason "two columns have the same name".
+- Empty lines may come among the comments, and the "first line" is the first that isn't empty. A
+  line that begins with `#` after the heading row is a row like any other.
+- A row repeats the heading row only if its cells are exactly the same.
+- A cut row is left out only if it begins on the last line, and isn't the heading row.
+- A clock time's fraction follows a point or a comma, and is rounded to a microsecond. There's no
+  `24:00:00` or leap second, and `T` and `Z` are capitals. A time with no colon that isn't a number
+  gets "isn't a number", whatever the first sample's kind.
+- `PID`, `VALUE` and `UNITS` may have spaces around them. Two PID or two VALUE columns mean no
+  verdict, but any of several UNITS columns can say Fahrenheit.
+- With one value a row, an ambient column and the ambient rows' times are ignored. PIDs differ if
+  their text does at all, and count even if their values are all blank. A broken row is named before
+  any trouble with the PIDs or their values.
 - A word that finds a column, or gives the time's unit, is a run of the letters A to Z. A word or part
   for Fahrenheit has to be whole, counting accented letters too, and an F with a digit after it is a
   code. So `réf`, `Tempfühler` and `F150` aren't units, but `°F2` and `tempF2` are.
@@ -46,7 +67,7 @@
   mark. Temperatures are rounded to a tenth of a degree.
 - A row with a blank coolant cell, or the same time as the sample before, isn't a sample.
 - A broken row, a time that goes back or a reading outside -60 to 215 °C means no verdict, and the
-  reason gives the line. Dates and clock times aren't read as times.
+  reason gives the line.
 - A reading is replaced by the median of the five nearest if it's further from that one than 10 °C
   plus 0.5 °C for each second between them. The report counts these glitches. Nearest is by place
   in the log, equal readings are ranked by time, and a log of under five samples isn't repaired.
