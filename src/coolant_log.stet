@@ -1,6 +1,7 @@
 // Reads a dongle's CSV export.
 import csv
 import ./glitches
+import ./sheet { Sheet }
 import ./units { Celsius, Reading }
 
 // Within this, the difference between any two times fits in a Duration.
@@ -102,36 +103,47 @@ fn names_fahrenheit(heading: Str) -> Bool {
   letters.words().any(word => means_fahrenheit(word))
 }
 
-fn search_headings(headings: [Text], quantity: Quantity, by_parts: Bool) -> Column? {
-  var found: Column? = none
+fn search_headings(headings: [Text], quantity: Quantity, by_parts: Bool) -> List<Column> {
+  var found = List<Column>()
   for index, heading in headings {
     parted = with_parts(heading)
     if not has_word(if by_parts { parted } else { heading }, quantity.keywords) { continue }
     if has_word(parted, quantity.ruled_out_by) { continue }
-    if found is not none {
-      fail Unreadable { reason: "it has more than one {quantity.name} column" }
-    }
-
-    found = Column {
+    found.push(Column {
       quantity,
       index,
       seconds_each: seconds_in_unit(heading_words(parted)),
       is_fahrenheit: names_fahrenheit(parted),
-    }
+    })
   }
 
   found
 }
 
 // Whole words come first, so that a runTime column is ignored beside time_s.
-fn find_column(headings: [Text], quantity: Quantity) -> Column? {
-  search_headings(headings, quantity, by_parts: false)
-    else search_headings(headings, quantity, by_parts: true)
+fn fitting_columns(headings: [Text], quantity: Quantity) -> List<Column> {
+  by_words = search_headings(headings, quantity, by_parts: false)
+  if by_words.is_empty() { search_headings(headings, quantity, by_parts: true) } else { by_words }
 }
 
-fn required_column(headings: [Text], quantity: Quantity) -> Column {
-  find_column(headings, quantity)
-    else fail Unreadable { reason: "it has no {quantity.name} column" }
+// The reason for no verdict when these columns all fit one quantity.
+fn too_many(rows: Sheet, rivals: [Column]) -> Unreadable {
+  if Set.of(rivals.map(column => rows.headings[column.index])).size < rivals.size {
+    same_name = csv.ParseError { line: rows.heading_line, kind: :duplicate_column }
+    return Unreadable { reason: "{same_name}" }
+  }
+
+  Unreadable { reason: "it has more than one {rivals[0].quantity.name} column" }
+}
+
+fn find_column(rows: Sheet, quantity: Quantity) -> Column? {
+  found = fitting_columns(rows.headings, quantity)
+  if found.size > 1 { fail too_many(rows, found) }
+  found.first()
+}
+
+fn required_column(rows: Sheet, quantity: Quantity) -> Column {
+  find_column(rows, quantity) else fail Unreadable { reason: "it has no {quantity.name} column" }
 }
 
 fn check_apart(first: Column, second: Column) {
@@ -143,23 +155,26 @@ fn check_apart(first: Column, second: Column) {
 }
 
 // Dongles ask for one value at a time, so many of their cells are blank.
-fn Column.is_blank(self, rows: csv.Reader) -> Bool { rows.row[@index].is_blank() }
-
-fn Column.bad_cell(self, rows: csv.Reader, problem: Str) -> Unreadable {
-  Unreadable { reason: "line {rows.line}: {@quantity.name} \"{rows.row[@index]}\" {problem}" }
+fn Column.is_blank(self, rows: Sheet) -> Bool {
+  cell = rows.cell(@index)
+  cell.is_blank() or cell.trim() == "-"
 }
 
-fn Column.number(self, rows: csv.Reader) -> F64 {
-  rows.row[@index].trim().replace(",", ".").to_float() else fail @bad_cell(rows, "isn't a number")
+fn Column.bad_cell(self, rows: Sheet, problem: Str) -> Unreadable {
+  Unreadable { reason: "line {rows.line()}: {@quantity.name} \"{rows.cell(@index)}\" {problem}" }
 }
 
-fn Column.time(self, rows: csv.Reader) -> Duration {
+fn Column.number(self, rows: Sheet) -> F64 {
+  rows.cell(@index).trim().replace(",", ".").to_float() else fail @bad_cell(rows, "isn't a number")
+}
+
+fn Column.time(self, rows: Sheet) -> Duration {
   seconds = @number(rows) * @seconds_each
   if seconds.abs() > max_seconds { fail @bad_cell(rows, "is out of range") }
   Duration.from_float_seconds(seconds) else panic("the range was checked")
 }
 
-fn Column.temperature(self, rows: csv.Reader) -> Reading {
+fn Column.temperature(self, rows: Sheet) -> Reading {
   number = @number(rows)
   degrees = if @is_fahrenheit { (number - 32.0) / 1.8 } else { number }
   if units.celsius(degrees) is some(rounded) and Reading.of(rounded) is some(reading) {
@@ -183,10 +198,10 @@ pub fn median(readings: [Reading]) -> Reading? {
 }
 
 fn read_rows(text: Str) -> CoolantLog {
-  var rows = csv.named_reader(text, csv.guess_separator(text))
-  time = required_column(rows.names, :time)
-  coolant = required_column(rows.names, :coolant)
-  ambient = find_column(rows.names, :ambient)
+  var rows = Sheet(text)
+  time = required_column(rows, :time)
+  coolant = required_column(rows, :coolant)
+  ambient = find_column(rows, :ambient)
   check_apart(time, coolant)
   if ambient is some(column) {
     check_apart(time, column)

@@ -60,6 +60,22 @@ test "blank readings and repeated times aren't samples" {
   expect readings("time,coolant\n") == ""
 }
 
+test "a cell of just a dash is blank" {
+  log = parse("time,coolant,ambient\n-,-,-\n0,-5, - \n1,\t- ,4\n")
+  expect log == CoolantLog { samples: [Sample { at: 0s, coolant: -5 }], ambient: 4 }
+  expect problem("time,coolant\n0,--\n") == `line 2: coolant "--" isn't a number`
+}
+
+test "only columns that aren't used may share a heading" {
+  expect readings("rpm,time,rpm,coolant,runTime,runTime\n9,0,9,5,9,9\n") == "0s 5.0"
+  expect problem("time,coolant,ambient,{each("time", "coolant", "ambient")}\n0,5,4,3\n")
+    == "two columns have the same name, on line 1"
+}
+
+test "a repeated heading row isn't a sample" {
+  expect readings("time,coolant\n0,5\ntime,coolant\n60,6\n") == "0s 5.0, 60s 6.0"
+}
+
 test "ambient is the median of its column" {
   expect parse("time,coolant,outside\n0,5,30\n1,,4\n2,6,\n3,7,3\n").ambient == Reading(4)
   expect parse("time,coolant,outside\n0,5,\n").ambient is none

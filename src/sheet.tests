@@ -1,0 +1,49 @@
+// Returns the headings and then each row with its line, or why the text can't be read.
+fn listing(text: Str) -> Text {
+  {
+    var sheet = Sheet(text), listed = sheet.headings.join(" ")
+    while sheet.next() {
+      listed.add(" / {sheet.line()}: {sheet.reader.row.join(" ")}")
+    }
+
+    listed
+  } catch e {
+    "{e}"
+  }
+}
+
+test "a row that repeats the heading row is skipped, and its line still counts" {
+  expect listing("a,b\n1,2\na,b\n\"a\",\"b\"\n3,4\na,b") == "a b / 2: 1 2 / 5: 3 4"
+  expect listing("a,b\na,2\nb,a\n") == "a b / 2: a 2 / 3: b a"
+}
+
+test "headings may repeat" { expect listing("a,a,,\n1,2,3,4\n") == "a a   / 2: 1 2 3 4" }
+
+// The same, by the library's reader of plain CSV.
+fn plain_listing(text: Str) -> Text {
+  {
+    var rows = csv.named_reader(text, csv.guess_separator(text)), listed = rows.names.join(" ")
+    while rows.next() { listed.add(" / {rows.line}: {rows.row.join(" ")}") }
+    listed
+  } catch e {
+    "{e}"
+  }
+}
+
+table Piece | text: Str {
+  digit     | "1"
+  comma     | ","
+  quote     | "\""
+  line_end  | "\n"
+  cr        | "\r"
+  hash      | "#"
+  whole_row | "2,3\n"
+  two_lines | "4,\"5\n6\""
+}
+
+fn joined(pieces: [Piece]) -> Text { pieces.map(piece => Text(piece.text)).join("") }
+
+test "other rows are read or refused as in plain CSV" (pieces: List<Piece>) {
+  text = "{each("", "\n", "\u{feff}")}a,b\n{joined(pieces)}\n"
+  expect listing(text) == plain_listing(text)
+}
