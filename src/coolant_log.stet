@@ -126,6 +126,11 @@ fn fitting_columns(headings: [Text], quantity: Quantity) -> List<Column> {
   if by_words.is_empty() { search_headings(headings, quantity, by_parts: true) } else { by_words }
 }
 
+fn has_time_and_coolant(headings: [Text]) -> Bool {
+  coolants = fitting_columns(headings, :coolant)
+  fitting_columns(headings, :time).any(time => coolants.any(coolant => coolant.index != time.index))
+}
+
 // The reason for no verdict when these columns all fit one quantity.
 fn too_many(rows: Sheet, rivals: [Column]) -> Unreadable {
   if Set.of(rivals.map(column => rows.headings[column.index])).size < rivals.size {
@@ -198,7 +203,7 @@ pub fn median(readings: [Reading]) -> Reading? {
 }
 
 fn read_rows(text: Str) -> CoolantLog {
-  var rows = Sheet(text)
+  var rows = Sheet(text, has_time_and_coolant)
   time = required_column(rows, :time)
   coolant = required_column(rows, :coolant)
   ambient = find_column(rows, :ambient)

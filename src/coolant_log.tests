@@ -76,6 +76,19 @@ test "a repeated heading row isn't a sample" {
   expect readings("time,coolant\n0,5\ntime,coolant\n60,6\n") == "0s 5.0, 60s 6.0"
 }
 
+test "a first line with a time and a separate coolant is the heading row, even after a #" {
+  expect readings("{each("", "\n", "\u{feff}")}# time,coolant\n0,5\n# time,coolant\n") == "0s 5.0"
+  expect readings("#;\"run\ntime\";engineEct\n1;0,5;7,5\n") == "0s 7.5"
+  expect problem("# time,coolant,ect\n0,5,6\n") == "it has more than one coolant column"
+}
+
+test "any other line with a # before the heading row is a comment" {
+  comment = each("# coolant by time", "# time,coolant level", "# time,rpm", "#\n# time,coolant")
+  expect readings("{comment}\nect,seconds\n5,0\n6,9\n") == "0s 5.0, 9s 6.0"
+  expect problem("# a\n# b\ntime,coolant\n0,x\n") == `line 4: coolant "x" isn't a number`
+  expect problem("# a\n\ntime,ect,ect\n") == "two columns have the same name, on line 3"
+}
+
 test "ambient is the median of its column" {
   expect parse("time,coolant,outside\n0,5,30\n1,,4\n2,6,\n3,7,3\n").ambient == Reading(4)
   expect parse("time,coolant,outside\n0,5,\n").ambient is none

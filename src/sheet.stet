@@ -3,21 +3,56 @@ import csv
 
 pub type Sheet {
   reader: csv.Reader,
-  pub readonly headings: List<Text>,
-  pub readonly heading_line: Size,
+  comment_lines: Size,  // The reader starts after these, and doesn't count them.
+  pub readonly headings: List<Text> = [],
+  pub readonly heading_line: Size = 1,
 }
 
-pub fn Sheet.new(text: Str) -> Sheet {
-  var reader = csv.reader(text, csv.guess_separator(text))
-  headings = if reader.next() { copy reader.row } else { List<Text>() }
-  reader.max_cells = headings.size
-  Sheet { headings, heading_line: reader.line, reader }
+// Returns the size of the text up to the end of its last comment before the heading row.
+fn comments_size(text: Str) -> Size {
+  var rest = text.trim_prefix("\u{feff}"), size: Size = 0
+  while not rest.is_empty() {
+    (line, after) = rest.cut('\n')
+    rest = after else ""
+    if line.starts_with("#") {
+      size = text.size - rest.size
+    } else if line != "" and line != "\r" {
+      break
+    }
+  }
+
+  size
+}
+
+// A first line that begins with # is a comment, unless `is_heading_row` accepts its cells.
+pub fn Sheet.new(text: Str, is_heading_row: fn([Text]) -> Bool) -> Sheet {
+  start = comments_size(text)
+  if start > 0 {
+    // A comment needn't be valid CSV.
+    whole: Sheet? = sheet_from(text, 0) catch _ { none }
+    if whole is some(sheet) and is_heading_row(sheet.headings) { return sheet }
+  }
+
+  sheet_from(text, start)
+}
+
+// The heading row is the first from this offset on.
+fn sheet_from(text: Str, start: Size) -> Sheet {
+  var sheet = Sheet {
+    reader: csv.reader(text[start..], csv.guess_separator(text[start..])),
+    comment_lines: text[..start].count("\n"),
+  }
+
+  if sheet.read_row() { sheet.headings = sheet.reader.row }
+  sheet.heading_line = sheet.line()
+  sheet.reader.max_cells = sheet.headings.size
+  sheet
 }
 
 pub fn Sheet.cell(self, column: Size) -> Str { @reader.row[column] }
 
 // The line of the file on which the current row begins.
-pub fn Sheet.line(self) -> Size { @reader.line }
+pub fn Sheet.line(self) -> Size { @comment_lines + @reader.line }
 
 // Moves to the next row, which has a cell for each heading. Returns false if there are no more.
 pub fn Sheet.next(edit self) -> Bool {
@@ -29,12 +64,16 @@ pub fn Sheet.next(edit self) -> Bool {
 }
 
 fn Sheet.next_whole_row(edit self) -> Bool {
-  has_row = @reader.next() catch csv.ParseError { kind: :too_many_cells, .. } {
-    fail @wrong_cell_count()
-  }
-
+  has_row = @read_row()
   if has_row and @reader.row.size < @headings.size { fail @wrong_cell_count() }
   has_row
+}
+
+fn Sheet.read_row(edit self) -> Bool {
+  @reader.next() catch e {
+    if e.kind is :too_many_cells { fail @wrong_cell_count() }
+    fail csv.ParseError { ..e, line: @comment_lines + e.line }
+  }
 }
 
 fn Sheet.wrong_cell_count(self) -> csv.ParseError {

@@ -1,7 +1,7 @@
 // Returns the headings and then each row with its line, or why the text can't be read.
 fn listing(text: Str) -> Text {
   {
-    var sheet = Sheet(text), listed = sheet.headings.join(" ")
+    var sheet = Sheet(text, cells => cells.has("b")), listed = sheet.headings.join(" ")
     while sheet.next() {
       listed.add(" / {sheet.line()}: {sheet.reader.row.join(" ")}")
     }
@@ -18,6 +18,20 @@ test "a row that repeats the heading row is skipped, and its line still counts" 
 }
 
 test "headings may repeat" { expect listing("a,a,,\n1,2,3,4\n") == "a a   / 2: 1 2 3 4" }
+
+test "comments before the heading row are skipped, and their lines still count" {
+  comments = each("#\n\n# 15\" wheels\n", "\u{feff}# x\r\n\r\n#,\"\r\n", "\n#x\n#,b\n")
+  expect listing("{comments}a,b\n1,2\n") == "a b / 5: 1 2"
+  expect listing("{comments}a,b\n1,\"2\n") == "a quote isn't closed, on line 5"
+  expect listing("{comments}a,\"b\n") == "a quote isn't closed, on line 4"
+  expect listing("{comments}a,b\n{each("1", "1,2,3", "# late")}\n")
+    == "a row has a different number of cells than the header, on line 5"
+  expect listing("# nothing else") == ""
+}
+
+test "comments don't choose the separator" {
+  expect listing("# x;y;z\n".repeat(30) + "a,b\n1,2\n") == "a b / 32: 1 2"
+}
 
 // The same, by the library's reader of plain CSV.
 fn plain_listing(text: Str) -> Text {
@@ -44,6 +58,6 @@ table Piece | text: Str {
 fn joined(pieces: [Piece]) -> Text { pieces.map(piece => Text(piece.text)).join("") }
 
 test "other rows are read or refused as in plain CSV" (pieces: List<Piece>) {
-  text = "{each("", "\n", "\u{feff}")}a,b\n{joined(pieces)}\n"
+  text = "{each("", "\n", "\u{feff}")}{each("", "#", "# ")}a,b\n{joined(pieces)}\n"
   expect listing(text) == plain_listing(text)
 }
