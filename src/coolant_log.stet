@@ -10,7 +10,12 @@ const max_seconds = 5e11
 pub data Sample { at: Duration, coolant: Reading }
 
 // Times count from the first sample. `ambient` is the median of that column, if there is one.
-pub data CoolantLog { samples: List<Sample>, ambient: Reading? = none, glitch_count: Size = 0 }
+pub data CoolantLog {
+  samples: List<Sample>,
+  ambient: Reading? = none,
+  glitch_count: Size = 0,
+  is_cut_short: Bool = false,  // Whether an unfinished last row was left out.
+}
   where samples.is_empty() or samples[0].at == 0s,
     every i in 1..samples.size { samples[i - 1].at < samples[i].at }
 
@@ -229,7 +234,7 @@ fn read_rows(text: Str) -> CoolantLog {
     samples.push(sample)
   }
 
-  assemble(samples, ambients)
+  CoolantLog { ..assemble(samples, ambients), is_cut_short: rows.is_cut_short }
 }
 
 // Makes a log from the samples as they were logged, and the ambient column's readings.

@@ -799,6 +799,70 @@ test "ambientTemp is found among a level, a humidity and a pressure" with scenar
   })
 }
 
+// A thermostat that's stuck open, with a reading every 30 seconds.
+const stuck_drive = [
+  -5, 1, 7, 12, 16, 21, 24, 28, 31, 34, 36, 38, 40, 42, 44, 45, 47, 48, 49, 50, 51, 52, 53, 53, 54,
+  55, 55, 56, 56, 56, 57, 57, 57, 58, 58, 58, 58, 58, 59, 59, 59,
+]
+
+const cut_short = "  Caution   the last row is cut short, so it was left out"
+
+test "an export with comments, dashes, repeated headings and a cut row is read" with scenarios {
+  headings = "Time (sec),Engine coolant temperature (°F),Ambient air temperature (°F),Speed,Speed\n"
+  var text = "# StartTime = 01/12/2024 07:00:00 AM\n"
+  text.add("# Car; Golf; 1.6; 2009; petrol; manual; estate\n\n{headings}0,-,-,0,0\n")
+  for i, reading in stuck_drive {
+    text.add(
+      "{4 + 30 * i},{fahrenheit(reading)},{if i % 10 == 0 { "19.4" } else { " - " }},40,41\n"
+    )
+    if i == 20 { text.add(headings) }
+  }
+
+  with_logs(() => {
+    write_file("logs/export.csv", "{text}1234,13")
+    expect answer("export").lines() == [
+      "export.csv",
+      "  Samples   41 over 20:00",
+      "  Ambient   -7.0 °C, from the log",
+      "  Model     heating 13.3 °C/min, time constant 5.0 min, RMS error 0.3 °C",
+      "  Plateau   60.1 °C",
+      "  Expected  82.0 °C within 14:43",
+      stuck_open,
+      cut_short,
+    ]
+  })
+}
+
+test "a cut row's caution comes last, and only with a verdict" with scenarios {
+  readings = [
+    10, 18, 25, 32, 38, 43, 47, 51, 54, 57, 60, 62, 64, 66, 68, 69, 71, 72, 73, 73, 74, 75, 76, 76,
+    77, 77, 77, 78, 78, 78, 78, 79, 79, 79, 79, 79, 79, 79, 79, 79, 80,
+  ]
+
+  rows = List.filled_by(readings.size, i => "{30 * i},{readings[i]}\n")
+  with_logs(() => {
+    write_file("logs/hash.csv", "# time,coolant\n{rows.join("")}12")
+    expect answer("hash").lines() == [
+      "hash.csv",
+      "  Samples   41 over 20:00",
+      "  Ambient   10.0 °C, assumed from the first reading",
+      "  Model     heating 17.5 °C/min, time constant 4.0 min, RMS error 0.3 °C",
+      "  Plateau   80.0 °C",
+      "  Expected  82.0 °C within 11:09",
+      stuck_open,
+      "  Caution   it's a close call, so check the thermostat's rating",
+      cut_short,
+    ]
+
+    write_file("logs/brief.csv", "time,coolant\n{rows[..5].join("")}15")
+    expect answer("brief") == "brief.csv\n  No verdict  too few samples (5, and it takes 20)\n"
+
+    write_file("logs/torn.csv", "time,coolant\n{rows.join("")}1230\n")
+    expect answer("torn")
+      == "torn.csv\n  No verdict  a row has a different number of cells than the header, on line 43\n"
+  })
+}
+
 test "a mistake is reported, and the next line still runs" with scenarios {
   with_logs(() => {
     expect run_command("logs", input: "zzz\nlist mild\n") == CommandResult {

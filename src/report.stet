@@ -127,6 +127,10 @@ fn diagnosis_rows(log: CoolantLog, found: Diagnosis, settings: Settings) -> List
     row("Verdict", verdict_text(found.verdict, settings.opening)),
   ]
   for caution in cautions(found, settings.opening) { rows.push(row("Caution", caution)) }
+  if log.is_cut_short {
+    rows.push(row("Caution", "the last row is cut short, so it was left out"))
+  }
+
   rows
 }
 

@@ -6,6 +6,8 @@ pub type Sheet {
   comment_lines: Size,  // The reader starts after these, and doesn't count them.
   pub readonly headings: List<Text> = [],
   pub readonly heading_line: Size = 1,
+  cut_line: Size? = none,                   // A row that begins on this line is left out.
+  pub readonly is_cut_short: Bool = false,  // Whether such a row has been reached.
 }
 
 // Returns the size of the text up to the end of its last comment before the heading row.
@@ -38,15 +40,27 @@ pub fn Sheet.new(text: Str, is_heading_row: fn([Text]) -> Bool) -> Sheet {
 
 // The heading row is the first from this offset on.
 fn sheet_from(text: Str, start: Size) -> Sheet {
+  separator = csv.guess_separator(text[start..])
   var sheet = Sheet {
-    reader: csv.reader(text[start..], csv.guess_separator(text[start..])),
+    reader: csv.reader(text[start..], separator),
     comment_lines: text[..start].count("\n"),
   }
 
   if sheet.read_row() { sheet.headings = sheet.reader.row }
   sheet.heading_line = sheet.line()
   sheet.reader.max_cells = sheet.headings.size
+  if text.cut_last('\n').1 is some(last_line) and looks_cut(last_line, separator, sheet.headings) {
+    sheet.cut_line = text.count("\n") + 1
+  }
+
   sheet
+}
+
+// Whether a line has too few cells or an unclosed quote.
+fn looks_cut(line: Str, separator: csv.Separator, headings: [Text]) -> Bool {
+  var reader = csv.reader(line, separator)
+  has_row = reader.next() catch e { return e.kind is :unclosed_quote }
+  has_row and reader.row.size < headings.size
 }
 
 pub fn Sheet.cell(self, column: Size) -> Str { @reader.row[column] }
@@ -56,11 +70,15 @@ pub fn Sheet.line(self) -> Size { @comment_lines + @reader.line }
 
 // Moves to the next row, which has a cell for each heading. Returns false if there are no more.
 pub fn Sheet.next(edit self) -> Bool {
-  while @next_whole_row() {
-    if @reader.row != @headings { return true }
-  }
+  loop {
+    has_row = @next_whole_row() catch e {
+      if @line() != @cut_line { fail e }
+      @is_cut_short = true
+      false
+    }
 
-  false
+    if not has_row or @reader.row != @headings { return has_row }
+  }
 }
 
 fn Sheet.next_whole_row(edit self) -> Bool {

@@ -6,7 +6,7 @@ fn listing(text: Str) -> Text {
       listed.add(" / {sheet.line()}: {sheet.reader.row.join(" ")}")
     }
 
-    listed
+    if sheet.is_cut_short { "{listed} / cut" } else { listed }
   } catch e {
     "{e}"
   }
@@ -31,6 +31,25 @@ test "comments before the heading row are skipped, and their lines still count" 
 
 test "comments don't choose the separator" {
   expect listing("# x;y;z\n".repeat(30) + "a,b\n1,2\n") == "a b / 32: 1 2"
+}
+
+test "a last line with no end is left out if it has too few cells or an unclosed quote" {
+  last = each("4", "4,5", "4,", "\"4\"", " ", "\"", "4,5,\"6", "4,5,6,\"7", "a,b")
+  expect listing("{each("#\n", "\r\n")}a,b,c\n1,2,3\n\n{last}") == "a b c / 3: 1 2 3 / cut"
+}
+
+test "any other broken row is refused" {
+  miscounted = "a row has a different number of cells than the header, on line 2"
+  expect listing("a,b\n{each("1\n", "1\r\n", "1,2,3", "1\n2", "\"1\n\"")}") == miscounted
+  expect listing("a,b\n{each("1,\"2\n", "1,\"2\n3", "1,\"2\n3,4\n5")}")
+    == "a quote isn't closed, on line 2"
+  expect listing("a,b\n1,2\n{each("3\"", "\"3\"x")}").contains(", on line 3")
+  expect listing("a,\"b") == "a quote isn't closed, on line 1"
+}
+
+test "a last line that ends a cell from the line before isn't cut short" {
+  expect listing("a,b\n1,\"2\n{each("3\"", "3\"\n")}") == "a b / 2: 1 2\n3"
+  expect listing("a,\"b\n\"") == "a b\n"
 }
 
 // The same, by the library's reader of plain CSV.
@@ -60,4 +79,14 @@ fn joined(pieces: [Piece]) -> Text { pieces.map(piece => Text(piece.text)).join(
 test "other rows are read or refused as in plain CSV" (pieces: List<Piece>) {
   text = "{each("", "\n", "\u{feff}")}{each("", "#", "# ")}a,b\n{joined(pieces)}\n"
   expect listing(text) == plain_listing(text)
+}
+
+test "only the last line is ever left out, and only if plain CSV refuses it" (pieces: List<Piece>) {
+  text = "a,b\n{joined(pieces)}"
+  if listing(text).strip_suffix(" / cut") is some(kept) {
+    expect plain_listing(text).contains(", on line {text.count("\n") + 1}")
+    expect kept == plain_listing("{text.cut_last('\n').0}\n")
+  } else {
+    expect listing(text) == plain_listing(text)
+  }
 }
