@@ -1,5 +1,6 @@
 // Reads a dongle's CSV export.
 import csv
+import ./clock { Stamp }
 import ./glitches
 import ./sheet { Sheet }
 import ./units { Celsius, Reading }
@@ -178,10 +179,17 @@ fn Column.number(self, rows: Sheet) -> F64 {
   rows.cell(@index).trim().replace(",", ".").to_float() else fail @bad_cell(rows, "isn't a number")
 }
 
-fn Column.time(self, rows: Sheet) -> Duration {
+fn Column.clock_time(self, rows: Sheet) -> Stamp? { clock.parse(rows.cell(@index).trim()) }
+
+fn Column.time(self, rows: Sheet) -> Stamp {
+  if rows.cell(@index).has(':') {
+    return @clock_time(rows) else fail @bad_cell(rows, "isn't a clock time")
+  }
+
   seconds = @number(rows) * @seconds_each
   if seconds.abs() > max_seconds { fail @bad_cell(rows, "is out of range") }
-  Duration.from_float_seconds(seconds) else panic("the range was checked")
+  at = Duration.from_float_seconds(seconds) else panic("the range was checked")
+  Stamp { kind: :number, at }
 }
 
 fn Column.temperature(self, rows: Sheet) -> Reading {
@@ -218,20 +226,24 @@ fn read_rows(text: Str) -> CoolantLog {
     check_apart(coolant, column)
   }
 
-  var samples = List<Sample>(), ambients = List<Reading>()
+  var samples = List<Sample>(), ambients = List<Reading>(), last_stamp: Stamp? = none
   while rows.next() {
     if ambient is some(column) and not column.is_blank(rows) {
       ambients.push(column.temperature(rows))
     }
 
     if coolant.is_blank(rows) { continue }
-    sample = Sample { at: time.time(rows), coolant: coolant.temperature(rows) }
-    if samples.last() is some(previous) {
+    stamp = time.time(rows)
+    var sample = Sample { at: stamp.at, coolant: coolant.temperature(rows) }
+    if samples.last() is some(previous) and last_stamp is some(before) {
+      if stamp.kind != before.kind { fail time.bad_cell(rows, "isn't like the first") }
+      sample.at = previous.at + clock.elapsed(before, stamp)
       if sample.at < previous.at { fail time.bad_cell(rows, "is earlier than the row before") }
       if sample.at == previous.at { continue }
     }
 
     samples.push(sample)
+    last_stamp = stamp
   }
 
   CoolantLog { ..assemble(samples, ambients), is_cut_short: rows.is_cut_short }

@@ -89,6 +89,43 @@ test "any other line with a # before the heading row is a comment" {
   expect problem("# a\n\ntime,ect,ect\n") == "two columns have the same name, on line 3"
 }
 
+test "a clock time ignores the heading's unit, and passes midnight as often as it has to" {
+  expect readings("time_ms,coolant\n23:59:50,5\n 0:00:10 ,6\n0:00:10,7\n13:00:10,8\n0:00:10,9\n")
+    == "0s 5.0, 20s 6.0, 46820s 8.0, 86420s 9.0"
+  expect readings("time,coolant\n19:00:00.001,5\n07:00:00,6\n") == "0s 5.0, 43199.999s 6.0"
+  expect problem("time,coolant\n19:00:00,4\n07:00:00,9\n")
+    == `line 3: time "07:00:00" is earlier than the row before`
+}
+
+test "a date or a number never passes midnight by going back" {
+  (first, next) = each(("2024-01-12 23:59:59", "2024-01-12 00:00:00"), ("86399", "0"))
+  expect problem("time,coolant\n{first},5\n{next},6\n")
+    == "line 3: time \"{next}\" is earlier than the row before"
+}
+
+test "a row that isn't a sample has no say in the time" {
+  expect readings("time,coolant\n5,-\n7:00:00,5\n23:00:00,\n7:00 AM,\n7:00:10,6\n")
+    == "0s 5.0, 10s 6.0"
+}
+
+test "every sample has the first one's kind of time" {
+  kinds: List<Text> = ["210", "07:00:00", "2024-01-12 07:00:00"]
+  (first, next) = (kinds[each(0..3)], kinds[each(0..3)])
+  expect problem("# a comment\ntime,coolant\n{first},5\n{first},5\n{next},6\n")
+    == if first == next { Text("none") } else { "line 5: time \"{next}\" isn't like the first" }
+  expect readings("time,coolant\n2023-12-31T23:59:59Z,5\n01-Jan-2024 0:00:00,6\n")
+    == "0s 5.0, 1s 6.0"
+}
+
+test "a time that can't be read is named by whether it has a colon" {
+  expect problem("time,coolant\n7:00:00 AM,4\n7:00:30 AM,9\n")
+    == `line 2: time "7:00:00 AM" isn't a clock time`
+  expect problem("time,coolant\n2023-02-28 23:59:50,4\n2023-02-29 00:00:20,9\n")
+    == `line 3: time "2023-02-29 00:00:20" isn't a clock time`
+  expect problem("time,coolant\n7:00:00,4\n2024-01-12,9\n")
+    == `line 3: time "2024-01-12" isn't a number`
+}
+
 test "ambient is the median of its column" {
   expect parse("time,coolant,outside\n0,5,30\n1,,4\n2,6,\n3,7,3\n").ambient == Reading(4)
   expect parse("time,coolant,outside\n0,5,\n").ambient is none

@@ -863,6 +863,63 @@ test "a cut row's caution comes last, and only with a verdict" with scenarios {
   })
 }
 
+// The clock's time at a log's sample, if it has one every 30 seconds from this time of day.
+fn clock_at(start: Duration, index: Int) -> Text {
+  seconds = (start.seconds() + 30 * index) % 86_400
+  "{(seconds / 3600).zero_pad(2)}:{(seconds / 60 % 60).zero_pad(2)}:{(seconds % 60).zero_pad(2)}"
+}
+
+test "logs that pass midnight, with and without dates, are recalled and compared" with scenarios {
+  warmer = [
+    14, 20, 26, 31, 36, 40, 43, 47, 50, 52, 55, 57, 59, 61, 62, 64, 65, 66, 67, 68, 69, 69, 70, 71,
+    71, 72, 72, 73, 73, 73, 74, 74, 74, 74, 74, 75, 75, 75, 75, 75, 75,
+  ]
+
+  var night = "Time (ms);Coolant\n", leap = "timestamp,ect\n"
+  for i, reading in stuck_drive {
+    night.add("{clock_at(23h + 50m, i).trim_prefix("0")},5;{reading}\n")
+    date = if i < 30 { "2024-02-29" } else { "2024-03-01" }
+    leap.add("{date}T{clock_at(23h + 45m + 10s, i)}Z,{warmer[i]}\n")
+  }
+
+  with_logs(() => {
+    write_file("logs/night.csv", night)
+    write_file("logs/leap.csv", leap)
+    expect answer("night\n!! leap opening=88\ncompare\n").lines() == [
+      "night.csv",
+      "  Samples   41 over 20:00",
+      "  Ambient   -5.0 °C, assumed from the first reading",
+      "  Model     heating 12.9 °C/min, time constant 5.0 min, RMS error 0.3 °C",
+      "  Plateau   60.1 °C",
+      "  Expected  82.0 °C within 14:16",
+      stuck_open,
+      "leap.csv",
+      "  Samples   41 over 20:00",
+      "  Ambient   14.0 °C, assumed from the first reading",
+      "  Model     heating 13.4 °C/min, time constant 4.6 min, RMS error 0.3 °C",
+      "  Plateau   76.0 °C",
+      "  Expected  88.0 °C within 11:33",
+      "  Verdict   STUCK OPEN: stayed below 88.0 °C past the expected time",
+      "Log        Ambient  Opening  Plateau  Expected  Verdict",
+      "night.csv  -5.0 °C  82.0 °C  60.1 °C     14:16  STUCK OPEN",
+      "leap.csv   14.0 °C  88.0 °C  76.0 °C     11:33  STUCK OPEN",
+    ]
+  })
+}
+
+test "the date counts, so a gap can last a day" with scenarios {
+  var text = "Time,Coolant\n"
+  for i, reading in stuck_drive {
+    text.add("2024-01-{if i <= 20 { 12 } else { 13 }} {clock_at(7h, i)},{reading}\n")
+  }
+
+  with_logs(() => {
+    write_file("logs/days.csv", text)
+    expect answer("days")
+      == "days.csv\n  No verdict  a gap of 86430s at 10:00 is longer than the limit of 30s\n"
+  })
+}
+
 test "a mistake is reported, and the next line still runs" with scenarios {
   with_logs(() => {
     expect run_command("logs", input: "zzz\nlist mild\n") == CommandResult {
