@@ -153,8 +153,8 @@ fn find_column(rows: Sheet, quantity: Quantity) -> Column? {
   found.first()
 }
 
-fn required_column(rows: Sheet, quantity: Quantity) -> Column {
-  find_column(rows, quantity) else fail Unreadable { reason: "it has no {quantity.name} column" }
+fn missing(quantity: Quantity) -> Unreadable {
+  Unreadable { reason: "it has no {quantity.name} column" }
 }
 
 fn check_apart(first: Column, second: Column) {
@@ -215,17 +215,45 @@ pub fn median(readings: [Reading]) -> Reading? {
   readings.sorted().get((readings.size - 1) / 2)
 }
 
+fn has_clock_times(take rows: Sheet, times: [Column]) -> Bool {
+  while (rows.next() catch _ { false }) {
+    if times.any(time => time.clock_time(rows) is not none) { return true }
+  }
+
+  false
+}
+
+// Only a clock time can tell several apart, so without one they come before any other reason.
+fn time_columns(rows: Sheet) -> List<Column> {
+  times = fitting_columns(rows.headings, :time)
+  if times.is_empty() { fail missing(:time) }
+  if times.size > 1 and not has_clock_times(rows, times) { fail too_many(rows, times) }
+  times
+}
+
+// Of several time columns, returns the leftmost that has a clock time in the first sample's row.
+fn choose_time(take rows: Sheet, times: [Column], coolant: Column) -> Column {
+  if times is [only] { return only }
+  while rows.next() {
+    if coolant.is_blank(rows) { continue }
+    return times.first_where(time => time.clock_time(rows) is not none) else break
+  }
+
+  fail too_many(rows, times)
+}
+
 fn read_rows(text: Str) -> CoolantLog {
   var rows = Sheet(text, has_time_and_coolant)
-  time = required_column(rows, :time)
-  coolant = required_column(rows, :coolant)
+  times = time_columns(rows)
+  coolant = find_column(rows, :coolant) else fail missing(:coolant)
   ambient = find_column(rows, :ambient)
-  check_apart(time, coolant)
+  for time in times { check_apart(time, coolant) }
   if ambient is some(column) {
-    check_apart(time, column)
+    for time in times { check_apart(time, column) }
     check_apart(coolant, column)
   }
 
+  time = choose_time(rows, times, coolant)
   var samples = List<Sample>(), ambients = List<Reading>(), last_stamp: Stamp? = none
   while rows.next() {
     if ambient is some(column) and not column.is_blank(rows) {

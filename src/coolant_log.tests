@@ -126,6 +126,34 @@ test "a time that can't be read is named by whether it has a colon" {
     == `line 3: time "2024-01-12" isn't a number`
 }
 
+test "of several time columns, the leftmost with a clock time in the first sample's row is used" {
+  // Each column's first cell is one of these. Its second is later by its index plus one second.
+  firsts: List<Text> = ["7:00:00", "2024-01-12 7:00:00", "0", "-", "7:00:00 AM"]
+  picks = [each(0..5), each(0..5), each(0..5)]
+  first = picks.map(pick => firsts[pick]).join(",")
+  second = List.filled_by(3, i => firsts[picks[i]].replace("00:00", "00:0{i + 1}")).join(",")
+  text = "time,GPS time,elapsed,coolant\n1,2,6:00:00,-\n{first},5\n{second},6\n"
+  if picks.find_where(pick => pick < 2) is some(index) {
+    expect readings(text) == "0s 5.0, {index + 1}s 6.0"
+  } else {
+    expect problem(text) == "it has more than one time column"
+  }
+}
+
+test "several time columns with no clock time come before any other reason" {
+  rest = each("coolant\n0,0,4\n30,30000,9\n", "coolant\n", "oil\n0,0,4\n", "coolant\n0\n")
+  expect problem("time_s,elapsed_ms,{rest}") == "it has more than one time column"
+  expect problem("time,elapsed,coolant\n7:00:00,0,\n") == "it has more than one time column"
+}
+
+test "a clock time settles which column is the time, and nothing else" {
+  expect readings("time,time,coolant\n0,7:00:00,5\n") == "0s 5.0"
+  expect problem("time,elapsed,oil\n7:00:00,0,4\n") == "it has no coolant column"
+  expect problem("time,coolant warm-up time\n7:00:00,4\n")
+    == "one column's heading fits both time and coolant"
+  expect problem("runTime,time,coolant\n7:00:00,x,4\n") == `line 2: time "x" isn't a number`
+}
+
 test "ambient is the median of its column" {
   expect parse("time,coolant,outside\n0,5,30\n1,,4\n2,6,\n3,7,3\n").ambient == Reading(4)
   expect parse("time,coolant,outside\n0,5,\n").ambient is none

@@ -920,6 +920,39 @@ test "the date counts, so a gap can last a day" with scenarios {
   })
 }
 
+// A sound engine on a morning of 4 °C, with a reading every 30 seconds.
+const sound_drive = [
+  4, 9, 15, 20, 25, 30, 35, 39, 44, 48, 53, 57, 61, 65, 69, 73, 77, 80, 84, 87, 88, 88, 88, 88, 88,
+  88, 88, 88, 88, 88, 88,
+]
+
+test "the device's clock is chosen from three time columns, over the new year" with scenarios {
+  var text = "GPS Time, Device Time, Time since engine start(s), Engine Coolant Temperature(°C)\n"
+  for i, reading in sound_drive {
+    now = clock_at(23h + 55m, i)
+    text.add(
+      if i < 10 {
+        "Sun Dec 31 {now} GMT 2023,31-Dec-2023 {now}.250,{30 * i},{reading}\n"
+      } else {
+        "Mon Jan 01 {now} GMT 2024,01-Jan-2024 {now}.250,{30 * i},{reading}\n"
+      }
+    )
+  }
+
+  with_logs(() => {
+    write_file("logs/new_year.csv", text)
+    expect answer("new").lines() == [
+      "new_year.csv",
+      "  Samples   31 over 15:00",
+      "  Ambient   4.0 °C, assumed from the first reading",
+      "  Model     heating 11.0 °C/min, time constant 20.1 min, RMS error 0.2 °C",
+      "  Plateau   88.0 °C",
+      "  Expected  82.0 °C within 12:21",
+      "  Verdict   healthy: reached 82.0 °C at 9:00",
+    ]
+  })
+}
+
 test "a mistake is reported, and the next line still runs" with scenarios {
   with_logs(() => {
     expect run_command("logs", input: "zzz\nlist mild\n") == CommandResult {
