@@ -40,7 +40,18 @@ table Quantity | keywords: List<Text>                        | ruled_out_by: Lis
 
 pub type Unreadable { pub readonly reason: Text }
 
-type Column { quantity: Quantity, index: Size, seconds_each: F64, is_fahrenheit: Bool }
+// The columns of a log that has one value a row.
+type PidLayout { pid: Size, value: Size, units: List<Size> }
+
+// If there's a `layout`, the heading is a PID, and the column is the values in that PID's rows.
+type Column {
+  quantity: Quantity,
+  heading: Text,
+  index: Size,
+  seconds_each: F64,
+  is_fahrenheit: Bool,
+  layout: PidLayout? = none,
+}
 
 // Returns the runs of ASCII letters, in lower case.
 fn heading_words(heading: Str) -> List<Text> {
@@ -117,6 +128,7 @@ fn search_headings(headings: [Text], quantity: Quantity, by_parts: Bool) -> List
     if has_word(parted, quantity.ruled_out_by) { continue }
     found.push(Column {
       quantity,
+      heading,
       index,
       seconds_each: seconds_in_unit(heading_words(parted)),
       is_fahrenheit: names_fahrenheit(parted),
@@ -137,19 +149,24 @@ fn has_time_and_coolant(headings: [Text]) -> Bool {
   fitting_columns(headings, :time).any(time => coolants.any(coolant => coolant.index != time.index))
 }
 
-// The reason for no verdict when these columns all fit one quantity.
-fn too_many(rows: Sheet, rivals: [Column]) -> Unreadable {
-  if Set.of(rivals.map(column => rows.headings[column.index])).size < rivals.size {
+// The reason for no verdict when all of these headings fit a role that only one can have.
+fn too_many(rows: Sheet, role: Str, rivals: [Text]) -> Unreadable {
+  if Set.of(rivals).size < rivals.size {
     same_name = csv.ParseError { line: rows.heading_line, kind: :duplicate_column }
     return Unreadable { reason: "{same_name}" }
   }
 
-  Unreadable { reason: "it has more than one {rivals[0].quantity.name} column" }
+  Unreadable { reason: "it has more than one {role} column" }
 }
 
-fn find_column(rows: Sheet, quantity: Quantity) -> Column? {
-  found = fitting_columns(rows.headings, quantity)
-  if found.size > 1 { fail too_many(rows, found) }
+fn too_many_columns(rows: Sheet, rivals: [Column]) -> Unreadable {
+  too_many(rows, rivals[0].quantity.name, rivals.map(column => column.heading))
+}
+
+// Searches the sheet's headings, or its PIDs.
+fn find_column(rows: Sheet, headings: [Text], quantity: Quantity) -> Column? {
+  found = fitting_columns(headings, quantity)
+  if found.size > 1 { fail too_many_columns(rows, found) }
   found.first()
 }
 
@@ -167,6 +184,7 @@ fn check_apart(first: Column, second: Column) {
 
 // Dongles ask for one value at a time, so many of their cells are blank.
 fn Column.is_blank(self, rows: Sheet) -> Bool {
+  if @layout is some(layout) and rows.cell(layout.pid) != @heading { return true }
   cell = rows.cell(@index)
   cell.is_blank() or cell.trim() == "-"
 }
@@ -192,9 +210,14 @@ fn Column.time(self, rows: Sheet) -> Stamp {
   Stamp { kind: :number, at }
 }
 
+fn PidLayout.says_fahrenheit(self, rows: Sheet) -> Bool {
+  @units.any(index => names_fahrenheit(with_parts(rows.cell(index))))
+}
+
 fn Column.temperature(self, rows: Sheet) -> Reading {
   number = @number(rows)
-  degrees = if @is_fahrenheit { (number - 32.0) / 1.8 } else { number }
+  is_fahrenheit = @is_fahrenheit or (@layout is some(layout) and layout.says_fahrenheit(rows))
+  degrees = if is_fahrenheit { (number - 32.0) / 1.8 } else { number }
   if units.celsius(degrees) is some(rounded) and Reading.of(rounded) is some(reading) {
     return reading
   }
@@ -227,7 +250,7 @@ fn has_clock_times(take rows: Sheet, times: [Column]) -> Bool {
 fn time_columns(rows: Sheet) -> List<Column> {
   times = fitting_columns(rows.headings, :time)
   if times.is_empty() { fail missing(:time) }
-  if times.size > 1 and not has_clock_times(rows, times) { fail too_many(rows, times) }
+  if times.size > 1 and not has_clock_times(rows, times) { fail too_many_columns(rows, times) }
   times
 }
 
@@ -239,20 +262,72 @@ fn choose_time(take rows: Sheet, times: [Column], coolant: Column) -> Column {
     return times.first_where(time => time.clock_time(rows) is not none) else break
   }
 
-  fail too_many(rows, times)
+  fail too_many_columns(rows, times)
 }
 
-fn read_rows(text: Str) -> CoolantLog {
-  var rows = Sheet(text, has_time_and_coolant)
-  times = time_columns(rows)
-  coolant = find_column(rows, :coolant) else fail missing(:coolant)
-  ambient = find_column(rows, :ambient)
+// Returns the columns that are headed just this name.
+fn columns_headed(rows: Sheet, name: Str) -> List<Size> {
+  var found = List<Size>()
+  for index, heading in rows.headings {
+    if heading.trim().equals_no_case_ascii(name) { found.push(index) }
+  }
+
+  found
+}
+
+fn find_pid_layout(rows: Sheet) -> PidLayout? {
+  (pids, values) = (columns_headed(rows, "PID"), columns_headed(rows, "VALUE"))
+  if pids.is_empty() or values.is_empty() { return none }
+  if pids.size > 1 {
+    fail too_many(rows, "PID", pids.map(index => rows.headings[index]))
+  }
+
+  if values.size > 1 {
+    fail too_many(rows, "VALUE", values.map(index => rows.headings[index]))
+  }
+
+  PidLayout { pid: pids[0], value: values[0], units: columns_headed(rows, "UNITS") }
+}
+
+fn different_pids(take rows: Sheet, layout: PidLayout) -> List<Text> {
+  var pids = Set<Text>()
+  while rows.next() { pids.add(rows.cell(layout.pid)) }
+  pids.keys()
+}
+
+// Returns the coolant and the ambient of a log that has one value a row.
+fn temperatures_by_pid(rows: Sheet, layout: PidLayout) -> (Column, Column?) {
+  pids = different_pids(rows, layout)
+  coolant = find_column(rows, pids, :coolant) else fail missing(:coolant)
+  ambient = find_column(rows, pids, :ambient)
+  if ambient is some(column) { check_apart(coolant, column) }
+  (
+    Column { ..coolant, index: layout.value, layout },
+    ambient.map(column => Column { ..column, index: layout.value, layout }),
+  )
+}
+
+// Returns the coolant and the ambient.
+fn temperature_columns(rows: Sheet, times: [Column]) -> (Column, Column?) {
+  coolant = find_column(rows, rows.headings, :coolant) else {
+    layout = find_pid_layout(rows) else fail missing(:coolant)
+    return temperatures_by_pid(rows, layout)
+  }
+
+  ambient = find_column(rows, rows.headings, :ambient)
   for time in times { check_apart(time, coolant) }
   if ambient is some(column) {
     for time in times { check_apart(time, column) }
     check_apart(coolant, column)
   }
 
+  (coolant, ambient)
+}
+
+fn read_rows(text: Str) -> CoolantLog {
+  var rows = Sheet(text, has_time_and_coolant)
+  times = time_columns(rows)
+  (coolant, ambient) = temperature_columns(rows, times)
   time = choose_time(rows, times, coolant)
   var samples = List<Sample>(), ambients = List<Reading>(), last_stamp: Stamp? = none
   while rows.next() {

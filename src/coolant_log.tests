@@ -293,15 +293,16 @@ test "a log is read exactly when each quantity has a column to itself, and from 
   }
 }
 
-// Reads one row of these columns, each a heading and its cell. Returns the log's coolant and
-// ambient, or why it can't be read.
+// Returns the log's first coolant reading and its ambient, or why it can't be read.
+fn first_temperatures(text: Str) -> Text {
+  log = parse(text) catch e { return e.reason }
+  "{log.samples[0].coolant} {cell(log.ambient)}"
+}
+
+// The same for one row of these columns, each a heading and its cell.
 fn temperatures(columns: [(Text, Int)]) -> Text {
   headings = columns.map(column => column.0).join(",")
-  log = parse("{headings}\n{columns.map(column => "{column.1}").join(",")}\n") catch e {
-    return e.reason
-  }
-
-  "{log.samples[0].coolant} {cell(log.ambient)}"
+  first_temperatures("{headings}\n{columns.map(column => "{column.1}").join(",")}\n")
 }
 
 fn capitalized(word: Str) -> Text { "{word[..1].upper_ascii()}{word[1..]}" }
@@ -383,4 +384,62 @@ test "a time's unit counts as a part of a word, but not inside a part" (fillers:
       expect parse("time {word},coolant\n0,5\n1,6\n").samples[1].at == 1s
     }
   }
+}
+
+test "a log has one value a row only if it has no coolant column, and has a PID and a VALUE" {
+  expect readings("{each("Value,pid", " VALUE , Pid ")},time_min\n5,ect,0\n6,ect,1\n")
+    == "0s 5.0, 60s 6.0"
+  expect readings("time,PID,VALUE,coolant\n0,ect,5,7\n") == "0s 7.0"
+  expect problem("time,{each("PID,raw value", "PID name,VALUE", "name,VALUE")}\n0,ect,5\n")
+    == "it has no coolant column"
+  expect problem("PID,VALUE\nect,5\n") == "it has no time column"
+  expect problem("time,PID,VALUE,value\n") == "it has more than one VALUE column"
+  expect problem("time,PID,VALUE,pid\n") == "it has more than one PID column"
+  expect problem("time,PID,VALUE,VALUE\n") == "two columns have the same name, on line 1"
+}
+
+test "PIDs are found exactly as headings are" {
+  names: List<Text> = [
+    "coolant", "ECT 2", "coolantTempF", "rawEct", "Coolant level", "ambient (°F)", "outsideAir",
+    "Ambient pressure", "outside coolant", "rpm",
+  ]
+
+  for chosen in 0..(1 << names.size) {
+    var columns: List<(Text, Int)> = [("time", 0)], text = "time,PID,VALUE\n"
+    for i, name in names {
+      if (chosen >> i) & 1 == 0 { continue }
+      columns.push((name, 40 + i))
+      text.add("0,{name},{40 + i}\n".repeat(2))
+    }
+
+    expect first_temperatures(text) == temperatures(columns)
+  }
+}
+
+test "a PID counts wherever it comes, and whatever its values are" {
+  expect readings("time,pid,value\n0,rawEct,x\n0,ect,5\n1,rawEct,6\n") == "0s 5.0"
+  expect problem("time,pid,value\n0,ect,5\n1,ECT,\n") == "it has more than one coolant column"
+  expect readings("time,pid,value\n0,ect,5\n1,ect 2") == "0s 5.0"
+}
+
+test "only the coolant's times are read, and only the two temperatures' values" {
+  text = "time,pid,value,ambient\nn/a,rpm,fast,9\n7:00:00,ect,5,9\n3,outside,4,9\nx,ect, - ,9\n"
+  expect parse("{text},outside,,9\n")
+    == CoolantLog { samples: [Sample { at: 0s, coolant: 5 }], ambient: 4 }
+  expect problem("{text}0,outside,warm,9\n") == `line 6: ambient "warm" isn't a number`
+  expect problem("{text}7:00:01,ect,216,9\n") == `line 6: coolant "216" is outside -60 to 215 °C`
+  expect problem("{text}0,rpm\n")
+    == "a row has a different number of cells than the header, on line 6"
+  expect readings("time,elapsed,pid,value\n7:00:00,0,rpm,1\n0,7:00:00,ect,5\n1,7:00:09,ect,6\n")
+    == "0s 5.0, 9s 6.0"
+}
+
+test "a row is in Fahrenheit if its PID or any of its units says so" {
+  unit = each("℉", "°F", "f", "degreesFahrenheit", "degF")
+  rows = "0,ect,50,{unit},\n1,ect,50,℃,\n2,ect,50,,{unit}\n3,ect,50,ref,F150\n"
+  expect readings("time,pid,value,units,{each("units", "UNITS")}\n{rows}")
+    == "0s 10.0, 1s 50.0, 2s 10.0, 3s 50.0"
+  expect readings("time,pid,value,unit,raw units\n{rows}") == "0s 50.0, 1s 50.0, 2s 50.0, 3s 50.0"
+  expect first_temperatures("time,pid,value,units\n0,ect {unit},50,℃\n0,ambient,41,{unit}\n")
+    == "10.0 5.0"
 }

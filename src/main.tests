@@ -953,6 +953,73 @@ test "the device's clock is chosen from three time columns, over the new year" w
   })
 }
 
+fn quoted(row: [Str]) -> Text { row.map(cell => "\"{cell}\";").join("") + "\n" }
+
+test "a scanner's log has one value a row, and changes its unit halfway" with scenarios {
+  coolant = "Engine coolant temperature"
+  var text = quoted(["SECONDS", "PID", "VALUE", "UNITS"])
+  text.add(quoted(["n/a", "Fuel system status", "Open loop", ""]))
+  text.add(quoted(["25190.5", coolant, "-", "℃"]))
+  for i, reading in stuck_drive {
+    second = 25_200 + 30 * i
+    (value, unit) = if i < 20 { ("{reading}", "℃") } else { (fahrenheit(reading), "℉") }
+    text.add(quoted(["{second}.5", coolant, value, unit]))
+    text.add(quoted(["{second}.7", "Engine RPM", "1900", "rpm"]))
+    if i % 10 != 0 { continue }
+    text.add(quoted(["{second}.8", "Ambient air temperature", "17.6", "°F"]))
+    text.add(quoted(["{second}.9", "Ambient pressure", "14.7", "psi"]))
+    text.add(quoted(["{second + 1}", "Coolant level", "100", "%"]))
+  }
+
+  with_logs(() => {
+    write_file("logs/scanner.csv", "{text}\"26430.5\";\"Engine cool")
+    expect answer("scanner").lines() == [
+      "scanner.csv",
+      "  Samples   41 over 20:00",
+      "  Ambient   -8.0 °C, from the log",
+      "  Model     heating 13.5 °C/min, time constant 5.0 min, RMS error 0.3 °C",
+      "  Plateau   60.1 °C",
+      "  Expected  82.0 °C within 14:57",
+      stuck_open,
+      cut_short,
+    ]
+  })
+}
+
+test "another PID's row doesn't bridge a gap, and the coolant has to be one PID" with scenarios {
+  top = "# made by a dongle app\ntime,pid,value\n"
+  var hole = Text(top)
+  for i, reading in sound_drive {
+    if i != 10 { hole.add("{clock_at(7h, i)},coolantTemp,{reading}\n") }
+    hole.add("{clock_at(7h, i)},rpm,900\n")
+  }
+
+  rows = "07:00:00,*,4\n07:00:00,rpm,900\n07:00:30,*,9\n07:00:30,rpm,900\n"
+  with_logs(() => {
+    write_file("logs/hole.csv", hole)
+    write_file(
+      "logs/twin.csv",
+      "{top}{rows.replace("*", "Engine coolant temperature")}07:00:31,ECT 2,9\n",
+    )
+    write_file("logs/bare.csv", "{top}{rows.replace("*", "Coolant level")}")
+    expect answer("hole\n!! gap=60\ntwin\nbare\n").lines() == [
+      "hole.csv",
+      "  No verdict  a gap of 60s at 4:30 is longer than the limit of 30s",
+      "hole.csv",
+      "  Samples   30 over 15:00",
+      "  Ambient   4.0 °C, assumed from the first reading",
+      "  Model     heating 11.0 °C/min, time constant 20.3 min, RMS error 0.2 °C",
+      "  Plateau   88.0 °C",
+      "  Expected  82.0 °C within 12:21",
+      "  Verdict   healthy: reached 82.0 °C at 9:00",
+      "twin.csv",
+      "  No verdict  it has more than one coolant column",
+      "bare.csv",
+      "  No verdict  it has no coolant column",
+    ]
+  })
+}
+
 test "a mistake is reported, and the next line still runs" with scenarios {
   with_logs(() => {
     expect run_command("logs", input: "zzz\nlist mild\n") == CommandResult {
