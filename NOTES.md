@@ -61,6 +61,8 @@
   code. So `réf`, `Tempfühler` and `F150` aren't units, but `°F2` and `tempF2` are.
 - Time is in milliseconds if its heading has the word ms, msec, milli, millisec or millisecond, or
   else in minutes if it has min or minute. Plurals count too.
+- A time that's a number is read to about 15 digits, so one that counts from 1970 can be a
+  microsecond off after the year 2106.
 - A log is UTF-8 or Latin-1, and `ºF` and `øF` count as `°F`.
 - A heading that names both Fahrenheit and Celsius is in Fahrenheit.
 - Cells may be separated by commas, semicolons, tabs or bars, and a comma in a number is a decimal

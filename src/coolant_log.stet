@@ -40,6 +40,9 @@ table Quantity | keywords: List<Text>                        | ruled_out_by: Lis
 
 pub type Unreadable { pub readonly reason: Text }
 
+// The unit of a time that's a number.
+type Tick = millisecond | second | minute
+
 // The columns of a log that has one value a row.
 type PidLayout { pid: Size, value: Size, units: List<Size> }
 
@@ -48,7 +51,7 @@ type Column {
   quantity: Quantity,
   heading: Text,
   index: Size,
-  seconds_each: F64,
+  tick: Tick,
   is_fahrenheit: Bool,
   layout: PidLayout? = none,
 }
@@ -85,9 +88,18 @@ fn says(words: [Text], spellings: [Str]) -> Bool {
   spellings.any(spelling => words.has(spelling) or words.has("{spelling}s"))
 }
 
-fn seconds_in_unit(words: [Text]) -> F64 {
-  if says(words, ["ms", "msec", "milli", "millisec", "millisecond"]) { return 0.001 }
-  if says(words, ["min", "minute"]) { 60.0 } else { 1.0 }
+fn named_tick(words: [Text]) -> Tick {
+  if says(words, ["ms", "msec", "milli", "millisec", "millisecond"]) { return :millisecond }
+  if says(words, ["min", "minute"]) { :minute } else { :second }
+}
+
+// A float can't hold 0.001, so multiplying by that can put a time since 1970 a microsecond off.
+fn in_seconds(tick: Tick, count: F64) -> F64 {
+  match tick {
+    :millisecond => count / 1000.0
+    :second => count
+    :minute => count * 60.0
+  }
 }
 
 const fahrenheit_endings: List<Text> = ["degf", "degreef", "degreesf", "tempf"]
@@ -130,7 +142,7 @@ fn search_headings(headings: [Text], quantity: Quantity, by_parts: Bool) -> List
       quantity,
       heading,
       index,
-      seconds_each: seconds_in_unit(heading_words(parted)),
+      tick: named_tick(heading_words(parted)),
       is_fahrenheit: names_fahrenheit(parted),
     })
   }
@@ -204,7 +216,7 @@ fn Column.time(self, rows: Sheet) -> Stamp {
     return @clock_time(rows) else fail @bad_cell(rows, "isn't a clock time")
   }
 
-  seconds = @number(rows) * @seconds_each
+  seconds = in_seconds(@tick, @number(rows))
   if seconds.abs() > max_seconds { fail @bad_cell(rows, "is out of range") }
   at = Duration.from_float_seconds(seconds) else panic("the range was checked")
   Stamp { kind: :number, at }

@@ -176,8 +176,15 @@ test "times at the ends of their range don't run together" {
     == `line 2: time "-1e12" is out of range`
 }
 
+test "milliseconds since 1970 are read exactly, as a clock time is" {
+  expect readings("time_ms,coolant\n2473891199998,0\n2473934399996,0\n") == "0s 0.0, 43199.998s 0.0"
+}
+
 test "damage never crashes the reader" (position: u16, new_byte: u8?) {
-  var input = copy "time,coolant,ambient\n0,5,4\n\"1.5\",6,\n3,,4\n4,8,5\n".bytes
+  var input = copy each(
+    "time,coolant,ambient\n0,5,4\n\"1.5\",6,\n3,,4\n4,8,5\n",
+    "# é\ntime,elapsed,PID,VALUE,UNITS\n0,23:59:59,ect,5,℉\n1,0:00:00.5,\"ect\",6,\n2,x,outside,4,",
+  ).bytes
   index = Int(position) % input.size
   if new_byte is some(byte) { input[index] = byte } else { input.truncate(index) }
   _ = parse(input) catch _ { return }

@@ -1,4 +1,6 @@
+import random
 import sim
+import time
 import ./engines { Engine }
 import ./units { Ambient, Reading }
 
@@ -142,5 +144,163 @@ test "another word in a heading never changes its unit, in UTF-8 or in Latin-1" 
       log = coolant_log.parse(contents)
       expect log.samples[0].coolant == 10 and log.ambient == Reading(5)
     }
+  }
+}
+
+type TimeKind = seconds | millis | clock | iso_date | named_date
+
+// Writes a time that's this many milliseconds after 1970.
+fn TimeKind.cell(self, ms: Int) -> Text {
+  moment = Moment.from_ms(ms)
+  iso = time.format_ms(moment)
+  month = time.month_names[time.date(moment).month - 1][..3]
+  match self {
+    :seconds => "{ms / 1000}.{(ms % 1000).zero_pad(3)}"
+    :millis => "{ms}"
+    :clock => Text(iso[11..23].trim_prefix("0"))
+    :iso_date => iso
+    :named_date => "{iso[8..10]}-{month}-{iso[..4]} {iso[11..23]}"
+  }
+}
+
+type Day = Int where 0 <= it <= 30_000
+type LeadMs = Int where 0 <= it <= 1_800_000
+
+// How an app writes its logs.
+data App {
+  is_value_a_row: Bool,
+  kind: TimeKind,
+  day: Day,
+  lead_ms: LeadMs,  // The log starts this long before that day's end.
+  separator: u8,
+  is_quoted: Bool,
+  has_decimal_commas: Bool,
+  has_crlf: Bool,
+  has_comments: Bool,
+  cut: u8?,  // Where an extra row at the end is cut.
+  seed: u16,
+}
+
+fn App.line(self, cells: [Text]) -> Text {
+  separator = [",", ";", "\t", "|"][@separator % 4]
+  written = cells.map(cell => {
+    text = if @has_decimal_commas { cell.replace(".", ",") } else { cell }
+    if @is_quoted or text.contains(separator) { "\"{text}\"" } else { text }
+  })
+
+  "{written.join(separator)}{if @has_crlf { "\r\n" } else { "\n" }}"
+}
+
+// One moment of a drive.
+data Poll { ms: Int, coolant: Reading?, ambient: Reading? }
+
+fn App.export(self, polls: [Poll]) -> Text {
+  time_heading = if @kind is :seconds { "Time (s)" } else { "Time (ms)" }
+  headings = @line(
+    if @is_value_a_row {
+      [time_heading, "PID", "Value", "Units"]
+    } else {
+      [time_heading, "Coolant", "Ambient °F", "Speed", "Speed"]
+    }
+  )
+
+  comments = if @has_comments {
+    "# 15\" wheels\n\n" + "# a;b,c|d\te\n".repeat(25)
+  } else {
+    Text("")
+  }
+
+  var text = comments + headings, rng = random.new(@seed)
+  in_fahrenheit = Column { heading: "°F", is_fahrenheit: true }
+  for poll in polls {
+    at = @kind.cell((@day + 1) * 86_400_000 - @lead_ms + poll.ms)
+    blank = Text(["", "-", " - "][rng.below(3)])
+    ambient = poll.ambient.map(reading => in_fahrenheit.cell(reading)) else blank
+    if @is_value_a_row {
+      unit = if rng.chance(0.5) {
+        in_fahrenheit
+      } else {
+        Column { heading: "℃", is_fahrenheit: false }
+      }
+
+      text.add(@line([
+        at,
+        "Coolant",
+        poll.coolant.map(reading => unit.cell(reading)) else blank,
+        unit.heading,
+      ]))
+      text.add(@line(["n/a", "Coolant level", "low", "%"]))
+      text.add(@line([at, "Ambient °F", ambient, ""]))
+    } else {
+      text.add(@line([
+        at,
+        poll.coolant.map(reading => "{reading}") else blank,
+        ambient,
+        "1.5",
+        "2",
+      ]))
+    }
+
+    if rng.chance(0.1) { text.add(headings) }
+  }
+
+  // This row has a second coolant PID, and is cut before its fourth cell.
+  extra = @line(["1.5", "ECT", "99"]).trim_end()
+  if @cut is some(place) { text.add(extra[..1 + Int(place) % extra.size]) }
+  text
+}
+
+fn plain_csv(polls: [Poll]) -> Text {
+  rows = polls.map(poll => {
+    cells = [poll.coolant, poll.ambient].map(reading => reading.map(degrees => "{degrees}") else "")
+    "{F64(poll.ms) / 1000.0},{cells.join(",")}\n"
+  })
+
+  "time,coolant,ambient\n{rows.join("")}"
+}
+
+test "a drive gets the same report in every layout and kind of time, with any clutter" (
+  ambient: Weather,
+  rise: Rise,
+  app: App,
+) {
+  var polls = List<Poll>(), rng = random.new(app.seed)
+  for sample in Engine { ambient, rise, time_constant: 300 }.drive(25m).samples {
+    ms = sample.at.ms() + rng.below(1000)
+    polls.push(Poll { ms, coolant: sample.coolant, ambient: none })
+    if rng.chance(0.1) {
+      polls.push(Poll { ms, coolant: none, ambient: sample.coolant.clamp(-9, 9) })
+    }
+  }
+
+  (plain, found) = examine(plain_csv(polls), Settings {})
+  expect found is not none
+  caution = if app.cut is none {
+    ""
+  } else {
+    "  Caution   the last row is cut short, so it was left out\n"
+  }
+
+  expect examine(app.export(polls), Settings {}).0 == plain + caution
+}
+
+type StepMs = Int where 0 <= it < 43_200_000  // A clock with no date can't show every longer step.
+data Step { ms: StepMs, coolant: Reading?, ambient: Reading? }
+
+test "any readings make the same log in every layout and kind of time, with any clutter" (
+  first: Reading,
+  steps: List<Step>,
+  app: App,
+) {
+  var polls: List<Poll> = [Poll { ms: 0, coolant: first, ambient: none }], sampled = 0
+  for step in steps {
+    ms = sampled + step.ms
+    if step.coolant is not none { sampled = ms }
+    polls.push(Poll { ms, coolant: step.coolant, ambient: step.ambient })
+  }
+
+  expect coolant_log.parse(app.export(polls)) == coolant_log.CoolantLog {
+    ..coolant_log.parse(plain_csv(polls)),
+    is_cut_short: app.cut is not none,
   }
 }
