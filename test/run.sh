@@ -33,3 +33,21 @@ grep -Fx '  Verdict   STUCK OPEN: stayed below 82.0 °C past the expected time' 
 { cat logs/all_day.csv; printf '%s,215,-8\n' 86400.0 86400.1 86400.2; } > logs/strays.csv
 echo strays | "$PROGRAM" logs > out
 grep -F '  No verdict  the coolant changes too fast at 1440:00,' out
+
+# The first log again, with clutter, one value a row and a clock that passes midnight.
+awk 'BEGIN {
+  print "# exported"
+  print "elapsed;time;PID;VALUE;UNITS"
+  for (i = 0; i < 864000; i++) {
+    s = (25200 + int(i / 10)) % 86400
+    at = sprintf("%d;%d:%02d:%02d,%d", i, s / 3600, s / 60 % 60, s % 60, i % 10)
+    printf "%s;Coolant;%.2f;℃\n%s;Ambient;17.6;℉\n", at, 62 - 70 * exp(-i / 3000), at
+  }
+  printf "864000;7:00"
+}' > logs/export.csv
+
+{
+  echo day | "$PROGRAM" logs | sed 1d
+  echo '  Caution   the last row is cut short, so it was left out'
+} > expected
+echo export | "$PROGRAM" logs | sed 1d | diff expected -
