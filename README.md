@@ -41,9 +41,14 @@ If a name with an é isn't found, type a plain e. That finds an é that's stored
 e and an accent, as a Mac may store it.
 
 ## Logs
-A log is a .csv file with a heading row, such as `time_s,coolant_c,ambient_c`. Time is a number of
-seconds, unless its heading says `ms` or `min`. Without an ambient column, the first coolant reading
-stands for the ambient.
+A log is a .csv file with a heading row. It may have a column for each quantity:
+
+    time_s,coolant_c,ambient_c
+    0,-5,-8
+    30,1,-8
+
+A time that's a number is in seconds, unless its heading says `ms` or `min`. Without an ambient
+column, the first coolant reading stands for the ambient.
 
 Where a capital A to Z follows a small a to z, a word has parts: `coolantTempF` has coolant, Temp and
 F. Parts find a quantity's column only if whole words find none, so a `runTime` column is ignored
@@ -57,6 +62,50 @@ Any other column is in Celsius, and so is every report.
 
 A part counts as a word for a column's unit. So `elapsedMs` is in milliseconds, and `coolantF` and
 `degreesFahrenheit` are in Fahrenheit, but `TempFühler` and `coolantF150` aren't.
+
+### One value a row
+A log with no coolant column may have columns headed just `PID` and `VALUE`, in any capitals:
+
+    SECONDS;PID;VALUE;UNITS
+    0.5;Engine coolant temperature;-5;℃
+    0.7;Engine RPM;1900;rpm
+    0.8;Ambient air temperature;17.6;°F
+
+The coolant and the ambient are found among the PIDs just as among headings, and other PIDs' rows
+are ignored. A row is in Fahrenheit if its PID, or its cell under `UNITS`, says so as a heading
+would.
+
+### Clock times
+    GPS Time,Device Time,Coolant
+    Fri Jan 12 07:00:00 GMT 2024,12-Jan-2024 07:00:00.250,-5
+    Fri Jan 12 07:00:30 GMT 2024,12-Jan-2024 07:00:30.250,1
+
+A time may be `7:00:00` or `07:00:00` on the 24-hour clock, with any fraction and an optional `Z`. A
+date may come first, as `2024-01-12` or `12-Jan-2024`, and then a space or `T`. Without a date, a
+time more than 12 hours before the previous sample's has passed midnight. A log keeps to one kind of
+time: numbers, clock times, or dates with clock times. Of several time columns, the leftmost with a
+clock time in the first sample's row is used.
+
+**Limits:** no AM or PM, no dates with slashes, and no zone offsets. There's no allowance for
+daylight saving, so a change of the clocks is a gap or a step back.
+
+### Clutter
+    # StartTime = 01/12/2024 07:00:00 AM
+    Time (sec),Coolant,Speed,Speed
+    0,-,0,0
+    4,-5,40,41
+    Time (sec),Coolant,Speed,Speed
+    34,1,40,41
+    64,7
+
+- Lines that begin with `#` before the heading row are skipped. But a first line with a time column
+  and a separate coolant column is the heading row, as `# time,coolant` is. So is a comment that
+  happens to read that way, such as `# Start time, coolant in °F`, and you'd have to delete that
+  one.
+- A row that repeats the heading row is skipped, and columns that aren't used may share a heading.
+- A cell of just `-` is blank.
+- A last line with no line end is left out, with a caution, if it has too few cells or an unclosed
+  quote. A cut inside its last cell can't be seen, unless that's quoted.
 
 ## Verdicts
 | Verdict | The coolant |
@@ -93,7 +142,11 @@ verdict as a reason to look.
 ## What's proved, and what's tested
 **Reading a log.** Finding the columns and picking the numbers out of the CSV are only tested. So is
 that a pressure, humidity or level is never taken for a temperature, and that every spelling of
-Fahrenheit gives the same report. From those numbers on, it's proved that:
+Fahrenheit, layout and kind of time gives the same report. The step from one clock time to the next is
+proved to be right across midnight, if it's under 12 hours, and a step back is taken for midnight only
+if it's over 12 hours and has no date. Reading clock times and adding up those steps are only tested.
+
+From the samples' times and readings on, it's proved that:
 - The repair never adds, drops or moves a sample. It replaces a reading exactly when it's too far
   from the median of the five nearest, and counts those. Which of several equal readings it
   measures the time from is only tested.
