@@ -142,9 +142,10 @@ verdict as a reason to look.
 ## What's proved, and what's tested
 **Reading a log.** Finding the columns and picking the numbers out of the CSV are only tested. So is
 that a pressure, humidity or level is never taken for a temperature, and that every spelling of
-Fahrenheit, layout and kind of time gives the same report. The step from one clock time to the next is
-proved to be right across midnight, if it's under 12 hours, and a step back is taken for midnight only
-if it's over 12 hours and has no date. Reading clock times and adding up those steps are only tested.
+Fahrenheit, layout and kind of time gives the same report. The step from one clock time to the next
+is proved to be right across midnight, if it's under 12 hours, and a step back is taken for midnight
+only if it's over 12 hours and has no date. Reading clock times and adding up those steps are only
+tested.
 
 From the samples' times and readings on, it's proved that:
 - The repair never adds, drops or moves a sample. It replaces a reading exactly when it's too far
