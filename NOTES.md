@@ -1,10 +1,7 @@
 # Notes
 
 ## Open questions for the owner
-1. **Should `2-Jan-2024`, `12-Sept-2024` or `12-January-2024` be a date?** Today the day has two
-   digits and the month three letters, as in `12-Jan-2024`, and these get "isn't a clock time".
-2. **Should a first line of `# time,PID,VALUE` be the heading row?** Today it's a comment, since it
-   has no coolant column, so such a log gets "it has no time column".
+None.
 
 ## Rules that must always hold
 1. My thermostat is called stuck open only if the plateau stays below its opening temperature past

@@ -87,7 +87,8 @@ time: numbers, clock times, or dates with clock times. Of several time columns, 
 clock time in the first sample's row is used.
 
 **Limits:** no AM or PM, no dates with slashes, and no zone offsets. There's no allowance for
-daylight saving, so a change of the clocks is a gap or a step back.
+daylight saving, so a change of the clocks is a gap or a step back. A date's day has two digits, and
+a month's name has three letters, so `2-Jan-2024`, `12-Sept-2024` and `12-January-2024` aren't read.
 
 ### Clutter
     # StartTime = 01/12/2024 07:00:00 AM
@@ -106,6 +107,9 @@ daylight saving, so a change of the clocks is a gap or a step back.
 - A cell of just `-` is blank.
 - A last line with no line end is left out, with a caution, if it has too few cells or an unclosed
   quote. A cut inside its last cell can't be seen, unless that's quoted.
+
+**Limit:** a first line of `# time,PID,VALUE` is a comment, since it has no coolant column. That log
+gets no verdict until you delete the `#`.
 
 ## Verdicts
 | Verdict | The coolant |
