@@ -1,29 +1,36 @@
 # Notes
 
 ## Open questions for the owner
-None.
+1. **Should `until=` hide a reading above 115.0 °C that comes after that time?** Today it doesn't.
+   The ticket leaves those samples out, but doesn't name rule 7, so that rule wins and the verdict
+   is OVERHEATING. The price is that coolant which only gets that hot as it soaks up heat after
+   parking is called OVERHEATING too, as it is without `until=`.
 
 ## Rules that must always hold
 1. My thermostat is called stuck open only if the plateau stays below its opening temperature past
    the expected time for that day's ambient.
 2. A colder ambient never gives me a shorter expected warm-up time.
-3. A log with too few samples, or a gap longer than the limit, gets no verdict, and I'm told why.
+3. A log with too few kept samples, or a gap anywhere that's longer than the limit, gets no verdict,
+   and I'm told why. A sample is kept unless it's later than `until=`.
 4. Every log that I'm offered contains the letters that I typed, in order.
 5. My logs are never changed.
 6. The same drive gets the same report, whichever of the ways in README.md its headings spell
    Fahrenheit.
 7. If my log gets a verdict, it's OVERHEATING exactly when a reading, after repair, is above
-   115.0 °C.
-8. I'm never told that the coolant is still climbing if its highest reading, after repair, first came
-   more than three minutes before the log's end.
-9. I'm never told STUCK OPEN if the highest reading first came in the last three minutes and is more
-   than 5.0 °C above the plateau.
-10. A log that changes faster than README.md's limit, after repair, never gets a verdict.
+   115.0 °C, even one that `until=` leaves out.
+8. I'm never told that the coolant is still climbing if its highest kept reading, after repair, first
+   came more than three minutes before the last kept sample.
+9. I'm never told STUCK OPEN if the highest kept reading first came in the last three minutes of the
+   kept samples, and is more than 5.0 °C above the plateau.
+10. A log that changes faster than README.md's limit, after repair, never gets a verdict, even if
+    that's after `until=`.
 11. A pressure, humidity or level column or PID is never taken for a temperature.
 12. The same samples and ambient readings get the same report in every layout and kind of time, apart
     from the caution about a cut row.
 13. A plain log, with a heading row, whole rows and times in numbers, keeps its verdict and report
     whatever other layouts are read, even if its heading row begins with `#`.
+14. If `until=` leaves no sample out, my report is just as it is with `until=end`.
+15. No sample after `until=` is ever fitted by the model.
 
 ## Other rules
 - Logs are the folder's .csv files, without hidden files or subfolders. A link with such a name is
@@ -94,6 +101,12 @@ None.
   changes the Model line or the poor-fit caution.
 - Only the samples' coolant readings count toward OVERHEATING, as they are after rounding. So an
   ambient cell doesn't, and nor does 115.04 °C.
+- OVERHEATING gives the highest kept reading as its peak. Only if no kept reading is above 115.0 °C
+  does it give the whole log's. The report's other figures are still those of the kept samples.
+- The rise of 10 °C, reaching the opening temperature and the plateau go by the kept samples. So a
+  log that only gets to the opening temperature after `until=` can be STUCK OPEN.
+- `until=` is exact, though reports drop fractions of a second. So `until=12:30` leaves out a sample
+  at 12:30.4.
 - A report has a caution if a stuck-open plateau is within 3 °C of opening, or the fit's RMS error is
   over 3 °C.
 - Settings and history last for one session.
