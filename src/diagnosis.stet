@@ -12,6 +12,7 @@ pub data Settings {
   ambient: Ambient? = none,  // This overrides the log's.
   min_samples: SampleCount = 20,
   max_gap: Gap = 30s,
+  until: Duration? = none,  // Samples after this time are left out of the warm-up.
 }
 
 pub const warmest_cold_start: Celsius = 50
@@ -102,6 +103,10 @@ spec fn reaches(samples: [Sample], level: Celsius) -> Bool {
   any sample in samples { sample.coolant >= level }
 }
 
+spec fn overheats(samples: [Sample]) -> Bool {
+  any sample in samples { sample.coolant > 115 }
+}
+
 spec fn is_peak(peak: Reading, samples: [Sample]) -> Bool {
   (any sample in samples { sample.coolant == peak })
     and (every sample in samples { sample.coolant <= peak })
@@ -131,10 +136,22 @@ spec fn is_median_from(plateau: Celsius?, samples: [Sample], index: Int) -> Bool
     and coolant_log.is_median(level, samples[index..].map(sample => sample.coolant))
 }
 
-fn check_sampling(samples: [Sample], settings: Settings) {
-  if samples.size < settings.min_samples { fail Refusal.too_few_samples(samples.size) }
+// Returns the samples that the warm-up is judged on.
+pub fn kept_samples(log: CoolantLog, settings: Settings) -> [Sample] {
+  // They're the start of the log, and a sample is among them unless it's later than `until`.
+  claim result.size <= log.samples.size and result == log.samples[..result.size]
+  claim every i, sample in log.samples {
+    (i >= result.size) == (settings.until is some(limit) and sample.at > limit)
+  }
+
+  until = settings.until else return log.samples
+  first_late = log.samples.find_where(sample => sample.at > until) else return log.samples
+  log.samples[..first_late]
+}
+
+fn check_gaps(samples: [Sample], max_gap: Gap) {
   for i in 1..samples.size {
-    if samples[i].at - samples[i - 1].at > settings.max_gap {
+    if samples[i].at - samples[i - 1].at > max_gap {
       fail Refusal.long_gap(samples[i - 1].at, samples[i].at)
     }
   }
@@ -214,13 +231,14 @@ fn unopened_plateau(samples: [Sample], fit: thermal.Fit, opening: Opening) -> Ce
   measured_plateau(samples[first_peak..])
 }
 
+fn find_overheating(samples: [Sample]) -> Verdict? {
+  too_hot = try samples.first_where(sample => sample.coolant > hottest_normal)
+  peak = samples.map(sample => sample.coolant).max() else panic("there's a first sample")
+  Verdict.overheating(too_hot.at, peak)
+}
+
 // Judges a log from its first sample at the opening temperature onward.
 fn judge_opened(held: [Sample], opening: Opening, expected_time: Duration) -> Verdict {
-  if held.first_where(sample => sample.coolant > hottest_normal) is some(too_hot) {
-    peak = held.map(sample => sample.coolant).max() else panic("there's a first sample")
-    return :overheating(too_hot.at, peak)
-  }
-
   opened = held[0].at
   low = held.map(sample => sample.coolant).min() else panic("there's a first sample")
   if low < opening - normal_dip { return :fell_back(opened, low) }
@@ -239,9 +257,11 @@ fn judge_unopened(
 }
 
 pub fn diagnose(log: CoolantLog, settings: Settings) -> Diagnosis {
+  spec kept = kept_samples(log, settings)
+
   // A thin log gets no verdict, for the right reason.
-  claim if log.samples.size < settings.min_samples {
-    fails Refusal.too_few_samples(count) and count == log.samples.size
+  claim if kept.size < settings.min_samples {
+    fails Refusal.too_few_samples(count) and count == kept.size
   } else if has_long_gap(log.samples, settings.max_gap) {
     fails Refusal.long_gap(from, to) and to - from > settings.max_gap
   } else {
@@ -266,20 +286,19 @@ pub fn diagnose(log: CoolantLog, settings: Settings) -> Diagnosis {
 
   // A log that isn't thin gets a verdict, unless one of these reasons applies. It's told the first
   // that does.
-  claim if log.samples.size >= settings.min_samples
-      and not has_long_gap(log.samples, settings.max_gap) {
-    start = log.samples[0].coolant
-    end = log.samples[log.samples.size - 1].at
+  claim if kept.size >= settings.min_samples and not has_long_gap(log.samples, settings.max_gap) {
+    start = kept[0].coolant
+    end = kept[kept.size - 1].at
     ambient = ambient_of(log, settings)
     if changes_too_fast(log.samples) {
       fails Refusal.too_fast(_)
     } else if start > 50 {
       fails Refusal.warm_start(reading) and reading == start
-    } else if not reaches(log.samples, start + 10) {
-      fails Refusal.never_warmed(peak) and is_peak(peak, log.samples)
+    } else if not reaches(kept, start + 10) {
+      fails Refusal.never_warmed(peak) and is_peak(peak, kept)
     } else if ambient > 60 {
       fails Refusal.impossible_ambient(reading) and reading == ambient
-    } else if not reaches(log.samples, settings.opening)
+    } else if not reaches(kept, settings.opening)
         and end <= expected.warm_up_time(ambient, settings.opening) {
       fails Refusal.ended_early(ended, due)
         and ended == end
@@ -303,93 +322,96 @@ pub fn diagnose(log: CoolantLog, settings: Settings) -> Diagnosis {
     }
   }
 
-  // It's stuck open exactly when a low plateau outlasts the expected time.
+  // It's stuck open exactly when a low plateau outlasts the expected time, unless it overheats
+  // later.
   claim if succeeds {
     (result.verdict is :stuck_open)
       == (result.plateau is some(level)
         and level < settings.opening
-        and log.samples[log.samples.size - 1].at > result.expected
-        and every sample in log.samples { sample.coolant < settings.opening })
+        and kept[kept.size - 1].at > result.expected
+        and not overheats(log.samples)
+        and every sample in kept { sample.coolant < settings.opening })
   }
 
   // Whatever the fit says, nobody is sent to replace a thermostat in an engine that got hot, or is
   // told that all is well with one that didn't in time.
-  claim if succeeds and any sample in log.samples { sample.coolant >= settings.opening } {
+  claim if succeeds and any sample in kept { sample.coolant >= settings.opening } {
     result.verdict is not :stuck_open
   }
 
   claim if succeeds and result.verdict is :healthy(_) {
-    any sample in log.samples {
+    any sample in kept {
       sample.coolant >= settings.opening and sample.at <= result.expected
     }
   }
 
   // Nobody is told that all is well with an engine that ran too hot or too cold once it was warm.
   claim if succeeds and result.verdict is :healthy(opened) {
-    every sample in log.samples {
-      sample.coolant <= 115 and (sample.at < opened or sample.coolant >= settings.opening - 10)
+    (every sample in log.samples { sample.coolant <= 115 }) and every sample in kept {
+      sample.at < opened or sample.coolant >= settings.opening - 10
     }
   }
 
   // Whatever the fit says, nobody is told that the coolant is still climbing unless it has gone
   // higher than every reading from before the last three minutes.
   claim if succeeds and result.verdict is :still_climbing {
-    every sample in log.samples {
-      log.samples[log.samples.size - 1].at - sample.at <= 180s
-        or any higher in log.samples { higher.coolant > sample.coolant }
+    every sample in kept {
+      kept[kept.size - 1].at - sample.at <= 180s
+        or any higher in kept { higher.coolant > sample.coolant }
     }
   }
 
   // Whatever the fit says, nobody is sent to replace a thermostat if the coolant has only just got
   // to its highest reading, and that's more than 5 °C above the plateau that they're shown.
   claim if succeeds and result.verdict is :stuck_open {
-    result.plateau is some(level) and any peak in 0..log.samples.size {
-      first_peaks_at(log.samples, peak)
-        and (log.samples[log.samples.size - 1].at - log.samples[peak].at > 180s
-          or log.samples[peak].coolant <= level + 5)
+    result.plateau is some(level) and any peak in 0..kept.size {
+      first_peaks_at(kept, peak)
+        and (kept[kept.size - 1].at - kept[peak].at > 180s or kept[peak].coolant <= level + 5)
     }
   }
 
-  // It's overheating exactly when a reading is above 115 °C.
+  // It's overheating exactly when a reading is above 115 °C, whether or not that one is kept.
   claim if succeeds {
-    (result.verdict is :overheating(_, _)) == (any sample in log.samples { sample.coolant > 115 })
+    (result.verdict is :overheating(_, _)) == overheats(log.samples)
   }
 
-  // That verdict has the time of the first such reading, and the highest of all.
+  // That verdict has the time of the first such reading. Its peak is the highest kept reading if
+  // that's too hot, and otherwise the highest of all.
   claim if succeeds and result.verdict is :overheating(passed, peak) {
     log.samples.find_where(sample => sample.coolant > 115) is some(first)
       and log.samples[first].at == passed
-      and is_peak(peak, log.samples)
+      and if overheats(kept) { is_peak(peak, kept) } else { is_peak(peak, log.samples) }
   }
 
   // Healthy, slow and unsteady are as README.md has them. No two of these conditions can both hold.
   claim if succeeds {
     match result.verdict {
-      :healthy(opened) => first_reaches(log.samples, settings.opening, opened)
+      :healthy(opened) => first_reaches(kept, settings.opening, opened)
         and opened <= result.expected
-        and stays_at_least(log.samples, settings.opening - 10, opened)
-      :opened_late(opened) => first_reaches(log.samples, settings.opening, opened)
+        and stays_at_least(kept, settings.opening - 10, opened)
+      :opened_late(opened) => first_reaches(kept, settings.opening, opened)
         and opened > result.expected
-        and stays_at_least(log.samples, settings.opening - 10, opened)
-      :fell_back(opened, low) => first_reaches(log.samples, settings.opening, opened)
+        and stays_at_least(kept, settings.opening - 10, opened)
+      :fell_back(opened, low) => first_reaches(kept, settings.opening, opened)
         and low < settings.opening - 10
-        and stays_at_least(log.samples, low, opened)
-        and (any sample in log.samples { sample.at > opened and sample.coolant == low })
-      :still_climbing => not reaches(log.samples, settings.opening)
-        and log.samples[log.samples.size - 1].at > result.expected
+        and stays_at_least(kept, low, opened)
+        and (any sample in kept { sample.at > opened and sample.coolant == low })
+      :still_climbing => not reaches(kept, settings.opening)
+        and kept[kept.size - 1].at > result.expected
         and not (result.plateau is some(level) and level < settings.opening)
       :stuck_open | :overheating(_, _) => true  // These have their own claims above.
     }
   }
 
-  // If the coolant never reaches the opening temperature, the model is fitted to the whole log, and
-  // the plateau is where its heating and cooling balance. There's none before one time constant.
-  // But if that gives no plateau below opening, and the highest reading first came over three
-  // minutes before the end, the plateau is the median reading from there on. And if it came later,
-  // and is more than 5 °C above a low plateau, there's none, and the coolant is still climbing.
-  claim if succeeds and not reaches(log.samples, settings.opening) {
+  // If the coolant never reaches the opening temperature, the model is fitted to all that's kept,
+  // and the plateau is where its heating and cooling balance. There's none before one time
+  // constant. But if that gives no plateau below opening, and the highest reading first came over
+  // three minutes before the end, the plateau is the median reading from there on. And if it came
+  // later, and is more than 5 °C above a low plateau, there's none, and the coolant is still
+  // climbing.
+  claim if succeeds and not reaches(kept, settings.opening) {
     model = result.fit
-    end = log.samples[log.samples.size - 1].at
+    end = kept[kept.size - 1].at
     balance = if model.cooling * end.float_seconds() >= 1.0 {
       Celsius.from_float(F64(result.ambient) + model.heating / model.cooling, :half_even)
     } else {
@@ -397,16 +419,17 @@ pub fn diagnose(log: CoolantLog, settings: Settings) -> Diagnosis {
     }
 
     is_low = balance is some(level) and level < settings.opening
-    identical(model, thermal.fit(log.samples, result.ambient)) and any peak in 0..log.samples.size {
-      is_recent = end - log.samples[peak].at <= 180s
-      is_passed = balance is some(level) and log.samples[peak].coolant > level + 5
-      first_peaks_at(log.samples, peak)
+    identical(model, thermal.fit(kept, result.ambient)) and any peak in 0..kept.size {
+      is_recent = end - kept[peak].at <= 180s
+      is_passed = balance is some(level) and kept[peak].coolant > level + 5
+      first_peaks_at(kept, peak)
         and if is_low and is_recent and is_passed {
-          result.verdict is :still_climbing and result.plateau is none
+          (result.verdict is :still_climbing or overheats(log.samples)) and result.plateau is none
         } else if is_low or is_recent {
           result.plateau == balance
         } else {
-          result.verdict is :stuck_open and is_median_from(result.plateau, log.samples, peak)
+          (result.verdict is :stuck_open or overheats(log.samples))
+            and is_median_from(result.plateau, kept, peak)
         }
     }
   }
@@ -414,14 +437,20 @@ pub fn diagnose(log: CoolantLog, settings: Settings) -> Diagnosis {
   // If it does reach it, the model is fitted up to there, and the plateau is the median reading
   // from there on.
   claim if succeeds
-      and log.samples.find_where(sample => sample.coolant >= settings.opening) is some(first) {
-    identical(result.fit, thermal.fit(log.samples[..first + 1], result.ambient))
-      and is_median_from(result.plateau, log.samples, first)
+      and kept.find_where(sample => sample.coolant >= settings.opening) is some(first) {
+    identical(result.fit, thermal.fit(kept[..first + 1], result.ambient))
+      and is_median_from(result.plateau, kept, first)
   }
 
-  samples = log.samples
-  check_sampling(samples, settings)
-  check_pace(samples)
+  // Nothing from after `until` is ever given to the model.
+  claim before thermal.fit(fitted, _) {
+    every sample in fitted { not (settings.until is some(limit) and sample.at > limit) }
+  }
+
+  samples = kept_samples(log, settings)
+  if samples.size < settings.min_samples { fail Refusal.too_few_samples(samples.size) }
+  check_gaps(log.samples, settings.max_gap)
+  check_pace(log.samples)
   check_warm_up(samples)
   (ambient, ambient_source) = find_ambient(log, settings)
   expected_time = expected.warm_up_time(ambient, settings.opening)
@@ -430,7 +459,7 @@ pub fn diagnose(log: CoolantLog, settings: Settings) -> Diagnosis {
   opened = samples.find_where(sample => sample.coolant >= settings.opening)
   last = opened else samples.size - 1
   fit = thermal.fit(samples[..last + 1], ambient)
-  (plateau, verdict) = if opened is none {
+  (plateau, warm_up) = if opened is none {
     spec peak = find_first_peak(samples)
     prove first_peaks_at(samples, peak)
     proof coolant_log.times_rise(log, peak)
@@ -442,5 +471,7 @@ pub fn diagnose(log: CoolantLog, settings: Settings) -> Diagnosis {
     (measured_plateau(held), judge_opened(held, settings.opening, expected_time))
   }
 
+  // Leaving samples out never hides that the engine overheated.
+  verdict = find_overheating(samples) else find_overheating(log.samples) else warm_up
   Diagnosis { ambient, ambient_source, expected: expected_time, fit, plateau, verdict }
 }
