@@ -65,9 +65,11 @@ fn refusal_text(refusal: Refusal, settings: Settings) -> Text {
   }
 }
 
-fn samples_text(log: CoolantLog) -> Text {
-  last = log.samples.last() else return "0"
-  counted = "{log.samples.size} over {minutes(last.at)}"
+fn samples_text(log: CoolantLog, settings: Settings) -> Text {
+  kept = diagnosis.kept_samples(log, settings)
+  last = kept.last() else return "0"
+  of_all = if kept.size < log.samples.size { " of {log.samples.size}" } else { "" }
+  counted = "{kept.size}{of_all} over {minutes(last.at)}"
   if log.glitch_count == 0 { return counted }
   "{counted}, with {log.glitch_count.with_noun("glitch", "glitches")} repaired"
 }
@@ -119,7 +121,7 @@ fn diagnosis_rows(log: CoolantLog, found: Diagnosis, settings: Settings) -> List
   claim every i in 6..result.size { result[i][0] == "  Caution" }
 
   var rows: List<List<Text>> = [
-    row("Samples", samples_text(log)),
+    row("Samples", samples_text(log, settings)),
     row("Ambient", "{found.ambient} °C, {source_text(found.ambient_source)}"),
     row("Model", model_text(found.fit)),
     row("Plateau", plateau_text(found.plateau)),

@@ -1,12 +1,9 @@
-import ./engines { Engine, log_of }
+import ./engines { Dongle, Engine, log_of }
 import ./expected
 
-fn report_on(log: CoolantLog) -> Text {
-  found = diagnosis.diagnose(log, Settings {}) catch refusal {
-    return of_refusal(refusal, Settings {})
-  }
-
-  of_diagnosis(log, found, Settings {})
+fn report_on(log: CoolantLog, settings: Settings = Settings {}) -> Text {
+  found = diagnosis.diagnose(log, settings) catch refusal { return of_refusal(refusal, settings) }
+  of_diagnosis(log, found, settings)
 }
 
 const stuck = Engine { ambient: -8, rise: 70, time_constant: 300 }
@@ -105,6 +102,24 @@ test "a report says where its ambient came from" {
   expect report_on(CoolantLog { ..log, ambient: 2 }).contains("2.0 °C, from the log\n")
   expect report_on(CoolantLog { ..log, ambient: none })
     .contains("-8.0 °C, assumed from the first reading\n")
+}
+
+test "the Samples line has both counts, and the last kept time, if any sample is left out" {
+  log = stuck.drive(25m)
+  expect report_on(log, Settings { until: 25m - 1s }).lines()[0]
+    == "  Samples   300 of 301 over 24:55"
+  expect report_on(CoolantLog { ..log, glitch_count: 2 }, Settings { until: 20m }).lines()[0]
+    == "  Samples   241 of 301 over 20:00, with 2 glitches repaired"
+}
+
+test "an until that leaves nothing out doesn't change a report" (
+  rise: u8,
+  length: u8,
+  dongle: Dongle,
+) {
+  // A log can't be read if noise takes it past 215 °C.
+  log = dongle.record(Engine { ..stuck, rise, holds_at: 213.0 }.drive(length * 10s))
+  expect report_on(log, Settings { until: length * 10s + each(0s, 1h) }) == report_on(log)
 }
 
 test "the limits on cautions are exact" {
