@@ -31,6 +31,7 @@ examples/ are simulated.
 | `cold`, or `fit cold` | diagnose the log whose name best matches these letters |
 | `cold ambient=5 opening=88` | do the same with other settings, just this once |
 | `set opening=88 gap=60 samples=10` | change the thermostat's rating (82 °C), the longest gap (30 s) or the fewest samples (20) for this session |
+| `cold until=12:30` | say when you parked, in minutes and seconds from the first sample. `until=end` is the default |
 | Up, `!!` or `!1` | recall a command. `!! mild` reruns it on another log, and `!! ambient=15` with another setting |
 | `compare` | see this session's fits side by side |
 | `list`, `list commute`, `history`, `help`, `quit` | do what they say |

@@ -28,6 +28,7 @@ pub const help = """
   opening=°C       the thermostat's rated opening temperature
   gap=SECONDS      the longest gap allowed between samples
   samples=N        the fewest samples allowed
+  until=M:SS       when you parked, counted from the first sample, or end
 
   """
 

@@ -113,6 +113,8 @@ table Change   | word: Str {
   long_gap     | "gap=5s"
   many_samples | "samples=242"
   few_samples  | "samples=241"
+  parked       | "until=15:02"
+  whole_log    | "until=end"
   mistaken     | "opening=9"
 }
 
@@ -129,6 +131,8 @@ fn changed(settings: Settings, changes: [Change]) -> Settings? {
       :long_gap => now.max_gap = 5s
       :many_samples => now.min_samples = 242
       :few_samples => now.min_samples = 241
+      :parked => now.until = 902s
+      :whole_log => now.until = none
       :mistaken => return none
     }
   }
@@ -187,7 +191,8 @@ fn Model.enter(edit self, line: Str, request: Request) {
       @settings = settings
       ambient = if settings.ambient is some(given) { "{given}" } else { "auto" }
       @output.add("ambient={ambient} opening={settings.opening} ")
-      @output.add("gap={settings.max_gap.seconds()} samples={settings.min_samples}\n")
+      @output.add("gap={settings.max_gap.seconds()} samples={settings.min_samples} ")
+      @output.add(if settings.until is none { "until=end\n" } else { "until=15:02\n" })
     }
     :compare if not @fits.is_empty() => @output.add(report.comparison(@fits))
     else => @mistakes += 1
@@ -1017,6 +1022,12 @@ test "another PID's row doesn't bridge a gap, and the coolant has to be one PID"
       "bare.csv",
       "  No verdict  it has no coolant column",
     ]
+  })
+}
+
+test "help lists every setting" with scenarios {
+  with_logs(() => {
+    expect answer("help").contains("\n{each("ambient", "opening", "gap", "samples", "until")}=")
   })
 }
 

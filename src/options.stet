@@ -8,10 +8,20 @@ table Key | takes: Str {
   opening | "65 to 110 °C"
   gap     | "a number of seconds above 0"
   samples | "a whole number from 2 up"
+  until   | "a time such as 12:30, or end"
 }
 
 fn gap_of(value: Str) -> Gap? {
   Gap.of(try Duration.from_float_seconds(try value.trim_suffix("s").to_float()))
+}
+
+// Reads one to four digits of minutes, a colon, and two of seconds.
+fn time_of(value: Str) -> Duration? {
+  (minute_digits, some(second_digits)) = value.cut(':') else return none
+  if minute_digits.size > 4 or second_digits.size != 2 { return none }
+  minutes = try minute_digits.parse_digits(10)
+  seconds = try second_digits.parse_digits(10)
+  if seconds < 60 { minutes * 1m + seconds * 1s } else { none }
 }
 
 // Returns none if the key doesn't take this value.
@@ -22,6 +32,8 @@ fn with_value(settings: Settings, key: Key, value: Str) -> Settings? {
     :opening => Settings { ..settings, opening: try Opening.of(try degrees(value)) }
     :gap => Settings { ..settings, max_gap: try gap_of(value) }
     :samples => Settings { ..settings, min_samples: try SampleCount.of(try value.to_int()) }
+    :until if value == "end" => Settings { ..settings, until: none }
+    :until => Settings { ..settings, until: try time_of(value) }
   }
 }
 
@@ -40,6 +52,13 @@ spec fn last_value(words: [Text], key: [u8]) -> [u8]? {
 
 spec fn spells_degrees(value: [u8], level: Celsius) -> Bool {
   value.to_float() is some(number) and Celsius.from_float(number, :half_even) == level
+}
+
+spec fn spells_time(value: [u8], time: Duration) -> Bool {
+  (before, after) = value.cut(':')
+  before.parse_digits(10) is some(minutes)
+    and after?.parse_digits(10) is some(seconds)
+    and time.micros() == (60 * minutes + seconds) * 1_000_000
 }
 
 // Whether each setting in `now` is the last that the words give it, or else is as it `was`.
@@ -69,7 +88,12 @@ pub spec fn is_as_typed(now: Settings, was: Settings, words: [Text]) -> Bool {
     some(value) => value.to_int() == now.min_samples
   }
 
-  has_ambient and has_opening and has_gap and has_samples
+  has_until = match last_value(words, "until") {
+    none => now.until == was.until
+    some(value) => if now.until is some(time) { spells_time(value, time) } else { value == "end" }
+  }
+
+  has_ambient and has_opening and has_gap and has_samples and has_until
 }
 
 // Applies words of the form key=value in order, so the last one for a key wins.
@@ -94,5 +118,7 @@ pub fn applied(settings: Settings, words: [Text]) -> Settings {
 pub fn text(settings: Settings) -> Text {
   ambient = if settings.ambient is some(given) { "{given}" } else { "auto" }
   gap = settings.max_gap.float_seconds()
-  "ambient={ambient} opening={settings.opening} gap={gap} samples={settings.min_samples}"
+  until = if settings.until is some(time) { units.minutes(time) } else { "end" }
+  "ambient={ambient} opening={settings.opening} gap={gap} "
+    + "samples={settings.min_samples} until={until}"
 }
