@@ -1025,6 +1025,230 @@ test "another PID's row doesn't bridge a gap, and the coolant has to be one PID"
   })
 }
 
+// A sound engine that's parked at 12:30, with a reading every 30 seconds.
+const parked_drive = [
+  0, 6, 11, 16, 22, 27, 32, 37, 41, 46, 51, 55, 60, 64, 68, 73, 77, 81, 85, 88, 88, 88, 88, 88, 88,
+  88, 87, 86, 85, 84, 83, 82, 81, 80, 79, 78, 77, 76, 75, 74, 73, 72, 71, 70, 69, 69, 68, 67, 66,
+  65, 64, 64, 63, 62, 61, 60, 60, 59, 58, 58, 57,
+]
+
+// The report on that drive, if its last kept sample is one of those from 9:30 to 12:30.
+fn until_parked(name: Str, samples: Str, plateau: Str) -> Text {
+  """
+    {name}.csv
+      Samples   {samples}
+      Ambient   0.0 °C, assumed from the first reading
+      Model     heating 11.1 °C/min, time constant 26.5 min, RMS error 0.3 °C
+      Plateau   {plateau} °C
+      Expected  82.0 °C within 13:11
+      Verdict   healthy: reached 82.0 °C at 9:00
+
+    """
+}
+
+test "an engine that cools after parking is unsteady, unless until says when" with scenarios {
+  with_logs(() => {
+    write_coolant("parked", cells(parked_drive))
+    expect answer("parked").lines() == [
+      "parked.csv",
+      "  Samples   61 over 30:00",
+      "  Ambient   0.0 °C, assumed from the first reading",
+      "  Model     heating 11.1 °C/min, time constant 26.5 min, RMS error 0.3 °C",
+      "  Plateau   74.0 °C",
+      "  Expected  82.0 °C within 13:11",
+      "  Verdict   unsteady: reached 82.0 °C at 9:00, then fell to 57.0 °C",
+    ]
+    expect answer("parked until=12:30") == until_parked("parked", "26 of 61 over 12:30", "88.0")
+  })
+}
+
+test "until keeps the samples up to its time, and only those count" with scenarios {
+  with_logs(() => {
+    write_coolant("parked", cells(parked_drive))
+    expect answer("parked until=9:29\nparked until=0:00").lines() == [
+      "parked.csv",
+      "  No verdict  too few samples (19, and it takes 20)",
+      "parked.csv",
+      "  No verdict  too few samples (1, and it takes 20)",
+    ]
+    expect answer("parked until=09:30") == until_parked("parked", "20 of 61 over 9:30", "85.0")
+    expect answer("parked until=12:29") == until_parked("parked", "25 of 61 over 12:00", "88.0")
+    expect answer("parked until=30:00\nparked until=9999:59") == answer("parked\nparked")
+  })
+}
+
+test "a drive that's parked before the expected time gets no verdict" with scenarios {
+  with_logs(() => {
+    write_coolant("shop", cells([
+      -10, -6, -1, 3, 7, 11, 15, 19, 23, 26, 30, 33, 37, 40, 44, 47, 50, 53, 57, 60, 63, 62, 61, 61,
+      60, 60, 59, 58, 58, 57, 57, 56, 56, 55, 55, 54, 53, 53, 52, 52, 51, 51, 50, 50, 49, 49, 48,
+      48, 47, 47, 46,
+    ]))
+    expect answer("shop\nshop until=10:00").lines() == [
+      "shop.csv",
+      "  Samples   51 over 25:00",
+      "  Ambient   -10.0 °C, assumed from the first reading",
+      "  Model     heating 17.2 °C/min, time constant 3.8 min, RMS error 6.0 °C",
+      "  Plateau   55.3 °C",
+      "  Expected  82.0 °C within 15:24",
+      "  Verdict   STUCK OPEN: stayed below 82.0 °C past the expected time",
+      "  Caution   the model fits poorly, so try a steadier drive with the engine on throughout",
+      "shop.csv",
+      "  No verdict  the log ends at 10:00, and has to go past the expected 15:24",
+    ]
+  })
+}
+
+test "an engine that's parked as it warms is still climbing, and not stuck open" with scenarios {
+  with_logs(() => {
+    write_coolant("van", cells([
+      0, 4, 7, 10, 14, 17, 20, 23, 26, 28, 31, 34, 36, 39, 41, 44, 46, 48, 50, 52, 54, 56, 58, 60,
+      62, 63, 65, 67, 68, 70, 71, 73, 74, 73, 72, 71, 70, 70, 69, 68, 67, 66, 65, 65, 64, 63, 62,
+      61, 61, 60, 59, 58, 58, 57, 56, 56, 55, 54, 54, 53, 52,
+    ]))
+    expect answer("van\nvan until=16:00").lines() == [
+      "van.csv",
+      "  Samples   61 over 30:00",
+      "  Ambient   0.0 °C, assumed from the first reading",
+      "  Model     heating 12.3 °C/min, time constant 5.2 min, RMS error 6.5 °C",
+      "  Plateau   64.7 °C",
+      "  Expected  82.0 °C within 13:11",
+      "  Verdict   STUCK OPEN: stayed below 82.0 °C past the expected time",
+      "  Caution   the model fits poorly, so try a steadier drive with the engine on throughout",
+      "van.csv",
+      "  Samples   33 of 61 over 16:00",
+      "  Ambient   0.0 °C, assumed from the first reading",
+      "  Model     heating 7.2 °C/min, time constant 16.8 min, RMS error 0.3 °C",
+      "  Plateau   not in sight",
+      "  Expected  82.0 °C within 13:11",
+      "  Verdict   slow: still climbing toward 82.0 °C when the log ends",
+    ]
+  })
+}
+
+test "until can be set, recalled and compared" with scenarios {
+  scenarios.run(main, autostart: false, () => {
+    write_coolant("cold", cells([
+      -8, -1, 5, 10, 15, 19, 23, 27, 30, 33, 35, 38, 40, 42, 43, 45, 46, 47, 48, 49, 50, 51, 52, 52,
+      53, 53, 54, 54, 55, 55, 55, 56, 56, 56, 56, 56, 57, 57, 57, 57, 57, 56, 55, 55, 54, 53, 52,
+      52, 51, 50, 49, 49, 48, 47, 47, 46, 45, 45, 44, 43, 43,
+    ]))
+    expect answer(
+      "set\nset until=020:00\ncold\n!! until=18:00\n!! until=end\ncompare\nset\nset until=end\n"
+    ).lines()
+      == [
+        "ambient=auto opening=82.0 gap=30 samples=20 until=end",
+        "ambient=auto opening=82.0 gap=30 samples=20 until=20:00",
+        "cold.csv",
+        "  Samples   41 of 61 over 20:00",
+        "  Ambient   -8.0 °C, assumed from the first reading",
+        "  Model     heating 14.1 °C/min, time constant 4.7 min, RMS error 0.3 °C",
+        "  Plateau   58.0 °C",
+        "  Expected  82.0 °C within 14:57",
+        "  Verdict   STUCK OPEN: stayed below 82.0 °C past the expected time",
+        "cold.csv",
+        "  Samples   37 of 61 over 18:00",
+        "  Ambient   -8.0 °C, assumed from the first reading",
+        "  Model     heating 14.1 °C/min, time constant 4.7 min, RMS error 0.3 °C",
+        "  Plateau   57.9 °C",
+        "  Expected  82.0 °C within 14:57",
+        "  Verdict   STUCK OPEN: stayed below 82.0 °C past the expected time",
+        "cold.csv",
+        "  Samples   61 over 30:00",
+        "  Ambient   -8.0 °C, assumed from the first reading",
+        "  Model     heating 16.9 °C/min, time constant 3.6 min, RMS error 3.8 °C",
+        "  Plateau   52.5 °C",
+        "  Expected  82.0 °C within 14:57",
+        "  Verdict   STUCK OPEN: stayed below 82.0 °C past the expected time",
+        "  Caution   the model fits poorly, so try a steadier drive with the engine on throughout",
+        "Log       Ambient  Opening  Plateau  Expected  Verdict",
+        "cold.csv  -8.0 °C  82.0 °C  58.0 °C     14:57  STUCK OPEN",
+        "cold.csv  -8.0 °C  82.0 °C  57.9 °C     14:57  STUCK OPEN",
+        "cold.csv  -8.0 °C  82.0 °C  52.5 °C     14:57  STUCK OPEN",
+        "ambient=auto opening=82.0 gap=30 samples=20 until=20:00",
+        "ambient=auto opening=82.0 gap=30 samples=20 until=end",
+      ]
+  })
+}
+
+test "a mistaken until changes nothing" with scenarios {
+  mistakes = [
+    "set until=750",
+    "set until=12:60",
+    "set until=12:5",
+    "set until=-1:00",
+    "set until=10000:00",
+    "set until=1:00:00",
+    "set gap=60 until=",
+    "parked until=12:30.5",
+  ]
+
+  with_logs(() => {
+    write_coolant("parked", cells(parked_drive))
+    run = run_command("logs", input: "set until=5:00\n{mistakes.join("\n")}\nset\n")
+    expect run == CommandResult {
+      exit_code: 1,
+      stdout: "ambient=auto opening=82.0 gap=30 samples=20 until=5:00\n".repeat(2),
+      stderr: "warmup: until= takes a time such as 12:30, or end\n".repeat(mistakes.size),
+    }
+  })
+}
+
+test "the whole file still gives the ambient, the glitches and any gap" with scenarios {
+  with_logs(() => {
+    write_log("stray", "time_s,coolant_c,ambient_c", List.filled_by(parked_drive.size, i => {
+      "{if i == 40 { -40 } else { parked_drive[i] }},{if i <= 25 { -4 } else { 2 }}"
+    }))
+
+    expect answer("stray until=12:30").lines() == [
+      "stray.csv",
+      "  Samples   26 of 61 over 12:30, with 1 glitch repaired",
+      "  Ambient   2.0 °C, from the log",
+      "  Model     heating 11.0 °C/min, time constant 26.5 min, RMS error 0.3 °C",
+      "  Plateau   88.0 °C",
+      "  Expected  82.0 °C within 12:46",
+      "  Verdict   healthy: reached 82.0 °C at 9:00",
+    ]
+
+    rows = List.filled_by(parked_drive.size, i => "{30 * i},{parked_drive[i]}\n")
+    write_file("logs/hole.csv", "time_s,coolant_c\n{rows[..41].join("")}{rows[50..].join("")}")
+    expect answer("hole until=12:30\nhole until=12:30 gap=300\nhole until=5:00")
+      == [
+        "hole.csv\n  No verdict  a gap of 300s at 20:00 is longer than the limit of 30s\n",
+        until_parked("hole", "26 of 52 over 12:30", "88.0"),
+        "hole.csv\n  No verdict  too few samples (11, and it takes 20)\n",
+      ].join("")
+  })
+}
+
+test "until counts from the first sample, over midnight, and a cut row is still told"
+    with scenarios {
+  var text = "# made by a dongle app\ntime;PID;VALUE;UNITS\n"
+  text.add("23:54:00;Engine coolant temperature;-;℃\n")
+  for i, reading in parked_drive {
+    text.add("{clock_at(23h + 55m, i)};Engine coolant temperature;{reading};℃\n")
+  }
+
+  with_logs(() => {
+    write_file("logs/night.csv", "{text}00:25:30;Engine cool")
+    expect answer("night until=12:30")
+      == "{until_parked("night", "26 of 61 over 12:30", "88.0")}{cut_short}\n"
+  })
+}
+
+test "an engine that boils after until is still overheating" with scenarios {
+  with_logs(() => {
+    write_coolant("boil", cells(boiling))
+    verdict = "OVERHEATING: passed 115.0 °C at 11:00, and peaked at 128.0 °C"
+    expect answer("boil until=10:00\ncompare")
+      == [
+        quick_warm_up("boil", "21 of 41 over 10:00", "97.0", verdict),
+        "Log       Ambient  Opening  Plateau  Expected  Verdict\n",
+        "boil.csv  10.0 °C  82.0 °C  97.0 °C     11:09  OVERHEATING\n",
+      ].join("")
+  })
+}
+
 test "help lists every setting" with scenarios {
   with_logs(() => {
     expect answer("help").contains("\n{each("ambient", "opening", "gap", "samples", "until")}=")

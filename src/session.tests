@@ -284,6 +284,18 @@ test "a drive gets the same report in every layout and kind of time, with any cl
   expect examine(app.export(polls), Settings {}).0 == plain + caution
 }
 
+type Parked = Int where 1 <= it <= 299
+
+test "a sample at exactly until is kept, in every layout and kind of time" (
+  parked: Parked,
+  app: App,
+) {
+  polls = Engine { ambient: 0, rise: 70, time_constant: 300 }.drive(25m).samples
+    .map(sample => Poll { ms: sample.at.ms(), coolant: sample.coolant, ambient: none })
+  log = coolant_log.parse(app.export(polls))
+  expect diagnosis.kept_samples(log, Settings { until: parked * 5s }).size == parked + 1
+}
+
 type StepMs = Int where 0 <= it < 43_200_000  // A clock with no date can't show every longer step.
 data Step { ms: StepMs, coolant: Reading?, ambient: Reading? }
 
