@@ -475,3 +475,19 @@ pub fn diagnose(log: CoolantLog, settings: Settings) -> Diagnosis {
   verdict = find_overheating(samples) else find_overheating(log.samples) else warm_up
   Diagnosis { ambient, ambient_source, expected: expected_time, fit, plateau, verdict }
 }
+
+// An `until` that leaves no sample out changes neither a diagnosis nor a reason for none.
+pub proof fn late_until_changes_nothing(log: CoolantLog, settings: Settings, until: Duration) {
+  require settings.until is none
+  require every sample in log.samples { sample.at <= until }
+
+  claim if diagnose(log, settings) returns found {
+    diagnose(log, Settings { ..settings, until }) returns same and identical(same, found)
+  } else if diagnose(log, settings) fails refusal {
+    diagnose(log, Settings { ..settings, until }) fails same and same == refusal
+  } else {
+    false
+  }
+
+  prove kept_samples(log, Settings { ..settings, until }) == kept_samples(log, settings)
+}
