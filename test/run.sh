@@ -29,10 +29,16 @@ echo held | "$PROGRAM" logs > out
 grep -Fx '  Plateau   76.7 °C' out
 grep -Fx '  Verdict   STUCK OPEN: stayed below 82.0 °C past the expected time' out
 
+# Up to 23:00:00, where it starts to hold, it's still climbing.
+echo held until=1380:00 | "$PROGRAM" logs > out
+grep -Fx '  Samples   828001 of 864000 over 1380:00' out
+grep -Fx '  Verdict   slow: still climbing toward 82.0 °C when the log ends' out
+
 # Three strays end the first log, so every sample has to be held against those before it.
 { cat logs/all_day.csv; printf '%s,215,-8\n' 86400.0 86400.1 86400.2; } > logs/strays.csv
 echo strays | "$PROGRAM" logs > out
 grep -F '  No verdict  the coolant changes too fast at 1440:00,' out
+echo strays until=25:00 | "$PROGRAM" logs | diff out -
 
 # The first log again, with clutter, one value a row and a clock that passes midnight.
 awk 'BEGIN {
