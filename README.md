@@ -5,7 +5,8 @@ tool fits the warm-up to a lumped thermal model, `dT/dt = heating - cooling × (
 says whether the thermostat looks stuck open, or the engine is overheating.
 
 **Log while driving.** A sound engine that's left idling in the cold, or is switched off while the
-log goes on, can level off low and be flagged.
+log goes on, can level off low and be flagged. If your phone logs on after you park, say when with
+`until=`.
 
 **Start the log and the engine together.** Time counts from the first sample, so a wait before the
 engine starts can make a sound one look slow, or even stuck open.
@@ -40,6 +41,20 @@ Commands can be piped in too, or pasted, one to a line.
 
 If a name with an é isn't found, type a plain e. That finds an é that's stored as two characters, an
 e and an accent, as a Mac may store it.
+
+### Saying when you parked
+`until=` takes the time since the first sample, from `0:00` to `9999:59`, or `end`. It works after a
+fragment, with `set` and in a recall. Later samples are left out, and the warm-up is judged on those
+that are kept, as if the log ended at the last of them. One at exactly that time is kept. If any is
+left out, the report gives both counts, and the last kept sample's time:
+
+      Samples   26 of 61 over 12:30, with 1 glitch repaired
+
+The whole file is still read, repaired, and checked for gaps and fast changes. It still gives the
+ambient's column, the count of glitches and the caution about a cut row.
+
+**It doesn't hide overheating.** If the log gets a verdict, a reading above 115.0 °C makes that
+OVERHEATING, even if it comes after you parked.
 
 ## Logs
 A log is a .csv file with a heading row. It may have a column for each quantity:
@@ -159,17 +174,24 @@ From the samples' times and readings on, it's proved that:
 - A log that moves by at most 0.5 °C a second isn't altered.
 - The ambient is your setting, or else the median of the log's column, or else the first reading.
 
-**The verdict.** Proved, for the readings after repair:
+**The verdict.** Proved, for the readings after repair. Gaps, fast changes and readings above
+115.0 °C are looked for in the whole log. Otherwise "the log" is the samples that `until=` keeps.
+- A sample is kept unless it's later than `until=`, and only kept samples are fitted by the model. A
+  later one can still count toward the ambient, or toward the repair of a kept stray.
+- An `until=` that leaves nothing out changes no verdict, figure or reason. That the report's text is
+  the same too is only tested, and so is the Samples line.
 - A log with too few samples, or else with a gap over the limit, gets no verdict and that reason.
   The gap that it names is the first such, between two neighboring samples. Each other reason is
   given exactly when it's the first to apply, and a log with none gets a verdict.
 - A log that changes too fast never gets a verdict. If that's the reason given, its time is that of
   the first sample that's too far from an earlier one.
 - A verdict is STUCK OPEN exactly when the plateau and every reading are below the opening
-  temperature, and the log goes past the expected time. It's never STUCK OPEN if the highest reading
-  first came in the last 180 seconds, and is more than 5.0 °C above the plateau.
+  temperature, the log goes past the expected time, and it isn't OVERHEATING. It's never STUCK OPEN
+  if the highest reading first came in the last 180 seconds, and is more than 5.0 °C above the
+  plateau.
 - If a log gets a verdict, it's OVERHEATING exactly when a reading is above 115.0 °C. That verdict
-  has the time of the first such reading, and the log's highest reading.
+  has the time of the first such reading, and the highest kept reading, or the highest of all if no
+  kept one is that hot.
 - Otherwise it's healthy, slow or unsteady as the table above says, with the time of the first
   reading at the opening temperature. "Still climbing" means that no plateau was found below it,
   and that the highest reading first came in the last 180 seconds.
@@ -177,7 +199,8 @@ From the samples' times and readings on, it's proved that:
   a time constant. If the coolant reached the opening temperature, it's the median reading from
   there on. If it didn't, the model has no plateau below it, and the highest reading first came over
   180 seconds before the end, it's the median from that reading on, and the verdict is STUCK OPEN.
-  After a late climb there's no plateau, and the verdict is still climbing.
+  After a late climb there's no plateau, and the verdict is still climbing. Both give way to
+  OVERHEATING after `until=`.
 - For the same opening temperature, a colder ambient never gives a shorter expected time.
 
 That the fitted model is a good one is only tested, and so is the expected time's formula. The fit is
@@ -202,10 +225,11 @@ which files count as logs, are only tested.
 - A report's cells have that diagnosis's ambient, plateau and expected time, and the word that the
   table above gives its verdict.
 
-Only tested: that every valid setting is accepted, that every answer gets printed, that those rows
-and cells are the ones that are laid out as text, the rest of the wording, the cautions, how times
-are written, what `list` and `history` print, opening a file by its name, the exit codes, line
-editing and pasting. Whole sessions, piped and pasted, are compared with a plain model.
+Only tested: that every valid setting is accepted, that a badly written `until=` is refused, that
+every answer gets printed, that those rows and cells are the ones that are laid out as text, the rest
+of the wording, the cautions, how times are written, what `list` and `history` print, opening a file
+by its name, the exit codes, line editing and pasting. Whole sessions, piped and pasted, are compared
+with a plain model.
 
 **Your files.** The compiler checks that the program only reads files and starts no other program.
 It's also enforced at run time that it can't write files or use the network.
