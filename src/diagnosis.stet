@@ -176,6 +176,7 @@ fn check_pace(samples: [Sample]) {
   // These are the indexes of the least difference and the greatest sum so far.
   var lowest = 0, highest = 0
   for index, sample in samples {
+    // No earlier sample was too fast, so one that fails here is the first.
     invariant every i in 0..index { not is_too_fast_at(samples, i) }
 
     rise = reading_minus_time(sample) - reading_minus_time(samples[lowest])
