@@ -178,8 +178,8 @@ From the samples' times and readings on, it's proved that:
 115.0 °C are looked for in the whole log. Otherwise "the log" is the samples that `until=` keeps.
 - A sample is kept unless it's later than `until=`, and only kept samples are fitted by the model. A
   later one can still count toward the ambient, or toward the repair of a kept stray.
-- An `until=` that leaves nothing out changes no verdict, figure or reason. That the report's text is
-  the same too is only tested, and so is the Samples line.
+- An `until=` that leaves nothing out changes no verdict, figure or reason. That the report's text
+  is the same too is only tested, and so is the Samples line.
 - A log with too few samples, or else with a gap over the limit, gets no verdict and that reason.
   The gap that it names is the first such, between two neighboring samples. Each other reason is
   given exactly when it's the first to apply, and a log with none gets a verdict.
@@ -226,10 +226,10 @@ which files count as logs, are only tested.
   table above gives its verdict.
 
 Only tested: that every valid setting is accepted, that a badly written `until=` is refused, that
-every answer gets printed, that those rows and cells are the ones that are laid out as text, the rest
-of the wording, the cautions, how times are written, what `list` and `history` print, opening a file
-by its name, the exit codes, line editing and pasting. Whole sessions, piped and pasted, are compared
-with a plain model.
+every answer gets printed, that those rows and cells are the ones that are laid out as text, the
+rest of the wording, the cautions, how times are written, what `list` and `history` print, opening a
+file by its name, the exit codes, line editing and pasting. Whole sessions, piped and pasted, are
+compared with a plain model.
 
 **Your files.** The compiler checks that the program only reads files and starts no other program.
 It's also enforced at run time that it can't write files or use the network.
