@@ -53,8 +53,9 @@ left out, the report gives both counts, and the last kept sample's time:
 The whole file is still read, repaired, and checked for gaps and fast changes. It still gives the
 ambient's column, the count of glitches and the caution about a cut row.
 
-**It doesn't hide overheating.** If the log gets a verdict, a reading above 115.0 °C makes that
-OVERHEATING, even if it comes after you parked.
+**Overheating after you parked still counts.** If the log gets a verdict, a reading above 115.0 °C
+makes that OVERHEATING, whenever it comes. But an early `until=` can leave too little for a verdict,
+and then you aren't told of the overheating.
 
 ## Logs
 A log is a .csv file with a heading row. It may have a column for each quantity:
@@ -160,76 +161,100 @@ The expected time is that of a slow but healthy engine, and not of your make of 
 verdict as a reason to look.
 
 ## What's proved, and what's tested
-**Reading a log.** Finding the columns and picking the numbers out of the CSV are only tested. So is
-that a pressure, humidity or level is never taken for a temperature, and that every spelling of
-Fahrenheit, layout and kind of time gives the same report. The step from one clock time to the next
-is proved to be right across midnight, if it's under 12 hours, and a step back is taken for midnight
-only if it's over 12 hours and has no date. Reading clock times and adding up those steps are only
-tested.
+The proofs show that the program follows these rules. They can't show that the rules suit your
+engine, and no real log has been tried.
 
-From the samples' times and readings on, it's proved that:
-- The repair never adds, drops or moves a sample. It replaces a reading exactly when it's too far
-  from the median of the five nearest, and counts those. Which of several equal readings it
-  measures the time from is only tested.
+**Reading a log** is only tested: finding the separator and the columns, telling their units, choosing
+which rows are samples, and reading their numbers and times. So is that a pressure, humidity or level
+is never taken for a temperature, and that every layout, kind of time and spelling of Fahrenheit gives
+the same report. The proofs below start from the samples as they were read, so a misread column can
+still give a wrong verdict.
+
+One part is proved, the step from one clock time to the next. It's right across midnight if it's
+under 12 hours, and a step back is taken for midnight only if it's over 12 hours and has no date.
+
+**Stray readings.** Proved:
+- The repair never adds, drops or moves a sample.
+- In a log of five samples or more, a reading is replaced by the median of the five nearest exactly
+  when it's too far from that one, and each is counted. Too far is over 10 °C, plus 0.5 °C for each
+  second between them. Which of several equal readings gives that time is only tested.
 - A log that moves by at most 0.5 °C a second isn't altered.
-- The ambient is your setting, or else the median of the log's column, or else the first reading.
 
-**The verdict.** Proved, for the readings after repair. Gaps, fast changes and readings above
-115.0 °C are looked for in the whole log. Otherwise "the log" is the samples that `until=` keeps.
+A smaller stray is believed, and just one can change the verdict. From here on, a reading means one
+after repair.
+
+**The ambient and the expected time.** Proved:
+- The ambient is your setting, or else the median of the log's whole column, or else the first reading.
+- For the same opening temperature, a colder ambient never gives a shorter expected time. The formula
+  for that time is only tested.
+
+**Saying when you parked.** Proved:
 - A sample is kept unless it's later than `until=`, and only kept samples are fitted by the model. A
   later one can still count toward the ambient, or toward the repair of a kept stray.
-- An `until=` that leaves nothing out changes no verdict, figure or reason. That the report's text
-  is the same too is only tested, and so is the Samples line.
-- A log with too few samples, or else with a gap over the limit, gets no verdict and that reason.
-  The gap that it names is the first such, between two neighboring samples. Each other reason is
-  given exactly when it's the first to apply, and a log with none gets a verdict.
-- A log that changes too fast never gets a verdict. If that's the reason given, its time is that of
-  the first sample that's too far from an earlier one.
-- A verdict is STUCK OPEN exactly when the plateau and every reading are below the opening
-  temperature, the log goes past the expected time, and it isn't OVERHEATING. It's never STUCK OPEN
-  if the highest reading first came in the last 180 seconds, and is more than 5.0 °C above the
-  plateau.
-- If a log gets a verdict, it's OVERHEATING exactly when a reading is above 115.0 °C. That verdict
-  has the time of the first such reading, and the highest kept reading, or the highest of all if no
-  kept one is that hot.
-- Otherwise it's healthy, slow or unsteady as the table above says, with the time of the first
-  reading at the opening temperature. "Still climbing" means that no plateau was found below it,
-  and that the highest reading first came in the last 180 seconds.
-- The plateau is where the model that's fitted to this log levels off, provided that the log covers
-  a time constant. If the coolant reached the opening temperature, it's the median reading from
-  there on. If it didn't, the model has no plateau below it, and the highest reading first came over
-  180 seconds before the end, it's the median from that reading on, and the verdict is STUCK OPEN.
-  After a late climb there's no plateau, and the verdict is still climbing. Both give way to
-  OVERHEATING after `until=`.
-- For the same opening temperature, a colder ambient never gives a shorter expected time.
+- An `until=` that leaves nothing out changes no verdict, figure or reason.
 
-That the fitted model is a good one is only tested, and so is the expected time's formula. The fit is
-compared with plain regression, and tried on simulated engines with noise, stray readings and late
-starts. No real log has been tried.
+Below, gaps, fast changes and readings above 115.0 °C are looked for in the whole log. Everything else
+goes by the kept samples.
 
-**Choosing a log.** Proved: the logs that match a fragment are exactly those whose names have its
-letters in order, apart from case and spaces, and a name that's exactly the fragment comes first. The
-fragment is the line's words with single spaces between them, without any command or settings, so it
-can't be exactly a name that has `=` or a double space. The log that's diagnosed and those on the
-"Also matched" line all match. Case is as Unicode's tables have it. The rest of the ranking, and
-which files count as logs, are only tested.
+**No verdict.** It's proved that a log that has been read gets no verdict exactly when one of these
+applies, and that the reason is the first that does:
+1. It has too few samples.
+2. It has a gap over the limit. The first such gap is named.
+3. It changes too fast. The first sample that's too far from an earlier one is named.
+4. It starts above 50 °C.
+5. It rises by less than 10 °C.
+6. Its ambient is above 60 °C.
+7. It ends by the expected time, without having reached the opening temperature.
 
-**Commands.** Proved:
+**The verdict.** Proved, for a log that gets one:
+- It's OVERHEATING exactly when a reading is above 115.0 °C. The time is that of the first such
+  reading. The peak is the highest kept reading, or the highest of all if no kept one is that hot.
+- Otherwise it's STUCK OPEN exactly when the plateau and every reading are below the opening
+  temperature, and the log goes past the expected time.
+- Otherwise it's healthy, slow or unsteady, as the table of verdicts says. Any time that's given is
+  that of the first reading at or above the opening temperature.
+- It's "still climbing" only if the highest reading first came in the last three minutes.
+- It's never STUCK OPEN if the highest reading first came in the last three minutes, and is more than
+  5.0 °C above the plateau.
+
+**The plateau.** Proved:
+- If the coolant reached the opening temperature, the plateau is the median reading from there on.
+- If it didn't, the plateau is where the fitted model levels off. The model has none unless the log
+  covers one time constant.
+- The three-minute rule and a late climb overrule the model just as they're described above, except
+  that OVERHEATING still wins.
+
+That the model fits well is only tested, though STUCK OPEN usually rests on it. The fit is compared
+with plain regression, and tried on simulated engines with noise, stray readings and late starts.
+
+**Choosing a log.** Proved:
+- A log matches exactly when its name has your fragment's letters in order, apart from case and
+  spaces. Case is as Unicode's tables have it.
+- The log that's diagnosed and those on the "Also matched" line all match.
+- A name that's exactly the fragment comes first. You can't type a name exactly if it has `=` or a
+  double space, since a word with `=` is a setting, and several spaces count as one.
+
+The rest of the ranking, and which files count as logs, are only tested.
+
+**Commands.** Proved, for a command that's carried out:
 - A report is made from the file that it names, with the session's settings and then those on its
-  line. The last value that you type for a setting is the one that's used, and only a `set` with no
-  mistake in it changes the session's.
-- `!!` and `!N` rerun that line. A fit keeps its settings, with any new ones after them, and keeps
-  its fragment unless you give another.
+  line. The last value that you type for a setting is the one that's used.
+- Only a `set` with no mistake in it changes the session's settings.
+- `!!` and `!N` rerun that line. A fit keeps the settings that were typed on it, with any new ones
+  after them, and keeps its fragment unless you give another. Its other settings are the session's as
+  they are now, so a `set` in between can change the answer.
 - The table for `compare` has a row for each fit, in order, with the name, figures and verdict that
   it had then.
-- A report's cells have that diagnosis's ambient, plateau and expected time, and the word that the
-  table above gives its verdict.
+- A report has its diagnosis's ambient, plateau and expected time, and the right word for its verdict.
 
-Only tested: that every valid setting is accepted, that a badly written `until=` is refused, that
-every answer gets printed, that those rows and cells are the ones that are laid out as text, the
-rest of the wording, the cautions, how times are written, what `list` and `history` print, opening a
-file by its name, the exit codes, line editing and pasting. Whole sessions, piped and pasted, are
-compared with a plain model.
+Only tested:
+- that every valid command and setting is accepted, and that a badly written `until=` is refused
+- the report's other figures, such as a verdict's time and peak, and those in a reason or on the
+  Samples and Model lines
+- the wording, the cautions, how times are written, and laying out and printing each answer
+- what `list` and `history` print, opening a file by its name, the exit codes, line editing and pasting
 
-**Your files.** The compiler checks that the program only reads files and starts no other program.
+Whole sessions, piped and pasted, are compared with a plain model.
+
+**Your files.** The compiler checks that the program never changes a file and starts no other program.
 It's also enforced at run time that it can't write files or use the network.
