@@ -71,3 +71,66 @@ log have a sample every 30 seconds.
    that was logged on for 25 minutes, and to a long idle with `until=16:30` just before the drive that
    opened the thermostat. One log of a cooling engine had no caution, and a plateau of 14.1 °C, below
    its ambient of 22.0 °C.
+
+## 2027-01-07, a second look
+The code hasn't changed since the review above, so its bugs and questions stand. I tried what it
+hadn't, on the built program:
+- STUCK OPEN against still climbing, on 2,286 simulated drives with late starts, changes of load and
+  uneven sampling, beside a separate least-squares fit. No verdict or plateau differed. In 125 of
+  them, all climbs that steepen, the program's RMS error wasn't the least, such as 1.3 °C for 0.4 °C.
+- 6,060 fragments in folders of up to 400 dated names. Each chose a name that had it in one piece,
+  apart from a date's hyphens.
+- 1,000 clocks near a month's end, and 12,000 damaged or extreme logs. Nothing panicked.
+- Clocks and readings that freeze, other columns that resemble the ones sought, and more separators.
+- Typing ahead, Ctrl-R, narrow and dumb terminals, redirected output, and ways to name the folder.
+- 50,000 recalls (6 s), a million comments, and a day's log of 200 columns (1 s).
+
+I found two minor bugs, and no verdict that broke a written rule.
+
+### Bugs
+**1. Commas in a column that isn't used can get a log refused.** This is like bug 1 above, but has no
+decimal commas. Save this as `a.csv`, and type `a samples=3 gap=120`:
+
+    time;coolant;GPS (lat, lon, alt, speed)
+    0;5;51.5, -0.1, 20, 0
+    120;50;51.5, -0.1, 20, 9
+    240;85;51.5, -0.1, 20, 9
+
+It should be `healthy: reached 82.0 °C at 4:00`, since NOTES.md allows semicolons, and that's the
+answer if the third heading is just `GPS`. The program says
+`No verdict  one column's heading fits both time and coolant`, which is false. A full-length log
+fails too, and so does one with commas between its cells and a column `Accel X|Y|Z|T` of `1|2|3|4`.
+
+**2. Reports are garbled on the screen if the session is saved with `tee`.** At a terminal, run
+`tmp/main examples | tee session.txt`, and type `cold`. Each line should begin at the left, as it
+does without `tee`. In 18 of 20 tries, each began where the one before had ended, so the report and
+the table for `compare` ran across the screen and wrapped in mid-word. The saved file was right.
+
+### For the owner to decide
+These follow README.md or NOTES.md, but could hurt a user. Worst first. Each log has a row every 30
+seconds, and none of these reports has a caution.
+
+1. **A clock that freezes hides the rest of the log, even overheating.** Under
+   `GPS Time,Device Time,coolant`, let the GPS clock stay at `07:15:00` from 15 minutes in, as it may
+   when the fix is lost, while the coolant goes on from 88 to 130 °C. The answer is `healthy`, on
+   `31 over 15:00`, since the last 20 rows repeat a time. With the two time columns swapped it's
+   OVERHEATING. Should many rows at one time mean a caution, or no verdict?
+2. **A reading that freezes is STUCK OPEN.** A sound engine reaches 82 °C at 10:00. If the dongle drops
+   out at 6:00 and the app repeats its last value, 56, until 25:00, it's STUCK OPEN at 57.1 °C.
+   Should a reading that stops dead in a fast climb get a caution?
+3. **Another quantity can be taken for the coolant, beside the real one.** Under
+   `time,coolantTemp,Coolant pump (%)`, a sound engine whose pump goes from 20 to 60 is STUCK OPEN at
+   65.8 °C, since a whole word beats a part. With `coolant_temp` the log is refused as unclear. In the
+   same way, `Outside air flap (%)` beats `ambientTemp`. Should a report name the columns it used?
+4. **A dongle that's slow to connect makes a slow engine healthy.** At -8 °C, an engine that takes
+   18:00 to reach 82 °C is `slow`. If its coolant cells are `-` for the first five minutes, it's
+   `healthy` at 13:00. Those minutes aren't a gap, and README.md warns only of a log that starts early.
+5. **An engine that's a minute from opening can be STUCK OPEN, and not a close call.** It idles up to
+   73 °C by 20:00, and is then driven: 75, 76, 77, 78, 79 and 80 at 23:00. That's STUCK OPEN at
+   75.3 °C, though a minute more reaches 82 °C and is `slow`. Should the close call go by the highest
+   reading too? Some simulated drives were flagged after climbing 11 °C in their last three minutes.
+6. **An unlikely ambient is believed.** A column that's all -40, as a missing sensor may give, makes
+   the slow engine of question 4 `healthy`. With no column, a second trip that starts at 45 °C has that
+   for its ambient, so reaching 82 °C at 9:30 is `slow`. With `ambient=-8` it's `healthy`.
+7. **One bad cell can refuse a log that has no need of it.** `NO DATA` in the ambient column means no
+   verdict even with `ambient=-8`. So does one stray coolant reading of 255, where 215 is repaired.
