@@ -1249,6 +1249,69 @@ test "an engine that boils after until is still overheating" with scenarios {
   })
 }
 
+// A sound engine on a morning of -8 °C, with a reading every 30 seconds up to 12:00.
+const winter_drive = [
+  -8, -3, 3, 8, 13, 18, 23, 28, 32, 37, 42, 46, 50, 55, 59, 63, 67, 71, 75, 79, 83, 86, 88, 88, 88,
+]
+
+// The report on that drive, or on one that holds 88 °C for longer.
+fn winter_report(name: Str, samples: Str = "25 over 12:00") -> Text {
+  """
+    {name}.csv
+      Samples   {samples}
+      Ambient   -8.0 °C, assumed from the first reading
+      Model     heating 10.9 °C/min, time constant 26.8 min, RMS error 0.2 °C
+      Plateau   88.0 °C
+      Expected  82.0 °C within 14:57
+      Verdict   healthy: reached 82.0 °C at 10:00
+
+    """
+}
+
+test "an engine that boils after its clock has stopped gets no verdict" with scenarios {
+  boil = [
+    90, 92, 94, 96, 98, 100, 102, 104, 106, 109, 111, 113, 115, 117, 119, 121, 123, 125, 127, 130,
+  ]
+  var text = "GPS Time,Device Time,coolant\n"
+  for i, reading in winter_drive + List.filled(6, 88) + boil {
+    text.add("{clock_at(7h, min(i, 30))},{clock_at(7h, i)},{reading}\n")
+  }
+
+  with_logs(() => {
+    write_file("logs/frozen.csv", text)
+    stopped = "frozen.csv\n  No verdict  the clock stops at 15:00, and 20 more readings follow\n"
+    expect answer("frozen\nfrozen until=12:00\nfrozen gap=599") == stopped.repeat(3)
+    expect answer("frozen gap=600") == winter_report("frozen", "31 over 15:00")
+  })
+}
+
+test "a stop is measured at the log's own pace, and blanks don't count" with scenarios {
+  rows = List.filled_by(winter_drive.size, i => "{30 * i},{winter_drive[i]}\n").join("")
+  quick = [
+    -8, -4, -1, 3, 6, 10, 13, 16, 20, 23, 26, 29, 32, 35, 39, 42, 45, 48, 50, 53, 56, 59, 62, 64,
+    67, 70, 72, 75, 78, 80, 83, 85, 88, 88, 88, 88, 88,
+  ]
+
+  fourfold = List.filled_by(quick.size, i => "{20 * i},{quick[i]}\n".repeat(4)).join("")
+  with_logs(() => {
+    write_file("logs/once.csv", "time,coolant\n{rows}720,88\n720,-\n720,\n")
+    write_file("logs/twice.csv", "time,coolant\n{rows}720,88\n720,88\n")
+    write_file("logs/quick.csv", "time,coolant\n{fourfold}")
+    expect answer("once") == winter_report("once")
+    expect answer("twice\nquick").lines() == [
+      "twice.csv",
+      "  No verdict  the clock stops at 12:00, and 2 more readings follow",
+      "quick.csv",
+      "  Samples   37 over 12:00",
+      "  Ambient   -8.0 °C, assumed from the first reading",
+      "  Model     heating 10.8 °C/min, time constant 27.3 min, RMS error 0.3 °C",
+      "  Plateau   88.0 °C",
+      "  Expected  82.0 °C within 14:57",
+      "  Verdict   healthy: reached 82.0 °C at 10:00",
+    ]
+  })
+}
+
 test "help lists every setting" with scenarios {
   with_logs(() => {
     expect answer("help").contains("\n{each("ambient", "opening", "gap", "samples", "until")}=")
