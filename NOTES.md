@@ -25,12 +25,13 @@
 10. A log that changes faster than README.md's limit, after repair, never gets a verdict, even if
     that's after `until=`.
 11. A pressure, humidity or level column or PID is never taken for a temperature.
-12. The same samples and ambient readings get the same report in every layout and kind of time, apart
+12. The same coolant and ambient readings get the same report in every layout and kind of time, apart
     from the caution about a cut row.
 13. A plain log, with a heading row, whole rows and times in numbers, keeps its verdict and report
     whatever other layouts are read, even if its heading row begins with `#`.
 14. If `until=` leaves no sample out, my report is just as it is with `until=end`.
 15. No sample after `until=` is ever fitted by the model.
+16. A log whose clock stops, as README.md measures that, never gets a verdict.
 
 ## Other rules
 - Logs are the folder's .csv files, without hidden files or subfolders. A link with such a name is
@@ -81,7 +82,8 @@
   longest gap allowed is 30 seconds.
 - Times count from the first sample. A gap of exactly the limit is allowed.
 - A change that's too fast is named at the first sample that's too far from some earlier one. That
-  reason comes after too few samples and a long gap, and before a warm start and the rest.
+  reason comes after too few samples, a long gap and a stopped clock, and before a warm start and
+  the rest.
 - The ambient is the user's setting, or else the median of the log's column, or else the first
   reading. If it's above 60 °C there's no verdict.
 - The median of an even number of readings is the lower of the middle two.

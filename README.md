@@ -50,8 +50,8 @@ left out, the report gives both counts, and the last kept sample's time:
 
       Samples   26 of 61 over 12:30, with 1 glitch repaired
 
-The whole file is still read, repaired, and checked for gaps and fast changes. It still gives the
-ambient's column, the count of glitches and the caution about a cut row.
+The whole file is still read, repaired, and checked for gaps, a stopped clock and fast changes. It
+still gives the ambient's column, the count of glitches and the caution about a cut row.
 
 **Overheating after you parked still counts.** If the log gets a verdict, a reading above 115.0 °C
 makes that OVERHEATING, whenever it comes. But an early `until=` can leave too little for a verdict,
@@ -155,10 +155,15 @@ between them. That points to a faulty dongle, or to a time that isn't in the uni
 Smaller runs of strays are still believed: with a sample every 30 seconds, three in a row can be up
 to 50 °C off.
 
+**A stopped clock.** A row that repeats a time isn't a sample. A log gets no verdict if the coolant
+readings after its last sample would, at the log's pace, last longer than the gap limit. The pace is
+that sample's time, divided by the number of coolant readings before it. Those that repeat a time
+count, and blanks don't. **A shorter stop goes unnoticed,** and so do the readings in it.
+
 A log that fits no row of the table gets no verdict, and a reason. So does one that can't be read,
-has too few samples or a long gap, changes too fast, or isn't of a cold start, however hot it gets.
-The expected time is that of a slow but healthy engine, and not of your make of car, so treat a
-verdict as a reason to look.
+has too few samples, a long gap or a stopped clock, changes too fast, or isn't of a cold start,
+however hot it gets. The expected time is that of a slow but healthy engine, and not of your make of
+car, so treat a verdict as a reason to look.
 
 ## What's proved, and what's tested
 The proofs show that the program follows these rules. They can't show that the rules suit your
@@ -193,18 +198,19 @@ after repair.
   later one can still count toward the ambient, or toward the repair of a kept stray.
 - An `until=` that leaves nothing out changes no verdict, figure or reason.
 
-Below, gaps, fast changes and readings above 115.0 °C are looked for in the whole log. Everything else
-goes by the kept samples.
+Below, gaps, a stopped clock, fast changes and readings above 115.0 °C are looked for in the whole
+log. Everything else goes by the kept samples.
 
 **No verdict.** It's proved that a log that has been read gets no verdict exactly when one of these
 applies, and that the reason is the first that does:
 1. It has too few samples.
 2. It has a gap over the limit. The first such gap is named.
-3. It changes too fast. The first sample that's too far from an earlier one is named.
-4. It starts above 50 °C.
-5. It rises by less than 10 °C.
-6. Its ambient is above 60 °C.
-7. It ends by the expected time, without having reached the opening temperature.
+3. Its clock stops. Counting the readings that repeat a time is only tested.
+4. It changes too fast. The first sample that's too far from an earlier one is named.
+5. It starts above 50 °C.
+6. It rises by less than 10 °C.
+7. Its ambient is above 60 °C.
+8. It ends by the expected time, without having reached the opening temperature.
 
 **The verdict.** Proved, for a log that gets one:
 - It's OVERHEATING exactly when a reading is above 115.0 °C. The time is that of the first such

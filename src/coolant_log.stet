@@ -16,6 +16,10 @@ pub data CoolantLog {
   ambient: Reading? = none,
   glitch_count: Size = 0,
   is_cut_short: Bool = false,  // Whether an unfinished last row was left out.
+
+  // A coolant reading that repeats a time isn't a sample, and is only counted.
+  repeats_before_last: Size = 0,
+  repeats_after_last: Size = 0,
 }
   where samples.is_empty() or samples[0].at == 0s,
     every i in 1..samples.size { samples[i - 1].at < samples[i].at }
@@ -342,6 +346,7 @@ fn read_rows(text: Str) -> CoolantLog {
   (coolant, ambient) = temperature_columns(rows, times)
   time = choose_time(rows, times, coolant)
   var samples = List<Sample>(), ambients = List<Reading>(), last_stamp: Stamp? = none
+  var repeats_before_last: Size = 0, repeats_after_last: Size = 0
   while rows.next() {
     if ambient is some(column) and not column.is_blank(rows) {
       ambients.push(column.temperature(rows))
@@ -354,14 +359,24 @@ fn read_rows(text: Str) -> CoolantLog {
       if stamp.kind != before.kind { fail time.bad_cell(rows, "isn't like the first") }
       sample.at = previous.at + clock.elapsed(before, stamp)
       if sample.at < previous.at { fail time.bad_cell(rows, "is earlier than the row before") }
-      if sample.at == previous.at { continue }
+      if sample.at == previous.at {
+        repeats_after_last += 1
+        continue
+      }
     }
 
     samples.push(sample)
     last_stamp = stamp
+    repeats_before_last += repeats_after_last
+    repeats_after_last = 0
   }
 
-  CoolantLog { ..assemble(samples, ambients), is_cut_short: rows.is_cut_short }
+  CoolantLog {
+    ..assemble(samples, ambients),
+    is_cut_short: rows.is_cut_short,
+    repeats_before_last,
+    repeats_after_last,
+  }
 }
 
 // Makes a log from the samples as they were logged, and the ambient column's readings.

@@ -242,18 +242,26 @@ test "a log is made of its own cells, whatever the columns' order, separator and
   rng.shuffle(edit order)
 
   var lines: List<List<Text>> = [[Text(unit.heading), "Coolant", "Outside", "Oil"]]
-  var ms: Int = start_ms, samples = List<Sample>()
+  var ms: Int = start_ms, samples = List<Sample>(), repeats = List<Duration>()
   for row in rows {
     ms += row.step_ms
     lines.push(["{F64(ms) / unit.ms_each}", cell(row.coolant), cell(row.ambient), "99"])
     at = Duration.from_ms(ms)
-    if row.coolant is some(coolant) and not samples.any(sample => sample.at == at) {
+    coolant = row.coolant else continue
+    if samples.any(sample => sample.at == at) {
+      repeats.push(at)
+    } else {
       samples.push(Sample { at, coolant })
     }
   }
 
   text = lines.map(cells => order.map(column => cells[column]).join(separator.text)).join("\n")
-  expect parse(text) == assemble(samples, rows.filter_map(row => row.ambient))
+  end = samples.last()?.at
+  expect parse(text) == CoolantLog {
+    ..assemble(samples, rows.filter_map(row => row.ambient)),
+    repeats_before_last: repeats.count(at => at != end),
+    repeats_after_last: repeats.count(at => at == end),
+  }
 }
 
 // How a heading has a quantity's keyword.

@@ -37,6 +37,7 @@ pub const hottest_normal: Celsius = 115
 pub type Refusal =
   | too_few_samples(count: Int)
   | long_gap(from: Duration, to: Duration)
+  | clock_stopped(at: Duration, readings: Int)
   | too_fast(at: Duration)
   | warm_start(Reading)
   | never_warmed(peak: Reading)
@@ -64,6 +65,14 @@ pub data Diagnosis {
 
 spec fn has_long_gap(samples: [Sample], limit: Duration) -> Bool {
   any i in 1..samples.size { samples[i].at - samples[i - 1].at > limit }
+}
+
+// Whether the readings after the last sample would last longer than the limit, at the pace of those
+// before it.
+spec fn has_stopped_clock(log: CoolantLog, limit: Duration) -> Bool {
+  readings_before = log.samples.size - 1 + log.repeats_before_last
+  log.samples.last() is some(last)
+    and log.repeats_after_last * last.at.micros() > readings_before * limit.micros()
 }
 
 // Whether two samples differ by more than 20 °C, plus 1 °C for each second between them.
@@ -154,6 +163,16 @@ fn check_gaps(samples: [Sample], max_gap: Gap) {
     if samples[i].at - samples[i - 1].at > max_gap {
       fail Refusal.long_gap(samples[i - 1].at, samples[i].at)
     }
+  }
+}
+
+// A clock that stops and goes on again leaves a gap, but one that stays stopped hides the log's
+// end.
+fn check_clock(log: CoolantLog, max_gap: Gap) {
+  end = log.samples[log.samples.size - 1].at
+  readings_before = log.samples.size - 1 + log.repeats_before_last
+  if i128(log.repeats_after_last) * end.micros() > i128(readings_before) * max_gap.micros() {
+    fail Refusal.clock_stopped(end, log.repeats_after_last)
   }
 }
 
@@ -278,6 +297,12 @@ pub fn diagnose(log: CoolantLog, settings: Settings) -> Diagnosis {
     }
   }
 
+  // Nobody gets a verdict from a log whose clock stops, whatever `until` says.
+  claim if has_stopped_clock(log, settings.max_gap) { fails }
+
+  // Nobody is blamed for a clock that only repeats its last time once, or not at all.
+  claim if fails Refusal.clock_stopped(_, readings) { readings >= 2 }
+
   // Nobody gets a verdict from readings that no engine could give, however far apart they are in
   // the log.
   claim if changes_too_fast(log.samples) { fails }
@@ -291,7 +316,11 @@ pub fn diagnose(log: CoolantLog, settings: Settings) -> Diagnosis {
     start = kept[0].coolant
     end = kept[kept.size - 1].at
     ambient = ambient_of(log, settings)
-    if changes_too_fast(log.samples) {
+    if has_stopped_clock(log, settings.max_gap) {
+      fails Refusal.clock_stopped(time, readings)
+        and time == log.samples[log.samples.size - 1].at
+        and readings == log.repeats_after_last
+    } else if changes_too_fast(log.samples) {
       fails Refusal.too_fast(_)
     } else if start > 50 {
       fails Refusal.warm_start(reading) and reading == start
@@ -451,6 +480,7 @@ pub fn diagnose(log: CoolantLog, settings: Settings) -> Diagnosis {
   samples = kept_samples(log, settings)
   if samples.size < settings.min_samples { fail Refusal.too_few_samples(samples.size) }
   check_gaps(log.samples, settings.max_gap)
+  check_clock(log, settings.max_gap)
   check_pace(log.samples)
   check_warm_up(samples)
   (ambient, ambient_source) = find_ambient(log, settings)

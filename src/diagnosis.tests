@@ -217,6 +217,24 @@ test "too few samples are named before a change that's too fast" {
   expect verdict_of(log_of([0, 0, 90])) fails :too_few_samples(3)
 }
 
+test "a stopped clock is named after too few samples and a long gap, and before a fast change" {
+  log = CoolantLog { ..log_of(List.filled(19, 0) + [90]), repeats_after_last: 4 }
+  expect diagnose(log, Settings { until: 1m }) fails :too_few_samples(7)
+  expect diagnose(log, Settings { max_gap: 9s }) fails :long_gap(0s, 10s)
+  expect diagnose(log, Settings { max_gap: 39s }) fails :clock_stopped(190s, 4)
+  expect diagnose(log, Settings { max_gap: 40s }) fails :too_fast(190s)
+}
+
+test "a stop is measured exactly, even at the longest times that a log can have" {
+  log = coolant_log.parse("time,coolant\n-5e11,5\n" + "5e11,90\n".repeat(101))
+  settings = Settings { min_samples: 2, max_gap: log.samples[1].at }
+  expect diagnose(CoolantLog { ..log, repeats_before_last: 98 }, settings) fails :clock_stopped(
+    _, _,
+  )
+  expect diagnose(CoolantLog { ..log, repeats_before_last: 99 }, settings).verdict
+    is :opened_late(_)
+}
+
 test "a log that isn't of a warm-up gets no verdict" {
   expect verdict_of(log_of(List.filled(200, 60))) fails :warm_start(_)
   expect verdict_of(log_of(List.filled(200, 4))) fails :never_warmed(_)

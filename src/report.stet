@@ -55,6 +55,8 @@ fn refusal_text(refusal: Refusal, settings: Settings) -> Text {
     :too_few_samples(count) => "too few samples ({count}, and it takes {settings.min_samples})"
     :long_gap(from, to) =>
       "a gap of {to - from} at {minutes(from)} is longer than the limit of {settings.max_gap}"
+    :clock_stopped(at, readings) =>
+      "the clock stops at {minutes(at)}, and {readings} more readings follow"
     :too_fast(at) =>
       "the coolant changes too fast at {minutes(at)}, so check the dongle and the time's unit"
     :warm_start(start) => "not a cold start (it begins at {start} °C)"
