@@ -1312,6 +1312,52 @@ test "a stop is measured at the log's own pace, and blanks don't count" with sce
   })
 }
 
+test "an engine that's stuck at 40 °C is stuck open when its °F is under Unit" with scenarios {
+  readings = [
+    -8, -3, 1, 5, 9, 12, 15, 17, 20, 22, 24, 25, 27, 28, 29, 30, 31, 32, 33, 34, 34, 35, 35, 36, 36,
+    37, 37, 37, 38, 38, 38, 38, 38,
+  ]
+    + List.filled(10, 39)
+    + List.filled(8, 40)
+
+  with_logs(() => {
+    rows = readings.map(reading => "Coolant,{fahrenheit(reading)},°F")
+    write_log("unit", "time,PID,VALUE,Unit", rows)
+    expect answer("unit").lines() == [
+      "unit.csv",
+      "  Samples   51 over 25:00",
+      "  Ambient   -8.0 °C, assumed from the first reading",
+      "  Model     heating 10.2 °C/min, time constant 4.7 min, RMS error 0.3 °C",
+      "  Plateau   40.1 °C",
+      "  Expected  82.0 °C within 14:57",
+      stuck_open,
+    ]
+  })
+}
+
+test "a sound engine is healthy when a lone F comes with °C" with scenarios {
+  with_logs(() => {
+    write_log("ford", "time,F-150 Coolant (°C)", cells(winter_drive + List.filled(26, 88)))
+    expect answer("ford") == winter_report("ford", "51 over 25:00")
+
+    rows = List.filled_by(winter_drive.size, i => "{30 * i};Coolant 0x1F;{winter_drive[i]};℃\n")
+    write_file("logs/hex.csv", "time;PID;VALUE;UNITS\n{rows.join("")}")
+    expect answer("hex") == winter_report("hex")
+  })
+}
+
+test "°C doesn't overrule °F, or another column's lone F" with scenarios {
+  with_logs(() => {
+    readings = winter_drive.map(reading => fahrenheit(reading))
+    write_log("both", "time,Coolant °F (not °C)", readings)
+    expect answer("both") == winter_report("both")
+
+    write_log("lone", "time,Coolant F,Ambient (°C)", readings.map(reading => "{reading},-8"))
+    expect answer("lone")
+      == winter_report("lone").replace("assumed from the first reading", "from the log")
+  })
+}
+
 test "help lists every setting" with scenarios {
   with_logs(() => {
     expect answer("help").contains("\n{each("ambient", "opening", "gap", "samples", "until")}=")
