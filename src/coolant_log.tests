@@ -458,3 +458,49 @@ test "a row is in Fahrenheit if its PID or any of its units says so" {
   expect first_temperatures("time,pid,value,units\n0,ect {unit},50,℃\n0,ambient,41,{unit}\n")
     == "10.0 5.0"
 }
+
+// What a heading, a PID or a unit cell has in it. Each number picks one way to write that.
+data Label { fahrenheit: u8?, lone_f: u8?, celsius: u8?, seed: u8 }
+
+fn Label.text(self) -> Text {
+  var words = List<Text>(), rng = random.new(@seed)
+  fahrenheit: List<Text> = ["°F", "(ºf)", "℉", "Fahrenheit", "degF", "waterTempF", "degreesF"]
+  lone_f: List<Text> = ["F", "(f)", "F-150", "0x1F", "hoseF"]
+  celsius: List<Text> = ["°C", "(°C)", "℃", "[°c]", "ºC", "ºc", "øC"]
+  if @fahrenheit is some(pick) { words.push(fahrenheit[Int(pick) % fahrenheit.size]) }
+  if @lone_f is some(pick) { words.push(lone_f[Int(pick) % lone_f.size]) }
+  if @celsius is some(pick) { words.push(celsius[Int(pick) % celsius.size]) }
+  rng.shuffle(edit words)
+  words.join(" ")
+}
+
+// Returns the unit that the labels give most plainly, as what a cell of 50 is in Celsius.
+fn fifty_under(name: Label, unit_cells: [Label]) -> Text {
+  labels = [name] + unit_cells
+  if labels.any(label => label.fahrenheit is not none) { return "10.0" }
+  if unit_cells.any(unit => unit.lone_f is not none and unit.celsius is none) { return "10.0" }
+  if labels.any(label => label.celsius is not none) { return "50.0" }
+  if name.lone_f is none { "50.0" } else { "10.0" }
+}
+
+test "a column is in the unit that its own heading gives most plainly" (
+  coolant: Label,
+  air: Label,
+) {
+  expect first_temperatures("time,{coolant.text()} coolant,ambient {air.text()}\n0,50,50\n")
+    == "{fifty_under(coolant, [])} {fifty_under(air, [])}"
+}
+
+test "a row is in the unit that its own PID and unit cells give most plainly" (
+  coolant: Label,
+  air: Label,
+  first: Label,
+  second: Label,
+  third: Label,
+) {
+  text = "time,pid,value,{each("UNITS", "UNIT", " Unit ")},{each("units", "unit")}\n"
+    + "0,{coolant.text()} coolant,50,{first.text()},{second.text()}\n"
+    + "0,ambient {air.text()},50,,{third.text()}\n"
+  expect first_temperatures(text)
+    == "{fifty_under(coolant, [first, second])} {fifty_under(air, [third])}"
+}
