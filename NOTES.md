@@ -15,7 +15,7 @@
 4. Every log that I'm offered contains the letters that I typed, in order.
 5. My logs are never changed.
 6. The same drive gets the same report, whichever of the ways in README.md its headings spell
-   Fahrenheit.
+   Fahrenheit. The one exception is a lone F that comes with `°C` or `℃`.
 7. If my log gets a verdict, it's OVERHEATING exactly when a reading, after repair, is above
    115.0 °C, even one that `until=` leaves out.
 8. I'm never told that the coolant is still climbing if its highest kept reading, after repair, first
@@ -56,8 +56,8 @@
 - A clock time's fraction follows a point or a comma, and is rounded to a microsecond. There's no
   `24:00:00` or leap second, and `T` and `Z` are capitals. A time with no colon that isn't a number
   gets "isn't a number", whatever the first sample's kind.
-- `PID`, `VALUE` and `UNITS` may have spaces around them. Two PID or two VALUE columns mean no
-  verdict, but any of several UNITS columns can say Fahrenheit.
+- `PID`, `VALUE`, `UNITS` and `UNIT` may have spaces around them. Two PID or two VALUE columns mean
+  no verdict, but any of several unit columns can say Fahrenheit, or overrule a PID's lone F.
 - With one value a row, an ambient column and the ambient rows' times are ignored. PIDs differ if
   their text does at all, and count even if their values are all blank. A broken row is named before
   any trouble with the PIDs or their values.
@@ -68,8 +68,10 @@
   else in minutes if it has min or minute. Plurals count too.
 - A time that's a number is read to about 15 digits, so one that counts from 1970 can be a
   microsecond off after the year 2106.
-- A log is UTF-8 or Latin-1, and `ºF` and `øF` count as `°F`.
-- A heading that names both Fahrenheit and Celsius is in Fahrenheit.
+- A log is UTF-8 or Latin-1. `ºF` and `øF` count as `°F`, and `°c`, `ºC`, `ºc` and `øC` count as `°C`.
+- A heading that names both Fahrenheit and Celsius is in Fahrenheit, unless it has only a lone F and
+  has `°C` or `℃`. So `F-150 Coolant (C)` and `F-150 Coolant (Celsius)` are in Fahrenheit. A unit cell
+  of just `F` is too, whatever its PID or another unit cell says.
 - Cells may be separated by commas, semicolons, tabs or bars, and a comma in a number is a decimal
   mark. Temperatures are rounded to a tenth of a degree.
 - A row with a blank coolant cell, or the same time as the sample before, isn't a sample.

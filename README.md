@@ -80,6 +80,9 @@ Any other column is in Celsius, and so is every report.
 A part counts as a word for a column's unit. So `elapsedMs` is in milliseconds, and `coolantF` and
 `degreesFahrenheit` are in Fahrenheit, but `TempFühler` and `coolantF150` aren't.
 
+A word or part that's just `F` doesn't count in a heading that has `°C` or `℃`, so
+`F-150 Coolant (°C)` is in Celsius. `°F` and the other spellings still win.
+
 ### One value a row
 A log with no coolant column may have columns headed just `PID` and `VALUE`, in any capitals:
 
@@ -89,8 +92,8 @@ A log with no coolant column may have columns headed just `PID` and `VALUE`, in 
     0.8;Ambient air temperature;17.6;°F
 
 The coolant and the ambient are found among the PIDs just as among headings, and other PIDs' rows
-are ignored. A row is in Fahrenheit if its PID, or its cell under `UNITS`, says so as a heading
-would.
+are ignored. A row is in Fahrenheit if its PID, or its cell under `UNITS` or `UNIT`, says so as a
+heading would. But a lone `F` in the PID doesn't count if that cell has `°C` or `℃`.
 
 ### Clock times
     GPS Time,Device Time,Coolant

@@ -47,6 +47,10 @@ pub type Unreadable { pub readonly reason: Text }
 // The unit of a time that's a number.
 type Tick = millisecond | second | minute
 
+// What a heading, a PID or a unit cell says of a temperature's unit. A lone F may mean something
+// else, as it does in F-150.
+type Marking = fahrenheit | celsius | lone_f | unmarked
+
 // The columns of a log that has one value a row.
 type PidLayout { pid: Size, value: Size, units: List<Size> }
 
@@ -56,7 +60,7 @@ type Column {
   heading: Text,
   index: Size,
   tick: Tick,
-  is_fahrenheit: Bool,
+  marking: Marking,
   layout: PidLayout? = none,
 }
 
@@ -108,8 +112,8 @@ fn in_seconds(tick: Tick, count: F64) -> F64 {
 
 const fahrenheit_endings: List<Text> = ["degf", "degreef", "degreesf", "tempf"]
 
-fn means_fahrenheit(word: Str) -> Bool {
-  word == "f" or word == "fahrenheit" or fahrenheit_endings.any(ending => word.ends_with(ending))
+fn spells_fahrenheit(word: Str) -> Bool {
+  word == "fahrenheit" or fahrenheit_endings.any(ending => word.ends_with(ending))
 }
 
 // This is for Latin letters, and accents that are written after one. Other scripts may have no
@@ -120,10 +124,11 @@ fn is_accented(char: Char) -> Bool {
 
 // ºF is typed with an ordinal sign, and øF is what becomes of DOS's °F.
 const fahrenheit_signs: List<Text> = ["℉", "°F", "°f", "ºF", "ºf", "øF"]
+const celsius_signs: List<Text> = ["℃", "°C", "°c", "ºC", "ºc", "øC"]
 
 // An f inside a word such as réf, or a code such as F150, isn't a unit.
-fn names_fahrenheit(heading: Str) -> Bool {
-  if fahrenheit_signs.any(sign => heading.contains(sign)) { return true }
+fn marking_of(heading: Str) -> Marking {
+  if fahrenheit_signs.any(sign => heading.contains(sign)) { return :fahrenheit }
 
   var letters = " "
   for char in heading.lower_ascii().chars {
@@ -133,7 +138,9 @@ fn names_fahrenheit(heading: Str) -> Bool {
     )
   }
 
-  letters.words().any(word => means_fahrenheit(word))
+  if letters.words().any(word => spells_fahrenheit(word)) { return :fahrenheit }
+  if celsius_signs.any(sign => heading.contains(sign)) { return :celsius }
+  if letters.words().has("f") { :lone_f } else { :unmarked }
 }
 
 fn search_headings(headings: [Text], quantity: Quantity, by_parts: Bool) -> List<Column> {
@@ -147,7 +154,7 @@ fn search_headings(headings: [Text], quantity: Quantity, by_parts: Bool) -> List
       heading,
       index,
       tick: named_tick(heading_words(parted)),
-      is_fahrenheit: names_fahrenheit(parted),
+      marking: marking_of(parted),
     })
   }
 
@@ -226,14 +233,18 @@ fn Column.time(self, rows: Sheet) -> Stamp {
   Stamp { kind: :number, at }
 }
 
-fn PidLayout.says_fahrenheit(self, rows: Sheet) -> Bool {
-  @units.any(index => names_fahrenheit(with_parts(rows.cell(index))))
+// A unit cell that says Celsius overrules a lone F in the row's PID, and nothing else.
+fn Column.is_fahrenheit(self, rows: Sheet) -> Bool {
+  if @marking is :fahrenheit { return true }
+  layout = @layout else return @marking is :lone_f
+  unit_cells = layout.units.map(index => marking_of(with_parts(rows.cell(index))))
+  unit_cells.any(marking => marking is :fahrenheit | :lone_f)
+    or (@marking is :lone_f and not unit_cells.has(:celsius))
 }
 
 fn Column.temperature(self, rows: Sheet) -> Reading {
   number = @number(rows)
-  is_fahrenheit = @is_fahrenheit or (@layout is some(layout) and layout.says_fahrenheit(rows))
-  degrees = if is_fahrenheit { (number - 32.0) / 1.8 } else { number }
+  degrees = if @is_fahrenheit(rows) { (number - 32.0) / 1.8 } else { number }
   if units.celsius(degrees) is some(rounded) and Reading.of(rounded) is some(reading) {
     return reading
   }
@@ -302,7 +313,8 @@ fn find_pid_layout(rows: Sheet) -> PidLayout? {
     fail too_many(rows, "VALUE", values.map(index => rows.headings[index]))
   }
 
-  PidLayout { pid: pids[0], value: values[0], units: columns_headed(rows, "UNITS") }
+  unit_columns = columns_headed(rows, "UNITS") + columns_headed(rows, "UNIT")
+  PidLayout { pid: pids[0], value: values[0], units: unit_columns }
 }
 
 fn different_pids(take rows: Sheet, layout: PidLayout) -> List<Text> {

@@ -452,11 +452,12 @@ test "only the coolant's times are read, and only the two temperatures' values" 
 test "a row is in Fahrenheit if its PID or any of its units says so" {
   unit = each("℉", "°F", "f", "degreesFahrenheit", "degF")
   rows = "0,ect,50,{unit},\n1,ect,50,℃,\n2,ect,50,,{unit}\n3,ect,50,ref,F150\n"
-  expect readings("time,pid,value,units,{each("units", "UNITS")}\n{rows}")
+  expect readings("time,pid,value,units,{each("units", "UNITS", "unit")}\n{rows}")
     == "0s 10.0, 1s 50.0, 2s 10.0, 3s 50.0"
-  expect readings("time,pid,value,unit,raw units\n{rows}") == "0s 50.0, 1s 50.0, 2s 50.0, 3s 50.0"
+  expect readings("time,pid,value,unit name,raw units\n{rows}")
+    == "0s 50.0, 1s 50.0, 2s 50.0, 3s 50.0"
   expect first_temperatures("time,pid,value,units\n0,ect {unit},50,℃\n0,ambient,41,{unit}\n")
-    == "10.0 5.0"
+    == if unit == "f" { "50.0 5.0" } else { "10.0 5.0" }
 }
 
 // What a heading, a PID or a unit cell has in it. Each number picks one way to write that.
