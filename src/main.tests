@@ -1358,6 +1358,81 @@ test "°C doesn't overrule °F, or another column's lone F" with scenarios {
   })
 }
 
+test "the garage that I park in doesn't give the ambient" with scenarios {
+  drive = [
+    -8, -4, 0, 4, 8, 12, 16, 20, 24, 27, 31, 34, 38, 41, 45, 48, 51, 54, 57, 60, 63, 66, 69, 72, 75,
+    77, 80, 83, 85, 88, 88,
+  ]
+
+  garage = List.filled_by(50, i => "{88 - (i + 1) / 2},15")
+  with_logs(() => {
+    write_log("garage", "time,coolant,ambient", drive.map(reading => "{reading},-8") + garage)
+    expect answer("garage until=15:00\n!! ambient=15\ngarage until=40:00").lines() == [
+      "garage.csv",
+      "  Samples   31 of 81 over 15:00",
+      "  Ambient   -8.0 °C, from the log",
+      "  Model     heating 8.5 °C/min, time constant 27.2 min, RMS error 0.2 °C",
+      "  Plateau   85.0 °C",
+      "  Expected  82.0 °C within 14:57",
+      "  Verdict   healthy: reached 82.0 °C at 13:30",
+      "garage.csv",
+      "  Samples   31 of 81 over 15:00",
+      "  Ambient   15.0 °C, as you set it",
+      "  Model     heating 7.7 °C/min, time constant 27.2 min, RMS error 0.2 °C",
+      "  Plateau   85.0 °C",
+      "  Expected  82.0 °C within 10:12",
+      "  Verdict   slow: reached 82.0 °C, but not until 13:30",
+      "garage.csv",
+      "  Samples   81 over 40:00",
+      "  Ambient   15.0 °C, from the log",
+      "  Model     heating 7.7 °C/min, time constant 27.2 min, RMS error 0.2 °C",
+      "  Plateau   76.0 °C",
+      "  Expected  82.0 °C within 10:12",
+      "  Verdict   unsteady: reached 82.0 °C at 13:30, then fell to 63.0 °C",
+    ]
+  })
+}
+
+test "an ambient row counts if it's before the first left-out sample's, whatever its time"
+    with scenarios {
+  var rows = List.filled_by(31, i => "{30 * i};Coolant;{winter_drive[min(i, 24)]}\n")
+  rows[0].add("1;Ambient;-9\n")
+  rows[24].add("721;Ambient;-6\n722;Ambient;-6\n")
+  rows[25].add("751;Ambient;-12\n")
+  rows[26].add("781;Ambient;-12\n")
+  with_logs(() => {
+    write_file("logs/pids.csv", "time;PID;VALUE\n{rows.join("")}")
+    expect answer("pids until=12:00\npids until=11:59").lines() == [
+      "pids.csv",
+      "  Samples   25 of 31 over 12:00",
+      "  Ambient   -6.0 °C, from the log",
+      "  Model     heating 10.8 °C/min, time constant 26.8 min, RMS error 0.2 °C",
+      "  Plateau   88.0 °C",
+      "  Expected  82.0 °C within 14:29",
+      "  Verdict   healthy: reached 82.0 °C at 10:00",
+      "pids.csv",
+      "  Samples   24 of 31 over 11:30",
+      "  Ambient   -9.0 °C, from the log",
+      "  Model     heating 10.9 °C/min, time constant 26.8 min, RMS error 0.2 °C",
+      "  Plateau   86.0 °C",
+      "  Expected  82.0 °C within 15:10",
+      "  Verdict   healthy: reached 82.0 °C at 10:00",
+    ]
+  })
+}
+
+test "ambient cells that all come after parking are ignored, unless one is bad" with scenarios {
+  rows = winter_drive.map(reading => "{reading},") + List.filled_by(6, _ => Text("88,15"))
+  with_logs(() => {
+    write_log("late", "time,coolant,ambient", rows)
+    expect answer("late until=12:00") == winter_report("late", "25 of 31 over 12:00")
+
+    write_log("late", "time,coolant,ambient", rows + ["88,warm"])
+    expect answer("late until=12:00{each("", " ambient=-8")}")
+      == "late.csv\n  No verdict  line 33: ambient \"warm\" isn't a number\n"
+  })
+}
+
 test "help lists every setting" with scenarios {
   with_logs(() => {
     expect answer("help").contains("\n{each("ambient", "opening", "gap", "samples", "until")}=")
