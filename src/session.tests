@@ -356,3 +356,34 @@ test "readings at a repeated time change no report, unless those at the end outl
       }
   }
 }
+
+test "the ambient is the median of the readings in rows before the first left-out sample's" (
+  airs: List<Weather?>,
+  parked: u8,
+  app: App,
+) {
+  // A row is a sample, repeats a time, or has no coolant. The readings are in the last rows.
+  var polls = List<Poll>(), rng = random.new(app.seed)
+  for i in 0..30 {
+    polls.push(Poll { ms: 5000 * i, coolant: Reading(3 * i), ambient: none })
+  }
+
+  var ms = polls[29].ms
+  for air in airs {
+    coolant: Reading? = if rng.chance(0.7) { 88 } else { none }
+    if coolant is not none and rng.chance(0.7) { ms += 5000 }
+    polls.push(Poll { ms, coolant, ambient: air.map(degrees => Reading(degrees)) })
+  }
+
+  // The longest limit keeps any repeats at the end from being a stopped clock.
+  until = polls[29 + Int(parked) % (airs.size + 1)].ms + each(0, 4999)
+  settings = Settings { until: until * 1ms, max_gap: 24h }
+  first_left_out = polls.find_where(poll => poll.ms > until) else polls.size
+  counted = polls[..first_left_out].filter_map(poll => poll.ambient).sorted()
+
+  (text, found) = examine(App { ..app, cut: none }.export(polls), settings)
+  expect found?.ambient == (counted.get((counted.size - 1) / 2) else 0)
+
+  for edit poll in polls[first_left_out..] { poll.ambient = none }
+  expect text == examine(plain_csv(polls), settings).0
+}
