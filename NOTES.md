@@ -26,12 +26,14 @@
     that's after `until=`.
 11. A pressure, humidity or level column or PID is never taken for a temperature.
 12. The same coolant and ambient readings get the same report in every layout and kind of time, apart
-    from the caution about a cut row.
+    from the caution about a cut row. But with `until=`, the order of the rows decides which ambient
+    readings count.
 13. A plain log, with a heading row, whole rows and times in numbers, keeps its verdict and report
     whatever other layouts are read, even if its heading row begins with `#`.
 14. If `until=` leaves no sample out, my report is just as it is with `until=end`.
 15. No sample after `until=` is ever fitted by the model.
 16. A log whose clock stops, as README.md measures that, never gets a verdict.
+17. No ambient reading from the first left-out sample's row onward changes my report's figures.
 
 ## Other rules
 - Logs are the folder's .csv files, without hidden files or subfolders. A link with such a name is
@@ -59,8 +61,8 @@
 - `PID`, `VALUE`, `UNITS` and `UNIT` may have spaces around them. Two PID or two VALUE columns mean
   no verdict, but any of several unit columns can say Fahrenheit, or overrule a PID's lone F.
 - With one value a row, an ambient column and the ambient rows' times are ignored. PIDs differ if
-  their text does at all, and count even if their values are all blank. A broken row is named before
-  any trouble with the PIDs or their values.
+  their text does at all, and count even if their values are all blank, or their rows all come after
+  `until=`. A broken row is named before any trouble with the PIDs or their values.
 - A word that finds a column, or gives the time's unit, is a run of the letters A to Z. A word or part
   for Fahrenheit has to be whole, counting accented letters too, and an F with a digit after it is a
   code. So `réf`, `Tempfühler` and `F150` aren't units, but `°F2` and `tempF2` are.
@@ -86,8 +88,8 @@
 - A change that's too fast is named at the first sample that's too far from some earlier one. That
   reason comes after too few samples, a long gap and a stopped clock, and before a warm start and
   the rest.
-- The ambient is the user's setting, or else the median of the log's column, or else the first
-  reading. If it's above 60 °C there's no verdict.
+- The ambient is the user's setting, or else the median of the log's ambient readings that count, or
+  else the first coolant reading. If it's above 60 °C there's no verdict.
 - The median of an even number of readings is the lower of the middle two.
 - The expected time is that of a deliberately slow healthy engine, with a time constant of 25
   minutes, that would level off 200 °C above ambient if its thermostat never opened.

@@ -51,7 +51,11 @@ left out, the report gives both counts, and the last kept sample's time:
       Samples   26 of 61 over 12:30, with 1 glitch repaired
 
 The whole file is still read, repaired, and checked for gaps, a stopped clock and fast changes. It
-still gives the ambient's column, the count of glitches and the caution about a cut row.
+still gives the count of glitches and the caution about a cut row.
+
+**The garage's air doesn't count.** The ambient comes only from rows before that of the first sample
+that's left out, whatever their times. If those have no ambient reading, the first coolant reading
+stands for it. `ambient=` still wins, and a bad ambient cell anywhere still means no verdict.
 
 **Overheating after you parked still counts.** If the log gets a verdict, a reading above 115.0 °C
 makes that OVERHEATING, whenever it comes. But an early `until=` can leave too little for a verdict,
@@ -192,13 +196,15 @@ A smaller stray is believed, and just one can change the verdict. From here on, 
 after repair.
 
 **The ambient and the expected time.** Proved:
-- The ambient is your setting, or else the median of the log's whole column, or else the first reading.
+- The ambient is your setting, or else the median of the ambient readings that count, or else the
+  first coolant reading. Noting which samples come before each ambient reading is only tested.
 - For the same opening temperature, a colder ambient never gives a shorter expected time. The formula
   for that time is only tested.
 
 **Saying when you parked.** Proved:
 - A sample is kept unless it's later than `until=`, and only kept samples are fitted by the model. A
-  later one can still count toward the ambient, or toward the repair of a kept stray.
+  later one can still count toward the repair of a kept stray.
+- No ambient reading from the first left-out sample's row onward changes a verdict, figure or reason.
 - An `until=` that leaves nothing out changes no verdict, figure or reason.
 
 Below, gaps, a stopped clock, fast changes and readings above 115.0 °C are looked for in the whole

@@ -10,10 +10,13 @@ const max_seconds = 5e11
 
 pub data Sample { at: Duration, coolant: Reading }
 
-// Times count from the first sample. `ambient` is the median of that column, if there is one.
+// `samples_so_far` counts the samples in this reading's row and in those before it.
+pub data AmbientReading { degrees: Reading, samples_so_far: Size }
+
+// Times count from the first sample.
 pub data CoolantLog {
   samples: List<Sample>,
-  ambient: Reading? = none,
+  ambients: List<AmbientReading> = [],
   glitch_count: Size = 0,
   is_cut_short: Bool = false,  // Whether an unfinished last row was left out.
 
@@ -265,6 +268,12 @@ pub fn median(readings: [Reading]) -> Reading? {
   readings.sorted().get((readings.size - 1) / 2)
 }
 
+// Returns the median ambient reading of the rows before that of the sample at this index. The index
+// after the last sample's takes in every row.
+pub fn CoolantLog.ambient_before(self, index: Size) -> Reading? {
+  median(@ambients.filter(air => air.samples_so_far <= index).map(air => air.degrees))
+}
+
 fn has_clock_times(take rows: Sheet, times: [Column]) -> Bool {
   while (rows.next() catch _ { false }) {
     if times.any(time => time.clock_time(rows) is not none) { return true }
@@ -352,47 +361,63 @@ fn temperature_columns(rows: Sheet, times: [Column]) -> (Column, Column?) {
   (coolant, ambient)
 }
 
+// The coolant readings of the rows so far, as they were logged.
+type Tally {
+  samples: List<Sample> = [],
+  last_stamp: Stamp? = none,
+  repeats_before_last: Size = 0,
+  repeats_after_last: Size = 0,
+}
+
+fn Tally.add_row(edit self, rows: Sheet, time: Column, coolant: Column) {
+  stamp = time.time(rows)
+  var sample = Sample { at: stamp.at, coolant: coolant.temperature(rows) }
+  if @samples.last() is some(previous) and @last_stamp is some(before) {
+    if stamp.kind != before.kind { fail time.bad_cell(rows, "isn't like the first") }
+    sample.at = previous.at + clock.elapsed(before, stamp)
+    if sample.at < previous.at { fail time.bad_cell(rows, "is earlier than the row before") }
+    if sample.at == previous.at {
+      @repeats_after_last += 1
+      return
+    }
+  }
+
+  @samples.push(sample)
+  @last_stamp = stamp
+  @repeats_before_last += @repeats_after_last
+  @repeats_after_last = 0
+}
+
 fn read_rows(text: Str) -> CoolantLog {
   var rows = Sheet(text, has_time_and_coolant)
   times = time_columns(rows)
   (coolant, ambient) = temperature_columns(rows, times)
   time = choose_time(rows, times, coolant)
-  var samples = List<Sample>(), ambients = List<Reading>(), last_stamp: Stamp? = none
-  var repeats_before_last: Size = 0, repeats_after_last: Size = 0
+  var tally = Tally {}, ambients = List<AmbientReading>()
   while rows.next() {
-    if ambient is some(column) and not column.is_blank(rows) {
-      ambients.push(column.temperature(rows))
+    air: Reading? = if ambient is some(column) and not column.is_blank(rows) {
+      column.temperature(rows)
+    } else {
+      none
     }
 
-    if coolant.is_blank(rows) { continue }
-    stamp = time.time(rows)
-    var sample = Sample { at: stamp.at, coolant: coolant.temperature(rows) }
-    if samples.last() is some(previous) and last_stamp is some(before) {
-      if stamp.kind != before.kind { fail time.bad_cell(rows, "isn't like the first") }
-      sample.at = previous.at + clock.elapsed(before, stamp)
-      if sample.at < previous.at { fail time.bad_cell(rows, "is earlier than the row before") }
-      if sample.at == previous.at {
-        repeats_after_last += 1
-        continue
-      }
+    if not coolant.is_blank(rows) { tally.add_row(rows, time, coolant) }
+    if air is some(degrees) {
+      ambients.push(AmbientReading { degrees, samples_so_far: tally.samples.size })
     }
-
-    samples.push(sample)
-    last_stamp = stamp
-    repeats_before_last += repeats_after_last
-    repeats_after_last = 0
   }
 
   CoolantLog {
-    ..assemble(samples, ambients),
+    ..assemble(take tally.samples),
+    ambients,
     is_cut_short: rows.is_cut_short,
-    repeats_before_last,
-    repeats_after_last,
+    repeats_before_last: tally.repeats_before_last,
+    repeats_after_last: tally.repeats_after_last,
   }
 }
 
-// Makes a log from the samples as they were logged, and the ambient column's readings.
-fn assemble(take samples: List<Sample>, ambients: [Reading]) -> CoolantLog {
+// Makes a log from the samples as they were logged.
+fn assemble(take samples: List<Sample>) -> CoolantLog {
   // The log has each sample, at its time since the first, with its reading after repair.
   claim result.samples.size == (old samples).size
   claim every i, sample in result.samples {
@@ -403,15 +428,8 @@ fn assemble(take samples: List<Sample>, ambients: [Reading]) -> CoolantLog {
   claim result.glitch_count == range_list(0, result.samples.size)
     .count(i => result.samples[i].coolant != (old samples)[i].coolant)
 
-  // Its ambient is the column's median.
-  claim if result.ambient is some(middle) {
-    is_median(middle, ambients)
-  } else {
-    ambients.is_empty()
-  }
-
   glitch_count = glitches.repair(edit samples)
-  CoolantLog { samples: from_zero(samples), ambient: median(ambients), glitch_count }
+  CoolantLog { samples: from_zero(samples), glitch_count }
 }
 
 fn from_zero(samples: [Sample]) -> List<Sample> {

@@ -1,4 +1,5 @@
 import random
+import ./engines { column_median, with_ambient }
 
 fn readings(text: Str) -> Text {
   parse(text).samples.map(sample => "{sample.at} {sample.coolant}").join(", ")
@@ -22,7 +23,7 @@ test "a heading can name another unit" {
 
 test "a word that ends in a unit is only about its own column" {
   log = parse("time,coolant_c,outside_airDegF,oilTempF\n0,50,50,50\n")
-  expect log.samples[0].coolant == 50 and log.ambient == Reading(10)
+  expect log.samples[0].coolant == 50 and column_median(log) == Reading(10)
 }
 
 test "a keyword has to be a whole word or a whole part" {
@@ -62,7 +63,7 @@ test "blank readings and repeated times aren't samples" {
 
 test "a cell of just a dash is blank" {
   log = parse("time,coolant,ambient\n-,-,-\n0,-5, - \n1,\t- ,4\n")
-  expect log == CoolantLog { samples: [Sample { at: 0s, coolant: -5 }], ambient: 4 }
+  expect log == with_ambient(CoolantLog { samples: [Sample { at: 0s, coolant: -5 }] }, 4)
   expect problem("time,coolant\n0,--\n") == `line 2: coolant "--" isn't a number`
 }
 
@@ -155,8 +156,8 @@ test "a clock time settles which column is the time, and nothing else" {
 }
 
 test "ambient is the median of its column" {
-  expect parse("time,coolant,outside\n0,5,30\n1,,4\n2,6,\n3,7,3\n").ambient == Reading(4)
-  expect parse("time,coolant,outside\n0,5,\n").ambient is none
+  expect column_median(parse("time,coolant,outside\n0,5,30\n1,,4\n2,6,\n3,7,3\n")) == Reading(4)
+  expect column_median(parse("time,coolant,outside\n0,5,\n")) is none
 }
 
 test "a damaged log is refused, with the place" {
@@ -243,22 +244,29 @@ test "a log is made of its own cells, whatever the columns' order, separator and
 
   var lines: List<List<Text>> = [[Text(unit.heading), "Coolant", "Outside", "Oil"]]
   var ms: Int = start_ms, samples = List<Sample>(), repeats = List<Duration>()
+  var ambients = List<AmbientReading>()
   for row in rows {
     ms += row.step_ms
     lines.push(["{F64(ms) / unit.ms_each}", cell(row.coolant), cell(row.ambient), "99"])
     at = Duration.from_ms(ms)
-    coolant = row.coolant else continue
-    if samples.any(sample => sample.at == at) {
-      repeats.push(at)
-    } else {
-      samples.push(Sample { at, coolant })
+    if row.coolant is some(coolant) {
+      if samples.any(sample => sample.at == at) {
+        repeats.push(at)
+      } else {
+        samples.push(Sample { at, coolant })
+      }
+    }
+
+    if row.ambient is some(degrees) {
+      ambients.push(AmbientReading { degrees, samples_so_far: samples.size })
     }
   }
 
   text = lines.map(cells => order.map(column => cells[column]).join(separator.text)).join("\n")
   end = samples.last()?.at
   expect parse(text) == CoolantLog {
-    ..assemble(samples, rows.filter_map(row => row.ambient)),
+    ..assemble(samples),
+    ambients,
     repeats_before_last: repeats.count(at => at != end),
     repeats_after_last: repeats.count(at => at == end),
   }
@@ -303,7 +311,7 @@ test "a log is read exactly when each quantity has a column to itself, and from 
 
       log = parse(text)
       expect log.samples[1] == Sample { at: (used[0] + 1) * 1s, coolant: Reading(used[1] + 1) }
-      expect log.ambient == used.get(2).map(index => Reading(index + 1))
+      expect column_median(log) == used.get(2).map(index => Reading(index + 1))
     }
   }
 }
@@ -311,7 +319,7 @@ test "a log is read exactly when each quantity has a column to itself, and from 
 // Returns the log's first coolant reading and its ambient, or why it can't be read.
 fn first_temperatures(text: Str) -> Text {
   log = parse(text) catch e { return e.reason }
-  "{log.samples[0].coolant} {cell(log.ambient)}"
+  "{log.samples[0].coolant} {cell(column_median(log))}"
 }
 
 // The same for one row of these columns, each a heading and its cell.
@@ -440,7 +448,7 @@ test "a PID counts wherever it comes, and whatever its values are" {
 test "only the coolant's times are read, and only the two temperatures' values" {
   text = "time,pid,value,ambient\nn/a,rpm,fast,9\n7:00:00,ect,5,9\n3,outside,4,9\nx,ect, - ,9\n"
   expect parse("{text},outside,,9\n")
-    == CoolantLog { samples: [Sample { at: 0s, coolant: 5 }], ambient: 4 }
+    == with_ambient(CoolantLog { samples: [Sample { at: 0s, coolant: 5 }] }, 4)
   expect problem("{text}0,outside,warm,9\n") == `line 6: ambient "warm" isn't a number`
   expect problem("{text}7:00:01,ect,216,9\n") == `line 6: coolant "216" is outside -60 to 215 °C`
   expect problem("{text}0,rpm\n")

@@ -1,5 +1,5 @@
 // Decides what a log says about the thermostat.
-import ./coolant_log { CoolantLog, Sample }
+import ./coolant_log { AmbientReading, CoolantLog, Sample }
 import ./expected
 import ./thermal
 import ./units { Ambient, Celsius, Opening, Reading }
@@ -105,7 +105,7 @@ spec fn ambient_of(log: CoolantLog, settings: Settings) -> Reading {
   require log.samples.size > 0
 
   if settings.ambient is some(given) { return given }
-  log.ambient else log.samples[0].coolant
+  logged_ambient(log, settings) else log.samples[0].coolant
 }
 
 spec fn reaches(samples: [Sample], level: Celsius) -> Bool {
@@ -156,6 +156,20 @@ pub fn kept_samples(log: CoolantLog, settings: Settings) -> [Sample] {
   until = settings.until else return log.samples
   first_late = log.samples.find_where(sample => sample.at > until) else return log.samples
   log.samples[..first_late]
+}
+
+// Returns the ambient that the log's column gives for the drive.
+fn logged_ambient(log: CoolantLog, settings: Settings) -> Reading? {
+  // It's the median of the readings that no left-out sample comes before, or shares a row with.
+  spec kept = kept_samples(log, settings)
+  spec counted = log.ambients.filter(air => air.samples_so_far <= kept.size).map(air => air.degrees)
+  claim if result is some(middle) {
+    coolant_log.is_median(middle, counted)
+  } else {
+    counted.is_empty()
+  }
+
+  log.ambient_before(kept_samples(log, settings).size)
 }
 
 fn check_gaps(samples: [Sample], max_gap: Gap) {
@@ -216,9 +230,10 @@ fn check_warm_up(samples: [Sample]) {
 
 fn find_ambient(log: CoolantLog, settings: Settings) -> (Ambient, AmbientSource) {
   if settings.ambient is some(ambient) { return (ambient, :setting) }
-  reading = log.ambient else log.samples[0].coolant
+  logged = logged_ambient(log, settings)
+  reading = logged else log.samples[0].coolant
   ambient = Ambient.of(reading) else fail Refusal.impossible_ambient(reading)
-  (ambient, if log.ambient is none { :first_reading } else { :column })
+  (ambient, if logged is none { :first_reading } else { :column })
 }
 
 fn fitted_plateau(fit: thermal.Fit, end: Duration) -> Celsius? {
@@ -347,8 +362,8 @@ pub fn diagnose(log: CoolantLog, settings: Settings) -> Diagnosis {
   claim if succeeds {
     match result.ambient_source {
       :setting => settings.ambient == result.ambient
-      :column => settings.ambient is none and log.ambient == result.ambient
-      :first_reading => settings.ambient is none and log.ambient is none
+      :column => settings.ambient is none and logged_ambient(log, settings) == result.ambient
+      :first_reading => settings.ambient is none and logged_ambient(log, settings) is none
     }
   }
 
@@ -521,4 +536,28 @@ pub proof fn late_until_changes_nothing(log: CoolantLog, settings: Settings, unt
   }
 
   prove kept_samples(log, Settings { ..settings, until }) == kept_samples(log, settings)
+}
+
+// The ambient readings from a left-out sample's row onward change neither a diagnosis nor a reason
+// for none. `longer` is the same log with any such readings added.
+pub proof fn late_ambients_change_nothing(
+  log: CoolantLog,
+  longer: CoolantLog,
+  settings: Settings,
+  left_out: Int,
+  late: [AmbientReading],
+) {
+  require 0 <= left_out < log.samples.size
+  require settings.until is some(limit) and log.samples[left_out].at > limit
+  require every air in late { air.samples_so_far > left_out }
+  require longer.ambients == log.ambients + late
+  require longer == CoolantLog { ..log, ambients: longer.ambients }
+
+  claim if diagnose(log, settings) returns found {
+    diagnose(longer, settings) returns same and identical(same, found)
+  } else if diagnose(log, settings) fails refusal {
+    diagnose(longer, settings) fails same and same == refusal
+  } else {
+    false
+  }
 }

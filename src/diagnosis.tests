@@ -1,4 +1,4 @@
-import ./engines { Dongle, Engine, log_of }
+import ./engines { Dongle, Engine, log_of, with_ambient }
 
 const stuck = Engine { ambient: -8, rise: 70, time_constant: 300 }
 const sound = Engine { ambient: -8, rise: 220, time_constant: 1200, holds_at: 88.0 }
@@ -241,11 +241,11 @@ test "a log that isn't of a warm-up gets no verdict" {
 }
 
 test "ambient comes from the setting, then the column, then the first reading" {
-  log = CoolantLog { ..stuck.drive(25m), ambient: 3 }
+  log = with_ambient(stuck.drive(25m), 3)
   expect diagnose(log, Settings { ambient: 1 }).ambient == 1
   expect diagnose(log, Settings {}).ambient == 3
-  expect diagnose(CoolantLog { ..log, ambient: none }, Settings {}).ambient == -8
-  expect verdict_of(CoolantLog { ..log, ambient: 215 }) fails :impossible_ambient(_)
+  expect diagnose(with_ambient(log, none), Settings {}).ambient == -8
+  expect verdict_of(with_ambient(log, 215)) fails :impossible_ambient(_)
 }
 
 test "any readings get a verdict or a reason" (bytes: List<u8>) {
@@ -325,7 +325,7 @@ test "a log is judged as if it had been trimmed by hand, unless it only overheat
   after_parking: List<Bool>,
 ) {
   var samples = Engine { ambient, rise, time_constant, holds_at: 88.0 }.drive(seconds * 1s).samples
-  trimmed = CoolantLog { samples, ambient }
+  trimmed = with_ambient(CoolantLog { samples }, ambient)
   for is_rise in after_parking {
     last = samples[samples.size - 1]
     coolant = (last.coolant + if is_rise { 15 } else { -10 }).clamp(-60, 215)
@@ -334,11 +334,12 @@ test "a log is judged as if it had been trimmed by hand, unless it only overheat
 
   settings = Settings { until: seconds * 1s }
   by_hand = diagnose(trimmed, Settings {}) catch refusal {
-    expect diagnose(CoolantLog { samples, ambient }, settings) fails reason and reason == refusal
+    expect diagnose(with_ambient(CoolantLog { samples }, ambient), settings) fails reason
+      and reason == refusal
     return
   }
 
-  found = diagnose(CoolantLog { samples, ambient }, settings)
+  found = diagnose(with_ambient(CoolantLog { samples }, ambient), settings)
   expect Diagnosis { ..found, verdict: by_hand.verdict } == by_hand
   if samples.any(sample => sample.coolant > 115) {
     expect found.verdict is :overheating(_, _)

@@ -1,6 +1,6 @@
 // Simulated engines, which step the heat balance and share nothing with the fitted formula.
 import random
-import ./coolant_log { CoolantLog, Sample }
+import ./coolant_log { AmbientReading, CoolantLog, Sample }
 import ./units { Ambient, Celsius, Reading }
 
 pub data Engine {
@@ -27,8 +27,16 @@ pub fn Engine.drive(self, time: Duration) -> CoolantLog {
     degrees = min(degrees, @holds_at)
   }
 
-  CoolantLog { samples, ambient: @ambient }
+  with_ambient(CoolantLog { samples }, @ambient)
 }
+
+// The same log with just this ambient reading, in its first sample's row.
+pub fn with_ambient(log: CoolantLog, ambient: Reading?) -> CoolantLog {
+  degrees = ambient else return CoolantLog { ..log, ambients: [] }
+  CoolantLog { ..log, ambients: [AmbientReading { degrees, samples_so_far: 1 }] }
+}
+
+pub fn column_median(log: CoolantLog) -> Reading? { log.ambient_before(log.samples.size) }
 
 pub fn Engine.csv(self, time: Duration) -> Text {
   rows = @drive(time).samples.map(sample => "{sample.at.seconds()},{sample.coolant},{@ambient}\n")
@@ -63,7 +71,7 @@ pub fn Dongle.record(self, log: CoolantLog) -> CoolantLog {
       sample.coolant + Celsius(rng.between(-@noise, @noise))
     }
 
-    ambient = if @has_ambient and log.ambient is some(air) { "{air}" } else { "" }
+    ambient = if @has_ambient and column_median(log) is some(air) { "{air}" } else { "" }
     text.add("{sample.at.seconds()},{coolant},{ambient}\n")
   }
 

@@ -1194,7 +1194,7 @@ test "a mistaken until changes nothing" with scenarios {
   })
 }
 
-test "the whole file still gives the ambient, the glitches and any gap" with scenarios {
+test "the whole file still gives the glitches and any gap, but not the ambient" with scenarios {
   with_logs(() => {
     write_log("stray", "time_s,coolant_c,ambient_c", List.filled_by(parked_drive.size, i => {
       "{if i == 40 { -40 } else { parked_drive[i] }},{if i <= 25 { -4 } else { 2 }}"
@@ -1203,10 +1203,10 @@ test "the whole file still gives the ambient, the glitches and any gap" with sce
     expect answer("stray until=12:30").lines() == [
       "stray.csv",
       "  Samples   26 of 61 over 12:30, with 1 glitch repaired",
-      "  Ambient   2.0 °C, from the log",
-      "  Model     heating 11.0 °C/min, time constant 26.5 min, RMS error 0.3 °C",
+      "  Ambient   -4.0 °C, from the log",
+      "  Model     heating 11.3 °C/min, time constant 26.5 min, RMS error 0.3 °C",
       "  Plateau   88.0 °C",
-      "  Expected  82.0 °C within 12:46",
+      "  Expected  82.0 °C within 14:03",
       "  Verdict   healthy: reached 82.0 °C at 9:00",
     ]
 

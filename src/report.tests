@@ -1,4 +1,4 @@
-import ./engines { Dongle, Engine, log_of }
+import ./engines { Dongle, Engine, log_of, with_ambient }
 import ./expected
 
 fn report_on(log: CoolantLog, settings: Settings = Settings {}) -> Text {
@@ -48,7 +48,7 @@ test "no verdict comes with its reason" {
 
 // The report's verdict, or its reason for none, without the label.
 fn conclusion(readings: [Int], settings: Settings, ambient: units.Reading? = none) -> Text {
-  log = CoolantLog { ..log_of(readings), ambient }
+  log = with_ambient(log_of(readings), ambient)
   found = diagnosis.diagnose(log, settings) catch refusal {
     return of_refusal(refusal, settings).trim().trim_prefix("No verdict").trim()
   }
@@ -99,9 +99,8 @@ test "a report says where its ambient came from" {
   given = Settings { ambient: 3 }
   expect of_diagnosis(log, diagnosis.diagnose(log, given), given)
     .contains("3.0 °C, as you set it\n")
-  expect report_on(CoolantLog { ..log, ambient: 2 }).contains("2.0 °C, from the log\n")
-  expect report_on(CoolantLog { ..log, ambient: none })
-    .contains("-8.0 °C, assumed from the first reading\n")
+  expect report_on(with_ambient(log, 2)).contains("2.0 °C, from the log\n")
+  expect report_on(with_ambient(log, none)).contains("-8.0 °C, assumed from the first reading\n")
 }
 
 test "the Samples line has both counts, and the last kept time, if any sample is left out" {

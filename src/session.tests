@@ -1,7 +1,7 @@
 import random
 import sim
 import time
-import ./engines { Engine }
+import ./engines { Engine, column_median }
 import ./units { Ambient, Reading }
 
 // The ways in which a heading can give its unit, as README.md lists them, and some near misses.
@@ -142,7 +142,7 @@ test "another word in a heading never changes its unit, in UTF-8 or in Latin-1" 
     headings = "time,{coolant.heading} {word},{word} {air.heading}"
     for contents in encodings("{headings}\n0,{coolant.cell(10)},{air.cell(5)}\n") {
       log = coolant_log.parse(contents)
-      expect log.samples[0].coolant == 10 and log.ambient == Reading(5)
+      expect log.samples[0].coolant == 10 and column_median(log) == Reading(5)
     }
   }
 }
