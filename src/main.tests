@@ -1433,6 +1433,56 @@ test "ambient cells that all come after parking are ignored, unless one is bad" 
   })
 }
 
+// Writes the winter drive. In `row`, T stands for the time and C for the coolant.
+fn write_winter(name: Str, headings: Str, row: Str) {
+  rows = List.filled_by(winter_drive.size, i => {
+    row.replace("T", "{30 * i}").replace("C", "{winter_drive[i]}")
+  })
+
+  write_file("logs/{name}.csv", "{headings}{rows.join("")}")
+}
+
+test "a log with decimal commas is read, though its headings have commas too" with scenarios {
+  with_logs(() => {
+    write_winter("semi", "Time, s;Coolant, °C\n", "T;C,0\n")
+    expect answer("semi") == winter_report("semi")
+
+    write_winter("tabs", "Time, s\tCoolant, °C\tAmbient, °C\n", "T,0\tC,0\t-7,5\n")
+    expect answer("tabs").lines() == [
+      "tabs.csv",
+      "  Samples   25 over 12:00",
+      "  Ambient   -7.5 °C, from the log",
+      "  Model     heating 10.8 °C/min, time constant 26.8 min, RMS error 0.2 °C",
+      "  Plateau   88.0 °C",
+      "  Expected  82.0 °C within 14:50",
+      "  Verdict   healthy: reached 82.0 °C at 10:00",
+    ]
+  })
+}
+
+test "a semicolon comes before a comma that could read the log too" with scenarios {
+  with_logs(() => {
+    write_winter("either", "Time, s;Temp, coolant\n", "T,0;C,0\n")
+    expect answer("either") == winter_report("either")
+  })
+}
+
+test "another separator in a column that isn't used doesn't get a log refused" with scenarios {
+  with_logs(() => {
+    write_winter("gps", "time;coolant;GPS (lat, lon, alt, speed)\n", "T;C;51.5, -0.1, 20, 9\n")
+    write_winter("accel", "time,coolant,Accel X|Y|Z|T\n", "T,C,1|2|3|4\n")
+    expect answer("gps\naccel") == winter_report("gps") + winter_report("accel")
+  })
+}
+
+test "a log that no separator can read has the reason for the likeliest one" with scenarios {
+  with_logs(() => {
+    text = "time,coolant\n0,-8\n30,-3\n60,NO DATA\n90,8\n"
+    write_file("logs/word.csv", text.replace(",", each(",", ";", "\t", "|")))
+    expect answer("word") == "word.csv\n  No verdict  line 4: coolant \"NO DATA\" isn't a number\n"
+  })
+}
+
 test "help lists every setting" with scenarios {
   with_logs(() => {
     expect answer("help").contains("\n{each("ambient", "opening", "gap", "samples", "until")}=")
