@@ -513,3 +513,51 @@ test "a row is in the unit that its own PID and unit cells give most plainly" (
   expect first_temperatures(text)
     == "{fifty_under(coolant, [first, second])} {fifty_under(air, [third])}"
 }
+
+// A log's rows, with every cell in quotes, so that only one separator can read them.
+fn in_quotes(lines: [Text], separator: Str) -> Text {
+  lines.map(line => "\"{line.replace(separator, "\",\"")}\"\n").join("")
+}
+
+type Marks = List<Separator> where it.size <= 4
+
+test "a log is read by the first separator that can, whatever marks its cells have" (
+  separator: Separator,
+  remark: Separator,
+  marks: Marks,
+  has_decimal_commas: Bool,
+  is_damaged: Bool,
+  seed: u8,
+) {
+  var order = [0, 1, 2], rng = random.new(seed)
+  rng.shuffle(edit order)
+
+  // A cell may have any mark but the log's own separator.
+  other = if remark == separator { " " } else { remark.text }
+  point = if has_decimal_commas and separator is not :comma { "," } else { "." }
+  unused = marks.filter(mark => mark != separator).map(mark => "{mark.text}1").join("")
+  rows: List<List<Text>> = [
+    [each("time", "Time{other}s"), each("coolant", "Temp{other}coolant"), "x{unused}"],
+    ["0{point}0", "5{point}5", "1{unused}"],
+    ["30{point}5", if is_damaged { "216{point}0" } else { "7{point}0" }, "2{unused}"],
+  ]
+
+  lines = rows.map(cells => order.map(column => cells[column]).join(separator.text))
+  text = "{each("", "# a;b,c|d\te\n")}{lines.join("\n")}\n"
+  readable = ["\t", ";", "|", ","]
+    .map(mark => in_quotes(lines, mark))
+    .filter(quoted => problem(quoted) == "none")
+  expect is_damaged or not readable.is_empty()
+  if readable.first() is some(quoted) {
+    expect parse(text) == parse(quoted)
+  } else {
+    expect problem(text) != "none"
+  }
+}
+
+test "if no separator can read a log, the reason is that of the one that its shape suggests" {
+  expect problem("time;coolant;GPS (lat, lon, alt, speed)\n0;x;51.5, -0.1, 20, 9\n")
+    == "one column's heading fits both time and coolant"
+  expect problem("time;coolant;GPS (lat, lon)\n0;x;51.5, -0.1\n")
+    == `line 2: coolant "x" isn't a number`
+}
