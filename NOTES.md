@@ -74,8 +74,7 @@
 - A heading that names both Fahrenheit and Celsius is in Fahrenheit, unless it has only a lone F and
   has `°C` or `℃`. So `F-150 Coolant (C)` and `F-150 Coolant (Celsius)` are in Fahrenheit. A unit cell
   of just `F` is too, whatever its PID or another unit cell says.
-- Cells may be separated by commas, semicolons, tabs or bars, and a comma in a number is a decimal
-  mark. Temperatures are rounded to a tenth of a degree.
+- A comma in a number is a decimal mark. Temperatures are rounded to a tenth of a degree.
 - A row with a blank coolant cell, or the same time as the sample before, isn't a sample.
 - A broken row, a time that goes back or a reading outside -60 to 215 °C means no verdict, and the
   reason gives the line.

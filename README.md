@@ -87,6 +87,12 @@ A part counts as a word for a column's unit. So `elapsedMs` is in milliseconds, 
 A word or part that's just `F` doesn't count in a heading that has `°C` or `℃`, so
 `F-150 Coolant (°C)` is in Celsius. `°F` and the other spellings still win.
 
+### Separators
+Cells may be separated by tabs, semicolons, bars or commas. A log is read by the first of those, in
+that order, with which its columns are found and no row or cell is refused. So `Time, s;Coolant, °C`
+is read at its semicolon. If none can read it, the reason is that of the one that its first rows
+suggest, which may not be yours.
+
 ### One value a row
 A log with no coolant column may have columns headed just `PID` and `VALUE`, in any capitals:
 

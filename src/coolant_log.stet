@@ -388,8 +388,8 @@ fn Tally.add_row(edit self, rows: Sheet, time: Column, coolant: Column) {
   @repeats_after_last = 0
 }
 
-fn read_rows(text: Str) -> CoolantLog {
-  var rows = Sheet(text, has_time_and_coolant)
+fn read_rows(text: Str, separator: csv.Separator?) -> CoolantLog {
+  var rows = Sheet(text, separator, has_time_and_coolant)
   times = time_columns(rows)
   (coolant, ambient) = temperature_columns(rows, times)
   time = choose_time(rows, times, coolant)
@@ -454,6 +454,16 @@ fn decoded(contents: [u8]) -> Text {
   text
 }
 
+// The first of these that can read a log is its separator.
+const separators: List<csv.Separator> = ['\t', ';', '|', ',']
+
 pub fn parse(contents: [u8]) -> CoolantLog {
-  read_rows(decoded(contents)) catch csv.ParseError(e) { fail Unreadable { reason: "{e}" } }
+  text = decoded(contents)
+  for separator in separators {
+    log = read_rows(text, separator) catch _ { continue }
+    return log
+  }
+
+  // Each one has its own reason, and the user is told the likeliest one's.
+  read_rows(text, none) catch csv.ParseError(e) { fail Unreadable { reason: "{e}" } }
 }

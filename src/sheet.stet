@@ -26,21 +26,26 @@ fn comments_size(text: Str) -> Size {
   size
 }
 
-// A first line that begins with # is a comment, unless `is_heading_row` accepts its cells.
-pub fn Sheet.new(text: Str, is_heading_row: fn([Text]) -> Bool) -> Sheet {
+// A first line that begins with # is a comment, unless `is_heading_row` accepts its cells. With no
+// separator, it's guessed from the shape of the first rows.
+pub fn Sheet.new(
+  text: Str,
+  separator: csv.Separator?,
+  is_heading_row: fn([Text]) -> Bool,
+) -> Sheet {
   start = comments_size(text)
   if start > 0 {
     // A comment needn't be valid CSV.
-    whole: Sheet? = sheet_from(text, 0) catch _ { none }
+    whole: Sheet? = sheet_from(text, 0, separator) catch _ { none }
     if whole is some(sheet) and is_heading_row(sheet.headings) { return sheet }
   }
 
-  sheet_from(text, start)
+  sheet_from(text, start, separator)
 }
 
 // The heading row is the first from this offset on.
-fn sheet_from(text: Str, start: Size) -> Sheet {
-  separator = csv.guess_separator(text[start..])
+fn sheet_from(text: Str, start: Size, given: csv.Separator?) -> Sheet {
+  separator = given else csv.guess_separator(text[start..])
   var sheet = Sheet {
     reader: csv.reader(text[start..], separator),
     comment_lines: text[..start].count("\n"),

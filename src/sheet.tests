@@ -1,7 +1,7 @@
 // Returns the headings and then each row with its line, or why the text can't be read.
 fn listing(text: Str) -> Text {
   {
-    var sheet = Sheet(text, cells => cells.has("b")), listed = sheet.headings.join(" ")
+    var sheet = Sheet(text, none, cells => cells.has("b")), listed = sheet.headings.join(" ")
     while sheet.next() {
       listed.add(" / {sheet.line()}: {sheet.reader.row.join(" ")}")
     }
