@@ -1483,6 +1483,23 @@ test "a log that no separator can read has the reason for the likeliest one" wit
   })
 }
 
+test "a CR that ends the file counts as CRLF, and no other does" with scenarios {
+  with_logs(() => {
+    write_winter("torn", "time,coolant", "\r\nT,C")
+    text = read_file("logs/torn.csv") else panic("it was just written")
+    write_file("logs/torn.csv", "{text}\r")
+    write_file("logs/short.csv", "{text}\r\n750\r")
+    write_file("logs/mac.csv", "{text.replace("\n", "")}\r")
+    expect answer("torn") == winter_report("torn")
+    expect answer("short\nmac").lines() == [
+      "short.csv",
+      "  No verdict  a row has a different number of cells than the header, on line 27",
+      "mac.csv",
+      "  No verdict  a CR isn't followed by an LF, on line 1 (a line has to end in LF or CRLF)",
+    ]
+  })
+}
+
 test "help lists every setting" with scenarios {
   with_logs(() => {
     expect answer("help").contains("\n{each("ambient", "opening", "gap", "samples", "until")}=")
