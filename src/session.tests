@@ -387,3 +387,29 @@ test "the ambient is the median of the readings in rows before the first left-ou
   for edit poll in polls[first_left_out..] { poll.ambient = none }
   expect text == examine(plain_csv(polls), settings).0
 }
+
+// Returns the log, or why it can't be read.
+fn outcome_of(contents: [u8]) -> (coolant_log.CoolantLog?, Text) {
+  log = coolant_log.parse(contents) catch e { return (none, e.reason) }
+  (log, "")
+}
+
+type FewSteps = List<Step> where it.size <= 3
+
+test "wherever a log with CRLF is cut, it's read as the same log with LF is" (
+  steps: FewSteps,
+  app: App,
+) {
+  var polls = List<Poll>(), ms = 0
+  for step in steps {
+    ms += step.ms
+    polls.push(Poll { ms, coolant: step.coolant, ambient: step.ambient })
+  }
+
+  text = App { ..app, has_crlf: true, has_comments: false }.export(polls)
+  contents = concat([each("", "# made by a dongle app\r\n\r\n"), text])
+  for size in 0..=contents.size {
+    with_lf = contents[..size].replace("\r\n", "\n").replace("\r", "\n")
+    expect outcome_of(contents[..size]) == outcome_of(with_lf)
+  }
+}
