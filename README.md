@@ -137,6 +137,7 @@ a month's name has three letters, so `2-Jan-2024`, `12-Sept-2024` and `12-Januar
 - A cell of just `-` is blank.
 - A last line with no line end is left out, with a caution, if it has too few cells or an unclosed
   quote. A cut inside its last cell can't be seen, unless that's quoted.
+- A CR that's the file's last byte counts as CRLF, so that line has its end.
 
 **Limit:** a first line of `# time,PID,VALUE` is a comment, since it has no coolant column. That log
 gets no verdict until you delete the `#`.

@@ -458,7 +458,9 @@ fn decoded(contents: [u8]) -> Text {
 const separators: List<csv.Separator> = ['\t', ';', '|', ',']
 
 pub fn parse(contents: [u8]) -> CoolantLog {
-  text = decoded(contents)
+  var text = decoded(contents)
+  if text.ends_with("\r") { text.push('\n') }  // The log was cut inside a line end.
+
   for separator in separators {
     log = read_rows(text, separator) catch _ { continue }
     return log
