@@ -180,6 +180,15 @@ fn check_gaps(samples: [Sample], max_gap: Gap) {
   }
 }
 
+// With no long gap, a log's pace is at most the limit.
+proof fn time_is_within_gaps(log: CoolantLog, limit: Duration, index: Int) {
+  require 0 <= index < log.samples.size, not has_long_gap(log.samples, limit)
+
+  claim log.samples[index].at.micros() <= index * limit.micros()
+
+  if index > 0 { time_is_within_gaps(log, limit, index - 1) }
+}
+
 // A clock that stops and goes on again leaves a gap, but one that stays stopped hides the log's
 // end.
 fn check_clock(log: CoolantLog, max_gap: Gap) {
@@ -495,6 +504,7 @@ pub fn diagnose(log: CoolantLog, settings: Settings) -> Diagnosis {
   samples = kept_samples(log, settings)
   if samples.size < settings.min_samples { fail Refusal.too_few_samples(samples.size) }
   check_gaps(log.samples, settings.max_gap)
+  proof time_is_within_gaps(log, settings.max_gap, log.samples.size - 1)
   check_clock(log, settings.max_gap)
   check_pace(log.samples)
   check_warm_up(samples)
@@ -560,4 +570,12 @@ pub proof fn late_ambients_change_nothing(
   } else {
     false
   }
+
+  spec kept = kept_samples(log, settings)
+  prove kept_samples(longer, settings) == kept
+  prove kept.size <= left_out
+  prove late.filter(air => air.samples_so_far <= kept.size).is_empty()
+  prove longer.ambients.filter(air => air.samples_so_far <= kept.size)
+    == log.ambients.filter(air => air.samples_so_far <= kept.size)
+  prove logged_ambient(longer, settings) == logged_ambient(log, settings)
 }
