@@ -40,6 +40,17 @@ echo strays | "$PROGRAM" logs > out
 grep -F '  No verdict  the coolant changes too fast at 1440:00,' out
 echo strays until=25:00 | "$PROGRAM" logs | diff out -
 
+# The first log again, with a clock that stops at noon.
+awk -F, -v OFS=, 'NR > 432002 { $1 = 43200 } { print }' logs/all_day.csv > logs/frozen.csv
+echo frozen | "$PROGRAM" logs > out
+grep -Fx '  No verdict  the clock stops at 720:00, and 431999 more readings follow' out
+
+# And in a garage after 25:00, with commas in its headings and numbers, and cut between CR and LF.
+awk -F, 'NR == 1 { printf "Time, s;Coolant, °C;Ambient, °C\r"; next }
+  { printf "\n%s;%s;%d\r", $1, $2, ($1 > 1500 ? 15 : $3) }' logs/all_day.csv | tr . , > logs/garage.csv
+echo day until=25:00 | "$PROGRAM" logs | sed 1d > expected
+echo garage until=25:00 | "$PROGRAM" logs | sed 1d | diff expected -
+
 # The first log again, with clutter, one value a row and a clock that passes midnight.
 awk 'BEGIN {
   print "# exported"
