@@ -1,10 +1,10 @@
 # Notes
 
 ## Open questions for the owner
-1. **Should `until=` hide a reading above 115.0 °C that comes after that time?** Today it doesn't.
-   The ticket leaves those samples out, but doesn't name rule 7, so that rule wins and the verdict
-   is OVERHEATING. The price is that coolant which only gets that hot as it soaks up heat after
-   parking is called OVERHEATING too, as it is without `until=`.
+1. **Should a log that two separators read differently get no verdict?** Today the first in
+   README.md's order wins, as the ticket says. But a comma log headed `time,Speed|Load,coolant` can be
+   read at its bar too, with the commas as decimal marks. Then the load passes for the coolant, and a
+   sound engine can be STUCK OPEN with no caution.
 
 ## Rules that must always hold
 1. My thermostat is called stuck open only if the plateau stays below its opening temperature past

@@ -58,8 +58,9 @@ that's left out, whatever their times. If those have no ambient reading, the fir
 stands for it. `ambient=` still wins, and a bad ambient cell anywhere still means no verdict.
 
 **Overheating after you parked still counts.** If the log gets a verdict, a reading above 115.0 °C
-makes that OVERHEATING, whenever it comes. But an early `until=` can leave too little for a verdict,
-and then you aren't told of the overheating.
+makes that OVERHEATING, whenever it comes, even if the coolant only soaked up that heat once parked.
+But an early `until=` can leave too little for a verdict, and then you aren't told of the
+overheating. The reason doesn't mention `until=` either, which may be left over from a `set`.
 
 ## Logs
 A log is a .csv file with a heading row. It may have a column for each quantity:
@@ -92,6 +93,10 @@ Cells may be separated by tabs, semicolons, bars or commas. A log is read by the
 that order, with which its columns are found and no row or cell is refused. So `Time, s;Coolant, °C`
 is read at its semicolon. If none can read it, the reason is that of the one that its first rows
 suggest, which may not be yours.
+
+**Limit:** the wrong separator may read a log too, and give a wrong verdict. Under
+`time,Speed|Load,coolant`, the row `30,40|55,88` is read at its bar, as 55.88 °C at 30.4 seconds. Put
+that heading in quotes, or rename it.
 
 ### One value a row
 A log with no coolant column may have columns headed just `PID` and `VALUE`, in any capitals:
@@ -179,6 +184,26 @@ has too few samples, a long gap or a stopped clock, changes too fast, or isn't o
 however hot it gets. The expected time is that of a slow but healthy engine, and not of your make of
 car, so treat a verdict as a reason to look.
 
+## Other limits
+Each of these can give a wrong verdict, usually with no caution:
+- **A frozen reading is believed.** If the app repeats its last value after the dongle drops out, a
+  sound engine can be STUCK OPEN.
+- **Another quantity can pass for a temperature,** and a report doesn't name the columns it used.
+  `Coolant pump (%)` beats `coolantTemp`, and `Ambient baro (inHg)` is taken for the ambient.
+- **An unclear unit is misread.** `Coolant (Fahr)` is in Celsius, and so is a bare `ambient` beside
+  `coolant °F`. `F-150 Coolant`, with no `°C`, is in Fahrenheit.
+- **Blank cells at the start aren't a gap.** A dongle that's slow to connect can make a slow engine
+  healthy.
+- **An unlikely ambient is believed,** such as a missing sensor's -40. With no ambient column, so is a
+  stray first reading, or a second trip's start at 45 °C. Check the Ambient line, and use `ambient=`.
+- **One small stray can decide the verdict,** such as a 95 in an engine that's stuck at 76 °C, or a
+  last reading of 120 in one that holds 88 °C.
+- **An engine that's a minute from opening can be STUCK OPEN,** if it idled for long and has only just
+  been driven.
+
+At a terminal, piping the output to `tee` can garble the reports on the screen. The saved file is
+right.
+
 ## What's proved, and what's tested
 The proofs show that the program follows these rules. They can't show that the rules suit your
 engine, and no real log has been tried.
@@ -186,8 +211,8 @@ engine, and no real log has been tried.
 **Reading a log** is only tested: finding the separator and the columns, telling their units, choosing
 which rows are samples, and reading their numbers and times. So is that a pressure, humidity or level
 is never taken for a temperature, and that every layout, kind of time and spelling of Fahrenheit gives
-the same report. The proofs below start from the samples as they were read, so a misread column can
-still give a wrong verdict.
+the same report, apart from the exceptions above. The proofs below start from the samples as they
+were read, so a misread column can still give a wrong verdict.
 
 One part is proved, the step from one clock time to the next. It's right across midnight if it's
 under 12 hours, and a step back is taken for midnight only if it's over 12 hours and has no date.
@@ -204,14 +229,15 @@ after repair.
 
 **The ambient and the expected time.** Proved:
 - The ambient is your setting, or else the median of the ambient readings that count, or else the
-  first coolant reading. Noting which samples come before each ambient reading is only tested.
+  first coolant reading.
 - For the same opening temperature, a colder ambient never gives a shorter expected time. The formula
   for that time is only tested.
 
 **Saying when you parked.** Proved:
 - A sample is kept unless it's later than `until=`, and only kept samples are fitted by the model. A
   later one can still count toward the repair of a kept stray.
-- No ambient reading from the first left-out sample's row onward changes a verdict, figure or reason.
+- Once a log has been read, no ambient reading from the first left-out sample's row onward changes a
+  verdict, figure or reason. Noting which samples come before each reading is only tested.
 - An `until=` that leaves nothing out changes no verdict, figure or reason.
 
 Below, gaps, a stopped clock, fast changes and readings above 115.0 °C are looked for in the whole
