@@ -1,39 +1,27 @@
 # Notes
 
-## Open questions for the owner
-1. **Should a log that two separators read differently get no verdict?** Today the first in
-   README.md's order wins, as the ticket says. But a comma log headed `time,Speed|Load,coolant` can be
-   read at its bar too, with the commas as decimal marks. Then the load passes for the coolant, and a
-   sound engine can be STUCK OPEN with no caution.
-
 ## Rules that must always hold
+A sample is kept unless it's later than `until=`, and a reading is one whose strays have been repaired.
+
 1. My thermostat is called stuck open only if the plateau stays below its opening temperature past
    the expected time for that day's ambient.
-2. A colder ambient never gives me a shorter expected warm-up time.
-3. A log with too few kept samples, or a gap anywhere that's longer than the limit, gets no verdict,
-   and I'm told why. A sample is kept unless it's later than `until=`.
-4. Every log that I'm offered contains the letters that I typed, in order.
-5. My logs are never changed.
-6. The same drive gets the same report, whichever of the ways in README.md its headings spell
-   Fahrenheit. The one exception is a lone F that comes with `°C` or `℃`.
-7. If my log gets a verdict, it's OVERHEATING exactly when a reading, after repair, is above
-   115.0 °C, even one that `until=` leaves out.
-8. I'm never told that the coolant is still climbing if its highest kept reading, after repair, first
-   came more than three minutes before the last kept sample.
-9. I'm never told STUCK OPEN if the highest kept reading first came in the last three minutes of the
-   kept samples, and is more than 5.0 °C above the plateau.
-10. A log that changes faster than README.md's limit, after repair, never gets a verdict, even if
-    that's after `until=`.
-11. A pressure, humidity or level column or PID is never taken for a temperature.
-12. The same coolant and ambient readings get the same report in every layout and kind of time, apart
-    from the caution about a cut row. But with `until=`, the order of the rows decides which ambient
-    readings count.
-13. A plain log, with a heading row, whole rows and times in numbers, keeps its verdict and report
-    whatever other layouts are read, even if its heading row begins with `#`.
-14. If `until=` leaves no sample out, my report is just as it is with `until=end`.
-15. No sample after `until=` is ever fitted by the model.
-16. A log whose clock stops, as README.md measures that, never gets a verdict.
-17. No ambient reading from the first left-out sample's row onward changes my report's figures.
+2. If the highest kept reading first came in the last three minutes of the kept samples, and is more
+   than 5.0 °C above the plateau, I'm never told STUCK OPEN. If it came earlier than that, I'm never
+   told that the coolant is still climbing.
+3. If my log gets a verdict, it's OVERHEATING exactly when a reading is above 115.0 °C, even one that
+   isn't kept.
+4. A log gets no verdict, and I'm told why, if it has too few kept samples. Nor does it if it has a
+   gap over the limit, a clock that stops or a change that's too fast, even after `until=`.
+5. A colder ambient never gives me a shorter expected warm-up time.
+6. No sample after `until=` is ever fitted by the model, and no ambient reading from the first such
+   sample's row onward changes my report's figures. If `until=` leaves no sample out, my report is
+   just as it is with `until=end`.
+7. The same coolant and ambient readings get the same report in every layout, kind of time and
+   spelling of Fahrenheit. The exceptions are the caution about a cut row, a lone F that comes with
+   `°C` or `℃`, and that with `until=` the order of the rows decides which ambient readings count.
+8. A pressure, humidity or level column or PID is never taken for a temperature.
+9. Every log that I'm offered contains the letters that I typed, in order.
+10. My logs are never changed.
 
 ## Other rules
 - Logs are the folder's .csv files, without hidden files or subfolders. A link with such a name is
