@@ -11,17 +11,19 @@ import ./units
 const cold = "2024-01-12_commute_cold.csv"
 const mild = "2024-04-03_commute_mild.csv"
 
-fn with_logs(scene: fn()) {
-  scenarios.run(
-    main,
-    autostart: false,
-    files: [("logs/notes.txt", ""), ("logs/._cold.csv", "")],
-    () => {
-      write_file("logs/{cold}", Engine { ambient: -8, rise: 70, time_constant: 300 }.csv(25m))
-      write_file("logs/{mild}", Engine { ambient: 15, rise: 70, time_constant: 300 }.csv(25m))
-      scene()
-    },
-  )
+// Installs the program beside a folder, logs/, that has no log in it yet.
+fn with_folder(scene: fn()) {
+  others: List<(Str, [u8])> = [("logs/notes.txt", ""), ("logs/._cold.csv", "")]
+  scenarios.run(main, autostart: false, files: others, scene)
+}
+
+// The same, with logs of one stuck thermostat on a cold morning and on a mild one.
+fn with_commutes(scene: fn()) {
+  with_folder(() => {
+    write_file("logs/{cold}", Engine { ambient: -8, rise: 70, time_constant: 300 }.csv(25m))
+    write_file("logs/{mild}", Engine { ambient: 15, rise: 70, time_constant: 300 }.csv(25m))
+    scene()
+  })
 }
 
 fn answer(input: Str) -> Text {
@@ -31,7 +33,7 @@ fn answer(input: Str) -> Text {
 }
 
 test "a fragment picks the best match, and names the others" with scenarios {
-  with_logs(() => {
+  with_commutes(() => {
     lines = answer("cold\n").lines().map(line => Text(line))
     expect lines[0] == cold
     expect lines[6] == "  Verdict   STUCK OPEN: stayed below 82.0 °C past the expected time"
@@ -43,7 +45,7 @@ test "a fragment picks the best match, and names the others" with scenarios {
 }
 
 test "list shows only logs, with their names made safe" with scenarios {
-  with_logs(() => {
+  with_commutes(() => {
     expect answer("list\n\nlist 01-12\nquit\nlist\n") == "{mild}\n{cold}\n{cold}\n"
     write_file("logs/x\u{1b}.CSV", "")
     expect answer("list x") == "x\u{fffd}.CSV\n"
@@ -56,7 +58,7 @@ fn verdicts(input: Str) -> List<Text> {
 }
 
 test "a setting applies to one fit, or with set to all that follow" with scenarios {
-  with_logs(() => {
+  with_commutes(() => {
     expect verdicts("mild opening=92\nmild\nset opening=92\nmild\n")
       == ["STUCK OPEN", "slow", "STUCK OPEN"]
     expect answer("cold gap=4").contains("No verdict  a gap of 5s at 0:00")
@@ -67,13 +69,13 @@ test "a setting applies to one fit, or with set to all that follow" with scenari
 }
 
 test "a set with a mistake in it changes nothing" with scenarios {
-  with_logs(() => {
+  with_folder(() => {
     expect run_command("logs", input: "set opening=92 gap=0\nset\n").stdout == answer("set")
   })
 }
 
 test "an earlier fit can be recalled, and changed" with scenarios {
-  with_logs(() => {
+  with_commutes(() => {
     expect answer("cold opening=92\n!! mild\n!1 ambient=0")
       == answer("cold opening=92\nmild opening=92\ncold opening=92 ambient=0")
     expect answer("list\n!! mild\nhistory").ends_with("!1  list\n!2  list mild\n!3  history\n")
@@ -81,7 +83,7 @@ test "an earlier fit can be recalled, and changed" with scenarios {
 }
 
 test "compare sets a cold morning beside a mild one" with scenarios {
-  with_logs(() => {
+  with_commutes(() => {
     lines = answer("cold opening=88\n!! mild\ncold gap=1\ncompare").lines()
     expect lines.last_items(4) == [
       "Log                          Ambient  Opening  Plateau  Expected  Verdict",
@@ -220,7 +222,7 @@ test "any session agrees with a plain list of requests, and changes no log" (ste
   for step in steps { model.take_step(step) }
   model.take_step(:compare)
 
-  scenarios.run(main, autostart: false, () => {
+  with_folder(() => {
     for car in Car.all { write_file("logs/{car.file}", car.engine().csv(20m)) }
     run = run_command("logs", input: model.input)
     expect run.stdout == model.output
@@ -231,7 +233,7 @@ test "any session agrees with a plain list of requests, and changes no log" (ste
 }
 
 test "a recall reads the log afresh, and compare keeps what each fit found" with scenarios {
-  with_logs(() => {
+  with_commutes(() => {
     app = start_command("logs")
     app.type_text("mild\n")
     expect becomes_true(1s, () => app.stdout().contains("Verdict   slow"))
@@ -247,7 +249,7 @@ test "a recall reads the log afresh, and compare keeps what each fit found" with
 }
 
 test "a damaged log gets no verdict" with scenarios {
-  with_logs(() => {
+  with_folder(() => {
     write_file("logs/bad.csv", "time,coolant\n0,hot\n")
     expect answer("bad") == "bad.csv\n  No verdict  line 2: coolant \"hot\" isn't a number\n"
   })
@@ -277,7 +279,7 @@ test "a lukewarm engine is stuck open in a log that says ℉ or tempF" with scen
     ("time(s),ECT(℃),Ambient(℉)", lukewarm_in_celsius),
   )
 
-  with_logs(() => {
+  with_folder(() => {
     write_log("frosty", headings, readings.words().map(reading => "{reading},23"))
     expect answer("frosty").lines() == [
       "frosty.csv",
@@ -301,7 +303,7 @@ test "an engine that levels off at 140 °F is stuck open, and not overheating" w
     138,
   ]
 
-  with_logs(() => {
+  with_folder(() => {
     write_log("frosty", headings, readings.map(reading => "{reading},23"))
     expect answer("frosty").lines() == [
       "frosty.csv",
@@ -337,14 +339,14 @@ fn lukewarm_report(name: Str, ambient_source: Str) -> Text {
 fn fahrenheit(celsius: Int) -> Text { (F64(celsius) * 1.8 + 32.0).to_fixed(1) }
 
 test "other words that end in f don't mean Fahrenheit" with scenarios {
-  with_logs(() => {
+  with_folder(() => {
     write_log("frosty", "time_s,coolant_ref,ambient_roof", lukewarm.map(reading => "{reading},-5"))
     expect answer("frosty") == lukewarm_report("frosty", "from the log")
   })
 }
 
 test "a lukewarm engine is stuck open in a log that says degreesFahrenheit" with scenarios {
-  with_logs(() => {
+  with_folder(() => {
     rows = lukewarm.map(reading => fahrenheit(reading))
     write_log("word", "time_s,coolant (degreesFahrenheit)", rows)
     expect answer("word") == lukewarm_report("word", "assumed from the first reading")
@@ -352,7 +354,7 @@ test "a lukewarm engine is stuck open in a log that says degreesFahrenheit" with
 }
 
 test "columns are found by parts of words, unless a whole word finds one" with scenarios {
-  with_logs(() => {
+  with_folder(() => {
     camel = List.filled_by(lukewarm.size, i => "{30_000 * i},{fahrenheit(lukewarm[i])},23\n")
     write_file("logs/camel.csv", "elapsedMs,coolantTempF,ambientTempF\n{camel.join("")}")
     expect answer("camel") == lukewarm_report("camel", "from the log")
@@ -389,7 +391,7 @@ fn quick_warm_up(name: Str, samples: Str, plateau: Str, verdict: Str) -> Text {
 
 test "an f in an accented word or in a code doesn't mean Fahrenheit" with scenarios {
   heading = each("coolant_réf", "Coolant Tempfühler", "coolant für Motor", "ECT 22F405 (°C)")
-  with_logs(() => {
+  with_folder(() => {
     write_log("sound", "time_s,{heading}", cells(boiling[..16]) + cells(List.filled(25, 88)))
     expect answer("sound")
       == quick_warm_up("sound", "41 over 20:00", "88.0", "healthy: reached 82.0 °C at 7:00")
@@ -397,7 +399,7 @@ test "an f in an accented word or in a code doesn't mean Fahrenheit" with scenar
 }
 
 test "an engine that boils is overheating, whatever the opening temperature" with scenarios {
-  with_logs(() => {
+  with_folder(() => {
     write_coolant("boil", cells(boiling))
     verdict = "OVERHEATING: passed 115.0 °C at 11:00, and peaked at 128.0 °C"
     expect answer("boil") == quick_warm_up("boil", "41 over 20:00", "128.0", verdict)
@@ -406,7 +408,7 @@ test "an engine that boils is overheating, whatever the opening temperature" wit
 }
 
 test "exactly 115.0 °C isn't overheating, and a tenth more is" with scenarios {
-  with_logs(() => {
+  with_folder(() => {
     climb = cells(boiling[..22]) + cells([115, 115, 115, 115])
     write_coolant("level", climb + ["115"])
     write_coolant("over", climb + ["115.1"])
@@ -423,7 +425,7 @@ test "exactly 115.0 °C isn't overheating, and a tenth more is" with scenarios {
 }
 
 test "overheating takes the place of slow and unsteady" with scenarios {
-  with_logs(() => {
+  with_folder(() => {
     write_coolant("late", cells([
       0, 4, 8, 12, 15, 19, 22, 26, 29, 32, 35, 38, 41, 44, 47, 50, 53, 55, 58, 60, 63, 65, 68, 70,
       72, 74, 76, 79, 81, 83, 84, 86, 88, 90, 92, 93, 95, 97, 98, 100, 101, 103, 104, 105, 107, 108,
@@ -446,7 +448,7 @@ test "overheating takes the place of slow and unsteady" with scenarios {
 }
 
 test "a stray 215 that's repaired isn't overheating" with scenarios {
-  with_logs(() => {
+  with_folder(() => {
     write_coolant("stray", cells(boiling[..16]) + cells([88, 88, 88, 88, 215, 88, 88, 88, 88]))
     samples = "25 over 12:00, with 1 glitch repaired"
     expect answer("stray")
@@ -455,7 +457,7 @@ test "a stray 215 that's repaired isn't overheating" with scenarios {
 }
 
 test "a log that boils still gets no verdict if it's thin or starts warm" with scenarios {
-  with_logs(() => {
+  with_folder(() => {
     write_coolant("gap", cells(boiling[..10]) + [""] + cells(boiling[11..]))
     write_coolant("warm", cells(boiling[8..]))
     write_coolant("boil", cells(boiling))
@@ -480,14 +482,14 @@ test "coolant readings aren't taken for the ambient or the time" with scenarios 
     ("t,coolant (real-time)", "one column's heading fits both time and coolant"),
   )
 
-  with_logs(() => {
+  with_folder(() => {
     write_log("short", headings, lukewarm_in_celsius.words().map(word => Text(word))[..21])
     expect answer("short") == "short.csv\n  No verdict  {reason}\n"
   })
 }
 
 test "a slow engine is slow in a log whose time is headed minute" with scenarios {
-  with_logs(() => {
+  with_folder(() => {
     rows = List.filled_by(46, i => "{F64(i) / 2.0},{min(2 * i, 88)}\n")
     write_file("logs/late.csv", "time_minute,coolant\n{rows.join("")}")
     expect answer("late").contains("  Verdict   slow: reached 82.0 °C, but not until 20:30\n")
@@ -501,7 +503,7 @@ const poor_fit =
   "  Caution   the model fits poorly, so try a steadier drive with the engine on throughout"
 
 test "coolant that warms in town and falls on the motorway is stuck open" with scenarios {
-  with_logs(() => {
+  with_folder(() => {
     write_drive("motorway", 0, [
       35, 39, 43, 46, 49, 51, 53, 55, 57, 59, 60, 61, 62, 63, 64, 65, 65, 66, 66, 67, 67, 67, 68,
       68, 68, 68, 69, 69, 69, 69, 69, 65, 61, 58, 56, 54, 52, 50, 49, 48, 47, 46, 46, 45, 45, 44,
@@ -523,7 +525,7 @@ test "coolant that warms in town and falls on the motorway is stuck open" with s
 }
 
 test "coolant that sits at 79 °C for ten minutes is stuck open, and a close call" with scenarios {
-  with_logs(() => {
+  with_folder(() => {
     climb = [
       4, 12, 19, 24, 29, 33, 36, 39, 41, 43, 45, 46, 47, 48, 49, 50, 50, 51, 51, 51, 52, 52, 52, 52,
       52, 56, 59, 61, 63, 65, 67, 68, 70, 71, 72, 73, 74, 74, 75, 75, 76, 76, 77, 77, 77, 78, 78,
@@ -545,7 +547,7 @@ test "coolant that sits at 79 °C for ten minutes is stuck open, and a close cal
 }
 
 test "exactly 180 seconds at the highest reading is still climbing, and 181 isn't" with scenarios {
-  with_logs(() => {
+  with_folder(() => {
     write_drive("level", 10, List.filled_by(37, i => min(10 + 2 * i, 70)))
     level = read_file("logs/level.csv") else panic("it was just written")
     write_file("logs/over.csv", "{level}1081,70,10\n")
@@ -569,7 +571,7 @@ test "exactly 180 seconds at the highest reading is still climbing, and 181 isn'
 }
 
 test "an early stray that's repaired isn't the highest reading" with scenarios {
-  with_logs(() => {
+  with_folder(() => {
     write_drive("stray", 10, List.filled_by(31, i => if i == 5 { 80 } else { 10 + 2 * i }))
     expect answer("stray").lines() == [
       "stray.csv",
@@ -585,7 +587,7 @@ test "an early stray that's repaired isn't the highest reading" with scenarios {
 
 test "an early peak changes neither a low fitted plateau nor a reason for no verdict"
     with scenarios {
-  with_logs(() => {
+  with_folder(() => {
     write_drive("fall", 0, [
       0, 8, 15, 21, 27, 32, 36, 40, 43, 46, 49, 51, 53, 55, 56, 58, 59, 60, 61, 62, 62, 63, 64, 64,
       65, 65, 65, 66, 66, 66, 66, 64, 62, 60, 59, 58, 57, 56, 55, 54, 54, 53, 53, 52, 52, 52, 51,
@@ -609,7 +611,7 @@ test "an early peak changes neither a low fitted plateau nor a reason for no ver
 
 test "an engine that idles and is then driven is still climbing, and not stuck open"
     with scenarios {
-  with_logs(() => {
+  with_folder(() => {
     write_coolant("idle", cells([
       0, 5, 9, 13, 16, 20, 23, 25, 28, 30, 32, 34, 36, 38, 39, 41, 42, 43, 44, 45, 46, 47, 48, 48,
       49, 49, 50, 50, 51, 51, 52, 52, 52, 53, 53, 53, 53, 54, 54, 54, 54, 59, 63, 68, 72, 76, 80,
@@ -639,7 +641,7 @@ test "a late reading 5.0 °C above the plateau is stuck open, and a tenth more i
     57, 57, 58, 58, 58, 58,
   ]
 
-  with_logs(() => {
+  with_folder(() => {
     write_coolant("late", cells(climb + List.filled(9, 59) + List.filled(10, 60) + [63]) + [last])
     expect answer("late").lines() == [
       "late.csv",
@@ -661,7 +663,7 @@ test "a climb past the plateau counts for exactly 180 seconds" with scenarios {
     + List.filled(9, 51)
     + List.filled(13, 52)
 
-  with_logs(() => {
+  with_folder(() => {
     write_coolant("at", cells(idle + [57, 62] + List.filled(7, 66)))
     at = read_file("logs/at.csv") else panic("it was just written")
     write_file("logs/over.csv", "{at}1771,66\n")
@@ -697,7 +699,7 @@ const sound_climb = [
 ]
 
 test "three strays in a row mean no verdict, and two are repaired" with scenarios {
-  with_logs(() => {
+  with_folder(() => {
     write_coolant("high", cells(lukewarm[..30]) + cells([215, 215, 215]) + cells(lukewarm[33..]))
     expect answer("high") == too_fast("high", "15:00")
 
@@ -728,7 +730,7 @@ test "minutes that are read as seconds mean no verdict, though each step is smal
     88, 88,
   ]
 
-  with_logs(() => {
+  with_folder(() => {
     rows = List.filled_by(readings.size, i => "{F64(i) / 2.0},{readings[i]}\n")
     write_file("logs/unit.csv", "time (m),coolant\n{rows.join("")}")
     expect answer("unit") == too_fast("unit", "0:04")
@@ -736,7 +738,7 @@ test "minutes that are read as seconds mean no verdict, though each step is smal
 }
 
 test "a fall of 50 °C in 30 seconds is believed, and a tenth more isn't" with scenarios {
-  with_logs(() => {
+  with_folder(() => {
     write_coolant("exact", cells(sound_climb) + List.filled(5, Text("38")))
     expect answer("exact").lines() == [
       "exact.csv",
@@ -754,7 +756,7 @@ test "a fall of 50 °C in 30 seconds is believed, and a tenth more isn't" with s
 }
 
 test "a long gap is named before a change that's too fast, and a warm start after" with scenarios {
-  with_logs(() => {
+  with_folder(() => {
     strays = cells([215, 215, 215])
     rest = cells(lukewarm[33..37]) + [""] + cells(lukewarm[38..])
     write_coolant("gap", cells(lukewarm[..30]) + strays + rest)
@@ -773,7 +775,7 @@ const frosty_climb = [
 ]
 
 test "a pressure, a humidity or a level isn't taken for a temperature" with scenarios {
-  with_logs(() => {
+  with_folder(() => {
     rows = frosty_climb.map(reading => "{reading},14.7")
     write_log("psi", "time,coolant,Ambient pressure (psi)", rows)
     expect answer("psi").lines() == [
@@ -789,7 +791,7 @@ test "a pressure, a humidity or a level isn't taken for a temperature" with scen
 }
 
 test "ambientTemp is found among a level, a humidity and a pressure" with scenarios {
-  with_logs(() => {
+  with_folder(() => {
     headings = "time,coolant,Coolant LEVEL (%),outside humidity,ambientPressure,ambientTemp"
     write_log("many", headings, frosty_climb.map(reading => "{reading},80,55,101,-12"))
     expect answer("many").lines() == [
@@ -823,7 +825,7 @@ test "an export with comments, dashes, repeated headings and a cut row is read" 
     if i == 20 { text.add(headings) }
   }
 
-  with_logs(() => {
+  with_folder(() => {
     write_file("logs/export.csv", "{text}1234,13")
     expect answer("export").lines() == [
       "export.csv",
@@ -845,7 +847,7 @@ test "a cut row's caution comes last, and only with a verdict" with scenarios {
   ]
 
   rows = List.filled_by(readings.size, i => "{30 * i},{readings[i]}\n")
-  with_logs(() => {
+  with_folder(() => {
     write_file("logs/hash.csv", "# time,coolant\n{rows.join("")}12")
     expect answer("hash").lines() == [
       "hash.csv",
@@ -887,7 +889,7 @@ test "logs that pass midnight, with and without dates, are recalled and compared
     leap.add("{date}T{clock_at(23h + 45m + 10s, i)}Z,{warmer[i]}\n")
   }
 
-  with_logs(() => {
+  with_folder(() => {
     write_file("logs/night.csv", night)
     write_file("logs/leap.csv", leap)
     expect answer("night\n!! leap opening=88\ncompare\n").lines() == [
@@ -918,7 +920,7 @@ test "the date counts, so a gap can last a day" with scenarios {
     text.add("2024-01-{if i <= 20 { 12 } else { 13 }} {clock_at(7h, i)},{reading}\n")
   }
 
-  with_logs(() => {
+  with_folder(() => {
     write_file("logs/days.csv", text)
     expect answer("days")
       == "days.csv\n  No verdict  a gap of 86430s at 10:00 is longer than the limit of 30s\n"
@@ -944,7 +946,7 @@ test "the device's clock is chosen from three time columns, over the new year" w
     )
   }
 
-  with_logs(() => {
+  with_folder(() => {
     write_file("logs/new_year.csv", text)
     expect answer("new").lines() == [
       "new_year.csv",
@@ -976,7 +978,7 @@ test "a scanner's log has one value a row, and changes its unit halfway" with sc
     text.add(quoted(["{second + 1}", "Coolant level", "100", "%"]))
   }
 
-  with_logs(() => {
+  with_folder(() => {
     write_file("logs/scanner.csv", "{text}\"26430.5\";\"Engine cool")
     expect answer("scanner").lines() == [
       "scanner.csv",
@@ -1000,7 +1002,7 @@ test "another PID's row doesn't bridge a gap, and the coolant has to be one PID"
   }
 
   rows = "07:00:00,*,4\n07:00:00,rpm,900\n07:00:30,*,9\n07:00:30,rpm,900\n"
-  with_logs(() => {
+  with_folder(() => {
     write_file("logs/hole.csv", hole)
     write_file(
       "logs/twin.csv",
@@ -1047,7 +1049,7 @@ fn until_parked(name: Str, samples: Str, plateau: Str) -> Text {
 }
 
 test "an engine that cools after parking is unsteady, unless until says when" with scenarios {
-  with_logs(() => {
+  with_folder(() => {
     write_coolant("parked", cells(parked_drive))
     expect answer("parked").lines() == [
       "parked.csv",
@@ -1063,7 +1065,7 @@ test "an engine that cools after parking is unsteady, unless until says when" wi
 }
 
 test "until keeps the samples up to its time, and only those count" with scenarios {
-  with_logs(() => {
+  with_folder(() => {
     write_coolant("parked", cells(parked_drive))
     expect answer("parked until=9:29\nparked until=0:00").lines() == [
       "parked.csv",
@@ -1078,7 +1080,7 @@ test "until keeps the samples up to its time, and only those count" with scenari
 }
 
 test "a drive that's parked before the expected time gets no verdict" with scenarios {
-  with_logs(() => {
+  with_folder(() => {
     write_coolant("shop", cells([
       -10, -6, -1, 3, 7, 11, 15, 19, 23, 26, 30, 33, 37, 40, 44, 47, 50, 53, 57, 60, 63, 62, 61, 61,
       60, 60, 59, 58, 58, 57, 57, 56, 56, 55, 55, 54, 53, 53, 52, 52, 51, 51, 50, 50, 49, 49, 48,
@@ -1100,7 +1102,7 @@ test "a drive that's parked before the expected time gets no verdict" with scena
 }
 
 test "an engine that's parked as it warms is still climbing, and not stuck open" with scenarios {
-  with_logs(() => {
+  with_folder(() => {
     write_coolant("van", cells([
       0, 4, 7, 10, 14, 17, 20, 23, 26, 28, 31, 34, 36, 39, 41, 44, 46, 48, 50, 52, 54, 56, 58, 60,
       62, 63, 65, 67, 68, 70, 71, 73, 74, 73, 72, 71, 70, 70, 69, 68, 67, 66, 65, 65, 64, 63, 62,
@@ -1127,7 +1129,7 @@ test "an engine that's parked as it warms is still climbing, and not stuck open"
 }
 
 test "until can be set, recalled and compared" with scenarios {
-  scenarios.run(main, autostart: false, () => {
+  with_folder(() => {
     write_coolant("cold", cells([
       -8, -1, 5, 10, 15, 19, 23, 27, 30, 33, 35, 38, 40, 42, 43, 45, 46, 47, 48, 49, 50, 51, 52, 52,
       53, 53, 54, 54, 55, 55, 55, 56, 56, 56, 56, 56, 57, 57, 57, 57, 57, 56, 55, 55, 54, 53, 52,
@@ -1183,7 +1185,7 @@ test "a mistaken until changes nothing" with scenarios {
     "parked until=12:30.5",
   ]
 
-  with_logs(() => {
+  with_folder(() => {
     write_coolant("parked", cells(parked_drive))
     run = run_command("logs", input: "set until=5:00\n{mistakes.join("\n")}\nset\n")
     expect run == CommandResult {
@@ -1195,7 +1197,7 @@ test "a mistaken until changes nothing" with scenarios {
 }
 
 test "the whole file still gives the glitches and any gap, but not the ambient" with scenarios {
-  with_logs(() => {
+  with_folder(() => {
     write_log("stray", "time_s,coolant_c,ambient_c", List.filled_by(parked_drive.size, i => {
       "{if i == 40 { -40 } else { parked_drive[i] }},{if i <= 25 { -4 } else { 2 }}"
     }))
@@ -1229,7 +1231,7 @@ test "until counts from the first sample, over midnight, and a cut row is still 
     text.add("{clock_at(23h + 55m, i)};Engine coolant temperature;{reading};℃\n")
   }
 
-  with_logs(() => {
+  with_folder(() => {
     write_file("logs/night.csv", "{text}00:25:30;Engine cool")
     expect answer("night until=12:30")
       == "{until_parked("night", "26 of 61 over 12:30", "88.0")}{cut_short}\n"
@@ -1237,7 +1239,7 @@ test "until counts from the first sample, over midnight, and a cut row is still 
 }
 
 test "an engine that boils after until is still overheating" with scenarios {
-  with_logs(() => {
+  with_folder(() => {
     write_coolant("boil", cells(boiling))
     verdict = "OVERHEATING: passed 115.0 °C at 11:00, and peaked at 128.0 °C"
     expect answer("boil until=10:00\ncompare")
@@ -1277,7 +1279,7 @@ test "an engine that boils after its clock has stopped gets no verdict" with sce
     text.add("{clock_at(7h, min(i, 30))},{clock_at(7h, i)},{reading}\n")
   }
 
-  with_logs(() => {
+  with_folder(() => {
     write_file("logs/frozen.csv", text)
     stopped = "frozen.csv\n  No verdict  the clock stops at 15:00, and 20 more readings follow\n"
     expect answer("frozen\nfrozen until=12:00\nfrozen gap=599") == stopped.repeat(3)
@@ -1293,7 +1295,7 @@ test "a stop is measured at the log's own pace, and blanks don't count" with sce
   ]
 
   fourfold = List.filled_by(quick.size, i => "{20 * i},{quick[i]}\n".repeat(4)).join("")
-  with_logs(() => {
+  with_folder(() => {
     write_file("logs/once.csv", "time,coolant\n{rows}720,88\n720,-\n720,\n")
     write_file("logs/twice.csv", "time,coolant\n{rows}720,88\n720,88\n")
     write_file("logs/quick.csv", "time,coolant\n{fourfold}")
@@ -1320,7 +1322,7 @@ test "an engine that's stuck at 40 °C is stuck open when its °F is under Unit"
     + List.filled(10, 39)
     + List.filled(8, 40)
 
-  with_logs(() => {
+  with_folder(() => {
     rows = readings.map(reading => "Coolant,{fahrenheit(reading)},°F")
     write_log("unit", "time,PID,VALUE,Unit", rows)
     expect answer("unit").lines() == [
@@ -1336,7 +1338,7 @@ test "an engine that's stuck at 40 °C is stuck open when its °F is under Unit"
 }
 
 test "a sound engine is healthy when a lone F comes with °C" with scenarios {
-  with_logs(() => {
+  with_folder(() => {
     write_log("ford", "time,F-150 Coolant (°C)", cells(winter_drive + List.filled(26, 88)))
     expect answer("ford") == winter_report("ford", "51 over 25:00")
 
@@ -1347,7 +1349,7 @@ test "a sound engine is healthy when a lone F comes with °C" with scenarios {
 }
 
 test "°C doesn't overrule °F, or another column's lone F" with scenarios {
-  with_logs(() => {
+  with_folder(() => {
     readings = winter_drive.map(reading => fahrenheit(reading))
     write_log("both", "time,Coolant °F (not °C)", readings)
     expect answer("both") == winter_report("both")
@@ -1365,7 +1367,7 @@ test "the garage that I park in doesn't give the ambient" with scenarios {
   ]
 
   garage = List.filled_by(50, i => "{88 - (i + 1) / 2},15")
-  with_logs(() => {
+  with_folder(() => {
     write_log("garage", "time,coolant,ambient", drive.map(reading => "{reading},-8") + garage)
     expect answer("garage until=15:00\n!! ambient=15\ngarage until=40:00").lines() == [
       "garage.csv",
@@ -1400,7 +1402,7 @@ test "an ambient row counts if it's before the first left-out sample's, whatever
   rows[24].add("721;Ambient;-6\n722;Ambient;-6\n")
   rows[25].add("751;Ambient;-12\n")
   rows[26].add("781;Ambient;-12\n")
-  with_logs(() => {
+  with_folder(() => {
     write_file("logs/pids.csv", "time;PID;VALUE\n{rows.join("")}")
     expect answer("pids until=12:00\npids until=11:59").lines() == [
       "pids.csv",
@@ -1423,7 +1425,7 @@ test "an ambient row counts if it's before the first left-out sample's, whatever
 
 test "ambient cells that all come after parking are ignored, unless one is bad" with scenarios {
   rows = winter_drive.map(reading => "{reading},") + List.filled_by(6, _ => Text("88,15"))
-  with_logs(() => {
+  with_folder(() => {
     write_log("late", "time,coolant,ambient", rows)
     expect answer("late until=12:00") == winter_report("late", "25 of 31 over 12:00")
 
@@ -1443,7 +1445,7 @@ fn write_winter(name: Str, headings: Str, row: Str) {
 }
 
 test "a log with decimal commas is read, though its headings have commas too" with scenarios {
-  with_logs(() => {
+  with_folder(() => {
     write_winter("semi", "Time, s;Coolant, °C\n", "T;C,0\n")
     expect answer("semi") == winter_report("semi")
 
@@ -1461,14 +1463,14 @@ test "a log with decimal commas is read, though its headings have commas too" wi
 }
 
 test "a semicolon comes before a comma that could read the log too" with scenarios {
-  with_logs(() => {
+  with_folder(() => {
     write_winter("either", "Time, s;Temp, coolant\n", "T,0;C,0\n")
     expect answer("either") == winter_report("either")
   })
 }
 
 test "another separator in a column that isn't used doesn't get a log refused" with scenarios {
-  with_logs(() => {
+  with_folder(() => {
     write_winter("gps", "time;coolant;GPS (lat, lon, alt, speed)\n", "T;C;51.5, -0.1, 20, 9\n")
     write_winter("accel", "time,coolant,Accel X|Y|Z|T\n", "T,C,1|2|3|4\n")
     expect answer("gps\naccel") == winter_report("gps") + winter_report("accel")
@@ -1476,7 +1478,7 @@ test "another separator in a column that isn't used doesn't get a log refused" w
 }
 
 test "a log that no separator can read has the reason for the likeliest one" with scenarios {
-  with_logs(() => {
+  with_folder(() => {
     text = "time,coolant\n0,-8\n30,-3\n60,NO DATA\n90,8\n"
     write_file("logs/word.csv", text.replace(",", each(",", ";", "\t", "|")))
     expect answer("word") == "word.csv\n  No verdict  line 4: coolant \"NO DATA\" isn't a number\n"
@@ -1484,7 +1486,7 @@ test "a log that no separator can read has the reason for the likeliest one" wit
 }
 
 test "a CR that ends the file counts as CRLF, and no other does" with scenarios {
-  with_logs(() => {
+  with_folder(() => {
     write_winter("torn", "time,coolant", "\r\nT,C")
     text = read_file("logs/torn.csv") else panic("it was just written")
     write_file("logs/torn.csv", "{text}\r")
@@ -1501,13 +1503,13 @@ test "a CR that ends the file counts as CRLF, and no other does" with scenarios 
 }
 
 test "help lists every setting" with scenarios {
-  with_logs(() => {
+  with_folder(() => {
     expect answer("help").contains("\n{each("ambient", "opening", "gap", "samples", "until")}=")
   })
 }
 
 test "a mistake is reported, and the next line still runs" with scenarios {
-  with_logs(() => {
+  with_commutes(() => {
     expect run_command("logs", input: "zzz\nlist mild\n") == CommandResult {
       exit_code: 1,
       stdout: "{mild}\n",
@@ -1517,7 +1519,7 @@ test "a mistake is reported, and the next line still runs" with scenarios {
 }
 
 test "the folder has to exist, and is the current one by default" with scenarios {
-  with_logs(() => {
+  with_folder(() => {
     expect run_command("x")
       == CommandResult { exit_code: 2, stderr: "warmup: \"x\": no such file or folder\n" }
     expect run_command("", input: "list").stderr == "warmup: there are no .csv logs in the folder\n"
@@ -1527,7 +1529,7 @@ test "the folder has to exist, and is the current one by default" with scenarios
 }
 
 test "a reader that goes away ends the tool with 141" with scenarios {
-  with_logs(() => {
+  with_folder(() => {
     process = start_command("logs")
     process.close_output()
     process.type_text("help\n")
@@ -1548,7 +1550,7 @@ fn press(app: HostProcess, keys: Str, expected: Str) {
 }
 
 test "at a terminal, Up recalls a command, Ctrl-C drops a line and Ctrl-D quits" with scenarios {
-  with_logs(() => {
+  with_commutes(() => {
     app = start_command("logs", has_terminal: true)
     press(app, "", "warmup>")
     press(app, "cold\r", "within 14:57")
@@ -1565,7 +1567,7 @@ test "at a terminal, Up recalls a command, Ctrl-C drops a line and Ctrl-D quits"
 fn pasted(text: Str) -> Text { "\u{1b}[200~{text.replace("\n", "\r")}\u{1b}[201~\r" }
 
 test "at a terminal, each pasted line is a command of its own" with scenarios {
-  with_logs(() => {
+  with_commutes(() => {
     app = start_command("logs", has_terminal: true)
     press(app, "", "warmup>")
     press(app, pasted("cold\nmild"), "within 10:12")
@@ -1586,7 +1588,7 @@ test "any session gets the same answers at a terminal, however its lines are gro
     if (breaks >> index) & 1 == 1 { keys.add(pasted(replace(edit paste, ""))) }
   }
 
-  scenarios.run(main, autostart: false, () => {
+  with_folder(() => {
     for car in Car.all { write_file("logs/{car.file}", car.engine().csv(20m)) }
     app = start_command("logs", has_terminal: true)
     press(app, "", "warmup>")
