@@ -261,26 +261,21 @@ fn write_log(name: Str, headings: Str, rows: [Text]) {
   write_file("logs/{name}.csv", "{headings}\n{lines.join("")}")
 }
 
-const lukewarm_in_celsius = """
-  -5 1 7 12 16 21 24 28 31 34 36 38 40 42 44 45 47 48 49 50 51 52 53 53 54 55 55 56 56 56 57 57 57
-  58 58 58 58 58 59 59 59
-  """
-
-const lukewarm_in_fahrenheit = """
-  23.0 33.8 44.6 53.6 60.8 69.8 75.2 82.4 87.8 93.2 96.8 100.4 104.0 107.6 111.2 113.0 116.6 118.4
-  120.2 122.0 123.8 125.6 127.4 127.4 129.2 131.0 131.0 132.8 132.8 132.8 134.6 134.6 134.6 136.4
-  136.4 136.4 136.4 136.4 138.2 138.2 138.2
-  """
+// A thermostat that's stuck open, on a morning of -5 °C.
+const lukewarm = [
+  -5, 1, 7, 12, 16, 21, 24, 28, 31, 34, 36, 38, 40, 42, 44, 45, 47, 48, 49, 50, 51, 52, 53, 53, 54,
+  55, 55, 56, 56, 56, 57, 57, 57, 58, 58, 58, 58, 58, 59, 59, 59,
+]
 
 test "a lukewarm engine is stuck open in a log that says ℉ or tempF" with scenarios {
   (headings, readings) = each(
-    ("time(s),ECT(℉),Ambient(℉)", lukewarm_in_fahrenheit),
-    ("time_s,coolant_tempF,outside_TEMPF", lukewarm_in_fahrenheit),
-    ("time(s),ECT(℃),Ambient(℉)", lukewarm_in_celsius),
+    ("time(s),ECT(℉),Ambient(℉)", lukewarm.map(reading => fahrenheit(reading))),
+    ("time_s,coolant_tempF,outside_TEMPF", lukewarm.map(reading => fahrenheit(reading))),
+    ("time(s),ECT(℃),Ambient(℉)", cells(lukewarm)),
   )
 
   with_folder(() => {
-    write_log("frosty", headings, readings.words().map(reading => "{reading},23"))
+    write_log("frosty", headings, readings.map(reading => "{reading},23"))
     expect answer("frosty").lines() == [
       "frosty.csv",
       "  Samples   41 over 20:00",
@@ -317,18 +312,12 @@ test "an engine that levels off at 140 °F is stuck open, and not overheating" w
   })
 }
 
-// A thermostat that's stuck open, on a morning of -5 °C.
-const lukewarm = [
-  -5, 1, 7, 12, 16, 21, 24, 28, 31, 34, 36, 38, 40, 42, 44, 46, 47, 48, 49, 50, 51, 52, 53, 54,
-  54, 55, 55, 56, 56, 56, 57, 57, 57, 58, 58, 58, 58, 58, 59, 59, 59,
-]
-
 fn lukewarm_report(name: Str, ambient_source: Str) -> Text {
   """
     {name}.csv
       Samples   41 over 20:00
       Ambient   -5.0 °C, {ambient_source}
-      Model     heating 13.0 °C/min, time constant 5.0 min, RMS error 0.3 °C
+      Model     heating 12.9 °C/min, time constant 5.0 min, RMS error 0.3 °C
       Plateau   60.1 °C
       Expected  82.0 °C within 14:16
     {stuck_open}
@@ -483,7 +472,7 @@ test "coolant readings aren't taken for the ambient or the time" with scenarios 
   )
 
   with_folder(() => {
-    write_log("short", headings, lukewarm_in_celsius.words().map(word => Text(word))[..21])
+    write_log("short", headings, cells(lukewarm[..21]))
     expect answer("short") == "short.csv\n  No verdict  {reason}\n"
   })
 }
@@ -715,7 +704,7 @@ test "three strays in a row mean no verdict, and two are repaired" with scenario
       "pair.csv",
       "  Samples   41 over 20:00, with 2 glitches repaired",
       "  Ambient   -5.0 °C, assumed from the first reading",
-      "  Model     heating 13.0 °C/min, time constant 5.0 min, RMS error 0.3 °C",
+      "  Model     heating 12.9 °C/min, time constant 5.1 min, RMS error 0.3 °C",
       "  Plateau   60.1 °C",
       "  Expected  82.0 °C within 14:16",
       stuck_open,
@@ -806,19 +795,13 @@ test "ambientTemp is found among a level, a humidity and a pressure" with scenar
   })
 }
 
-// A thermostat that's stuck open, with a reading every 30 seconds.
-const stuck_drive = [
-  -5, 1, 7, 12, 16, 21, 24, 28, 31, 34, 36, 38, 40, 42, 44, 45, 47, 48, 49, 50, 51, 52, 53, 53, 54,
-  55, 55, 56, 56, 56, 57, 57, 57, 58, 58, 58, 58, 58, 59, 59, 59,
-]
-
 const cut_short = "  Caution   the last row is cut short, so it was left out"
 
 test "an export with comments, dashes, repeated headings and a cut row is read" with scenarios {
   headings = "Time (sec),Engine coolant temperature (°F),Ambient air temperature (°F),Speed,Speed\n"
   var text = "# StartTime = 01/12/2024 07:00:00 AM\n"
   text.add("# Car; Golf; 1.6; 2009; petrol; manual; estate\n\n{headings}0,-,-,0,0\n")
-  for i, reading in stuck_drive {
+  for i, reading in lukewarm {
     text.add(
       "{4 + 30 * i},{fahrenheit(reading)},{if i % 10 == 0 { "19.4" } else { " - " }},40,41\n"
     )
@@ -883,7 +866,7 @@ test "logs that pass midnight, with and without dates, are recalled and compared
   ]
 
   var night = "Time (ms);Coolant\n", leap = "timestamp,ect\n"
-  for i, reading in stuck_drive {
+  for i, reading in lukewarm {
     night.add("{clock_at(23h + 50m, i).trim_prefix("0")},5;{reading}\n")
     date = if i < 30 { "2024-02-29" } else { "2024-03-01" }
     leap.add("{date}T{clock_at(23h + 45m + 10s, i)}Z,{warmer[i]}\n")
@@ -916,7 +899,7 @@ test "logs that pass midnight, with and without dates, are recalled and compared
 
 test "the date counts, so a gap can last a day" with scenarios {
   var text = "Time,Coolant\n"
-  for i, reading in stuck_drive {
+  for i, reading in lukewarm {
     text.add("2024-01-{if i <= 20 { 12 } else { 13 }} {clock_at(7h, i)},{reading}\n")
   }
 
@@ -967,7 +950,7 @@ test "a scanner's log has one value a row, and changes its unit halfway" with sc
   var text = quoted(["SECONDS", "PID", "VALUE", "UNITS"])
   text.add(quoted(["n/a", "Fuel system status", "Open loop", ""]))
   text.add(quoted(["25190.5", coolant, "-", "℃"]))
-  for i, reading in stuck_drive {
+  for i, reading in lukewarm {
     second = 25_200 + 30 * i
     (value, unit) = if i < 20 { ("{reading}", "℃") } else { (fahrenheit(reading), "℉") }
     text.add(quoted(["{second}.5", coolant, value, unit]))
