@@ -38,7 +38,7 @@ test "a fragment picks the best match, and names the others" with scenarios {
     expect lines[0] == cold
     expect lines[6] == "  Verdict   STUCK OPEN: stayed below 82.0 °C past the expected time"
     expect lines[7..] == ["Also matched: {mild}"]
-    for day in 1..=4 { write_file("logs/cold{day}.csv", "") }
+    for day in 1..=4 { write_log("cold{day}", "") }
     expect answer("cold1").starts_with("cold1.csv\n")
     expect answer("cold").ends_with(" and 2 more\n")
   })
@@ -250,15 +250,31 @@ test "a recall reads the log afresh, and compare keeps what each fit found" with
 
 test "a damaged log gets no verdict" with scenarios {
   with_folder(() => {
-    write_file("logs/bad.csv", "time,coolant\n0,hot\n")
+    write_log("bad", "time,coolant\n0,hot\n")
     expect answer("bad") == "bad.csv\n  No verdict  line 2: coolant \"hot\" isn't a number\n"
   })
 }
 
-// Writes a log with a row every 30 seconds. Each row's other cells follow its time.
-fn write_log(name: Str, headings: Str, rows: [Text]) {
-  lines = List.filled_by(rows.size, i => "{30 * i},{rows[i]}\n")
-  write_file("logs/{name}.csv", "{headings}\n{lines.join("")}")
+fn write_log(name: Str, text: Str) { write_file("logs/{name}.csv", text) }
+
+// Returns the headings, and then what `row` writes for each reading and its time in seconds. The
+// readings are 30 seconds apart.
+fn csv(headings: Str, readings: [Int], row: fn(Int, Int) -> Text) -> Text {
+  "{headings}\n" + List.filled_by(readings.size, i => row(30 * i, readings[i])).join("")
+}
+
+// A log of just the time and the coolant.
+fn plain_csv(readings: [Int], headings: Str = "time_s,coolant_c") -> Text {
+  csv(headings, readings, (at, degrees) => "{at},{degrees}\n")
+}
+
+// The same, with a column for an ambient that never changes.
+fn ambient_csv(
+  ambient: Int,
+  readings: [Int],
+  headings: Str = "time_s,coolant_c,ambient_c",
+) -> Text {
+  csv(headings, readings, (at, degrees) => "{at},{degrees},{ambient}\n")
 }
 
 // A thermostat that's stuck open, on a morning of -5 °C.
@@ -268,14 +284,14 @@ const lukewarm = [
 ]
 
 test "a lukewarm engine is stuck open in a log that says ℉ or tempF" with scenarios {
-  (headings, readings) = each(
-    ("time(s),ECT(℉),Ambient(℉)", lukewarm.map(reading => fahrenheit(reading))),
-    ("time_s,coolant_tempF,outside_TEMPF", lukewarm.map(reading => fahrenheit(reading))),
-    ("time(s),ECT(℃),Ambient(℉)", cells(lukewarm)),
+  in_fahrenheit = csv(
+    each("time(s),ECT(℉),Ambient(℉)", "time_s,coolant_tempF,outside_TEMPF"),
+    lukewarm,
+    (at, degrees) => "{at},{fahrenheit(degrees)},23\n",
   )
 
   with_folder(() => {
-    write_log("frosty", headings, readings.map(reading => "{reading},23"))
+    write_log("frosty", each(in_fahrenheit, ambient_csv(23, lukewarm, "time(s),ECT(℃),Ambient(℉)")))
     expect answer("frosty").lines() == [
       "frosty.csv",
       "  Samples   41 over 20:00",
@@ -299,7 +315,7 @@ test "an engine that levels off at 140 °F is stuck open, and not overheating" w
   ]
 
   with_folder(() => {
-    write_log("frosty", headings, readings.map(reading => "{reading},23"))
+    write_log("frosty", ambient_csv(23, readings, headings))
     expect answer("frosty").lines() == [
       "frosty.csv",
       "  Samples   41 over 20:00",
@@ -329,27 +345,29 @@ fn fahrenheit(celsius: Int) -> Text { (F64(celsius) * 1.8 + 32.0).to_fixed(1) }
 
 test "other words that end in f don't mean Fahrenheit" with scenarios {
   with_folder(() => {
-    write_log("frosty", "time_s,coolant_ref,ambient_roof", lukewarm.map(reading => "{reading},-5"))
+    write_log("frosty", ambient_csv(-5, lukewarm, "time_s,coolant_ref,ambient_roof"))
     expect answer("frosty") == lukewarm_report("frosty", "from the log")
   })
 }
 
 test "a lukewarm engine is stuck open in a log that says degreesFahrenheit" with scenarios {
   with_folder(() => {
-    rows = lukewarm.map(reading => fahrenheit(reading))
-    write_log("word", "time_s,coolant (degreesFahrenheit)", rows)
+    headings = "time_s,coolant (degreesFahrenheit)"
+    write_log("word", csv(headings, lukewarm, (at, degrees) => "{at},{fahrenheit(degrees)}\n"))
     expect answer("word") == lukewarm_report("word", "assumed from the first reading")
   })
 }
 
 test "columns are found by parts of words, unless a whole word finds one" with scenarios {
   with_folder(() => {
-    camel = List.filled_by(lukewarm.size, i => "{30_000 * i},{fahrenheit(lukewarm[i])},23\n")
-    write_file("logs/camel.csv", "elapsedMs,coolantTempF,ambientTempF\n{camel.join("")}")
+    write_log("camel", csv("elapsedMs,coolantTempF,ambientTempF", lukewarm, (at, degrees) => {
+      "{1000 * at},{fahrenheit(degrees)},23\n"
+    }))
+
     expect answer("camel") == lukewarm_report("camel", "from the log")
 
-    run = List.filled_by(lukewarm.size, i => "{500 + 30 * i},{lukewarm[i]}")
-    write_log("run", "time_s,runTime,coolant_c", run)
+    headings = "time_s,runTime,coolant_c"
+    write_log("run", csv(headings, lukewarm, (at, degrees) => "{at},{500 + at},{degrees}\n"))
     expect answer("run") == lukewarm_report("run", "assumed from the first reading")
   })
 }
@@ -359,10 +377,6 @@ const boiling = [
   10, 16, 22, 28, 34, 39, 45, 50, 55, 60, 65, 70, 75, 79, 84, 88, 92, 97, 101, 105, 108, 112, 116,
   119, 123, 126, 128, 128, 128, 128, 128, 128, 128, 128, 128, 128, 128, 128, 128, 128, 128,
 ]
-
-fn cells(readings: [Int]) -> List<Text> { readings.map(reading => "{reading}") }
-
-fn write_coolant(name: Str, readings: [Text]) { write_log(name, "time_s,coolant_c", readings) }
 
 // The report on a log that warms up as `boiling` does.
 fn quick_warm_up(name: Str, samples: Str, plateau: Str, verdict: Str) -> Text {
@@ -381,7 +395,7 @@ fn quick_warm_up(name: Str, samples: Str, plateau: Str, verdict: Str) -> Text {
 test "an f in an accented word or in a code doesn't mean Fahrenheit" with scenarios {
   heading = each("coolant_réf", "Coolant Tempfühler", "coolant für Motor", "ECT 22F405 (°C)")
   with_folder(() => {
-    write_log("sound", "time_s,{heading}", cells(boiling[..16]) + cells(List.filled(25, 88)))
+    write_log("sound", plain_csv(boiling[..16] + List.filled(25, 88), "time_s,{heading}"))
     expect answer("sound")
       == quick_warm_up("sound", "41 over 20:00", "88.0", "healthy: reached 82.0 °C at 7:00")
   })
@@ -389,7 +403,7 @@ test "an f in an accented word or in a code doesn't mean Fahrenheit" with scenar
 
 test "an engine that boils is overheating, whatever the opening temperature" with scenarios {
   with_folder(() => {
-    write_coolant("boil", cells(boiling))
+    write_log("boil", plain_csv(boiling))
     verdict = "OVERHEATING: passed 115.0 °C at 11:00, and peaked at 128.0 °C"
     expect answer("boil") == quick_warm_up("boil", "41 over 20:00", "128.0", verdict)
     expect answer("boil opening={each(65, 110)}").contains("  Verdict   {verdict}\n")
@@ -398,9 +412,9 @@ test "an engine that boils is overheating, whatever the opening temperature" wit
 
 test "exactly 115.0 °C isn't overheating, and a tenth more is" with scenarios {
   with_folder(() => {
-    climb = cells(boiling[..22]) + cells([115, 115, 115, 115])
-    write_coolant("level", climb + ["115"])
-    write_coolant("over", climb + ["115.1"])
+    climb = plain_csv(boiling[..22] + [115, 115, 115, 115])
+    write_log("level", "{climb}780,115\n")
+    write_log("over", "{climb}780,115.1\n")
     overheating = "OVERHEATING: passed 115.0 °C at 13:00, and peaked at 115.1 °C"
     expect answer("level\nover\ncompare")
       == [
@@ -415,7 +429,7 @@ test "exactly 115.0 °C isn't overheating, and a tenth more is" with scenarios {
 
 test "overheating takes the place of slow and unsteady" with scenarios {
   with_folder(() => {
-    write_coolant("late", cells([
+    write_log("late", plain_csv([
       0, 4, 8, 12, 15, 19, 22, 26, 29, 32, 35, 38, 41, 44, 47, 50, 53, 55, 58, 60, 63, 65, 68, 70,
       72, 74, 76, 79, 81, 83, 84, 86, 88, 90, 92, 93, 95, 97, 98, 100, 101, 103, 104, 105, 107, 108,
       109, 111, 112, 113, 114, 115, 116, 117, 119, 120, 121,
@@ -430,7 +444,7 @@ test "overheating takes the place of slow and unsteady" with scenarios {
       "  Verdict   OVERHEATING: passed 115.0 °C at 26:00, and peaked at 121.0 °C",
     ]
 
-    write_coolant("drop", cells(boiling[..24]) + cells([121, 121, 113, 105, 97, 89, 81, 73, 65]))
+    write_log("drop", plain_csv(boiling[..24] + [121, 121, 113, 105, 97, 89, 81, 73, 65]))
     verdict = "OVERHEATING: passed 115.0 °C at 11:00, and peaked at 121.0 °C"
     expect answer("drop") == quick_warm_up("drop", "33 over 16:00", "101.0", verdict)
   })
@@ -438,7 +452,7 @@ test "overheating takes the place of slow and unsteady" with scenarios {
 
 test "a stray 215 that's repaired isn't overheating" with scenarios {
   with_folder(() => {
-    write_coolant("stray", cells(boiling[..16]) + cells([88, 88, 88, 88, 215, 88, 88, 88, 88]))
+    write_log("stray", plain_csv(boiling[..16] + [88, 88, 88, 88, 215, 88, 88, 88, 88]))
     samples = "25 over 12:00, with 1 glitch repaired"
     expect answer("stray")
       == quick_warm_up("stray", samples, "88.0", "healthy: reached 82.0 °C at 7:00")
@@ -447,9 +461,9 @@ test "a stray 215 that's repaired isn't overheating" with scenarios {
 
 test "a log that boils still gets no verdict if it's thin or starts warm" with scenarios {
   with_folder(() => {
-    write_coolant("gap", cells(boiling[..10]) + [""] + cells(boiling[11..]))
-    write_coolant("warm", cells(boiling[8..]))
-    write_coolant("boil", cells(boiling))
+    write_log("gap", plain_csv(boiling).replace("\n300,65\n", "\n300,\n"))
+    write_log("warm", plain_csv(boiling[8..]))
+    write_log("boil", plain_csv(boiling))
     expect answer("gap\nwarm\nboil samples=42").lines() == [
       "gap.csv",
       "  No verdict  a gap of 60s at 4:30 is longer than the limit of 30s",
@@ -461,10 +475,6 @@ test "a log that boils still gets no verdict if it's thin or starts warm" with s
   })
 }
 
-fn write_drive(name: Str, ambient: Int, readings: [Int]) {
-  write_log(name, "time_s,coolant_c,ambient_c", readings.map(reading => "{reading},{ambient}"))
-}
-
 test "coolant readings aren't taken for the ambient or the time" with scenarios {
   (headings, reason) = each(
     ("time,coolant (outside hose)", "one column's heading fits both coolant and ambient"),
@@ -472,15 +482,18 @@ test "coolant readings aren't taken for the ambient or the time" with scenarios 
   )
 
   with_folder(() => {
-    write_log("short", headings, cells(lukewarm[..21]))
+    write_log("short", plain_csv(lukewarm[..21], headings))
     expect answer("short") == "short.csv\n  No verdict  {reason}\n"
   })
 }
 
 test "a slow engine is slow in a log whose time is headed minute" with scenarios {
   with_folder(() => {
-    rows = List.filled_by(46, i => "{F64(i) / 2.0},{min(2 * i, 88)}\n")
-    write_file("logs/late.csv", "time_minute,coolant\n{rows.join("")}")
+    readings = List.filled_by(46, i => min(2 * i, 88))
+    write_log("late", csv("time_minute,coolant", readings, (at, degrees) => {
+      "{F64(at) / 60.0},{degrees}\n"
+    }))
+
     expect answer("late").contains("  Verdict   slow: reached 82.0 °C, but not until 20:30\n")
   })
 }
@@ -493,11 +506,11 @@ const poor_fit =
 
 test "coolant that warms in town and falls on the motorway is stuck open" with scenarios {
   with_folder(() => {
-    write_drive("motorway", 0, [
+    write_log("motorway", ambient_csv(0, [
       35, 39, 43, 46, 49, 51, 53, 55, 57, 59, 60, 61, 62, 63, 64, 65, 65, 66, 66, 67, 67, 67, 68,
       68, 68, 68, 69, 69, 69, 69, 69, 65, 61, 58, 56, 54, 52, 50, 49, 48, 47, 46, 46, 45, 45, 44,
       44, 44, 43, 43, 43, 43, 43, 43, 42, 42, 42, 42, 42, 42, 42,
-    ])
+    ]))
     expect answer("motorway\ncompare").lines() == [
       "motorway.csv",
       "  Samples   61 over 30:00",
@@ -520,7 +533,7 @@ test "coolant that sits at 79 °C for ten minutes is stuck open, and a close cal
       52, 56, 59, 61, 63, 65, 67, 68, 70, 71, 72, 73, 74, 74, 75, 75, 76, 76, 77, 77, 77, 78, 78,
       78, 78, 78, 78,
     ]
-    write_drive("level", 4, climb + List.filled(22, 79))
+    write_log("level", ambient_csv(4, climb + List.filled(22, 79)))
     expect answer("level").lines() == [
       "level.csv",
       "  Samples   73 over 36:00",
@@ -537,9 +550,9 @@ test "coolant that sits at 79 °C for ten minutes is stuck open, and a close cal
 
 test "exactly 180 seconds at the highest reading is still climbing, and 181 isn't" with scenarios {
   with_folder(() => {
-    write_drive("level", 10, List.filled_by(37, i => min(10 + 2 * i, 70)))
-    level = read_file("logs/level.csv") else panic("it was just written")
-    write_file("logs/over.csv", "{level}1081,70,10\n")
+    level = ambient_csv(10, List.filled_by(37, i => min(10 + 2 * i, 70)))
+    write_log("level", level)
+    write_log("over", "{level}1081,70,10\n")
     expect answer("level\nover").lines() == [
       "level.csv",
       "  Samples   37 over 18:00",
@@ -561,7 +574,12 @@ test "exactly 180 seconds at the highest reading is still climbing, and 181 isn'
 
 test "an early stray that's repaired isn't the highest reading" with scenarios {
   with_folder(() => {
-    write_drive("stray", 10, List.filled_by(31, i => if i == 5 { 80 } else { 10 + 2 * i }))
+    write_log("stray", ambient_csv(10, List.filled_by(31, i => if i == 5 {
+      80
+    } else {
+      10 + 2 * i
+    })))
+
     expect answer("stray").lines() == [
       "stray.csv",
       "  Samples   31 over 15:00, with 1 glitch repaired",
@@ -577,12 +595,15 @@ test "an early stray that's repaired isn't the highest reading" with scenarios {
 test "an early peak changes neither a low fitted plateau nor a reason for no verdict"
     with scenarios {
   with_folder(() => {
-    write_drive("fall", 0, [
+    write_log("fall", ambient_csv(0, [
       0, 8, 15, 21, 27, 32, 36, 40, 43, 46, 49, 51, 53, 55, 56, 58, 59, 60, 61, 62, 62, 63, 64, 64,
       65, 65, 65, 66, 66, 66, 66, 64, 62, 60, 59, 58, 57, 56, 55, 54, 54, 53, 53, 52, 52, 52, 51,
       51, 51, 51, 51,
-    ])
-    write_drive("short", 0, [0, 19, 32, 40, 45, 49, 51, 52, 53, 54, 54] + List.filled(14, 55))
+    ]))
+    write_log(
+      "short",
+      ambient_csv(0, [0, 19, 32, 40, 45, 49, 51, 52, 53, 54, 54] + List.filled(14, 55)),
+    )
     expect answer("fall\nshort").lines() == [
       "fall.csv",
       "  Samples   51 over 25:00",
@@ -601,7 +622,7 @@ test "an early peak changes neither a low fitted plateau nor a reason for no ver
 test "an engine that idles and is then driven is still climbing, and not stuck open"
     with scenarios {
   with_folder(() => {
-    write_coolant("idle", cells([
+    write_log("idle", plain_csv([
       0, 5, 9, 13, 16, 20, 23, 25, 28, 30, 32, 34, 36, 38, 39, 41, 42, 43, 44, 45, 46, 47, 48, 48,
       49, 49, 50, 50, 51, 51, 52, 52, 52, 53, 53, 53, 53, 54, 54, 54, 54, 59, 63, 68, 72, 76, 80,
     ]))
@@ -631,7 +652,8 @@ test "a late reading 5.0 °C above the plateau is stuck open, and a tenth more i
   ]
 
   with_folder(() => {
-    write_coolant("late", cells(climb + List.filled(9, 59) + List.filled(10, 60) + [63]) + [last])
+    rising = plain_csv(climb + List.filled(9, 59) + List.filled(10, 60) + [63])
+    write_log("late", "{rising}1500,{last}\n")
     expect answer("late").lines() == [
       "late.csv",
       "  Samples   51 over 25:00",
@@ -653,9 +675,9 @@ test "a climb past the plateau counts for exactly 180 seconds" with scenarios {
     + List.filled(13, 52)
 
   with_folder(() => {
-    write_coolant("at", cells(idle + [57, 62] + List.filled(7, 66)))
-    at = read_file("logs/at.csv") else panic("it was just written")
-    write_file("logs/over.csv", "{at}1771,66\n")
+    at = plain_csv(idle + [57, 62] + List.filled(7, 66))
+    write_log("at", at)
+    write_log("over", "{at}1771,66\n")
     expect answer("at\nover").lines() == [
       "at.csv",
       "  Samples   60 over 29:30",
@@ -689,17 +711,17 @@ const sound_climb = [
 
 test "three strays in a row mean no verdict, and two are repaired" with scenarios {
   with_folder(() => {
-    write_coolant("high", cells(lukewarm[..30]) + cells([215, 215, 215]) + cells(lukewarm[33..]))
+    write_log("high", plain_csv(lukewarm[..30] + [215, 215, 215] + lukewarm[33..]))
     expect answer("high") == too_fast("high", "15:00")
 
-    write_coolant("low", cells(sound_climb) + cells([88, 88, 88, -40, -40, -40, 88, 88, 88, 88]))
+    write_log("low", plain_csv(sound_climb + [88, 88, 88, -40, -40, -40, 88, 88, 88, 88]))
     expect answer("low") == too_fast("low", "12:00")
 
-    rows = List.filled_by(25, i => "{i},{if i < 3 { 0 } else { 88 }}\n")
-    write_file("logs/zero.csv", "time_s,coolant_c\n{rows.join("")}")
+    jump = List.filled(3, 0) + List.filled(22, 88)
+    write_log("zero", csv("time_s,coolant_c", jump, (at, degrees) => "{at / 30},{degrees}\n"))
     expect answer("zero") == too_fast("zero", "0:03")
 
-    write_coolant("pair", cells(lukewarm[..30]) + cells([215, 215]) + cells(lukewarm[32..]))
+    write_log("pair", plain_csv(lukewarm[..30] + [215, 215] + lukewarm[32..]))
     expect answer("pair").lines() == [
       "pair.csv",
       "  Samples   41 over 20:00, with 2 glitches repaired",
@@ -720,15 +742,18 @@ test "minutes that are read as seconds mean no verdict, though each step is smal
   ]
 
   with_folder(() => {
-    rows = List.filled_by(readings.size, i => "{F64(i) / 2.0},{readings[i]}\n")
-    write_file("logs/unit.csv", "time (m),coolant\n{rows.join("")}")
+    write_log("unit", csv("time (m),coolant", readings, (at, degrees) => {
+      "{F64(at) / 60.0},{degrees}\n"
+    }))
+
     expect answer("unit") == too_fast("unit", "0:04")
   })
 }
 
 test "a fall of 50 °C in 30 seconds is believed, and a tenth more isn't" with scenarios {
   with_folder(() => {
-    write_coolant("exact", cells(sound_climb) + List.filled(5, Text("38")))
+    exact = plain_csv(sound_climb + List.filled(5, 38))
+    write_log("exact", exact)
     expect answer("exact").lines() == [
       "exact.csv",
       "  Samples   26 over 12:30",
@@ -739,20 +764,20 @@ test "a fall of 50 °C in 30 seconds is believed, and a tenth more isn't" with s
       "  Verdict   unsteady: reached 82.0 °C at 9:00, then fell to 38.0 °C",
     ]
 
-    write_coolant("over", cells(sound_climb) + List.filled(5, Text("37.9")))
+    write_log("over", exact.replace(",38\n", ",37.9\n"))
     expect answer("over") == too_fast("over", "10:30")
   })
 }
 
 test "a long gap is named before a change that's too fast, and a warm start after" with scenarios {
   with_folder(() => {
-    strays = cells([215, 215, 215])
-    rest = cells(lukewarm[33..37]) + [""] + cells(lukewarm[38..])
-    write_coolant("gap", cells(lukewarm[..30]) + strays + rest)
+    strays = [215, 215, 215]
+    text = plain_csv(lukewarm[..30] + strays + lukewarm[33..])
+    write_log("gap", text.replace("\n1110,58\n", "\n1110,\n"))
     expect answer("gap")
       == "gap.csv\n  No verdict  a gap of 60s at 18:00 is longer than the limit of 30s\n"
 
-    write_coolant("warm", strays + cells(lukewarm[3..]))
+    write_log("warm", plain_csv(strays + lukewarm[3..]))
     expect answer("warm") == too_fast("warm", "1:30")
   })
 }
@@ -765,8 +790,8 @@ const frosty_climb = [
 
 test "a pressure, a humidity or a level isn't taken for a temperature" with scenarios {
   with_folder(() => {
-    rows = frosty_climb.map(reading => "{reading},14.7")
-    write_log("psi", "time,coolant,Ambient pressure (psi)", rows)
+    headings = "time,coolant,Ambient pressure (psi)"
+    write_log("psi", csv(headings, frosty_climb, (at, degrees) => "{at},{degrees},14.7\n"))
     expect answer("psi").lines() == [
       "psi.csv",
       "  Samples   37 over 18:00",
@@ -782,7 +807,10 @@ test "a pressure, a humidity or a level isn't taken for a temperature" with scen
 test "ambientTemp is found among a level, a humidity and a pressure" with scenarios {
   with_folder(() => {
     headings = "time,coolant,Coolant LEVEL (%),outside humidity,ambientPressure,ambientTemp"
-    write_log("many", headings, frosty_climb.map(reading => "{reading},80,55,101,-12"))
+    write_log(
+      "many",
+      csv(headings, frosty_climb, (at, degrees) => "{at},{degrees},80,55,101,-12\n"),
+    )
     expect answer("many").lines() == [
       "many.csv",
       "  Samples   37 over 18:00",
@@ -798,18 +826,16 @@ test "ambientTemp is found among a level, a humidity and a pressure" with scenar
 const cut_short = "  Caution   the last row is cut short, so it was left out"
 
 test "an export with comments, dashes, repeated headings and a cut row is read" with scenarios {
-  headings = "Time (sec),Engine coolant temperature (°F),Ambient air temperature (°F),Speed,Speed\n"
-  var text = "# StartTime = 01/12/2024 07:00:00 AM\n"
-  text.add("# Car; Golf; 1.6; 2009; petrol; manual; estate\n\n{headings}0,-,-,0,0\n")
-  for i, reading in lukewarm {
-    text.add(
-      "{4 + 30 * i},{fahrenheit(reading)},{if i % 10 == 0 { "19.4" } else { " - " }},40,41\n"
-    )
-    if i == 20 { text.add(headings) }
-  }
+  comments =
+    "# StartTime = 01/12/2024 07:00:00 AM\n# Car; Golf; 1.6; 2009; petrol; manual; estate\n"
+  headings = "Time (sec),Engine coolant temperature (°F),Ambient air temperature (°F),Speed,Speed"
+  text = csv("{comments}\n{headings}\n0,-,-,0,0", lukewarm, (at, degrees) => {
+    row = "{4 + at},{fahrenheit(degrees)},{if at % 300 == 0 { "19.4" } else { " - " }},40,41\n"
+    if at == 600 { "{row}{headings}\n" } else { row }
+  })
 
   with_folder(() => {
-    write_file("logs/export.csv", "{text}1234,13")
+    write_log("export", "{text}1234,13")
     expect answer("export").lines() == [
       "export.csv",
       "  Samples   41 over 20:00",
@@ -829,9 +855,8 @@ test "a cut row's caution comes last, and only with a verdict" with scenarios {
     77, 77, 77, 78, 78, 78, 78, 79, 79, 79, 79, 79, 79, 79, 79, 79, 80,
   ]
 
-  rows = List.filled_by(readings.size, i => "{30 * i},{readings[i]}\n")
   with_folder(() => {
-    write_file("logs/hash.csv", "# time,coolant\n{rows.join("")}12")
+    write_log("hash", plain_csv(readings, "# time,coolant") + "12")
     expect answer("hash").lines() == [
       "hash.csv",
       "  Samples   41 over 20:00",
@@ -844,18 +869,18 @@ test "a cut row's caution comes last, and only with a verdict" with scenarios {
       cut_short,
     ]
 
-    write_file("logs/brief.csv", "time,coolant\n{rows[..5].join("")}15")
+    write_log("brief", plain_csv(readings[..5]) + "15")
     expect answer("brief") == "brief.csv\n  No verdict  too few samples (5, and it takes 20)\n"
 
-    write_file("logs/torn.csv", "time,coolant\n{rows.join("")}1230\n")
+    write_log("torn", plain_csv(readings) + "1230\n")
     expect answer("torn")
       == "torn.csv\n  No verdict  a row has a different number of cells than the header, on line 43\n"
   })
 }
 
-// The clock's time at a log's sample, if it has one every 30 seconds from this time of day.
-fn clock_at(start: Duration, index: Int) -> Text {
-  seconds = (start.seconds() + 30 * index) % 86_400
+// What a clock shows this many seconds after the time of day `start`.
+fn clock_at(start: Duration, elapsed: Int) -> Text {
+  seconds = (start.seconds() + elapsed) % 86_400
   "{(seconds / 3600).zero_pad(2)}:{(seconds / 60 % 60).zero_pad(2)}:{(seconds % 60).zero_pad(2)}"
 }
 
@@ -865,16 +890,18 @@ test "logs that pass midnight, with and without dates, are recalled and compared
     71, 72, 72, 73, 73, 73, 74, 74, 74, 74, 74, 75, 75, 75, 75, 75, 75,
   ]
 
-  var night = "Time (ms);Coolant\n", leap = "timestamp,ect\n"
-  for i, reading in lukewarm {
-    night.add("{clock_at(23h + 50m, i).trim_prefix("0")},5;{reading}\n")
-    date = if i < 30 { "2024-02-29" } else { "2024-03-01" }
-    leap.add("{date}T{clock_at(23h + 45m + 10s, i)}Z,{warmer[i]}\n")
-  }
+  night = csv("Time (ms);Coolant", lukewarm, (at, degrees) => {
+    "{clock_at(23h + 50m, at).trim_prefix("0")},5;{degrees}\n"
+  })
+
+  leap = csv("timestamp,ect", warmer, (at, degrees) => {
+    date = if at < 900 { "2024-02-29" } else { "2024-03-01" }
+    "{date}T{clock_at(23h + 45m + 10s, at)}Z,{degrees}\n"
+  })
 
   with_folder(() => {
-    write_file("logs/night.csv", night)
-    write_file("logs/leap.csv", leap)
+    write_log("night", night)
+    write_log("leap", leap)
     expect answer("night\n!! leap opening=88\ncompare\n").lines() == [
       "night.csv",
       "  Samples   41 over 20:00",
@@ -898,13 +925,12 @@ test "logs that pass midnight, with and without dates, are recalled and compared
 }
 
 test "the date counts, so a gap can last a day" with scenarios {
-  var text = "Time,Coolant\n"
-  for i, reading in lukewarm {
-    text.add("2024-01-{if i <= 20 { 12 } else { 13 }} {clock_at(7h, i)},{reading}\n")
-  }
+  text = csv("Time,Coolant", lukewarm, (at, degrees) => {
+    "2024-01-{if at <= 600 { 12 } else { 13 }} {clock_at(7h, at)},{degrees}\n"
+  })
 
   with_folder(() => {
-    write_file("logs/days.csv", text)
+    write_log("days", text)
     expect answer("days")
       == "days.csv\n  No verdict  a gap of 86430s at 10:00 is longer than the limit of 30s\n"
   })
@@ -917,20 +943,18 @@ const sound_drive = [
 ]
 
 test "the device's clock is chosen from three time columns, over the new year" with scenarios {
-  var text = "GPS Time, Device Time, Time since engine start(s), Engine Coolant Temperature(°C)\n"
-  for i, reading in sound_drive {
-    now = clock_at(23h + 55m, i)
-    text.add(
-      if i < 10 {
-        "Sun Dec 31 {now} GMT 2023,31-Dec-2023 {now}.250,{30 * i},{reading}\n"
-      } else {
-        "Mon Jan 01 {now} GMT 2024,01-Jan-2024 {now}.250,{30 * i},{reading}\n"
-      }
-    )
-  }
+  headings = "GPS Time, Device Time, Time since engine start(s), Engine Coolant Temperature(°C)"
+  text = csv(headings, sound_drive, (at, degrees) => {
+    now = clock_at(23h + 55m, at)
+    if at < 300 {
+      "Sun Dec 31 {now} GMT 2023,31-Dec-2023 {now}.250,{at},{degrees}\n"
+    } else {
+      "Mon Jan 01 {now} GMT 2024,01-Jan-2024 {now}.250,{at},{degrees}\n"
+    }
+  })
 
   with_folder(() => {
-    write_file("logs/new_year.csv", text)
+    write_log("new_year", text)
     expect answer("new").lines() == [
       "new_year.csv",
       "  Samples   31 over 15:00",
@@ -947,22 +971,23 @@ fn quoted(row: [Str]) -> Text { row.map(cell => "\"{cell}\";").join("") + "\n" }
 
 test "a scanner's log has one value a row, and changes its unit halfway" with scenarios {
   coolant = "Engine coolant temperature"
-  var text = quoted(["SECONDS", "PID", "VALUE", "UNITS"])
-  text.add(quoted(["n/a", "Fuel system status", "Open loop", ""]))
-  text.add(quoted(["25190.5", coolant, "-", "℃"]))
-  for i, reading in lukewarm {
-    second = 25_200 + 30 * i
-    (value, unit) = if i < 20 { ("{reading}", "℃") } else { (fahrenheit(reading), "℉") }
-    text.add(quoted(["{second}.5", coolant, value, unit]))
-    text.add(quoted(["{second}.7", "Engine RPM", "1900", "rpm"]))
-    if i % 10 != 0 { continue }
-    text.add(quoted(["{second}.8", "Ambient air temperature", "17.6", "°F"]))
-    text.add(quoted(["{second}.9", "Ambient pressure", "14.7", "psi"]))
-    text.add(quoted(["{second + 1}", "Coolant level", "100", "%"]))
-  }
+  top = quoted(["SECONDS", "PID", "VALUE", "UNITS"])
+    + quoted(["n/a", "Fuel system status", "Open loop", ""])
+    + quoted(["25190.5", coolant, "-", "℃"])
+  text = csv(top.trim_end(), lukewarm, (at, degrees) => {
+    second = 25_200 + at
+    (value, unit) = if at < 600 { ("{degrees}", "℃") } else { (fahrenheit(degrees), "℉") }
+    rows = quoted(["{second}.5", coolant, value, unit])
+      + quoted(["{second}.7", "Engine RPM", "1900", "rpm"])
+    if at % 300 != 0 { return rows }
+    rows
+      + quoted(["{second}.8", "Ambient air temperature", "17.6", "°F"])
+      + quoted(["{second}.9", "Ambient pressure", "14.7", "psi"])
+      + quoted(["{second + 1}", "Coolant level", "100", "%"])
+  })
 
   with_folder(() => {
-    write_file("logs/scanner.csv", "{text}\"26430.5\";\"Engine cool")
+    write_log("scanner", "{text}\"26430.5\";\"Engine cool")
     expect answer("scanner").lines() == [
       "scanner.csv",
       "  Samples   41 over 20:00",
@@ -977,21 +1002,17 @@ test "a scanner's log has one value a row, and changes its unit halfway" with sc
 }
 
 test "another PID's row doesn't bridge a gap, and the coolant has to be one PID" with scenarios {
-  top = "# made by a dongle app\ntime,pid,value\n"
-  var hole = Text(top)
-  for i, reading in sound_drive {
-    if i != 10 { hole.add("{clock_at(7h, i)},coolantTemp,{reading}\n") }
-    hole.add("{clock_at(7h, i)},rpm,900\n")
-  }
+  top = "# made by a dongle app\ntime,pid,value"
+  hole = csv(top, sound_drive, (at, degrees) => {
+    rpm = "{clock_at(7h, at)},rpm,900\n"
+    if at == 300 { rpm } else { "{clock_at(7h, at)},coolantTemp,{degrees}\n{rpm}" }
+  })
 
   rows = "07:00:00,*,4\n07:00:00,rpm,900\n07:00:30,*,9\n07:00:30,rpm,900\n"
   with_folder(() => {
-    write_file("logs/hole.csv", hole)
-    write_file(
-      "logs/twin.csv",
-      "{top}{rows.replace("*", "Engine coolant temperature")}07:00:31,ECT 2,9\n",
-    )
-    write_file("logs/bare.csv", "{top}{rows.replace("*", "Coolant level")}")
+    write_log("hole", hole)
+    write_log("twin", "{top}\n{rows.replace("*", "Engine coolant temperature")}07:00:31,ECT 2,9\n")
+    write_log("bare", "{top}\n{rows.replace("*", "Coolant level")}")
     expect answer("hole\n!! gap=60\ntwin\nbare\n").lines() == [
       "hole.csv",
       "  No verdict  a gap of 60s at 4:30 is longer than the limit of 30s",
@@ -1033,7 +1054,7 @@ fn until_parked(name: Str, samples: Str, plateau: Str) -> Text {
 
 test "an engine that cools after parking is unsteady, unless until says when" with scenarios {
   with_folder(() => {
-    write_coolant("parked", cells(parked_drive))
+    write_log("parked", plain_csv(parked_drive))
     expect answer("parked").lines() == [
       "parked.csv",
       "  Samples   61 over 30:00",
@@ -1049,7 +1070,7 @@ test "an engine that cools after parking is unsteady, unless until says when" wi
 
 test "until keeps the samples up to its time, and only those count" with scenarios {
   with_folder(() => {
-    write_coolant("parked", cells(parked_drive))
+    write_log("parked", plain_csv(parked_drive))
     expect answer("parked until=9:29\nparked until=0:00").lines() == [
       "parked.csv",
       "  No verdict  too few samples (19, and it takes 20)",
@@ -1064,7 +1085,7 @@ test "until keeps the samples up to its time, and only those count" with scenari
 
 test "a drive that's parked before the expected time gets no verdict" with scenarios {
   with_folder(() => {
-    write_coolant("shop", cells([
+    write_log("shop", plain_csv([
       -10, -6, -1, 3, 7, 11, 15, 19, 23, 26, 30, 33, 37, 40, 44, 47, 50, 53, 57, 60, 63, 62, 61, 61,
       60, 60, 59, 58, 58, 57, 57, 56, 56, 55, 55, 54, 53, 53, 52, 52, 51, 51, 50, 50, 49, 49, 48,
       48, 47, 47, 46,
@@ -1086,7 +1107,7 @@ test "a drive that's parked before the expected time gets no verdict" with scena
 
 test "an engine that's parked as it warms is still climbing, and not stuck open" with scenarios {
   with_folder(() => {
-    write_coolant("van", cells([
+    write_log("van", plain_csv([
       0, 4, 7, 10, 14, 17, 20, 23, 26, 28, 31, 34, 36, 39, 41, 44, 46, 48, 50, 52, 54, 56, 58, 60,
       62, 63, 65, 67, 68, 70, 71, 73, 74, 73, 72, 71, 70, 70, 69, 68, 67, 66, 65, 65, 64, 63, 62,
       61, 61, 60, 59, 58, 58, 57, 56, 56, 55, 54, 54, 53, 52,
@@ -1113,7 +1134,7 @@ test "an engine that's parked as it warms is still climbing, and not stuck open"
 
 test "until can be set, recalled and compared" with scenarios {
   with_folder(() => {
-    write_coolant("cold", cells([
+    write_log("cold", plain_csv([
       -8, -1, 5, 10, 15, 19, 23, 27, 30, 33, 35, 38, 40, 42, 43, 45, 46, 47, 48, 49, 50, 51, 52, 52,
       53, 53, 54, 54, 55, 55, 55, 56, 56, 56, 56, 56, 57, 57, 57, 57, 57, 56, 55, 55, 54, 53, 52,
       52, 51, 50, 49, 49, 48, 47, 47, 46, 45, 45, 44, 43, 43,
@@ -1169,7 +1190,7 @@ test "a mistaken until changes nothing" with scenarios {
   ]
 
   with_folder(() => {
-    write_coolant("parked", cells(parked_drive))
+    write_log("parked", plain_csv(parked_drive))
     run = run_command("logs", input: "set until=5:00\n{mistakes.join("\n")}\nset\n")
     expect run == CommandResult {
       exit_code: 1,
@@ -1181,8 +1202,8 @@ test "a mistaken until changes nothing" with scenarios {
 
 test "the whole file still gives the glitches and any gap, but not the ambient" with scenarios {
   with_folder(() => {
-    write_log("stray", "time_s,coolant_c,ambient_c", List.filled_by(parked_drive.size, i => {
-      "{if i == 40 { -40 } else { parked_drive[i] }},{if i <= 25 { -4 } else { 2 }}"
+    write_log("stray", csv("time_s,coolant_c,ambient_c", parked_drive, (at, degrees) => {
+      "{at},{if at == 1200 { -40 } else { degrees }},{if at <= 750 { -4 } else { 2 }}\n"
     }))
 
     expect answer("stray until=12:30").lines() == [
@@ -1195,8 +1216,10 @@ test "the whole file still gives the glitches and any gap, but not the ambient" 
       "  Verdict   healthy: reached 82.0 °C at 9:00",
     ]
 
-    rows = List.filled_by(parked_drive.size, i => "{30 * i},{parked_drive[i]}\n")
-    write_file("logs/hole.csv", "time_s,coolant_c\n{rows[..41].join("")}{rows[50..].join("")}")
+    write_log("hole", csv("time_s,coolant_c", parked_drive, (at, degrees) => {
+      if 1200 < at < 1500 { "" } else { "{at},{degrees}\n" }
+    }))
+
     expect answer("hole until=12:30\nhole until=12:30 gap=300\nhole until=5:00")
       == [
         "hole.csv\n  No verdict  a gap of 300s at 20:00 is longer than the limit of 30s\n",
@@ -1208,14 +1231,13 @@ test "the whole file still gives the glitches and any gap, but not the ambient" 
 
 test "until counts from the first sample, over midnight, and a cut row is still told"
     with scenarios {
-  var text = "# made by a dongle app\ntime;PID;VALUE;UNITS\n"
-  text.add("23:54:00;Engine coolant temperature;-;℃\n")
-  for i, reading in parked_drive {
-    text.add("{clock_at(23h + 55m, i)};Engine coolant temperature;{reading};℃\n")
-  }
+  top = "# made by a dongle app\ntime;PID;VALUE;UNITS\n23:54:00;Engine coolant temperature;-;℃"
+  text = csv(top, parked_drive, (at, degrees) => {
+    "{clock_at(23h + 55m, at)};Engine coolant temperature;{degrees};℃\n"
+  })
 
   with_folder(() => {
-    write_file("logs/night.csv", "{text}00:25:30;Engine cool")
+    write_log("night", "{text}00:25:30;Engine cool")
     expect answer("night until=12:30")
       == "{until_parked("night", "26 of 61 over 12:30", "88.0")}{cut_short}\n"
   })
@@ -1223,7 +1245,7 @@ test "until counts from the first sample, over midnight, and a cut row is still 
 
 test "an engine that boils after until is still overheating" with scenarios {
   with_folder(() => {
-    write_coolant("boil", cells(boiling))
+    write_log("boil", plain_csv(boiling))
     verdict = "OVERHEATING: passed 115.0 °C at 11:00, and peaked at 128.0 °C"
     expect answer("boil until=10:00\ncompare")
       == [
@@ -1257,13 +1279,13 @@ test "an engine that boils after its clock has stopped gets no verdict" with sce
   boil = [
     90, 92, 94, 96, 98, 100, 102, 104, 106, 109, 111, 113, 115, 117, 119, 121, 123, 125, 127, 130,
   ]
-  var text = "GPS Time,Device Time,coolant\n"
-  for i, reading in winter_drive + List.filled(6, 88) + boil {
-    text.add("{clock_at(7h, min(i, 30))},{clock_at(7h, i)},{reading}\n")
-  }
+  readings = winter_drive + List.filled(6, 88) + boil
+  text = csv("GPS Time,Device Time,coolant", readings, (at, degrees) => {
+    "{clock_at(7h, min(at, 900))},{clock_at(7h, at)},{degrees}\n"
+  })
 
   with_folder(() => {
-    write_file("logs/frozen.csv", text)
+    write_log("frozen", text)
     stopped = "frozen.csv\n  No verdict  the clock stops at 15:00, and 20 more readings follow\n"
     expect answer("frozen\nfrozen until=12:00\nfrozen gap=599") == stopped.repeat(3)
     expect answer("frozen gap=600") == winter_report("frozen", "31 over 15:00")
@@ -1271,17 +1293,17 @@ test "an engine that boils after its clock has stopped gets no verdict" with sce
 }
 
 test "a stop is measured at the log's own pace, and blanks don't count" with scenarios {
-  rows = List.filled_by(winter_drive.size, i => "{30 * i},{winter_drive[i]}\n").join("")
   quick = [
     -8, -4, -1, 3, 6, 10, 13, 16, 20, 23, 26, 29, 32, 35, 39, 42, 45, 48, 50, 53, 56, 59, 62, 64,
     67, 70, 72, 75, 78, 80, 83, 85, 88, 88, 88, 88, 88,
   ]
 
-  fourfold = List.filled_by(quick.size, i => "{20 * i},{quick[i]}\n".repeat(4)).join("")
+  // This has four rows every 20 seconds.
+  fourfold = csv("time,coolant", quick, (at, degrees) => "{at * 2 / 3},{degrees}\n".repeat(4))
   with_folder(() => {
-    write_file("logs/once.csv", "time,coolant\n{rows}720,88\n720,-\n720,\n")
-    write_file("logs/twice.csv", "time,coolant\n{rows}720,88\n720,88\n")
-    write_file("logs/quick.csv", "time,coolant\n{fourfold}")
+    write_log("once", plain_csv(winter_drive) + "720,88\n720,-\n720,\n")
+    write_log("twice", plain_csv(winter_drive) + "720,88\n720,88\n")
+    write_log("quick", fourfold)
     expect answer("once") == winter_report("once")
     expect answer("twice\nquick").lines() == [
       "twice.csv",
@@ -1306,8 +1328,10 @@ test "an engine that's stuck at 40 °C is stuck open when its °F is under Unit"
     + List.filled(8, 40)
 
   with_folder(() => {
-    rows = readings.map(reading => "Coolant,{fahrenheit(reading)},°F")
-    write_log("unit", "time,PID,VALUE,Unit", rows)
+    write_log("unit", csv("time,PID,VALUE,Unit", readings, (at, degrees) => {
+      "{at},Coolant,{fahrenheit(degrees)},°F\n"
+    }))
+
     expect answer("unit").lines() == [
       "unit.csv",
       "  Samples   51 over 25:00",
@@ -1322,22 +1346,29 @@ test "an engine that's stuck at 40 °C is stuck open when its °F is under Unit"
 
 test "a sound engine is healthy when a lone F comes with °C" with scenarios {
   with_folder(() => {
-    write_log("ford", "time,F-150 Coolant (°C)", cells(winter_drive + List.filled(26, 88)))
+    write_log("ford", plain_csv(winter_drive + List.filled(26, 88), "time,F-150 Coolant (°C)"))
     expect answer("ford") == winter_report("ford", "51 over 25:00")
 
-    rows = List.filled_by(winter_drive.size, i => "{30 * i};Coolant 0x1F;{winter_drive[i]};℃\n")
-    write_file("logs/hex.csv", "time;PID;VALUE;UNITS\n{rows.join("")}")
+    write_log("hex", csv("time;PID;VALUE;UNITS", winter_drive, (at, degrees) => {
+      "{at};Coolant 0x1F;{degrees};℃\n"
+    }))
+
     expect answer("hex") == winter_report("hex")
   })
 }
 
 test "°C doesn't overrule °F, or another column's lone F" with scenarios {
   with_folder(() => {
-    readings = winter_drive.map(reading => fahrenheit(reading))
-    write_log("both", "time,Coolant °F (not °C)", readings)
+    write_log("both", csv("time,Coolant °F (not °C)", winter_drive, (at, degrees) => {
+      "{at},{fahrenheit(degrees)}\n"
+    }))
+
     expect answer("both") == winter_report("both")
 
-    write_log("lone", "time,Coolant F,Ambient (°C)", readings.map(reading => "{reading},-8"))
+    write_log("lone", csv("time,Coolant F,Ambient (°C)", winter_drive, (at, degrees) => {
+      "{at},{fahrenheit(degrees)},-8\n"
+    }))
+
     expect answer("lone")
       == winter_report("lone").replace("assumed from the first reading", "from the log")
   })
@@ -1349,9 +1380,12 @@ test "the garage that I park in doesn't give the ambient" with scenarios {
     77, 80, 83, 85, 88, 88,
   ]
 
-  garage = List.filled_by(50, i => "{88 - (i + 1) / 2},15")
+  garage = List.filled_by(50, i => 88 - (i + 1) / 2)
   with_folder(() => {
-    write_log("garage", "time,coolant,ambient", drive.map(reading => "{reading},-8") + garage)
+    write_log("garage", csv("time,coolant,ambient", drive + garage, (at, degrees) => {
+      "{at},{degrees},{if at <= 900 { -8 } else { 15 }}\n"
+    }))
+
     expect answer("garage until=15:00\n!! ambient=15\ngarage until=40:00").lines() == [
       "garage.csv",
       "  Samples   31 of 81 over 15:00",
@@ -1380,13 +1414,20 @@ test "the garage that I park in doesn't give the ambient" with scenarios {
 
 test "an ambient row counts if it's before the first left-out sample's, whatever its time"
     with scenarios {
-  var rows = List.filled_by(31, i => "{30 * i};Coolant;{winter_drive[min(i, 24)]}\n")
-  rows[0].add("1;Ambient;-9\n")
-  rows[24].add("721;Ambient;-6\n722;Ambient;-6\n")
-  rows[25].add("751;Ambient;-12\n")
-  rows[26].add("781;Ambient;-12\n")
+  text = csv("time;PID;VALUE", winter_drive + List.filled(6, 88), (at, degrees) => {
+    airs = match at {
+      0 => "1;Ambient;-9\n"
+      720 => "721;Ambient;-6\n722;Ambient;-6\n"
+      750 => "751;Ambient;-12\n"
+      780 => "781;Ambient;-12\n"
+      else => ""
+    }
+
+    "{at};Coolant;{degrees}\n{airs}"
+  })
+
   with_folder(() => {
-    write_file("logs/pids.csv", "time;PID;VALUE\n{rows.join("")}")
+    write_log("pids", text)
     expect answer("pids until=12:00\npids until=11:59").lines() == [
       "pids.csv",
       "  Samples   25 of 31 over 12:00",
@@ -1407,32 +1448,32 @@ test "an ambient row counts if it's before the first left-out sample's, whatever
 }
 
 test "ambient cells that all come after parking are ignored, unless one is bad" with scenarios {
-  rows = winter_drive.map(reading => "{reading},") + List.filled_by(6, _ => Text("88,15"))
+  text = csv("time,coolant,ambient", winter_drive + List.filled(6, 88), (at, degrees) => {
+    "{at},{degrees},{if at <= 720 { "" } else { "15" }}\n"
+  })
+
   with_folder(() => {
-    write_log("late", "time,coolant,ambient", rows)
+    write_log("late", text)
     expect answer("late until=12:00") == winter_report("late", "25 of 31 over 12:00")
 
-    write_log("late", "time,coolant,ambient", rows + ["88,warm"])
+    write_log("late", "{text}930,88,warm\n")
     expect answer("late until=12:00{each("", " ambient=-8")}")
       == "late.csv\n  No verdict  line 33: ambient \"warm\" isn't a number\n"
   })
 }
 
-// Writes the winter drive. In `row`, T stands for the time and C for the coolant.
-fn write_winter(name: Str, headings: Str, row: Str) {
-  rows = List.filled_by(winter_drive.size, i => {
-    row.replace("T", "{30 * i}").replace("C", "{winter_drive[i]}")
-  })
-
-  write_file("logs/{name}.csv", "{headings}{rows.join("")}")
-}
-
 test "a log with decimal commas is read, though its headings have commas too" with scenarios {
   with_folder(() => {
-    write_winter("semi", "Time, s;Coolant, °C\n", "T;C,0\n")
+    write_log("semi", csv("Time, s;Coolant, °C", winter_drive, (at, degrees) => {
+      "{at};{degrees},0\n"
+    }))
+
     expect answer("semi") == winter_report("semi")
 
-    write_winter("tabs", "Time, s\tCoolant, °C\tAmbient, °C\n", "T,0\tC,0\t-7,5\n")
+    write_log("tabs", csv("Time, s\tCoolant, °C\tAmbient, °C", winter_drive, (at, degrees) => {
+      "{at},0\t{degrees},0\t-7,5\n"
+    }))
+
     expect answer("tabs").lines() == [
       "tabs.csv",
       "  Samples   25 over 12:00",
@@ -1447,15 +1488,24 @@ test "a log with decimal commas is read, though its headings have commas too" wi
 
 test "a semicolon comes before a comma that could read the log too" with scenarios {
   with_folder(() => {
-    write_winter("either", "Time, s;Temp, coolant\n", "T,0;C,0\n")
+    write_log("either", csv("Time, s;Temp, coolant", winter_drive, (at, degrees) => {
+      "{at},0;{degrees},0\n"
+    }))
+
     expect answer("either") == winter_report("either")
   })
 }
 
 test "another separator in a column that isn't used doesn't get a log refused" with scenarios {
   with_folder(() => {
-    write_winter("gps", "time;coolant;GPS (lat, lon, alt, speed)\n", "T;C;51.5, -0.1, 20, 9\n")
-    write_winter("accel", "time,coolant,Accel X|Y|Z|T\n", "T,C,1|2|3|4\n")
+    write_log("gps", csv("time;coolant;GPS (lat, lon, alt, speed)", winter_drive, (at, degrees) => {
+      "{at};{degrees};51.5, -0.1, 20, 9\n"
+    }))
+
+    write_log("accel", csv("time,coolant,Accel X|Y|Z|T", winter_drive, (at, degrees) => {
+      "{at},{degrees},1|2|3|4\n"
+    }))
+
     expect answer("gps\naccel") == winter_report("gps") + winter_report("accel")
   })
 }
@@ -1463,18 +1513,17 @@ test "another separator in a column that isn't used doesn't get a log refused" w
 test "a log that no separator can read has the reason for the likeliest one" with scenarios {
   with_folder(() => {
     text = "time,coolant\n0,-8\n30,-3\n60,NO DATA\n90,8\n"
-    write_file("logs/word.csv", text.replace(",", each(",", ";", "\t", "|")))
+    write_log("word", text.replace(",", each(",", ";", "\t", "|")))
     expect answer("word") == "word.csv\n  No verdict  line 4: coolant \"NO DATA\" isn't a number\n"
   })
 }
 
 test "a CR that ends the file counts as CRLF, and no other does" with scenarios {
   with_folder(() => {
-    write_winter("torn", "time,coolant", "\r\nT,C")
-    text = read_file("logs/torn.csv") else panic("it was just written")
-    write_file("logs/torn.csv", "{text}\r")
-    write_file("logs/short.csv", "{text}\r\n750\r")
-    write_file("logs/mac.csv", "{text.replace("\n", "")}\r")
+    text = plain_csv(winter_drive).trim_end().replace("\n", "\r\n")
+    write_log("torn", "{text}\r")
+    write_log("short", "{text}\r\n750\r")
+    write_log("mac", "{text.replace("\n", "")}\r")
     expect answer("torn") == winter_report("torn")
     expect answer("short\nmac").lines() == [
       "short.csv",
