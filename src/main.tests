@@ -36,7 +36,7 @@ test "a fragment picks the best match, and names the others" with scenarios {
   with_commutes(() => {
     lines = answer("cold\n").lines().map(line => Text(line))
     expect lines[0] == cold
-    expect lines[6] == "  Verdict   STUCK OPEN: stayed below 82.0 °C past the expected time"
+    expect lines[6] == "  Verdict   {stuck_open}"
     expect lines[7..] == ["Also matched: {mild}"]
     for day in 1..=4 { write_log("cold{day}", "") }
     expect answer("cold1").starts_with("cold1.csv\n")
@@ -251,7 +251,7 @@ test "a recall reads the log afresh, and compare keeps what each fit found" with
 test "a damaged log gets no verdict" with scenarios {
   with_folder(() => {
     write_log("bad", "time,coolant\n0,hot\n")
-    expect answer("bad") == "bad.csv\n  No verdict  line 2: coolant \"hot\" isn't a number\n"
+    expect answer("bad") == no_verdict("bad", "line 2: coolant \"hot\" isn't a number")
   })
 }
 
@@ -277,6 +277,39 @@ fn ambient_csv(
   csv(headings, readings, (at, degrees) => "{at},{degrees},{ambient}\n")
 }
 
+// What each line of a report should say.
+data Report {
+  samples: Text,
+  ambient: Text,
+  model: Text,
+  plateau: Text,
+  expected: Text,
+  verdict: Text,
+  cautions: List<Text> = [],
+}
+
+// The report as it's printed for the log of this name.
+fn Report.on(self, name: Str) -> Text {
+  """
+    {name}.csv
+      Samples   {@samples}
+      Ambient   {@ambient}
+      Model     {@model}
+      Plateau   {@plateau}
+      Expected  {@expected}
+      Verdict   {@verdict}
+    {@cautions.map(caution => "  Caution   {caution}\n").join("")}
+    """
+}
+
+fn no_verdict(name: Str, reason: Str) -> Text { "{name}.csv\n  No verdict  {reason}\n" }
+
+const stuck_open = "STUCK OPEN: stayed below 82.0 °C past the expected time"
+const still_climbing = "slow: still climbing toward 82.0 °C when the log ends"
+const poor_fit = "the model fits poorly, so try a steadier drive with the engine on throughout"
+const cut_short = "the last row is cut short, so it was left out"
+const close_call = "it's a close call, so check the thermostat's rating"
+
 // A thermostat that's stuck open, on a morning of -5 °C.
 const lukewarm = [
   -5, 1, 7, 12, 16, 21, 24, 28, 31, 34, 36, 38, 40, 42, 44, 45, 47, 48, 49, 50, 51, 52, 53, 53, 54,
@@ -292,15 +325,8 @@ test "a lukewarm engine is stuck open in a log that says ℉ or tempF" with scen
 
   with_folder(() => {
     write_log("frosty", each(in_fahrenheit, ambient_csv(23, lukewarm, "time(s),ECT(℃),Ambient(℉)")))
-    expect answer("frosty").lines() == [
-      "frosty.csv",
-      "  Samples   41 over 20:00",
-      "  Ambient   -5.0 °C, from the log",
-      "  Model     heating 12.9 °C/min, time constant 5.0 min, RMS error 0.3 °C",
-      "  Plateau   60.1 °C",
-      "  Expected  82.0 °C within 14:16",
-      "  Verdict   STUCK OPEN: stayed below 82.0 °C past the expected time",
-    ]
+    expect answer("frosty")
+      == Report { ..lukewarm_report, ambient: "-5.0 °C, from the log" }.on("frosty")
   })
 }
 
@@ -316,29 +342,25 @@ test "an engine that levels off at 140 °F is stuck open, and not overheating" w
 
   with_folder(() => {
     write_log("frosty", ambient_csv(23, readings, headings))
-    expect answer("frosty").lines() == [
-      "frosty.csv",
-      "  Samples   41 over 20:00",
-      "  Ambient   -5.0 °C, from the log",
-      "  Model     heating 13.0 °C/min, time constant 5.0 min, RMS error 0.2 °C",
-      "  Plateau   60.0 °C",
-      "  Expected  82.0 °C within 14:16",
-      stuck_open,
-    ]
+    expect answer("frosty")
+      == Report {
+        samples: "41 over 20:00",
+        ambient: "-5.0 °C, from the log",
+        model: "heating 13.0 °C/min, time constant 5.0 min, RMS error 0.2 °C",
+        plateau: "60.0 °C",
+        expected: "82.0 °C within 14:16",
+        verdict: stuck_open,
+      }.on("frosty")
   })
 }
 
-fn lukewarm_report(name: Str, ambient_source: Str) -> Text {
-  """
-    {name}.csv
-      Samples   41 over 20:00
-      Ambient   -5.0 °C, {ambient_source}
-      Model     heating 12.9 °C/min, time constant 5.0 min, RMS error 0.3 °C
-      Plateau   60.1 °C
-      Expected  82.0 °C within 14:16
-    {stuck_open}
-
-    """
+const lukewarm_report = Report {
+  samples: "41 over 20:00",
+  ambient: "-5.0 °C, assumed from the first reading",
+  model: "heating 12.9 °C/min, time constant 5.0 min, RMS error 0.3 °C",
+  plateau: "60.1 °C",
+  expected: "82.0 °C within 14:16",
+  verdict: stuck_open,
 }
 
 fn fahrenheit(celsius: Int) -> Text { (F64(celsius) * 1.8 + 32.0).to_fixed(1) }
@@ -346,7 +368,8 @@ fn fahrenheit(celsius: Int) -> Text { (F64(celsius) * 1.8 + 32.0).to_fixed(1) }
 test "other words that end in f don't mean Fahrenheit" with scenarios {
   with_folder(() => {
     write_log("frosty", ambient_csv(-5, lukewarm, "time_s,coolant_ref,ambient_roof"))
-    expect answer("frosty") == lukewarm_report("frosty", "from the log")
+    expect answer("frosty")
+      == Report { ..lukewarm_report, ambient: "-5.0 °C, from the log" }.on("frosty")
   })
 }
 
@@ -354,7 +377,7 @@ test "a lukewarm engine is stuck open in a log that says degreesFahrenheit" with
   with_folder(() => {
     headings = "time_s,coolant (degreesFahrenheit)"
     write_log("word", csv(headings, lukewarm, (at, degrees) => "{at},{fahrenheit(degrees)}\n"))
-    expect answer("word") == lukewarm_report("word", "assumed from the first reading")
+    expect answer("word") == lukewarm_report.on("word")
   })
 }
 
@@ -364,11 +387,12 @@ test "columns are found by parts of words, unless a whole word finds one" with s
       "{1000 * at},{fahrenheit(degrees)},23\n"
     }))
 
-    expect answer("camel") == lukewarm_report("camel", "from the log")
+    expect answer("camel")
+      == Report { ..lukewarm_report, ambient: "-5.0 °C, from the log" }.on("camel")
 
     headings = "time_s,runTime,coolant_c"
     write_log("run", csv(headings, lukewarm, (at, degrees) => "{at},{500 + at},{degrees}\n"))
-    expect answer("run") == lukewarm_report("run", "assumed from the first reading")
+    expect answer("run") == lukewarm_report.on("run")
   })
 }
 
@@ -378,35 +402,35 @@ const boiling = [
   119, 123, 126, 128, 128, 128, 128, 128, 128, 128, 128, 128, 128, 128, 128, 128, 128, 128,
 ]
 
-// The report on a log that warms up as `boiling` does.
-fn quick_warm_up(name: Str, samples: Str, plateau: Str, verdict: Str) -> Text {
-  """
-    {name}.csv
-      Samples   {samples}
-      Ambient   10.0 °C, assumed from the first reading
-      Model     heating 12.4 °C/min, time constant 20.9 min, RMS error 0.2 °C
-      Plateau   {plateau} °C
-      Expected  82.0 °C within 11:09
-      Verdict   {verdict}
+const boiling_report = Report {
+  samples: "41 over 20:00",
+  ambient: "10.0 °C, assumed from the first reading",
+  model: "heating 12.4 °C/min, time constant 20.9 min, RMS error 0.2 °C",
+  plateau: "128.0 °C",
+  expected: "82.0 °C within 11:09",
+  verdict: "OVERHEATING: passed 115.0 °C at 11:00, and peaked at 128.0 °C",
+}
 
-    """
+// A log that warms up as `boiling` does, but holds 88 °C after its first 16 readings.
+const held_report = Report {
+  ..boiling_report,
+  plateau: "88.0 °C",
+  verdict: "healthy: reached 82.0 °C at 7:00",
 }
 
 test "an f in an accented word or in a code doesn't mean Fahrenheit" with scenarios {
   heading = each("coolant_réf", "Coolant Tempfühler", "coolant für Motor", "ECT 22F405 (°C)")
   with_folder(() => {
     write_log("sound", plain_csv(boiling[..16] + List.filled(25, 88), "time_s,{heading}"))
-    expect answer("sound")
-      == quick_warm_up("sound", "41 over 20:00", "88.0", "healthy: reached 82.0 °C at 7:00")
+    expect answer("sound") == held_report.on("sound")
   })
 }
 
 test "an engine that boils is overheating, whatever the opening temperature" with scenarios {
   with_folder(() => {
     write_log("boil", plain_csv(boiling))
-    verdict = "OVERHEATING: passed 115.0 °C at 11:00, and peaked at 128.0 °C"
-    expect answer("boil") == quick_warm_up("boil", "41 over 20:00", "128.0", verdict)
-    expect answer("boil opening={each(65, 110)}").contains("  Verdict   {verdict}\n")
+    expect answer("boil") == boiling_report.on("boil")
+    expect answer("boil opening={each(65, 110)}").contains("  Verdict   {boiling_report.verdict}\n")
   })
 }
 
@@ -415,11 +439,12 @@ test "exactly 115.0 °C isn't overheating, and a tenth more is" with scenarios {
     climb = plain_csv(boiling[..22] + [115, 115, 115, 115])
     write_log("level", "{climb}780,115\n")
     write_log("over", "{climb}780,115.1\n")
-    overheating = "OVERHEATING: passed 115.0 °C at 13:00, and peaked at 115.1 °C"
+    level = Report { ..held_report, samples: "27 over 13:00", plateau: "108.0 °C" }
+    verdict = "OVERHEATING: passed 115.0 °C at 13:00, and peaked at 115.1 °C"
     expect answer("level\nover\ncompare")
       == [
-        quick_warm_up("level", "27 over 13:00", "108.0", "healthy: reached 82.0 °C at 7:00"),
-        quick_warm_up("over", "27 over 13:00", "108.0", overheating),
+        level.on("level"),
+        Report { ..level, verdict }.on("over"),
         "Log        Ambient  Opening   Plateau  Expected  Verdict\n",
         "level.csv  10.0 °C  82.0 °C  108.0 °C     11:09  healthy\n",
         "over.csv   10.0 °C  82.0 °C  108.0 °C     11:09  OVERHEATING\n",
@@ -434,19 +459,24 @@ test "overheating takes the place of slow and unsteady" with scenarios {
       72, 74, 76, 79, 81, 83, 84, 86, 88, 90, 92, 93, 95, 97, 98, 100, 101, 103, 104, 105, 107, 108,
       109, 111, 112, 113, 114, 115, 116, 117, 119, 120, 121,
     ]))
-    expect answer("late").lines() == [
-      "late.csv",
-      "  Samples   57 over 28:00",
-      "  Ambient   0.0 °C, assumed from the first reading",
-      "  Model     heating 7.8 °C/min, time constant 21.5 min, RMS error 0.3 °C",
-      "  Plateau   104.0 °C",
-      "  Expected  82.0 °C within 13:11",
-      "  Verdict   OVERHEATING: passed 115.0 °C at 26:00, and peaked at 121.0 °C",
-    ]
+    expect answer("late")
+      == Report {
+        samples: "57 over 28:00",
+        ambient: "0.0 °C, assumed from the first reading",
+        model: "heating 7.8 °C/min, time constant 21.5 min, RMS error 0.3 °C",
+        plateau: "104.0 °C",
+        expected: "82.0 °C within 13:11",
+        verdict: "OVERHEATING: passed 115.0 °C at 26:00, and peaked at 121.0 °C",
+      }.on("late")
 
     write_log("drop", plain_csv(boiling[..24] + [121, 121, 113, 105, 97, 89, 81, 73, 65]))
-    verdict = "OVERHEATING: passed 115.0 °C at 11:00, and peaked at 121.0 °C"
-    expect answer("drop") == quick_warm_up("drop", "33 over 16:00", "101.0", verdict)
+    expect answer("drop")
+      == Report {
+        ..boiling_report,
+        samples: "33 over 16:00",
+        plateau: "101.0 °C",
+        verdict: "OVERHEATING: passed 115.0 °C at 11:00, and peaked at 121.0 °C",
+      }.on("drop")
   })
 }
 
@@ -454,8 +484,7 @@ test "a stray 215 that's repaired isn't overheating" with scenarios {
   with_folder(() => {
     write_log("stray", plain_csv(boiling[..16] + [88, 88, 88, 88, 215, 88, 88, 88, 88]))
     samples = "25 over 12:00, with 1 glitch repaired"
-    expect answer("stray")
-      == quick_warm_up("stray", samples, "88.0", "healthy: reached 82.0 °C at 7:00")
+    expect answer("stray") == Report { ..held_report, samples }.on("stray")
   })
 }
 
@@ -464,14 +493,12 @@ test "a log that boils still gets no verdict if it's thin or starts warm" with s
     write_log("gap", plain_csv(boiling).replace("\n300,65\n", "\n300,\n"))
     write_log("warm", plain_csv(boiling[8..]))
     write_log("boil", plain_csv(boiling))
-    expect answer("gap\nwarm\nboil samples=42").lines() == [
-      "gap.csv",
-      "  No verdict  a gap of 60s at 4:30 is longer than the limit of 30s",
-      "warm.csv",
-      "  No verdict  not a cold start (it begins at 55.0 °C)",
-      "boil.csv",
-      "  No verdict  too few samples (41, and it takes 42)",
-    ]
+    expect answer("gap\nwarm\nboil samples=42")
+      == [
+        no_verdict("gap", "a gap of 60s at 4:30 is longer than the limit of 30s"),
+        no_verdict("warm", "not a cold start (it begins at 55.0 °C)"),
+        no_verdict("boil", "too few samples (41, and it takes 42)"),
+      ].join("")
   })
 }
 
@@ -483,7 +510,7 @@ test "coolant readings aren't taken for the ambient or the time" with scenarios 
 
   with_folder(() => {
     write_log("short", plain_csv(lukewarm[..21], headings))
-    expect answer("short") == "short.csv\n  No verdict  {reason}\n"
+    expect answer("short") == no_verdict("short", reason)
   })
 }
 
@@ -498,12 +525,6 @@ test "a slow engine is slow in a log whose time is headed minute" with scenarios
   })
 }
 
-const stuck_open = "  Verdict   STUCK OPEN: stayed below 82.0 °C past the expected time"
-const still_climbing = "  Verdict   slow: still climbing toward 82.0 °C when the log ends"
-
-const poor_fit =
-  "  Caution   the model fits poorly, so try a steadier drive with the engine on throughout"
-
 test "coolant that warms in town and falls on the motorway is stuck open" with scenarios {
   with_folder(() => {
     write_log("motorway", ambient_csv(0, [
@@ -511,18 +532,22 @@ test "coolant that warms in town and falls on the motorway is stuck open" with s
       68, 68, 68, 69, 69, 69, 69, 69, 65, 61, 58, 56, 54, 52, 50, 49, 48, 47, 46, 46, 45, 45, 44,
       44, 44, 43, 43, 43, 43, 43, 43, 42, 42, 42, 42, 42, 42, 42,
     ]))
-    expect answer("motorway\ncompare").lines() == [
-      "motorway.csv",
-      "  Samples   61 over 30:00",
-      "  Ambient   0.0 °C, from the log",
-      "  Model     heating -7.7 °C/min, no cooling seen, RMS error 8.1 °C",
-      "  Plateau   45.0 °C",
-      "  Expected  82.0 °C within 13:11",
-      stuck_open,
-      poor_fit,
-      "Log           Ambient  Opening  Plateau  Expected  Verdict",
-      "motorway.csv   0.0 °C  82.0 °C  45.0 °C     13:11  STUCK OPEN",
-    ]
+    motorway = Report {
+      samples: "61 over 30:00",
+      ambient: "0.0 °C, from the log",
+      model: "heating -7.7 °C/min, no cooling seen, RMS error 8.1 °C",
+      plateau: "45.0 °C",
+      expected: "82.0 °C within 13:11",
+      verdict: stuck_open,
+      cautions: [poor_fit],
+    }
+
+    expect answer("motorway\ncompare")
+      == [
+        motorway.on("motorway"),
+        "Log           Ambient  Opening  Plateau  Expected  Verdict\n",
+        "motorway.csv   0.0 °C  82.0 °C  45.0 °C     13:11  STUCK OPEN\n",
+      ].join("")
   })
 }
 
@@ -534,17 +559,16 @@ test "coolant that sits at 79 °C for ten minutes is stuck open, and a close cal
       78, 78, 78, 78,
     ]
     write_log("level", ambient_csv(4, climb + List.filled(22, 79)))
-    expect answer("level").lines() == [
-      "level.csv",
-      "  Samples   73 over 36:00",
-      "  Ambient   4.0 °C, from the log",
-      "  Model     heating 7.6 °C/min, time constant 10.4 min, RMS error 3.3 °C",
-      "  Plateau   79.0 °C",
-      "  Expected  82.0 °C within 12:21",
-      stuck_open,
-      "  Caution   it's a close call, so check the thermostat's rating",
-      poor_fit,
-    ]
+    expect answer("level")
+      == Report {
+        samples: "73 over 36:00",
+        ambient: "4.0 °C, from the log",
+        model: "heating 7.6 °C/min, time constant 10.4 min, RMS error 3.3 °C",
+        plateau: "79.0 °C",
+        expected: "82.0 °C within 12:21",
+        verdict: stuck_open,
+        cautions: [close_call, poor_fit],
+      }.on("level")
   })
 }
 
@@ -553,42 +577,40 @@ test "exactly 180 seconds at the highest reading is still climbing, and 181 isn'
     level = ambient_csv(10, List.filled_by(37, i => min(10 + 2 * i, 70)))
     write_log("level", level)
     write_log("over", "{level}1081,70,10\n")
-    expect answer("level\nover").lines() == [
-      "level.csv",
-      "  Samples   37 over 18:00",
-      "  Ambient   10.0 °C, from the log",
-      "  Model     heating 4.9 °C/min, time constant 29.5 min, RMS error 1.7 °C",
-      "  Plateau   not in sight",
-      "  Expected  82.0 °C within 11:09",
-      still_climbing,
-      "over.csv",
-      "  Samples   38 over 18:01",
-      "  Ambient   10.0 °C, from the log",
-      "  Model     heating 5.0 °C/min, time constant 26.1 min, RMS error 1.8 °C",
-      "  Plateau   70.0 °C",
-      "  Expected  82.0 °C within 11:09",
-      stuck_open,
-    ]
+    climbing = Report {
+      samples: "37 over 18:00",
+      ambient: "10.0 °C, from the log",
+      model: "heating 4.9 °C/min, time constant 29.5 min, RMS error 1.7 °C",
+      plateau: "not in sight",
+      expected: "82.0 °C within 11:09",
+      verdict: still_climbing,
+    }
+
+    stopped = Report {
+      ..climbing,
+      samples: "38 over 18:01",
+      model: "heating 5.0 °C/min, time constant 26.1 min, RMS error 1.8 °C",
+      plateau: "70.0 °C",
+      verdict: stuck_open,
+    }
+
+    expect answer("level\nover") == climbing.on("level") + stopped.on("over")
   })
 }
 
 test "an early stray that's repaired isn't the highest reading" with scenarios {
   with_folder(() => {
-    write_log("stray", ambient_csv(10, List.filled_by(31, i => if i == 5 {
-      80
-    } else {
-      10 + 2 * i
-    })))
-
-    expect answer("stray").lines() == [
-      "stray.csv",
-      "  Samples   31 over 15:00, with 1 glitch repaired",
-      "  Ambient   10.0 °C, from the log",
-      "  Model     heating 4.0 °C/min, no cooling seen, RMS error 0.3 °C",
-      "  Plateau   not in sight",
-      "  Expected  82.0 °C within 11:09",
-      still_climbing,
-    ]
+    readings = List.filled_by(31, i => if i == 5 { 80 } else { 10 + 2 * i })
+    write_log("stray", ambient_csv(10, readings))
+    expect answer("stray")
+      == Report {
+        samples: "31 over 15:00, with 1 glitch repaired",
+        ambient: "10.0 °C, from the log",
+        model: "heating 4.0 °C/min, no cooling seen, RMS error 0.3 °C",
+        plateau: "not in sight",
+        expected: "82.0 °C within 11:09",
+        verdict: still_climbing,
+      }.on("stray")
   })
 }
 
@@ -600,22 +622,21 @@ test "an early peak changes neither a low fitted plateau nor a reason for no ver
       65, 65, 65, 66, 66, 66, 66, 64, 62, 60, 59, 58, 57, 56, 55, 54, 54, 53, 53, 52, 52, 52, 51,
       51, 51, 51, 51,
     ]))
-    write_log(
-      "short",
-      ambient_csv(0, [0, 19, 32, 40, 45, 49, 51, 52, 53, 54, 54] + List.filled(14, 55)),
-    )
-    expect answer("fall\nshort").lines() == [
-      "fall.csv",
-      "  Samples   51 over 25:00",
-      "  Ambient   0.0 °C, from the log",
-      "  Model     heating 22.4 °C/min, time constant 2.6 min, RMS error 4.9 °C",
-      "  Plateau   58.9 °C",
-      "  Expected  82.0 °C within 13:11",
-      stuck_open,
-      poor_fit,
-      "short.csv",
-      "  No verdict  the log ends at 12:00, and has to go past the expected 13:11",
-    ]
+    short = [0, 19, 32, 40, 45, 49, 51, 52, 53, 54, 54] + List.filled(14, 55)
+    write_log("short", ambient_csv(0, short))
+    fall = Report {
+      samples: "51 over 25:00",
+      ambient: "0.0 °C, from the log",
+      model: "heating 22.4 °C/min, time constant 2.6 min, RMS error 4.9 °C",
+      plateau: "58.9 °C",
+      expected: "82.0 °C within 13:11",
+      verdict: stuck_open,
+      cautions: [poor_fit],
+    }
+
+    expect answer("fall\nshort")
+      == fall.on("fall")
+        + no_verdict("short", "the log ends at 12:00, and has to go past the expected 13:11")
   })
 }
 
@@ -626,18 +647,22 @@ test "an engine that idles and is then driven is still climbing, and not stuck o
       0, 5, 9, 13, 16, 20, 23, 25, 28, 30, 32, 34, 36, 38, 39, 41, 42, 43, 44, 45, 46, 47, 48, 48,
       49, 49, 50, 50, 51, 51, 52, 52, 52, 53, 53, 53, 53, 54, 54, 54, 54, 59, 63, 68, 72, 76, 80,
     ]))
-    expect answer("idle\ncompare").lines() == [
-      "idle.csv",
-      "  Samples   47 over 23:00",
-      "  Ambient   0.0 °C, assumed from the first reading",
-      "  Model     heating 6.6 °C/min, time constant 10.8 min, RMS error 4.6 °C",
-      "  Plateau   not in sight",
-      "  Expected  82.0 °C within 13:11",
-      still_climbing,
-      poor_fit,
-      "Log       Ambient  Opening       Plateau  Expected  Verdict",
-      "idle.csv   0.0 °C  82.0 °C  not in sight     13:11  slow",
-    ]
+    idle = Report {
+      samples: "47 over 23:00",
+      ambient: "0.0 °C, assumed from the first reading",
+      model: "heating 6.6 °C/min, time constant 10.8 min, RMS error 4.6 °C",
+      plateau: "not in sight",
+      expected: "82.0 °C within 13:11",
+      verdict: still_climbing,
+      cautions: [poor_fit],
+    }
+
+    expect answer("idle\ncompare")
+      == [
+        idle.on("idle"),
+        "Log       Ambient  Opening       Plateau  Expected  Verdict\n",
+        "idle.csv   0.0 °C  82.0 °C  not in sight     13:11  slow\n",
+      ].join("")
   })
 }
 
@@ -654,15 +679,15 @@ test "a late reading 5.0 °C above the plateau is stuck open, and a tenth more i
   with_folder(() => {
     rising = plain_csv(climb + List.filled(9, 59) + List.filled(10, 60) + [63])
     write_log("late", "{rising}1500,{last}\n")
-    expect answer("late").lines() == [
-      "late.csv",
-      "  Samples   51 over 25:00",
-      "  Ambient   0.0 °C, assumed from the first reading",
-      "  Model     heating 14.9 °C/min, time constant 4.1 min, RMS error 0.9 °C",
-      "  Plateau   {plateau}",
-      "  Expected  82.0 °C within 13:11",
-      verdict,
-    ]
+    expect answer("late")
+      == Report {
+        samples: "51 over 25:00",
+        ambient: "0.0 °C, assumed from the first reading",
+        model: "heating 14.9 °C/min, time constant 4.1 min, RMS error 0.9 °C",
+        plateau,
+        expected: "82.0 °C within 13:11",
+        verdict,
+      }.on("late")
   })
 }
 
@@ -678,30 +703,31 @@ test "a climb past the plateau counts for exactly 180 seconds" with scenarios {
     at = plain_csv(idle + [57, 62] + List.filled(7, 66))
     write_log("at", at)
     write_log("over", "{at}1771,66\n")
-    expect answer("at\nover").lines() == [
-      "at.csv",
-      "  Samples   60 over 29:30",
-      "  Ambient   0.0 °C, assumed from the first reading",
-      "  Model     heating 9.8 °C/min, time constant 5.8 min, RMS error 4.1 °C",
-      "  Plateau   not in sight",
-      "  Expected  82.0 °C within 13:11",
-      still_climbing,
-      poor_fit,
-      "over.csv",
-      "  Samples   61 over 29:31",
-      "  Ambient   0.0 °C, assumed from the first reading",
-      "  Model     heating 9.5 °C/min, time constant 6.1 min, RMS error 4.2 °C",
-      "  Plateau   57.8 °C",
-      "  Expected  82.0 °C within 13:11",
-      stuck_open,
-      poor_fit,
-    ]
+    climbing = Report {
+      samples: "60 over 29:30",
+      ambient: "0.0 °C, assumed from the first reading",
+      model: "heating 9.8 °C/min, time constant 5.8 min, RMS error 4.1 °C",
+      plateau: "not in sight",
+      expected: "82.0 °C within 13:11",
+      verdict: still_climbing,
+      cautions: [poor_fit],
+    }
+
+    stopped = Report {
+      ..climbing,
+      samples: "61 over 29:31",
+      model: "heating 9.5 °C/min, time constant 6.1 min, RMS error 4.2 °C",
+      plateau: "57.8 °C",
+      verdict: stuck_open,
+    }
+
+    expect answer("at\nover") == climbing.on("at") + stopped.on("over")
   })
 }
 
 fn too_fast(name: Str, time: Str) -> Text {
   reason = "the coolant changes too fast at {time}, so check the dongle and the time's unit"
-  "{name}.csv\n  No verdict  {reason}\n"
+  no_verdict(name, reason)
 }
 
 // A sound engine, which gets to 88 °C at 10:00.
@@ -722,15 +748,12 @@ test "three strays in a row mean no verdict, and two are repaired" with scenario
     expect answer("zero") == too_fast("zero", "0:03")
 
     write_log("pair", plain_csv(lukewarm[..30] + [215, 215] + lukewarm[32..]))
-    expect answer("pair").lines() == [
-      "pair.csv",
-      "  Samples   41 over 20:00, with 2 glitches repaired",
-      "  Ambient   -5.0 °C, assumed from the first reading",
-      "  Model     heating 12.9 °C/min, time constant 5.1 min, RMS error 0.3 °C",
-      "  Plateau   60.1 °C",
-      "  Expected  82.0 °C within 14:16",
-      stuck_open,
-    ]
+    expect answer("pair")
+      == Report {
+        ..lukewarm_report,
+        samples: "41 over 20:00, with 2 glitches repaired",
+        model: "heating 12.9 °C/min, time constant 5.1 min, RMS error 0.3 °C",
+      }.on("pair")
   })
 }
 
@@ -754,15 +777,15 @@ test "a fall of 50 °C in 30 seconds is believed, and a tenth more isn't" with s
   with_folder(() => {
     exact = plain_csv(sound_climb + List.filled(5, 38))
     write_log("exact", exact)
-    expect answer("exact").lines() == [
-      "exact.csv",
-      "  Samples   26 over 12:30",
-      "  Ambient   0.0 °C, assumed from the first reading",
-      "  Model     heating 11.5 °C/min, time constant 20.0 min, RMS error 0.2 °C",
-      "  Plateau   38.0 °C",
-      "  Expected  82.0 °C within 13:11",
-      "  Verdict   unsteady: reached 82.0 °C at 9:00, then fell to 38.0 °C",
-    ]
+    expect answer("exact")
+      == Report {
+        samples: "26 over 12:30",
+        ambient: "0.0 °C, assumed from the first reading",
+        model: "heating 11.5 °C/min, time constant 20.0 min, RMS error 0.2 °C",
+        plateau: "38.0 °C",
+        expected: "82.0 °C within 13:11",
+        verdict: "unsteady: reached 82.0 °C at 9:00, then fell to 38.0 °C",
+      }.on("exact")
 
     write_log("over", exact.replace(",38\n", ",37.9\n"))
     expect answer("over") == too_fast("over", "10:30")
@@ -775,7 +798,7 @@ test "a long gap is named before a change that's too fast, and a warm start afte
     text = plain_csv(lukewarm[..30] + strays + lukewarm[33..])
     write_log("gap", text.replace("\n1110,58\n", "\n1110,\n"))
     expect answer("gap")
-      == "gap.csv\n  No verdict  a gap of 60s at 18:00 is longer than the limit of 30s\n"
+      == no_verdict("gap", "a gap of 60s at 18:00 is longer than the limit of 30s")
 
     write_log("warm", plain_csv(strays + lukewarm[3..]))
     expect answer("warm") == too_fast("warm", "1:30")
@@ -792,38 +815,34 @@ test "a pressure, a humidity or a level isn't taken for a temperature" with scen
   with_folder(() => {
     headings = "time,coolant,Ambient pressure (psi)"
     write_log("psi", csv(headings, frosty_climb, (at, degrees) => "{at},{degrees},14.7\n"))
-    expect answer("psi").lines() == [
-      "psi.csv",
-      "  Samples   37 over 18:00",
-      "  Ambient   -15.0 °C, assumed from the first reading",
-      "  Model     heating 10.1 °C/min, time constant 18.3 min, RMS error 0.3 °C",
-      "  Plateau   88.0 °C",
-      "  Expected  82.0 °C within 16:35",
-      "  Verdict   healthy: reached 82.0 °C at 14:00",
-    ]
+    expect answer("psi")
+      == Report {
+        samples: "37 over 18:00",
+        ambient: "-15.0 °C, assumed from the first reading",
+        model: "heating 10.1 °C/min, time constant 18.3 min, RMS error 0.3 °C",
+        plateau: "88.0 °C",
+        expected: "82.0 °C within 16:35",
+        verdict: "healthy: reached 82.0 °C at 14:00",
+      }.on("psi")
   })
 }
 
 test "ambientTemp is found among a level, a humidity and a pressure" with scenarios {
   with_folder(() => {
     headings = "time,coolant,Coolant LEVEL (%),outside humidity,ambientPressure,ambientTemp"
-    write_log(
-      "many",
-      csv(headings, frosty_climb, (at, degrees) => "{at},{degrees},80,55,101,-12\n"),
-    )
-    expect answer("many").lines() == [
-      "many.csv",
-      "  Samples   37 over 18:00",
-      "  Ambient   -12.0 °C, from the log",
-      "  Model     heating 9.9 °C/min, time constant 18.3 min, RMS error 0.3 °C",
-      "  Plateau   88.0 °C",
-      "  Expected  82.0 °C within 15:52",
-      "  Verdict   healthy: reached 82.0 °C at 14:00",
-    ]
+    text = csv(headings, frosty_climb, (at, degrees) => "{at},{degrees},80,55,101,-12\n")
+    write_log("many", text)
+    expect answer("many")
+      == Report {
+        samples: "37 over 18:00",
+        ambient: "-12.0 °C, from the log",
+        model: "heating 9.9 °C/min, time constant 18.3 min, RMS error 0.3 °C",
+        plateau: "88.0 °C",
+        expected: "82.0 °C within 15:52",
+        verdict: "healthy: reached 82.0 °C at 14:00",
+      }.on("many")
   })
 }
-
-const cut_short = "  Caution   the last row is cut short, so it was left out"
 
 test "an export with comments, dashes, repeated headings and a cut row is read" with scenarios {
   comments =
@@ -836,16 +855,14 @@ test "an export with comments, dashes, repeated headings and a cut row is read" 
 
   with_folder(() => {
     write_log("export", "{text}1234,13")
-    expect answer("export").lines() == [
-      "export.csv",
-      "  Samples   41 over 20:00",
-      "  Ambient   -7.0 °C, from the log",
-      "  Model     heating 13.3 °C/min, time constant 5.0 min, RMS error 0.3 °C",
-      "  Plateau   60.1 °C",
-      "  Expected  82.0 °C within 14:43",
-      stuck_open,
-      cut_short,
-    ]
+    expect answer("export")
+      == Report {
+        ..lukewarm_report,
+        ambient: "-7.0 °C, from the log",
+        model: "heating 13.3 °C/min, time constant 5.0 min, RMS error 0.3 °C",
+        expected: "82.0 °C within 14:43",
+        cautions: [cut_short],
+      }.on("export")
   })
 }
 
@@ -857,24 +874,23 @@ test "a cut row's caution comes last, and only with a verdict" with scenarios {
 
   with_folder(() => {
     write_log("hash", plain_csv(readings, "# time,coolant") + "12")
-    expect answer("hash").lines() == [
-      "hash.csv",
-      "  Samples   41 over 20:00",
-      "  Ambient   10.0 °C, assumed from the first reading",
-      "  Model     heating 17.5 °C/min, time constant 4.0 min, RMS error 0.3 °C",
-      "  Plateau   80.0 °C",
-      "  Expected  82.0 °C within 11:09",
-      stuck_open,
-      "  Caution   it's a close call, so check the thermostat's rating",
-      cut_short,
-    ]
+    expect answer("hash")
+      == Report {
+        samples: "41 over 20:00",
+        ambient: "10.0 °C, assumed from the first reading",
+        model: "heating 17.5 °C/min, time constant 4.0 min, RMS error 0.3 °C",
+        plateau: "80.0 °C",
+        expected: "82.0 °C within 11:09",
+        verdict: stuck_open,
+        cautions: [close_call, cut_short],
+      }.on("hash")
 
     write_log("brief", plain_csv(readings[..5]) + "15")
-    expect answer("brief") == "brief.csv\n  No verdict  too few samples (5, and it takes 20)\n"
+    expect answer("brief") == no_verdict("brief", "too few samples (5, and it takes 20)")
 
     write_log("torn", plain_csv(readings) + "1230\n")
     expect answer("torn")
-      == "torn.csv\n  No verdict  a row has a different number of cells than the header, on line 43\n"
+      == no_verdict("torn", "a row has a different number of cells than the header, on line 43")
   })
 }
 
@@ -902,25 +918,23 @@ test "logs that pass midnight, with and without dates, are recalled and compared
   with_folder(() => {
     write_log("night", night)
     write_log("leap", leap)
-    expect answer("night\n!! leap opening=88\ncompare\n").lines() == [
-      "night.csv",
-      "  Samples   41 over 20:00",
-      "  Ambient   -5.0 °C, assumed from the first reading",
-      "  Model     heating 12.9 °C/min, time constant 5.0 min, RMS error 0.3 °C",
-      "  Plateau   60.1 °C",
-      "  Expected  82.0 °C within 14:16",
-      stuck_open,
-      "leap.csv",
-      "  Samples   41 over 20:00",
-      "  Ambient   14.0 °C, assumed from the first reading",
-      "  Model     heating 13.4 °C/min, time constant 4.6 min, RMS error 0.3 °C",
-      "  Plateau   76.0 °C",
-      "  Expected  88.0 °C within 11:33",
-      "  Verdict   STUCK OPEN: stayed below 88.0 °C past the expected time",
-      "Log        Ambient  Opening  Plateau  Expected  Verdict",
-      "night.csv  -5.0 °C  82.0 °C  60.1 °C     14:16  STUCK OPEN",
-      "leap.csv   14.0 °C  88.0 °C  76.0 °C     11:33  STUCK OPEN",
-    ]
+    leap_report = Report {
+      samples: "41 over 20:00",
+      ambient: "14.0 °C, assumed from the first reading",
+      model: "heating 13.4 °C/min, time constant 4.6 min, RMS error 0.3 °C",
+      plateau: "76.0 °C",
+      expected: "88.0 °C within 11:33",
+      verdict: "STUCK OPEN: stayed below 88.0 °C past the expected time",
+    }
+
+    expect answer("night\n!! leap opening=88\ncompare\n")
+      == [
+        lukewarm_report.on("night"),
+        leap_report.on("leap"),
+        "Log        Ambient  Opening  Plateau  Expected  Verdict\n",
+        "night.csv  -5.0 °C  82.0 °C  60.1 °C     14:16  STUCK OPEN\n",
+        "leap.csv   14.0 °C  88.0 °C  76.0 °C     11:33  STUCK OPEN\n",
+      ].join("")
   })
 }
 
@@ -932,7 +946,7 @@ test "the date counts, so a gap can last a day" with scenarios {
   with_folder(() => {
     write_log("days", text)
     expect answer("days")
-      == "days.csv\n  No verdict  a gap of 86430s at 10:00 is longer than the limit of 30s\n"
+      == no_verdict("days", "a gap of 86430s at 10:00 is longer than the limit of 30s")
   })
 }
 
@@ -941,6 +955,15 @@ const sound_drive = [
   4, 9, 15, 20, 25, 30, 35, 39, 44, 48, 53, 57, 61, 65, 69, 73, 77, 80, 84, 87, 88, 88, 88, 88, 88,
   88, 88, 88, 88, 88, 88,
 ]
+
+const sound_report = Report {
+  samples: "31 over 15:00",
+  ambient: "4.0 °C, assumed from the first reading",
+  model: "heating 11.0 °C/min, time constant 20.1 min, RMS error 0.2 °C",
+  plateau: "88.0 °C",
+  expected: "82.0 °C within 12:21",
+  verdict: "healthy: reached 82.0 °C at 9:00",
+}
 
 test "the device's clock is chosen from three time columns, over the new year" with scenarios {
   headings = "GPS Time, Device Time, Time since engine start(s), Engine Coolant Temperature(°C)"
@@ -955,15 +978,7 @@ test "the device's clock is chosen from three time columns, over the new year" w
 
   with_folder(() => {
     write_log("new_year", text)
-    expect answer("new").lines() == [
-      "new_year.csv",
-      "  Samples   31 over 15:00",
-      "  Ambient   4.0 °C, assumed from the first reading",
-      "  Model     heating 11.0 °C/min, time constant 20.1 min, RMS error 0.2 °C",
-      "  Plateau   88.0 °C",
-      "  Expected  82.0 °C within 12:21",
-      "  Verdict   healthy: reached 82.0 °C at 9:00",
-    ]
+    expect answer("new") == sound_report.on("new_year")
   })
 }
 
@@ -988,16 +1003,14 @@ test "a scanner's log has one value a row, and changes its unit halfway" with sc
 
   with_folder(() => {
     write_log("scanner", "{text}\"26430.5\";\"Engine cool")
-    expect answer("scanner").lines() == [
-      "scanner.csv",
-      "  Samples   41 over 20:00",
-      "  Ambient   -8.0 °C, from the log",
-      "  Model     heating 13.5 °C/min, time constant 5.0 min, RMS error 0.3 °C",
-      "  Plateau   60.1 °C",
-      "  Expected  82.0 °C within 14:57",
-      stuck_open,
-      cut_short,
-    ]
+    expect answer("scanner")
+      == Report {
+        ..lukewarm_report,
+        ambient: "-8.0 °C, from the log",
+        model: "heating 13.5 °C/min, time constant 5.0 min, RMS error 0.3 °C",
+        expected: "82.0 °C within 14:57",
+        cautions: [cut_short],
+      }.on("scanner")
   })
 }
 
@@ -1013,21 +1026,19 @@ test "another PID's row doesn't bridge a gap, and the coolant has to be one PID"
     write_log("hole", hole)
     write_log("twin", "{top}\n{rows.replace("*", "Engine coolant temperature")}07:00:31,ECT 2,9\n")
     write_log("bare", "{top}\n{rows.replace("*", "Coolant level")}")
-    expect answer("hole\n!! gap=60\ntwin\nbare\n").lines() == [
-      "hole.csv",
-      "  No verdict  a gap of 60s at 4:30 is longer than the limit of 30s",
-      "hole.csv",
-      "  Samples   30 over 15:00",
-      "  Ambient   4.0 °C, assumed from the first reading",
-      "  Model     heating 11.0 °C/min, time constant 20.3 min, RMS error 0.2 °C",
-      "  Plateau   88.0 °C",
-      "  Expected  82.0 °C within 12:21",
-      "  Verdict   healthy: reached 82.0 °C at 9:00",
-      "twin.csv",
-      "  No verdict  it has more than one coolant column",
-      "bare.csv",
-      "  No verdict  it has no coolant column",
-    ]
+    bridged = Report {
+      ..sound_report,
+      samples: "30 over 15:00",
+      model: "heating 11.0 °C/min, time constant 20.3 min, RMS error 0.2 °C",
+    }
+
+    expect answer("hole\n!! gap=60\ntwin\nbare\n")
+      == [
+        no_verdict("hole", "a gap of 60s at 4:30 is longer than the limit of 30s"),
+        bridged.on("hole"),
+        no_verdict("twin", "it has more than one coolant column"),
+        no_verdict("bare", "it has no coolant column"),
+      ].join("")
   })
 }
 
@@ -1038,47 +1049,41 @@ const parked_drive = [
   65, 64, 64, 63, 62, 61, 60, 60, 59, 58, 58, 57,
 ]
 
-// The report on that drive, if its last kept sample is one of those from 9:30 to 12:30.
-fn until_parked(name: Str, samples: Str, plateau: Str) -> Text {
-  """
-    {name}.csv
-      Samples   {samples}
-      Ambient   0.0 °C, assumed from the first reading
-      Model     heating 11.1 °C/min, time constant 26.5 min, RMS error 0.3 °C
-      Plateau   {plateau} °C
-      Expected  82.0 °C within 13:11
-      Verdict   healthy: reached 82.0 °C at 9:00
-
-    """
+// The report on that drive with until=12:30.
+const parked_report = Report {
+  samples: "26 of 61 over 12:30",
+  ambient: "0.0 °C, assumed from the first reading",
+  model: "heating 11.1 °C/min, time constant 26.5 min, RMS error 0.3 °C",
+  plateau: "88.0 °C",
+  expected: "82.0 °C within 13:11",
+  verdict: "healthy: reached 82.0 °C at 9:00",
 }
 
 test "an engine that cools after parking is unsteady, unless until says when" with scenarios {
   with_folder(() => {
     write_log("parked", plain_csv(parked_drive))
-    expect answer("parked").lines() == [
-      "parked.csv",
-      "  Samples   61 over 30:00",
-      "  Ambient   0.0 °C, assumed from the first reading",
-      "  Model     heating 11.1 °C/min, time constant 26.5 min, RMS error 0.3 °C",
-      "  Plateau   74.0 °C",
-      "  Expected  82.0 °C within 13:11",
-      "  Verdict   unsteady: reached 82.0 °C at 9:00, then fell to 57.0 °C",
-    ]
-    expect answer("parked until=12:30") == until_parked("parked", "26 of 61 over 12:30", "88.0")
+    expect answer("parked")
+      == Report {
+        ..parked_report,
+        samples: "61 over 30:00",
+        plateau: "74.0 °C",
+        verdict: "unsteady: reached 82.0 °C at 9:00, then fell to 57.0 °C",
+      }.on("parked")
+
+    expect answer("parked until=12:30") == parked_report.on("parked")
   })
 }
 
 test "until keeps the samples up to its time, and only those count" with scenarios {
   with_folder(() => {
     write_log("parked", plain_csv(parked_drive))
-    expect answer("parked until=9:29\nparked until=0:00").lines() == [
-      "parked.csv",
-      "  No verdict  too few samples (19, and it takes 20)",
-      "parked.csv",
-      "  No verdict  too few samples (1, and it takes 20)",
-    ]
-    expect answer("parked until=09:30") == until_parked("parked", "20 of 61 over 9:30", "85.0")
-    expect answer("parked until=12:29") == until_parked("parked", "25 of 61 over 12:00", "88.0")
+    expect answer("parked until=9:29\nparked until=0:00")
+      == no_verdict("parked", "too few samples (19, and it takes 20)")
+        + no_verdict("parked", "too few samples (1, and it takes 20)")
+    expect answer("parked until=09:30")
+      == Report { ..parked_report, samples: "20 of 61 over 9:30", plateau: "85.0 °C" }.on("parked")
+    expect answer("parked until=12:29")
+      == Report { ..parked_report, samples: "25 of 61 over 12:00" }.on("parked")
     expect answer("parked until=30:00\nparked until=9999:59") == answer("parked\nparked")
   })
 }
@@ -1090,18 +1095,19 @@ test "a drive that's parked before the expected time gets no verdict" with scena
       60, 60, 59, 58, 58, 57, 57, 56, 56, 55, 55, 54, 53, 53, 52, 52, 51, 51, 50, 50, 49, 49, 48,
       48, 47, 47, 46,
     ]))
-    expect answer("shop\nshop until=10:00").lines() == [
-      "shop.csv",
-      "  Samples   51 over 25:00",
-      "  Ambient   -10.0 °C, assumed from the first reading",
-      "  Model     heating 17.2 °C/min, time constant 3.8 min, RMS error 6.0 °C",
-      "  Plateau   55.3 °C",
-      "  Expected  82.0 °C within 15:24",
-      "  Verdict   STUCK OPEN: stayed below 82.0 °C past the expected time",
-      "  Caution   the model fits poorly, so try a steadier drive with the engine on throughout",
-      "shop.csv",
-      "  No verdict  the log ends at 10:00, and has to go past the expected 15:24",
-    ]
+    whole = Report {
+      samples: "51 over 25:00",
+      ambient: "-10.0 °C, assumed from the first reading",
+      model: "heating 17.2 °C/min, time constant 3.8 min, RMS error 6.0 °C",
+      plateau: "55.3 °C",
+      expected: "82.0 °C within 15:24",
+      verdict: stuck_open,
+      cautions: [poor_fit],
+    }
+
+    expect answer("shop\nshop until=10:00")
+      == whole.on("shop")
+        + no_verdict("shop", "the log ends at 10:00, and has to go past the expected 15:24")
   })
 }
 
@@ -1112,23 +1118,26 @@ test "an engine that's parked as it warms is still climbing, and not stuck open"
       62, 63, 65, 67, 68, 70, 71, 73, 74, 73, 72, 71, 70, 70, 69, 68, 67, 66, 65, 65, 64, 63, 62,
       61, 61, 60, 59, 58, 58, 57, 56, 56, 55, 54, 54, 53, 52,
     ]))
-    expect answer("van\nvan until=16:00").lines() == [
-      "van.csv",
-      "  Samples   61 over 30:00",
-      "  Ambient   0.0 °C, assumed from the first reading",
-      "  Model     heating 12.3 °C/min, time constant 5.2 min, RMS error 6.5 °C",
-      "  Plateau   64.7 °C",
-      "  Expected  82.0 °C within 13:11",
-      "  Verdict   STUCK OPEN: stayed below 82.0 °C past the expected time",
-      "  Caution   the model fits poorly, so try a steadier drive with the engine on throughout",
-      "van.csv",
-      "  Samples   33 of 61 over 16:00",
-      "  Ambient   0.0 °C, assumed from the first reading",
-      "  Model     heating 7.2 °C/min, time constant 16.8 min, RMS error 0.3 °C",
-      "  Plateau   not in sight",
-      "  Expected  82.0 °C within 13:11",
-      "  Verdict   slow: still climbing toward 82.0 °C when the log ends",
-    ]
+    whole = Report {
+      samples: "61 over 30:00",
+      ambient: "0.0 °C, assumed from the first reading",
+      model: "heating 12.3 °C/min, time constant 5.2 min, RMS error 6.5 °C",
+      plateau: "64.7 °C",
+      expected: "82.0 °C within 13:11",
+      verdict: stuck_open,
+      cautions: [poor_fit],
+    }
+
+    until_parked = Report {
+      ..whole,
+      samples: "33 of 61 over 16:00",
+      model: "heating 7.2 °C/min, time constant 16.8 min, RMS error 0.3 °C",
+      plateau: "not in sight",
+      verdict: still_climbing,
+      cautions: [],
+    }
+
+    expect answer("van\nvan until=16:00") == whole.on("van") + until_parked.on("van")
   })
 }
 
@@ -1139,41 +1148,41 @@ test "until can be set, recalled and compared" with scenarios {
       53, 53, 54, 54, 55, 55, 55, 56, 56, 56, 56, 56, 57, 57, 57, 57, 57, 56, 55, 55, 54, 53, 52,
       52, 51, 50, 49, 49, 48, 47, 47, 46, 45, 45, 44, 43, 43,
     ]))
+    until_20 = Report {
+      samples: "41 of 61 over 20:00",
+      ambient: "-8.0 °C, assumed from the first reading",
+      model: "heating 14.1 °C/min, time constant 4.7 min, RMS error 0.3 °C",
+      plateau: "58.0 °C",
+      expected: "82.0 °C within 14:57",
+      verdict: stuck_open,
+    }
+
+    until_18 = Report { ..until_20, samples: "37 of 61 over 18:00", plateau: "57.9 °C" }
+
+    whole = Report {
+      ..until_20,
+      samples: "61 over 30:00",
+      model: "heating 16.9 °C/min, time constant 3.6 min, RMS error 3.8 °C",
+      plateau: "52.5 °C",
+      cautions: [poor_fit],
+    }
+
     expect answer(
       "set\nset until=020:00\ncold\n!! until=18:00\n!! until=end\ncompare\nset\nset until=end\n"
-    ).lines()
+    )
       == [
-        "ambient=auto opening=82.0 gap=30 samples=20 until=end",
-        "ambient=auto opening=82.0 gap=30 samples=20 until=20:00",
-        "cold.csv",
-        "  Samples   41 of 61 over 20:00",
-        "  Ambient   -8.0 °C, assumed from the first reading",
-        "  Model     heating 14.1 °C/min, time constant 4.7 min, RMS error 0.3 °C",
-        "  Plateau   58.0 °C",
-        "  Expected  82.0 °C within 14:57",
-        "  Verdict   STUCK OPEN: stayed below 82.0 °C past the expected time",
-        "cold.csv",
-        "  Samples   37 of 61 over 18:00",
-        "  Ambient   -8.0 °C, assumed from the first reading",
-        "  Model     heating 14.1 °C/min, time constant 4.7 min, RMS error 0.3 °C",
-        "  Plateau   57.9 °C",
-        "  Expected  82.0 °C within 14:57",
-        "  Verdict   STUCK OPEN: stayed below 82.0 °C past the expected time",
-        "cold.csv",
-        "  Samples   61 over 30:00",
-        "  Ambient   -8.0 °C, assumed from the first reading",
-        "  Model     heating 16.9 °C/min, time constant 3.6 min, RMS error 3.8 °C",
-        "  Plateau   52.5 °C",
-        "  Expected  82.0 °C within 14:57",
-        "  Verdict   STUCK OPEN: stayed below 82.0 °C past the expected time",
-        "  Caution   the model fits poorly, so try a steadier drive with the engine on throughout",
-        "Log       Ambient  Opening  Plateau  Expected  Verdict",
-        "cold.csv  -8.0 °C  82.0 °C  58.0 °C     14:57  STUCK OPEN",
-        "cold.csv  -8.0 °C  82.0 °C  57.9 °C     14:57  STUCK OPEN",
-        "cold.csv  -8.0 °C  82.0 °C  52.5 °C     14:57  STUCK OPEN",
-        "ambient=auto opening=82.0 gap=30 samples=20 until=20:00",
-        "ambient=auto opening=82.0 gap=30 samples=20 until=end",
-      ]
+        "ambient=auto opening=82.0 gap=30 samples=20 until=end\n",
+        "ambient=auto opening=82.0 gap=30 samples=20 until=20:00\n",
+        until_20.on("cold"),
+        until_18.on("cold"),
+        whole.on("cold"),
+        "Log       Ambient  Opening  Plateau  Expected  Verdict\n",
+        "cold.csv  -8.0 °C  82.0 °C  58.0 °C     14:57  STUCK OPEN\n",
+        "cold.csv  -8.0 °C  82.0 °C  57.9 °C     14:57  STUCK OPEN\n",
+        "cold.csv  -8.0 °C  82.0 °C  52.5 °C     14:57  STUCK OPEN\n",
+        "ambient=auto opening=82.0 gap=30 samples=20 until=20:00\n",
+        "ambient=auto opening=82.0 gap=30 samples=20 until=end\n",
+      ].join("")
   })
 }
 
@@ -1206,15 +1215,15 @@ test "the whole file still gives the glitches and any gap, but not the ambient" 
       "{at},{if at == 1200 { -40 } else { degrees }},{if at <= 750 { -4 } else { 2 }}\n"
     }))
 
-    expect answer("stray until=12:30").lines() == [
-      "stray.csv",
-      "  Samples   26 of 61 over 12:30, with 1 glitch repaired",
-      "  Ambient   -4.0 °C, from the log",
-      "  Model     heating 11.3 °C/min, time constant 26.5 min, RMS error 0.3 °C",
-      "  Plateau   88.0 °C",
-      "  Expected  82.0 °C within 14:03",
-      "  Verdict   healthy: reached 82.0 °C at 9:00",
-    ]
+    expect answer("stray until=12:30")
+      == Report {
+        samples: "26 of 61 over 12:30, with 1 glitch repaired",
+        ambient: "-4.0 °C, from the log",
+        model: "heating 11.3 °C/min, time constant 26.5 min, RMS error 0.3 °C",
+        plateau: "88.0 °C",
+        expected: "82.0 °C within 14:03",
+        verdict: "healthy: reached 82.0 °C at 9:00",
+      }.on("stray")
 
     write_log("hole", csv("time_s,coolant_c", parked_drive, (at, degrees) => {
       if 1200 < at < 1500 { "" } else { "{at},{degrees}\n" }
@@ -1222,9 +1231,9 @@ test "the whole file still gives the glitches and any gap, but not the ambient" 
 
     expect answer("hole until=12:30\nhole until=12:30 gap=300\nhole until=5:00")
       == [
-        "hole.csv\n  No verdict  a gap of 300s at 20:00 is longer than the limit of 30s\n",
-        until_parked("hole", "26 of 52 over 12:30", "88.0"),
-        "hole.csv\n  No verdict  too few samples (11, and it takes 20)\n",
+        no_verdict("hole", "a gap of 300s at 20:00 is longer than the limit of 30s"),
+        Report { ..parked_report, samples: "26 of 52 over 12:30" }.on("hole"),
+        no_verdict("hole", "too few samples (11, and it takes 20)"),
       ].join("")
   })
 }
@@ -1239,17 +1248,16 @@ test "until counts from the first sample, over midnight, and a cut row is still 
   with_folder(() => {
     write_log("night", "{text}00:25:30;Engine cool")
     expect answer("night until=12:30")
-      == "{until_parked("night", "26 of 61 over 12:30", "88.0")}{cut_short}\n"
+      == Report { ..parked_report, cautions: [cut_short] }.on("night")
   })
 }
 
 test "an engine that boils after until is still overheating" with scenarios {
   with_folder(() => {
     write_log("boil", plain_csv(boiling))
-    verdict = "OVERHEATING: passed 115.0 °C at 11:00, and peaked at 128.0 °C"
     expect answer("boil until=10:00\ncompare")
       == [
-        quick_warm_up("boil", "21 of 41 over 10:00", "97.0", verdict),
+        Report { ..boiling_report, samples: "21 of 41 over 10:00", plateau: "97.0 °C" }.on("boil"),
         "Log       Ambient  Opening  Plateau  Expected  Verdict\n",
         "boil.csv  10.0 °C  82.0 °C  97.0 °C     11:09  OVERHEATING\n",
       ].join("")
@@ -1261,18 +1269,13 @@ const winter_drive = [
   -8, -3, 3, 8, 13, 18, 23, 28, 32, 37, 42, 46, 50, 55, 59, 63, 67, 71, 75, 79, 83, 86, 88, 88, 88,
 ]
 
-// The report on that drive, or on one that holds 88 °C for longer.
-fn winter_report(name: Str, samples: Str = "25 over 12:00") -> Text {
-  """
-    {name}.csv
-      Samples   {samples}
-      Ambient   -8.0 °C, assumed from the first reading
-      Model     heating 10.9 °C/min, time constant 26.8 min, RMS error 0.2 °C
-      Plateau   88.0 °C
-      Expected  82.0 °C within 14:57
-      Verdict   healthy: reached 82.0 °C at 10:00
-
-    """
+const winter_report = Report {
+  samples: "25 over 12:00",
+  ambient: "-8.0 °C, assumed from the first reading",
+  model: "heating 10.9 °C/min, time constant 26.8 min, RMS error 0.2 °C",
+  plateau: "88.0 °C",
+  expected: "82.0 °C within 14:57",
+  verdict: "healthy: reached 82.0 °C at 10:00",
 }
 
 test "an engine that boils after its clock has stopped gets no verdict" with scenarios {
@@ -1286,9 +1289,10 @@ test "an engine that boils after its clock has stopped gets no verdict" with sce
 
   with_folder(() => {
     write_log("frozen", text)
-    stopped = "frozen.csv\n  No verdict  the clock stops at 15:00, and 20 more readings follow\n"
+    stopped = no_verdict("frozen", "the clock stops at 15:00, and 20 more readings follow")
     expect answer("frozen\nfrozen until=12:00\nfrozen gap=599") == stopped.repeat(3)
-    expect answer("frozen gap=600") == winter_report("frozen", "31 over 15:00")
+    expect answer("frozen gap=600")
+      == Report { ..winter_report, samples: "31 over 15:00" }.on("frozen")
   })
 }
 
@@ -1304,18 +1308,16 @@ test "a stop is measured at the log's own pace, and blanks don't count" with sce
     write_log("once", plain_csv(winter_drive) + "720,88\n720,-\n720,\n")
     write_log("twice", plain_csv(winter_drive) + "720,88\n720,88\n")
     write_log("quick", fourfold)
-    expect answer("once") == winter_report("once")
-    expect answer("twice\nquick").lines() == [
-      "twice.csv",
-      "  No verdict  the clock stops at 12:00, and 2 more readings follow",
-      "quick.csv",
-      "  Samples   37 over 12:00",
-      "  Ambient   -8.0 °C, assumed from the first reading",
-      "  Model     heating 10.8 °C/min, time constant 27.3 min, RMS error 0.3 °C",
-      "  Plateau   88.0 °C",
-      "  Expected  82.0 °C within 14:57",
-      "  Verdict   healthy: reached 82.0 °C at 10:00",
-    ]
+    expect answer("once") == winter_report.on("once")
+    quick_report = Report {
+      ..winter_report,
+      samples: "37 over 12:00",
+      model: "heating 10.8 °C/min, time constant 27.3 min, RMS error 0.3 °C",
+    }
+
+    expect answer("twice\nquick")
+      == no_verdict("twice", "the clock stops at 12:00, and 2 more readings follow")
+        + quick_report.on("quick")
   })
 }
 
@@ -1332,28 +1334,28 @@ test "an engine that's stuck at 40 °C is stuck open when its °F is under Unit"
       "{at},Coolant,{fahrenheit(degrees)},°F\n"
     }))
 
-    expect answer("unit").lines() == [
-      "unit.csv",
-      "  Samples   51 over 25:00",
-      "  Ambient   -8.0 °C, assumed from the first reading",
-      "  Model     heating 10.2 °C/min, time constant 4.7 min, RMS error 0.3 °C",
-      "  Plateau   40.1 °C",
-      "  Expected  82.0 °C within 14:57",
-      stuck_open,
-    ]
+    expect answer("unit")
+      == Report {
+        samples: "51 over 25:00",
+        ambient: "-8.0 °C, assumed from the first reading",
+        model: "heating 10.2 °C/min, time constant 4.7 min, RMS error 0.3 °C",
+        plateau: "40.1 °C",
+        expected: "82.0 °C within 14:57",
+        verdict: stuck_open,
+      }.on("unit")
   })
 }
 
 test "a sound engine is healthy when a lone F comes with °C" with scenarios {
   with_folder(() => {
     write_log("ford", plain_csv(winter_drive + List.filled(26, 88), "time,F-150 Coolant (°C)"))
-    expect answer("ford") == winter_report("ford", "51 over 25:00")
+    expect answer("ford") == Report { ..winter_report, samples: "51 over 25:00" }.on("ford")
 
     write_log("hex", csv("time;PID;VALUE;UNITS", winter_drive, (at, degrees) => {
       "{at};Coolant 0x1F;{degrees};℃\n"
     }))
 
-    expect answer("hex") == winter_report("hex")
+    expect answer("hex") == winter_report.on("hex")
   })
 }
 
@@ -1363,14 +1365,13 @@ test "°C doesn't overrule °F, or another column's lone F" with scenarios {
       "{at},{fahrenheit(degrees)}\n"
     }))
 
-    expect answer("both") == winter_report("both")
+    expect answer("both") == winter_report.on("both")
 
     write_log("lone", csv("time,Coolant F,Ambient (°C)", winter_drive, (at, degrees) => {
       "{at},{fahrenheit(degrees)},-8\n"
     }))
 
-    expect answer("lone")
-      == winter_report("lone").replace("assumed from the first reading", "from the log")
+    expect answer("lone") == Report { ..winter_report, ambient: "-8.0 °C, from the log" }.on("lone")
   })
 }
 
@@ -1386,29 +1387,33 @@ test "the garage that I park in doesn't give the ambient" with scenarios {
       "{at},{degrees},{if at <= 900 { -8 } else { 15 }}\n"
     }))
 
-    expect answer("garage until=15:00\n!! ambient=15\ngarage until=40:00").lines() == [
-      "garage.csv",
-      "  Samples   31 of 81 over 15:00",
-      "  Ambient   -8.0 °C, from the log",
-      "  Model     heating 8.5 °C/min, time constant 27.2 min, RMS error 0.2 °C",
-      "  Plateau   85.0 °C",
-      "  Expected  82.0 °C within 14:57",
-      "  Verdict   healthy: reached 82.0 °C at 13:30",
-      "garage.csv",
-      "  Samples   31 of 81 over 15:00",
-      "  Ambient   15.0 °C, as you set it",
-      "  Model     heating 7.7 °C/min, time constant 27.2 min, RMS error 0.2 °C",
-      "  Plateau   85.0 °C",
-      "  Expected  82.0 °C within 10:12",
-      "  Verdict   slow: reached 82.0 °C, but not until 13:30",
-      "garage.csv",
-      "  Samples   81 over 40:00",
-      "  Ambient   15.0 °C, from the log",
-      "  Model     heating 7.7 °C/min, time constant 27.2 min, RMS error 0.2 °C",
-      "  Plateau   76.0 °C",
-      "  Expected  82.0 °C within 10:12",
-      "  Verdict   unsteady: reached 82.0 °C at 13:30, then fell to 63.0 °C",
-    ]
+    outdoors = Report {
+      samples: "31 of 81 over 15:00",
+      ambient: "-8.0 °C, from the log",
+      model: "heating 8.5 °C/min, time constant 27.2 min, RMS error 0.2 °C",
+      plateau: "85.0 °C",
+      expected: "82.0 °C within 14:57",
+      verdict: "healthy: reached 82.0 °C at 13:30",
+    }
+
+    as_set = Report {
+      ..outdoors,
+      ambient: "15.0 °C, as you set it",
+      model: "heating 7.7 °C/min, time constant 27.2 min, RMS error 0.2 °C",
+      expected: "82.0 °C within 10:12",
+      verdict: "slow: reached 82.0 °C, but not until 13:30",
+    }
+
+    whole = Report {
+      ..as_set,
+      samples: "81 over 40:00",
+      ambient: "15.0 °C, from the log",
+      plateau: "76.0 °C",
+      verdict: "unsteady: reached 82.0 °C at 13:30, then fell to 63.0 °C",
+    }
+
+    expect answer("garage until=15:00\n!! ambient=15\ngarage until=40:00")
+      == [outdoors.on("garage"), as_set.on("garage"), whole.on("garage")].join("")
   })
 }
 
@@ -1428,22 +1433,25 @@ test "an ambient row counts if it's before the first left-out sample's, whatever
 
   with_folder(() => {
     write_log("pids", text)
-    expect answer("pids until=12:00\npids until=11:59").lines() == [
-      "pids.csv",
-      "  Samples   25 of 31 over 12:00",
-      "  Ambient   -6.0 °C, from the log",
-      "  Model     heating 10.8 °C/min, time constant 26.8 min, RMS error 0.2 °C",
-      "  Plateau   88.0 °C",
-      "  Expected  82.0 °C within 14:29",
-      "  Verdict   healthy: reached 82.0 °C at 10:00",
-      "pids.csv",
-      "  Samples   24 of 31 over 11:30",
-      "  Ambient   -9.0 °C, from the log",
-      "  Model     heating 10.9 °C/min, time constant 26.8 min, RMS error 0.2 °C",
-      "  Plateau   86.0 °C",
-      "  Expected  82.0 °C within 15:10",
-      "  Verdict   healthy: reached 82.0 °C at 10:00",
-    ]
+    until_12 = Report {
+      samples: "25 of 31 over 12:00",
+      ambient: "-6.0 °C, from the log",
+      model: "heating 10.8 °C/min, time constant 26.8 min, RMS error 0.2 °C",
+      plateau: "88.0 °C",
+      expected: "82.0 °C within 14:29",
+      verdict: "healthy: reached 82.0 °C at 10:00",
+    }
+
+    earlier = Report {
+      samples: "24 of 31 over 11:30",
+      ambient: "-9.0 °C, from the log",
+      model: "heating 10.9 °C/min, time constant 26.8 min, RMS error 0.2 °C",
+      plateau: "86.0 °C",
+      expected: "82.0 °C within 15:10",
+      verdict: "healthy: reached 82.0 °C at 10:00",
+    }
+
+    expect answer("pids until=12:00\npids until=11:59") == until_12.on("pids") + earlier.on("pids")
   })
 }
 
@@ -1454,11 +1462,12 @@ test "ambient cells that all come after parking are ignored, unless one is bad" 
 
   with_folder(() => {
     write_log("late", text)
-    expect answer("late until=12:00") == winter_report("late", "25 of 31 over 12:00")
+    expect answer("late until=12:00")
+      == Report { ..winter_report, samples: "25 of 31 over 12:00" }.on("late")
 
     write_log("late", "{text}930,88,warm\n")
     expect answer("late until=12:00{each("", " ambient=-8")}")
-      == "late.csv\n  No verdict  line 33: ambient \"warm\" isn't a number\n"
+      == no_verdict("late", "line 33: ambient \"warm\" isn't a number")
   })
 }
 
@@ -1468,21 +1477,19 @@ test "a log with decimal commas is read, though its headings have commas too" wi
       "{at};{degrees},0\n"
     }))
 
-    expect answer("semi") == winter_report("semi")
+    expect answer("semi") == winter_report.on("semi")
 
     write_log("tabs", csv("Time, s\tCoolant, °C\tAmbient, °C", winter_drive, (at, degrees) => {
       "{at},0\t{degrees},0\t-7,5\n"
     }))
 
-    expect answer("tabs").lines() == [
-      "tabs.csv",
-      "  Samples   25 over 12:00",
-      "  Ambient   -7.5 °C, from the log",
-      "  Model     heating 10.8 °C/min, time constant 26.8 min, RMS error 0.2 °C",
-      "  Plateau   88.0 °C",
-      "  Expected  82.0 °C within 14:50",
-      "  Verdict   healthy: reached 82.0 °C at 10:00",
-    ]
+    expect answer("tabs")
+      == Report {
+        ..winter_report,
+        ambient: "-7.5 °C, from the log",
+        model: "heating 10.8 °C/min, time constant 26.8 min, RMS error 0.2 °C",
+        expected: "82.0 °C within 14:50",
+      }.on("tabs")
   })
 }
 
@@ -1492,7 +1499,7 @@ test "a semicolon comes before a comma that could read the log too" with scenari
       "{at},0;{degrees},0\n"
     }))
 
-    expect answer("either") == winter_report("either")
+    expect answer("either") == winter_report.on("either")
   })
 }
 
@@ -1506,7 +1513,7 @@ test "another separator in a column that isn't used doesn't get a log refused" w
       "{at},{degrees},1|2|3|4\n"
     }))
 
-    expect answer("gps\naccel") == winter_report("gps") + winter_report("accel")
+    expect answer("gps\naccel") == winter_report.on("gps") + winter_report.on("accel")
   })
 }
 
@@ -1514,7 +1521,7 @@ test "a log that no separator can read has the reason for the likeliest one" wit
   with_folder(() => {
     text = "time,coolant\n0,-8\n30,-3\n60,NO DATA\n90,8\n"
     write_log("word", text.replace(",", each(",", ";", "\t", "|")))
-    expect answer("word") == "word.csv\n  No verdict  line 4: coolant \"NO DATA\" isn't a number\n"
+    expect answer("word") == no_verdict("word", "line 4: coolant \"NO DATA\" isn't a number")
   })
 }
 
@@ -1524,13 +1531,13 @@ test "a CR that ends the file counts as CRLF, and no other does" with scenarios 
     write_log("torn", "{text}\r")
     write_log("short", "{text}\r\n750\r")
     write_log("mac", "{text.replace("\n", "")}\r")
-    expect answer("torn") == winter_report("torn")
-    expect answer("short\nmac").lines() == [
-      "short.csv",
-      "  No verdict  a row has a different number of cells than the header, on line 27",
-      "mac.csv",
-      "  No verdict  a CR isn't followed by an LF, on line 1 (a line has to end in LF or CRLF)",
-    ]
+    expect answer("torn") == winter_report.on("torn")
+    expect answer("short\nmac")
+      == no_verdict("short", "a row has a different number of cells than the header, on line 27")
+        + no_verdict(
+          "mac",
+          "a CR isn't followed by an LF, on line 1 (a line has to end in LF or CRLF)",
+        )
   })
 }
 
