@@ -1,35 +1,27 @@
-// These tests run the real main on a simulated machine.
+// These tests run the real main on a simulated machine, and so do those in end_to_end/.
 import extra/tui
 import server/scenarios {
   CommandResult, HostProcess, becomes_true, read_file, run_command, start_command, write_file,
 }
 import ./diagnosis { Settings }
+import ./end_to_end/drives {
+  boiling, boiling_report, held_report, lukewarm, lukewarm_report, sound_drive, sound_report,
+  winter_drive, winter_report,
+}
+import ./end_to_end/harness {
+  ambient_csv, answer, clock_at, cold, csv, fahrenheit, mild, plain_csv, with_commutes, write_log,
+}
+import ./end_to_end/reports {
+  Report, close_call, cut_short, no_verdict, poor_fit, still_climbing, stuck_open,
+}
 import ./engines { Engine }
 import ./report
 import ./units
 
-const cold = "2024-01-12_commute_cold.csv"
-const mild = "2024-04-03_commute_mild.csv"
-
 // Installs the program beside a folder, logs/, that has no log in it yet.
-fn with_folder(scene: fn()) {
+pub fn with_folder(scene: fn()) {
   others: List<(Str, [u8])> = [("logs/notes.txt", ""), ("logs/._cold.csv", "")]
   scenarios.run(main, autostart: false, files: others, scene)
-}
-
-// The same, with logs of one stuck thermostat on a cold morning and on a mild one.
-fn with_commutes(scene: fn()) {
-  with_folder(() => {
-    write_file("logs/{cold}", Engine { ambient: -8, rise: 70, time_constant: 300 }.csv(25m))
-    write_file("logs/{mild}", Engine { ambient: 15, rise: 70, time_constant: 300 }.csv(25m))
-    scene()
-  })
-}
-
-fn answer(input: Str) -> Text {
-  run = run_command("logs", input: input)
-  expect run.exit_code == 0 and run.stderr == ""
-  run.stdout
 }
 
 test "a fragment picks the best match, and names the others" with scenarios {
@@ -255,67 +247,6 @@ test "a damaged log gets no verdict" with scenarios {
   })
 }
 
-fn write_log(name: Str, text: Str) { write_file("logs/{name}.csv", text) }
-
-// Returns the headings, and then what `row` writes for each reading and its time in seconds. The
-// readings are 30 seconds apart.
-fn csv(headings: Str, readings: [Int], row: fn(Int, Int) -> Text) -> Text {
-  "{headings}\n" + List.filled_by(readings.size, i => row(30 * i, readings[i])).join("")
-}
-
-// A log of just the time and the coolant.
-fn plain_csv(readings: [Int], headings: Str = "time_s,coolant_c") -> Text {
-  csv(headings, readings, (at, degrees) => "{at},{degrees}\n")
-}
-
-// The same, with a column for an ambient that never changes.
-fn ambient_csv(
-  ambient: Int,
-  readings: [Int],
-  headings: Str = "time_s,coolant_c,ambient_c",
-) -> Text {
-  csv(headings, readings, (at, degrees) => "{at},{degrees},{ambient}\n")
-}
-
-// What each line of a report should say.
-data Report {
-  samples: Text,
-  ambient: Text,
-  model: Text,
-  plateau: Text,
-  expected: Text,
-  verdict: Text,
-  cautions: List<Text> = [],
-}
-
-// The report as it's printed for the log of this name.
-fn Report.on(self, name: Str) -> Text {
-  """
-    {name}.csv
-      Samples   {@samples}
-      Ambient   {@ambient}
-      Model     {@model}
-      Plateau   {@plateau}
-      Expected  {@expected}
-      Verdict   {@verdict}
-    {@cautions.map(caution => "  Caution   {caution}\n").join("")}
-    """
-}
-
-fn no_verdict(name: Str, reason: Str) -> Text { "{name}.csv\n  No verdict  {reason}\n" }
-
-const stuck_open = "STUCK OPEN: stayed below 82.0 °C past the expected time"
-const still_climbing = "slow: still climbing toward 82.0 °C when the log ends"
-const poor_fit = "the model fits poorly, so try a steadier drive with the engine on throughout"
-const cut_short = "the last row is cut short, so it was left out"
-const close_call = "it's a close call, so check the thermostat's rating"
-
-// A thermostat that's stuck open, on a morning of -5 °C.
-const lukewarm = [
-  -5, 1, 7, 12, 16, 21, 24, 28, 31, 34, 36, 38, 40, 42, 44, 45, 47, 48, 49, 50, 51, 52, 53, 53, 54,
-  55, 55, 56, 56, 56, 57, 57, 57, 58, 58, 58, 58, 58, 59, 59, 59,
-]
-
 test "a lukewarm engine is stuck open in a log that says ℉ or tempF" with scenarios {
   in_fahrenheit = csv(
     each("time(s),ECT(℉),Ambient(℉)", "time_s,coolant_tempF,outside_TEMPF"),
@@ -354,17 +285,6 @@ test "an engine that levels off at 140 °F is stuck open, and not overheating" w
   })
 }
 
-const lukewarm_report = Report {
-  samples: "41 over 20:00",
-  ambient: "-5.0 °C, assumed from the first reading",
-  model: "heating 12.9 °C/min, time constant 5.0 min, RMS error 0.3 °C",
-  plateau: "60.1 °C",
-  expected: "82.0 °C within 14:16",
-  verdict: stuck_open,
-}
-
-fn fahrenheit(celsius: Int) -> Text { (F64(celsius) * 1.8 + 32.0).to_fixed(1) }
-
 test "other words that end in f don't mean Fahrenheit" with scenarios {
   with_folder(() => {
     write_log("frosty", ambient_csv(-5, lukewarm, "time_s,coolant_ref,ambient_roof"))
@@ -394,28 +314,6 @@ test "columns are found by parts of words, unless a whole word finds one" with s
     write_log("run", csv(headings, lukewarm, (at, degrees) => "{at},{500 + at},{degrees}\n"))
     expect answer("run") == lukewarm_report.on("run")
   })
-}
-
-// A thermostat that stays shut. The log's first 22 readings go up to 112 °C.
-const boiling = [
-  10, 16, 22, 28, 34, 39, 45, 50, 55, 60, 65, 70, 75, 79, 84, 88, 92, 97, 101, 105, 108, 112, 116,
-  119, 123, 126, 128, 128, 128, 128, 128, 128, 128, 128, 128, 128, 128, 128, 128, 128, 128,
-]
-
-const boiling_report = Report {
-  samples: "41 over 20:00",
-  ambient: "10.0 °C, assumed from the first reading",
-  model: "heating 12.4 °C/min, time constant 20.9 min, RMS error 0.2 °C",
-  plateau: "128.0 °C",
-  expected: "82.0 °C within 11:09",
-  verdict: "OVERHEATING: passed 115.0 °C at 11:00, and peaked at 128.0 °C",
-}
-
-// A log that warms up as `boiling` does, but holds 88 °C after its first 16 readings.
-const held_report = Report {
-  ..boiling_report,
-  plateau: "88.0 °C",
-  verdict: "healthy: reached 82.0 °C at 7:00",
 }
 
 test "an f in an accented word or in a code doesn't mean Fahrenheit" with scenarios {
@@ -894,12 +792,6 @@ test "a cut row's caution comes last, and only with a verdict" with scenarios {
   })
 }
 
-// What a clock shows this many seconds after the time of day `start`.
-fn clock_at(start: Duration, elapsed: Int) -> Text {
-  seconds = (start.seconds() + elapsed) % 86_400
-  "{(seconds / 3600).zero_pad(2)}:{(seconds / 60 % 60).zero_pad(2)}:{(seconds % 60).zero_pad(2)}"
-}
-
 test "logs that pass midnight, with and without dates, are recalled and compared" with scenarios {
   warmer = [
     14, 20, 26, 31, 36, 40, 43, 47, 50, 52, 55, 57, 59, 61, 62, 64, 65, 66, 67, 68, 69, 69, 70, 71,
@@ -948,21 +840,6 @@ test "the date counts, so a gap can last a day" with scenarios {
     expect answer("days")
       == no_verdict("days", "a gap of 86430s at 10:00 is longer than the limit of 30s")
   })
-}
-
-// A sound engine on a morning of 4 °C, with a reading every 30 seconds.
-const sound_drive = [
-  4, 9, 15, 20, 25, 30, 35, 39, 44, 48, 53, 57, 61, 65, 69, 73, 77, 80, 84, 87, 88, 88, 88, 88, 88,
-  88, 88, 88, 88, 88, 88,
-]
-
-const sound_report = Report {
-  samples: "31 over 15:00",
-  ambient: "4.0 °C, assumed from the first reading",
-  model: "heating 11.0 °C/min, time constant 20.1 min, RMS error 0.2 °C",
-  plateau: "88.0 °C",
-  expected: "82.0 °C within 12:21",
-  verdict: "healthy: reached 82.0 °C at 9:00",
 }
 
 test "the device's clock is chosen from three time columns, over the new year" with scenarios {
@@ -1262,20 +1139,6 @@ test "an engine that boils after until is still overheating" with scenarios {
         "boil.csv  10.0 °C  82.0 °C  97.0 °C     11:09  OVERHEATING\n",
       ].join("")
   })
-}
-
-// A sound engine on a morning of -8 °C, with a reading every 30 seconds up to 12:00.
-const winter_drive = [
-  -8, -3, 3, 8, 13, 18, 23, 28, 32, 37, 42, 46, 50, 55, 59, 63, 67, 71, 75, 79, 83, 86, 88, 88, 88,
-]
-
-const winter_report = Report {
-  samples: "25 over 12:00",
-  ambient: "-8.0 °C, assumed from the first reading",
-  model: "heating 10.9 °C/min, time constant 26.8 min, RMS error 0.2 °C",
-  plateau: "88.0 °C",
-  expected: "82.0 °C within 14:57",
-  verdict: "healthy: reached 82.0 °C at 10:00",
 }
 
 test "an engine that boils after its clock has stopped gets no verdict" with scenarios {
