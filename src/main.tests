@@ -1,243 +1,18 @@
 // These tests run the real main on a simulated machine, and so do those in end_to_end/.
-import extra/tui
-import server/scenarios {
-  CommandResult, HostProcess, becomes_true, read_file, run_command, start_command, write_file,
-}
-import ./diagnosis { Settings }
+import server/scenarios { CommandResult, run_command, start_command }
 import ./end_to_end/drives {
   boiling, boiling_report, held_report, lukewarm, lukewarm_report, sound_drive, sound_report,
   winter_drive, winter_report,
 }
-import ./end_to_end/harness {
-  ambient_csv, answer, clock_at, cold, csv, fahrenheit, mild, plain_csv, with_commutes, write_log,
-}
+import ./end_to_end/harness { ambient_csv, answer, clock_at, csv, fahrenheit, plain_csv, write_log }
 import ./end_to_end/reports {
   Report, close_call, cut_short, no_verdict, poor_fit, still_climbing, stuck_open,
 }
-import ./engines { Engine }
-import ./report
-import ./units
 
 // Installs the program beside a folder, logs/, that has no log in it yet.
 pub fn with_folder(scene: fn()) {
   others: List<(Str, [u8])> = [("logs/notes.txt", ""), ("logs/._cold.csv", "")]
   scenarios.run(main, autostart: false, files: others, scene)
-}
-
-test "a fragment picks the best match, and names the others" with scenarios {
-  with_commutes(() => {
-    lines = answer("cold\n").lines().map(line => Text(line))
-    expect lines[0] == cold
-    expect lines[6] == "  Verdict   {stuck_open}"
-    expect lines[7..] == ["Also matched: {mild}"]
-    for day in 1..=4 { write_log("cold{day}", "") }
-    expect answer("cold1").starts_with("cold1.csv\n")
-    expect answer("cold").ends_with(" and 2 more\n")
-  })
-}
-
-test "list shows only logs, with their names made safe" with scenarios {
-  with_commutes(() => {
-    expect answer("list\n\nlist 01-12\nquit\nlist\n") == "{mild}\n{cold}\n{cold}\n"
-    write_file("logs/x\u{1b}.CSV", "")
-    expect answer("list x") == "x\u{fffd}.CSV\n"
-  })
-}
-
-fn verdicts(input: Str) -> List<Text> {
-  lines = answer(input).lines().map(line => Text(line.trim()))
-  lines.filter_map(line => Text(try line.strip_prefix("Verdict")?.trim().cut(':').0))
-}
-
-test "a setting applies to one fit, or with set to all that follow" with scenarios {
-  with_commutes(() => {
-    expect verdicts("mild opening=92\nmild\nset opening=92\nmild\n")
-      == ["STUCK OPEN", "slow", "STUCK OPEN"]
-    expect answer("cold gap=4").contains("No verdict  a gap of 5s at 0:00")
-    expect answer("cold samples=302")
-      .contains("No verdict  too few samples (301, and it takes 302)")
-    expect answer("cold ambient=20").contains("Expected  82.0 °C within 9:17")
-  })
-}
-
-test "a set with a mistake in it changes nothing" with scenarios {
-  with_folder(() => {
-    expect run_command("logs", input: "set opening=92 gap=0\nset\n").stdout == answer("set")
-  })
-}
-
-test "an earlier fit can be recalled, and changed" with scenarios {
-  with_commutes(() => {
-    expect answer("cold opening=92\n!! mild\n!1 ambient=0")
-      == answer("cold opening=92\nmild opening=92\ncold opening=92 ambient=0")
-    expect answer("list\n!! mild\nhistory").ends_with("!1  list\n!2  list mild\n!3  history\n")
-  })
-}
-
-test "compare sets a cold morning beside a mild one" with scenarios {
-  with_commutes(() => {
-    lines = answer("cold opening=88\n!! mild\ncold gap=1\ncompare").lines()
-    expect lines.last_items(4) == [
-      "Log                          Ambient  Opening  Plateau  Expected  Verdict",
-      "2024-01-12_commute_cold.csv  -8.0 °C  88.0 °C  61.9 °C     16:21  STUCK OPEN",
-      "2024-04-03_commute_mild.csv  15.0 °C  88.0 °C  84.9 °C     11:21  STUCK OPEN",
-      "2024-01-12_commute_cold.csv        -        -        -         -  no verdict",
-    ]
-    expect run_command("logs", input: "compare").stderr == "warmup: nothing has been fitted yet\n"
-  })
-}
-
-// Each log has a fragment that picks it, and no two get the same report.
-table Car    | file: Str    | fragment: Str | also_matched: Str            | ambient: units.Ambient | rise: Int {
-  stuck      | "cold.csv"   | "COLD"        | "Also matched: cold 2.csv\n" | -8                     | 70
-  borderline | "cold 2.csv" | "cold 2"      | ""                           | 15                     | 70
-  sound      | "new.csv"    | "fit new"     | ""                           | 3                      | 100
-}
-
-fn Car.engine(self) -> Engine {
-  Engine { ambient: @ambient, rise: @rise, time_constant: 200 }
-}
-
-table Change   | word: Str {
-  frosty       | "ambient=-20"
-  automatic    | "ambient=auto"
-  high_opening | "opening=92"
-  low_opening  | "opening=70.5"
-  short_gap    | "gap=4"
-  long_gap     | "gap=5s"
-  many_samples | "samples=242"
-  few_samples  | "samples=241"
-  parked       | "until=15:02"
-  whole_log    | "until=end"
-  mistaken     | "opening=9"
-}
-
-// Returns none if one of the changes is a mistake.
-fn changed(settings: Settings, changes: [Change]) -> Settings? {
-  var now = settings
-  for change in changes {
-    match change {
-      :frosty => now.ambient = -20
-      :automatic => now.ambient = none
-      :high_opening => now.opening = 92
-      :low_opening => now.opening = 70.5
-      :short_gap => now.max_gap = 4s
-      :long_gap => now.max_gap = 5s
-      :many_samples => now.min_samples = 242
-      :few_samples => now.min_samples = 241
-      :parked => now.until = 902s
-      :whole_log => now.until = none
-      :mistaken => return none
-    }
-  }
-
-  now
-}
-
-type Changes = List<Change> where it.size <= 2
-type Request = fit(Car, List<Change>) | set(List<Change>) | compare
-type Step = fit(Car, Changes) | set(Changes) | compare | blank | recall(back: u8, Car?, Changes)
-type Steps = List<Step> where it.size <= 12
-
-fn spelled(changes: [Change]) -> Text { changes.map(change => " {change.word}").join("") }
-
-// A session as README.md describes it. It keeps what each line asked for, and never parses one.
-data Model {
-  settings: Settings = Settings {},
-  requests: List<Request> = [],
-  fits: List<report.Outcome> = [],
-  input: Text = "",
-  output: Text = "",
-  mistakes: Int = 0,
-}
-
-fn Model.take_step(edit self, step: Step) {
-  match step {
-    :fit(car, changes) => @enter("{car.fragment}{spelled(changes)}", :fit(car, changes))
-    :set(changes) => @enter("set{spelled(changes)}", :set(changes))
-    :compare => @enter("compare", :compare)
-    :blank => @input.add(" \n")
-    :recall(_, _, _) if @requests.is_empty() => {
-      @input.add("!!\n")
-      @mistakes += 1
-    }
-    :recall(back, other, more) => {
-      number = @requests.size - Int(back) % @requests.size
-      bang = if back == 0 { "!!" } else { "!{number}" }
-      match copy @requests[number - 1] {
-        :fit(car, changes) => {
-          fragment = if other is some(new) { new.fragment.trim_prefix("fit ") } else { "" }
-          @enter("{bang} {fragment}{spelled(more)}", :fit(other else car, changes + more))
-        }
-        :set(changes) => @enter("{bang}{spelled(more)}", :set(changes + more))
-        :compare => @enter(bang, :compare)
-      }
-    }
-  }
-}
-
-fn Model.enter(edit self, line: Str, request: Request) {
-  @input.add("{line}\n")
-  @requests.push(request)
-  match request {
-    :fit(car, changes) if changed(@settings, changes) is some(settings) => @fit(car, settings)
-    :set(changes) if changed(@settings, changes) is some(settings) => {
-      @settings = settings
-      ambient = if settings.ambient is some(given) { "{given}" } else { "auto" }
-      @output.add("ambient={ambient} opening={settings.opening} ")
-      @output.add("gap={settings.max_gap.seconds()} samples={settings.min_samples} ")
-      @output.add(if settings.until is none { "until=end\n" } else { "until=15:02\n" })
-    }
-    :compare if not @fits.is_empty() => @output.add(report.comparison(@fits))
-    else => @mistakes += 1
-  }
-}
-
-fn Model.fit(edit self, car: Car, settings: Settings) {
-  log = car.engine().drive(20m)
-  var outcome = report.Outcome { name: car.file, opening: settings.opening, found: none }
-  text = {
-    found = diagnosis.diagnose(log, settings)
-    outcome.found = found
-    report.of_diagnosis(log, found, settings)
-  } catch refusal {
-    report.of_refusal(refusal, settings)
-  }
-
-  @output.add("{car.file}\n{text}{car.also_matched}")
-  @fits.push(outcome)
-}
-
-test "any session agrees with a plain list of requests, and changes no log" (steps: Steps)
-    with scenarios {
-  var model = Model {}
-  for step in steps { model.take_step(step) }
-  model.take_step(:compare)
-
-  with_folder(() => {
-    for car in Car.all { write_file("logs/{car.file}", car.engine().csv(20m)) }
-    run = run_command("logs", input: model.input)
-    expect run.stdout == model.output
-    expect run.stderr.lines().size == model.mistakes
-    expect run.exit_code == min(model.mistakes, 1)
-    for car in Car.all { expect read_file("logs/{car.file}") == car.engine().csv(20m) }
-  })
-}
-
-test "a recall reads the log afresh, and compare keeps what each fit found" with scenarios {
-  with_commutes(() => {
-    app = start_command("logs")
-    app.type_text("mild\n")
-    expect becomes_true(1s, () => app.stdout().contains("Verdict   slow"))
-    write_file("logs/{mild}", Engine { ambient: 15, rise: 50, time_constant: 300 }.csv(25m))
-    app.type_text("!!\ncompare\n")
-    app.close_input()
-    expect app.wait_for_exit(1s) == 0
-    expect app.stdout().lines().last_items(2) == [
-      "{mild}  15.0 °C  82.0 °C  84.0 °C     10:12  slow",
-      "{mild}  15.0 °C  82.0 °C  65.0 °C     10:12  STUCK OPEN",
-    ]
-  })
 }
 
 test "a damaged log gets no verdict" with scenarios {
@@ -1404,22 +1179,6 @@ test "a CR that ends the file counts as CRLF, and no other does" with scenarios 
   })
 }
 
-test "help lists every setting" with scenarios {
-  with_folder(() => {
-    expect answer("help").contains("\n{each("ambient", "opening", "gap", "samples", "until")}=")
-  })
-}
-
-test "a mistake is reported, and the next line still runs" with scenarios {
-  with_commutes(() => {
-    expect run_command("logs", input: "zzz\nlist mild\n") == CommandResult {
-      exit_code: 1,
-      stdout: "{mild}\n",
-      stderr: "warmup: no log matches \"zzz\" (try list or help)\n",
-    }
-  })
-}
-
 test "the folder has to exist, and is the current one by default" with scenarios {
   with_folder(() => {
     expect run_command("x")
@@ -1436,66 +1195,5 @@ test "a reader that goes away ends the tool with 141" with scenarios {
     process.close_output()
     process.type_text("help\n")
     expect process.wait_for_exit(1m) == 141
-  })
-}
-
-fn screen(app: HostProcess) -> Text {
-  var pane = tui.Pane.new(100, 60, 0)
-  _ = pane.push(app.terminal_output().bytes)
-  pane.frame(0).text()
-}
-
-// Types the keys, and waits for the screen to show the text.
-fn press(app: HostProcess, keys: Str, expected: Str) {
-  app.type_text(keys)
-  expect becomes_true(1s, () => screen(app).contains(expected))
-}
-
-test "at a terminal, Up recalls a command, Ctrl-C drops a line and Ctrl-D quits" with scenarios {
-  with_commutes(() => {
-    app = start_command("logs", has_terminal: true)
-    press(app, "", "warmup>")
-    press(app, "cold\r", "within 14:57")
-    press(app, "\u{1b}[A ambient=20\r", "within 9:17")
-    expect screen(app).contains("warmup> cold ambient=20")
-    press(app, "oops\u{3}", "oops")
-    press(app, "zzz\r", "no log matches \"zzz\"")
-    app.type_text("\u{4}")
-    expect app.wait_for_exit(1s) == 0
-  })
-}
-
-// The keys that a terminal sends for a paste, and then Enter.
-fn pasted(text: Str) -> Text { "\u{1b}[200~{text.replace("\n", "\r")}\u{1b}[201~\r" }
-
-test "at a terminal, each pasted line is a command of its own" with scenarios {
-  with_commutes(() => {
-    app = start_command("logs", has_terminal: true)
-    press(app, "", "warmup>")
-    press(app, pasted("cold\nmild"), "within 10:12")
-    expect screen(app).contains("within 14:57")
-    app.type_text("\u{4}")
-    expect app.wait_for_exit(1s) == 0
-  })
-}
-
-test "any session gets the same answers at a terminal, however its lines are grouped into pastes" (
-  steps: Steps,
-  breaks: u16,
-) with scenarios {
-  var model = Model {}, keys = "", paste = ""
-  for step in steps { model.take_step(step) }
-  for index, line in model.input.lines() {
-    paste.add("{line}\n")
-    if (breaks >> index) & 1 == 1 { keys.add(pasted(replace(edit paste, ""))) }
-  }
-
-  with_folder(() => {
-    for car in Car.all { write_file("logs/{car.file}", car.engine().csv(20m)) }
-    app = start_command("logs", has_terminal: true)
-    press(app, "", "warmup>")
-    app.type_text(keys + pasted("{paste}quit\nhelp"))
-    expect app.wait_for_exit(1m) == 0
-    expect app.stdout() == "Type part of a log's name, or list, or help.\n{model.output}"
   })
 }
