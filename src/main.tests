@@ -1,10 +1,9 @@
 // These tests run the real main on a simulated machine, and so do those in end_to_end/.
 import server/scenarios { CommandResult, run_command, start_command }
 import ./end_to_end/drives {
-  boiling, boiling_report, held_report, lukewarm, lukewarm_report, sound_drive, sound_report,
-  winter_drive, winter_report,
+  boiling, boiling_report, held_report, lukewarm, lukewarm_report, winter_drive, winter_report,
 }
-import ./end_to_end/harness { ambient_csv, answer, clock_at, csv, fahrenheit, plain_csv, write_log }
+import ./end_to_end/harness { ambient_csv, answer, clock_at, csv, plain_csv, write_log }
 import ./end_to_end/reports {
   Report, close_call, cut_short, no_verdict, poor_fit, still_climbing, stuck_open,
 }
@@ -13,90 +12,6 @@ import ./end_to_end/reports {
 pub fn with_folder(scene: fn()) {
   others: List<(Str, [u8])> = [("logs/notes.txt", ""), ("logs/._cold.csv", "")]
   scenarios.run(main, autostart: false, files: others, scene)
-}
-
-test "a damaged log gets no verdict" with scenarios {
-  with_folder(() => {
-    write_log("bad", "time,coolant\n0,hot\n")
-    expect answer("bad") == no_verdict("bad", "line 2: coolant \"hot\" isn't a number")
-  })
-}
-
-test "a lukewarm engine is stuck open in a log that says ℉ or tempF" with scenarios {
-  in_fahrenheit = csv(
-    each("time(s),ECT(℉),Ambient(℉)", "time_s,coolant_tempF,outside_TEMPF"),
-    lukewarm,
-    (at, degrees) => "{at},{fahrenheit(degrees)},23\n",
-  )
-
-  with_folder(() => {
-    write_log("frosty", each(in_fahrenheit, ambient_csv(23, lukewarm, "time(s),ECT(℃),Ambient(℉)")))
-    expect answer("frosty")
-      == Report { ..lukewarm_report, ambient: "-5.0 °C, from the log" }.on("frosty")
-  })
-}
-
-test "an engine that levels off at 140 °F is stuck open, and not overheating" with scenarios {
-  headings =
-    each("time_s,coolant (degreesF),ambient (DEGREEF)", "time_s,coolant_waterTempF,outside_airDegF")
-
-  readings = [
-    23, 34, 44, 53, 62, 69, 76, 82, 87, 93, 97, 101, 105, 108, 111, 114, 116, 119, 121, 123, 124,
-    126, 127, 128, 129, 130, 131, 132, 133, 134, 134, 135, 135, 136, 136, 136, 137, 137, 137, 138,
-    138,
-  ]
-
-  with_folder(() => {
-    write_log("frosty", ambient_csv(23, readings, headings))
-    expect answer("frosty")
-      == Report {
-        samples: "41 over 20:00",
-        ambient: "-5.0 °C, from the log",
-        model: "heating 13.0 °C/min, time constant 5.0 min, RMS error 0.2 °C",
-        plateau: "60.0 °C",
-        expected: "82.0 °C within 14:16",
-        verdict: stuck_open,
-      }.on("frosty")
-  })
-}
-
-test "other words that end in f don't mean Fahrenheit" with scenarios {
-  with_folder(() => {
-    write_log("frosty", ambient_csv(-5, lukewarm, "time_s,coolant_ref,ambient_roof"))
-    expect answer("frosty")
-      == Report { ..lukewarm_report, ambient: "-5.0 °C, from the log" }.on("frosty")
-  })
-}
-
-test "a lukewarm engine is stuck open in a log that says degreesFahrenheit" with scenarios {
-  with_folder(() => {
-    headings = "time_s,coolant (degreesFahrenheit)"
-    write_log("word", csv(headings, lukewarm, (at, degrees) => "{at},{fahrenheit(degrees)}\n"))
-    expect answer("word") == lukewarm_report.on("word")
-  })
-}
-
-test "columns are found by parts of words, unless a whole word finds one" with scenarios {
-  with_folder(() => {
-    write_log("camel", csv("elapsedMs,coolantTempF,ambientTempF", lukewarm, (at, degrees) => {
-      "{1000 * at},{fahrenheit(degrees)},23\n"
-    }))
-
-    expect answer("camel")
-      == Report { ..lukewarm_report, ambient: "-5.0 °C, from the log" }.on("camel")
-
-    headings = "time_s,runTime,coolant_c"
-    write_log("run", csv(headings, lukewarm, (at, degrees) => "{at},{500 + at},{degrees}\n"))
-    expect answer("run") == lukewarm_report.on("run")
-  })
-}
-
-test "an f in an accented word or in a code doesn't mean Fahrenheit" with scenarios {
-  heading = each("coolant_réf", "Coolant Tempfühler", "coolant für Motor", "ECT 22F405 (°C)")
-  with_folder(() => {
-    write_log("sound", plain_csv(boiling[..16] + List.filled(25, 88), "time_s,{heading}"))
-    expect answer("sound") == held_report.on("sound")
-  })
 }
 
 test "an engine that boils is overheating, whatever the opening temperature" with scenarios {
@@ -172,29 +87,6 @@ test "a log that boils still gets no verdict if it's thin or starts warm" with s
         no_verdict("warm", "not a cold start (it begins at 55.0 °C)"),
         no_verdict("boil", "too few samples (41, and it takes 42)"),
       ].join("")
-  })
-}
-
-test "coolant readings aren't taken for the ambient or the time" with scenarios {
-  (headings, reason) = each(
-    ("time,coolant (outside hose)", "one column's heading fits both coolant and ambient"),
-    ("t,coolant (real-time)", "one column's heading fits both time and coolant"),
-  )
-
-  with_folder(() => {
-    write_log("short", plain_csv(lukewarm[..21], headings))
-    expect answer("short") == no_verdict("short", reason)
-  })
-}
-
-test "a slow engine is slow in a log whose time is headed minute" with scenarios {
-  with_folder(() => {
-    readings = List.filled_by(46, i => min(2 * i, 88))
-    write_log("late", csv("time_minute,coolant", readings, (at, degrees) => {
-      "{F64(at) / 60.0},{degrees}\n"
-    }))
-
-    expect answer("late").contains("  Verdict   slow: reached 82.0 °C, but not until 20:30\n")
   })
 }
 
@@ -478,222 +370,6 @@ test "a long gap is named before a change that's too fast, and a warm start afte
   })
 }
 
-// A sound engine, on a morning of -15 °C.
-const frosty_climb = [
-  -15, -10, -5, 0, 4, 9, 13, 17, 21, 25, 29, 33, 37, 40, 44, 47, 50, 54, 57, 60, 63, 66, 68, 71, 74,
-  76, 79, 81, 84, 86, 88, 88, 88, 88, 88, 88, 88,
-]
-
-test "a pressure, a humidity or a level isn't taken for a temperature" with scenarios {
-  with_folder(() => {
-    headings = "time,coolant,Ambient pressure (psi)"
-    write_log("psi", csv(headings, frosty_climb, (at, degrees) => "{at},{degrees},14.7\n"))
-    expect answer("psi")
-      == Report {
-        samples: "37 over 18:00",
-        ambient: "-15.0 °C, assumed from the first reading",
-        model: "heating 10.1 °C/min, time constant 18.3 min, RMS error 0.3 °C",
-        plateau: "88.0 °C",
-        expected: "82.0 °C within 16:35",
-        verdict: "healthy: reached 82.0 °C at 14:00",
-      }.on("psi")
-  })
-}
-
-test "ambientTemp is found among a level, a humidity and a pressure" with scenarios {
-  with_folder(() => {
-    headings = "time,coolant,Coolant LEVEL (%),outside humidity,ambientPressure,ambientTemp"
-    text = csv(headings, frosty_climb, (at, degrees) => "{at},{degrees},80,55,101,-12\n")
-    write_log("many", text)
-    expect answer("many")
-      == Report {
-        samples: "37 over 18:00",
-        ambient: "-12.0 °C, from the log",
-        model: "heating 9.9 °C/min, time constant 18.3 min, RMS error 0.3 °C",
-        plateau: "88.0 °C",
-        expected: "82.0 °C within 15:52",
-        verdict: "healthy: reached 82.0 °C at 14:00",
-      }.on("many")
-  })
-}
-
-test "an export with comments, dashes, repeated headings and a cut row is read" with scenarios {
-  comments =
-    "# StartTime = 01/12/2024 07:00:00 AM\n# Car; Golf; 1.6; 2009; petrol; manual; estate\n"
-  headings = "Time (sec),Engine coolant temperature (°F),Ambient air temperature (°F),Speed,Speed"
-  text = csv("{comments}\n{headings}\n0,-,-,0,0", lukewarm, (at, degrees) => {
-    row = "{4 + at},{fahrenheit(degrees)},{if at % 300 == 0 { "19.4" } else { " - " }},40,41\n"
-    if at == 600 { "{row}{headings}\n" } else { row }
-  })
-
-  with_folder(() => {
-    write_log("export", "{text}1234,13")
-    expect answer("export")
-      == Report {
-        ..lukewarm_report,
-        ambient: "-7.0 °C, from the log",
-        model: "heating 13.3 °C/min, time constant 5.0 min, RMS error 0.3 °C",
-        expected: "82.0 °C within 14:43",
-        cautions: [cut_short],
-      }.on("export")
-  })
-}
-
-test "a cut row's caution comes last, and only with a verdict" with scenarios {
-  readings = [
-    10, 18, 25, 32, 38, 43, 47, 51, 54, 57, 60, 62, 64, 66, 68, 69, 71, 72, 73, 73, 74, 75, 76, 76,
-    77, 77, 77, 78, 78, 78, 78, 79, 79, 79, 79, 79, 79, 79, 79, 79, 80,
-  ]
-
-  with_folder(() => {
-    write_log("hash", plain_csv(readings, "# time,coolant") + "12")
-    expect answer("hash")
-      == Report {
-        samples: "41 over 20:00",
-        ambient: "10.0 °C, assumed from the first reading",
-        model: "heating 17.5 °C/min, time constant 4.0 min, RMS error 0.3 °C",
-        plateau: "80.0 °C",
-        expected: "82.0 °C within 11:09",
-        verdict: stuck_open,
-        cautions: [close_call, cut_short],
-      }.on("hash")
-
-    write_log("brief", plain_csv(readings[..5]) + "15")
-    expect answer("brief") == no_verdict("brief", "too few samples (5, and it takes 20)")
-
-    write_log("torn", plain_csv(readings) + "1230\n")
-    expect answer("torn")
-      == no_verdict("torn", "a row has a different number of cells than the header, on line 43")
-  })
-}
-
-test "logs that pass midnight, with and without dates, are recalled and compared" with scenarios {
-  warmer = [
-    14, 20, 26, 31, 36, 40, 43, 47, 50, 52, 55, 57, 59, 61, 62, 64, 65, 66, 67, 68, 69, 69, 70, 71,
-    71, 72, 72, 73, 73, 73, 74, 74, 74, 74, 74, 75, 75, 75, 75, 75, 75,
-  ]
-
-  night = csv("Time (ms);Coolant", lukewarm, (at, degrees) => {
-    "{clock_at(23h + 50m, at).trim_prefix("0")},5;{degrees}\n"
-  })
-
-  leap = csv("timestamp,ect", warmer, (at, degrees) => {
-    date = if at < 900 { "2024-02-29" } else { "2024-03-01" }
-    "{date}T{clock_at(23h + 45m + 10s, at)}Z,{degrees}\n"
-  })
-
-  with_folder(() => {
-    write_log("night", night)
-    write_log("leap", leap)
-    leap_report = Report {
-      samples: "41 over 20:00",
-      ambient: "14.0 °C, assumed from the first reading",
-      model: "heating 13.4 °C/min, time constant 4.6 min, RMS error 0.3 °C",
-      plateau: "76.0 °C",
-      expected: "88.0 °C within 11:33",
-      verdict: "STUCK OPEN: stayed below 88.0 °C past the expected time",
-    }
-
-    expect answer("night\n!! leap opening=88\ncompare\n")
-      == [
-        lukewarm_report.on("night"),
-        leap_report.on("leap"),
-        "Log        Ambient  Opening  Plateau  Expected  Verdict\n",
-        "night.csv  -5.0 °C  82.0 °C  60.1 °C     14:16  STUCK OPEN\n",
-        "leap.csv   14.0 °C  88.0 °C  76.0 °C     11:33  STUCK OPEN\n",
-      ].join("")
-  })
-}
-
-test "the date counts, so a gap can last a day" with scenarios {
-  text = csv("Time,Coolant", lukewarm, (at, degrees) => {
-    "2024-01-{if at <= 600 { 12 } else { 13 }} {clock_at(7h, at)},{degrees}\n"
-  })
-
-  with_folder(() => {
-    write_log("days", text)
-    expect answer("days")
-      == no_verdict("days", "a gap of 86430s at 10:00 is longer than the limit of 30s")
-  })
-}
-
-test "the device's clock is chosen from three time columns, over the new year" with scenarios {
-  headings = "GPS Time, Device Time, Time since engine start(s), Engine Coolant Temperature(°C)"
-  text = csv(headings, sound_drive, (at, degrees) => {
-    now = clock_at(23h + 55m, at)
-    if at < 300 {
-      "Sun Dec 31 {now} GMT 2023,31-Dec-2023 {now}.250,{at},{degrees}\n"
-    } else {
-      "Mon Jan 01 {now} GMT 2024,01-Jan-2024 {now}.250,{at},{degrees}\n"
-    }
-  })
-
-  with_folder(() => {
-    write_log("new_year", text)
-    expect answer("new") == sound_report.on("new_year")
-  })
-}
-
-fn quoted(row: [Str]) -> Text { row.map(cell => "\"{cell}\";").join("") + "\n" }
-
-test "a scanner's log has one value a row, and changes its unit halfway" with scenarios {
-  coolant = "Engine coolant temperature"
-  top = quoted(["SECONDS", "PID", "VALUE", "UNITS"])
-    + quoted(["n/a", "Fuel system status", "Open loop", ""])
-    + quoted(["25190.5", coolant, "-", "℃"])
-  text = csv(top.trim_end(), lukewarm, (at, degrees) => {
-    second = 25_200 + at
-    (value, unit) = if at < 600 { ("{degrees}", "℃") } else { (fahrenheit(degrees), "℉") }
-    rows = quoted(["{second}.5", coolant, value, unit])
-      + quoted(["{second}.7", "Engine RPM", "1900", "rpm"])
-    if at % 300 != 0 { return rows }
-    rows
-      + quoted(["{second}.8", "Ambient air temperature", "17.6", "°F"])
-      + quoted(["{second}.9", "Ambient pressure", "14.7", "psi"])
-      + quoted(["{second + 1}", "Coolant level", "100", "%"])
-  })
-
-  with_folder(() => {
-    write_log("scanner", "{text}\"26430.5\";\"Engine cool")
-    expect answer("scanner")
-      == Report {
-        ..lukewarm_report,
-        ambient: "-8.0 °C, from the log",
-        model: "heating 13.5 °C/min, time constant 5.0 min, RMS error 0.3 °C",
-        expected: "82.0 °C within 14:57",
-        cautions: [cut_short],
-      }.on("scanner")
-  })
-}
-
-test "another PID's row doesn't bridge a gap, and the coolant has to be one PID" with scenarios {
-  top = "# made by a dongle app\ntime,pid,value"
-  hole = csv(top, sound_drive, (at, degrees) => {
-    rpm = "{clock_at(7h, at)},rpm,900\n"
-    if at == 300 { rpm } else { "{clock_at(7h, at)},coolantTemp,{degrees}\n{rpm}" }
-  })
-
-  rows = "07:00:00,*,4\n07:00:00,rpm,900\n07:00:30,*,9\n07:00:30,rpm,900\n"
-  with_folder(() => {
-    write_log("hole", hole)
-    write_log("twin", "{top}\n{rows.replace("*", "Engine coolant temperature")}07:00:31,ECT 2,9\n")
-    write_log("bare", "{top}\n{rows.replace("*", "Coolant level")}")
-    bridged = Report {
-      ..sound_report,
-      samples: "30 over 15:00",
-      model: "heating 11.0 °C/min, time constant 20.3 min, RMS error 0.2 °C",
-    }
-
-    expect answer("hole\n!! gap=60\ntwin\nbare\n")
-      == [
-        no_verdict("hole", "a gap of 60s at 4:30 is longer than the limit of 30s"),
-        bridged.on("hole"),
-        no_verdict("twin", "it has more than one coolant column"),
-        no_verdict("bare", "it has no coolant column"),
-      ].join("")
-  })
-}
-
 // A sound engine that's parked at 12:30, with a reading every 30 seconds.
 const parked_drive = [
   0, 6, 11, 16, 22, 27, 32, 37, 41, 46, 51, 55, 60, 64, 68, 73, 77, 81, 85, 88, 88, 88, 88, 88, 88,
@@ -959,60 +635,6 @@ test "a stop is measured at the log's own pace, and blanks don't count" with sce
   })
 }
 
-test "an engine that's stuck at 40 °C is stuck open when its °F is under Unit" with scenarios {
-  readings = [
-    -8, -3, 1, 5, 9, 12, 15, 17, 20, 22, 24, 25, 27, 28, 29, 30, 31, 32, 33, 34, 34, 35, 35, 36, 36,
-    37, 37, 37, 38, 38, 38, 38, 38,
-  ]
-    + List.filled(10, 39)
-    + List.filled(8, 40)
-
-  with_folder(() => {
-    write_log("unit", csv("time,PID,VALUE,Unit", readings, (at, degrees) => {
-      "{at},Coolant,{fahrenheit(degrees)},°F\n"
-    }))
-
-    expect answer("unit")
-      == Report {
-        samples: "51 over 25:00",
-        ambient: "-8.0 °C, assumed from the first reading",
-        model: "heating 10.2 °C/min, time constant 4.7 min, RMS error 0.3 °C",
-        plateau: "40.1 °C",
-        expected: "82.0 °C within 14:57",
-        verdict: stuck_open,
-      }.on("unit")
-  })
-}
-
-test "a sound engine is healthy when a lone F comes with °C" with scenarios {
-  with_folder(() => {
-    write_log("ford", plain_csv(winter_drive + List.filled(26, 88), "time,F-150 Coolant (°C)"))
-    expect answer("ford") == Report { ..winter_report, samples: "51 over 25:00" }.on("ford")
-
-    write_log("hex", csv("time;PID;VALUE;UNITS", winter_drive, (at, degrees) => {
-      "{at};Coolant 0x1F;{degrees};℃\n"
-    }))
-
-    expect answer("hex") == winter_report.on("hex")
-  })
-}
-
-test "°C doesn't overrule °F, or another column's lone F" with scenarios {
-  with_folder(() => {
-    write_log("both", csv("time,Coolant °F (not °C)", winter_drive, (at, degrees) => {
-      "{at},{fahrenheit(degrees)}\n"
-    }))
-
-    expect answer("both") == winter_report.on("both")
-
-    write_log("lone", csv("time,Coolant F,Ambient (°C)", winter_drive, (at, degrees) => {
-      "{at},{fahrenheit(degrees)},-8\n"
-    }))
-
-    expect answer("lone") == Report { ..winter_report, ambient: "-8.0 °C, from the log" }.on("lone")
-  })
-}
-
 test "the garage that I park in doesn't give the ambient" with scenarios {
   drive = [
     -8, -4, 0, 4, 8, 12, 16, 20, 24, 27, 31, 34, 38, 41, 45, 48, 51, 54, 57, 60, 63, 66, 69, 72, 75,
@@ -1106,76 +728,6 @@ test "ambient cells that all come after parking are ignored, unless one is bad" 
     write_log("late", "{text}930,88,warm\n")
     expect answer("late until=12:00{each("", " ambient=-8")}")
       == no_verdict("late", "line 33: ambient \"warm\" isn't a number")
-  })
-}
-
-test "a log with decimal commas is read, though its headings have commas too" with scenarios {
-  with_folder(() => {
-    write_log("semi", csv("Time, s;Coolant, °C", winter_drive, (at, degrees) => {
-      "{at};{degrees},0\n"
-    }))
-
-    expect answer("semi") == winter_report.on("semi")
-
-    write_log("tabs", csv("Time, s\tCoolant, °C\tAmbient, °C", winter_drive, (at, degrees) => {
-      "{at},0\t{degrees},0\t-7,5\n"
-    }))
-
-    expect answer("tabs")
-      == Report {
-        ..winter_report,
-        ambient: "-7.5 °C, from the log",
-        model: "heating 10.8 °C/min, time constant 26.8 min, RMS error 0.2 °C",
-        expected: "82.0 °C within 14:50",
-      }.on("tabs")
-  })
-}
-
-test "a semicolon comes before a comma that could read the log too" with scenarios {
-  with_folder(() => {
-    write_log("either", csv("Time, s;Temp, coolant", winter_drive, (at, degrees) => {
-      "{at},0;{degrees},0\n"
-    }))
-
-    expect answer("either") == winter_report.on("either")
-  })
-}
-
-test "another separator in a column that isn't used doesn't get a log refused" with scenarios {
-  with_folder(() => {
-    write_log("gps", csv("time;coolant;GPS (lat, lon, alt, speed)", winter_drive, (at, degrees) => {
-      "{at};{degrees};51.5, -0.1, 20, 9\n"
-    }))
-
-    write_log("accel", csv("time,coolant,Accel X|Y|Z|T", winter_drive, (at, degrees) => {
-      "{at},{degrees},1|2|3|4\n"
-    }))
-
-    expect answer("gps\naccel") == winter_report.on("gps") + winter_report.on("accel")
-  })
-}
-
-test "a log that no separator can read has the reason for the likeliest one" with scenarios {
-  with_folder(() => {
-    text = "time,coolant\n0,-8\n30,-3\n60,NO DATA\n90,8\n"
-    write_log("word", text.replace(",", each(",", ";", "\t", "|")))
-    expect answer("word") == no_verdict("word", "line 4: coolant \"NO DATA\" isn't a number")
-  })
-}
-
-test "a CR that ends the file counts as CRLF, and no other does" with scenarios {
-  with_folder(() => {
-    text = plain_csv(winter_drive).trim_end().replace("\n", "\r\n")
-    write_log("torn", "{text}\r")
-    write_log("short", "{text}\r\n750\r")
-    write_log("mac", "{text.replace("\n", "")}\r")
-    expect answer("torn") == winter_report.on("torn")
-    expect answer("short\nmac")
-      == no_verdict("short", "a row has a different number of cells than the header, on line 27")
-        + no_verdict(
-          "mac",
-          "a CR isn't followed by an LF, on line 1 (a line has to end in LF or CRLF)",
-        )
   })
 }
 
