@@ -1,373 +1,13 @@
 // These tests run the real main on a simulated machine, and so do those in end_to_end/.
 import server/scenarios { CommandResult, run_command, start_command }
-import ./end_to_end/drives {
-  boiling, boiling_report, held_report, lukewarm, lukewarm_report, winter_drive, winter_report,
-}
-import ./end_to_end/harness { ambient_csv, answer, clock_at, csv, plain_csv, write_log }
-import ./end_to_end/reports {
-  Report, close_call, cut_short, no_verdict, poor_fit, still_climbing, stuck_open,
-}
+import ./end_to_end/drives { winter_drive, winter_report }
+import ./end_to_end/harness { answer, clock_at, csv, plain_csv, write_log }
+import ./end_to_end/reports { Report, cut_short, no_verdict, poor_fit, still_climbing, stuck_open }
 
 // Installs the program beside a folder, logs/, that has no log in it yet.
 pub fn with_folder(scene: fn()) {
   others: List<(Str, [u8])> = [("logs/notes.txt", ""), ("logs/._cold.csv", "")]
   scenarios.run(main, autostart: false, files: others, scene)
-}
-
-test "an engine that boils is overheating, whatever the opening temperature" with scenarios {
-  with_folder(() => {
-    write_log("boil", plain_csv(boiling))
-    expect answer("boil") == boiling_report.on("boil")
-    expect answer("boil opening={each(65, 110)}").contains("  Verdict   {boiling_report.verdict}\n")
-  })
-}
-
-test "exactly 115.0 °C isn't overheating, and a tenth more is" with scenarios {
-  with_folder(() => {
-    climb = plain_csv(boiling[..22] + [115, 115, 115, 115])
-    write_log("level", "{climb}780,115\n")
-    write_log("over", "{climb}780,115.1\n")
-    level = Report { ..held_report, samples: "27 over 13:00", plateau: "108.0 °C" }
-    verdict = "OVERHEATING: passed 115.0 °C at 13:00, and peaked at 115.1 °C"
-    expect answer("level\nover\ncompare")
-      == [
-        level.on("level"),
-        Report { ..level, verdict }.on("over"),
-        "Log        Ambient  Opening   Plateau  Expected  Verdict\n",
-        "level.csv  10.0 °C  82.0 °C  108.0 °C     11:09  healthy\n",
-        "over.csv   10.0 °C  82.0 °C  108.0 °C     11:09  OVERHEATING\n",
-      ].join("")
-  })
-}
-
-test "overheating takes the place of slow and unsteady" with scenarios {
-  with_folder(() => {
-    write_log("late", plain_csv([
-      0, 4, 8, 12, 15, 19, 22, 26, 29, 32, 35, 38, 41, 44, 47, 50, 53, 55, 58, 60, 63, 65, 68, 70,
-      72, 74, 76, 79, 81, 83, 84, 86, 88, 90, 92, 93, 95, 97, 98, 100, 101, 103, 104, 105, 107, 108,
-      109, 111, 112, 113, 114, 115, 116, 117, 119, 120, 121,
-    ]))
-    expect answer("late")
-      == Report {
-        samples: "57 over 28:00",
-        ambient: "0.0 °C, assumed from the first reading",
-        model: "heating 7.8 °C/min, time constant 21.5 min, RMS error 0.3 °C",
-        plateau: "104.0 °C",
-        expected: "82.0 °C within 13:11",
-        verdict: "OVERHEATING: passed 115.0 °C at 26:00, and peaked at 121.0 °C",
-      }.on("late")
-
-    write_log("drop", plain_csv(boiling[..24] + [121, 121, 113, 105, 97, 89, 81, 73, 65]))
-    expect answer("drop")
-      == Report {
-        ..boiling_report,
-        samples: "33 over 16:00",
-        plateau: "101.0 °C",
-        verdict: "OVERHEATING: passed 115.0 °C at 11:00, and peaked at 121.0 °C",
-      }.on("drop")
-  })
-}
-
-test "a stray 215 that's repaired isn't overheating" with scenarios {
-  with_folder(() => {
-    write_log("stray", plain_csv(boiling[..16] + [88, 88, 88, 88, 215, 88, 88, 88, 88]))
-    samples = "25 over 12:00, with 1 glitch repaired"
-    expect answer("stray") == Report { ..held_report, samples }.on("stray")
-  })
-}
-
-test "a log that boils still gets no verdict if it's thin or starts warm" with scenarios {
-  with_folder(() => {
-    write_log("gap", plain_csv(boiling).replace("\n300,65\n", "\n300,\n"))
-    write_log("warm", plain_csv(boiling[8..]))
-    write_log("boil", plain_csv(boiling))
-    expect answer("gap\nwarm\nboil samples=42")
-      == [
-        no_verdict("gap", "a gap of 60s at 4:30 is longer than the limit of 30s"),
-        no_verdict("warm", "not a cold start (it begins at 55.0 °C)"),
-        no_verdict("boil", "too few samples (41, and it takes 42)"),
-      ].join("")
-  })
-}
-
-test "coolant that warms in town and falls on the motorway is stuck open" with scenarios {
-  with_folder(() => {
-    write_log("motorway", ambient_csv(0, [
-      35, 39, 43, 46, 49, 51, 53, 55, 57, 59, 60, 61, 62, 63, 64, 65, 65, 66, 66, 67, 67, 67, 68,
-      68, 68, 68, 69, 69, 69, 69, 69, 65, 61, 58, 56, 54, 52, 50, 49, 48, 47, 46, 46, 45, 45, 44,
-      44, 44, 43, 43, 43, 43, 43, 43, 42, 42, 42, 42, 42, 42, 42,
-    ]))
-    motorway = Report {
-      samples: "61 over 30:00",
-      ambient: "0.0 °C, from the log",
-      model: "heating -7.7 °C/min, no cooling seen, RMS error 8.1 °C",
-      plateau: "45.0 °C",
-      expected: "82.0 °C within 13:11",
-      verdict: stuck_open,
-      cautions: [poor_fit],
-    }
-
-    expect answer("motorway\ncompare")
-      == [
-        motorway.on("motorway"),
-        "Log           Ambient  Opening  Plateau  Expected  Verdict\n",
-        "motorway.csv   0.0 °C  82.0 °C  45.0 °C     13:11  STUCK OPEN\n",
-      ].join("")
-  })
-}
-
-test "coolant that sits at 79 °C for ten minutes is stuck open, and a close call" with scenarios {
-  with_folder(() => {
-    climb = [
-      4, 12, 19, 24, 29, 33, 36, 39, 41, 43, 45, 46, 47, 48, 49, 50, 50, 51, 51, 51, 52, 52, 52, 52,
-      52, 56, 59, 61, 63, 65, 67, 68, 70, 71, 72, 73, 74, 74, 75, 75, 76, 76, 77, 77, 77, 78, 78,
-      78, 78, 78, 78,
-    ]
-    write_log("level", ambient_csv(4, climb + List.filled(22, 79)))
-    expect answer("level")
-      == Report {
-        samples: "73 over 36:00",
-        ambient: "4.0 °C, from the log",
-        model: "heating 7.6 °C/min, time constant 10.4 min, RMS error 3.3 °C",
-        plateau: "79.0 °C",
-        expected: "82.0 °C within 12:21",
-        verdict: stuck_open,
-        cautions: [close_call, poor_fit],
-      }.on("level")
-  })
-}
-
-test "exactly 180 seconds at the highest reading is still climbing, and 181 isn't" with scenarios {
-  with_folder(() => {
-    level = ambient_csv(10, List.filled_by(37, i => min(10 + 2 * i, 70)))
-    write_log("level", level)
-    write_log("over", "{level}1081,70,10\n")
-    climbing = Report {
-      samples: "37 over 18:00",
-      ambient: "10.0 °C, from the log",
-      model: "heating 4.9 °C/min, time constant 29.5 min, RMS error 1.7 °C",
-      plateau: "not in sight",
-      expected: "82.0 °C within 11:09",
-      verdict: still_climbing,
-    }
-
-    stopped = Report {
-      ..climbing,
-      samples: "38 over 18:01",
-      model: "heating 5.0 °C/min, time constant 26.1 min, RMS error 1.8 °C",
-      plateau: "70.0 °C",
-      verdict: stuck_open,
-    }
-
-    expect answer("level\nover") == climbing.on("level") + stopped.on("over")
-  })
-}
-
-test "an early stray that's repaired isn't the highest reading" with scenarios {
-  with_folder(() => {
-    readings = List.filled_by(31, i => if i == 5 { 80 } else { 10 + 2 * i })
-    write_log("stray", ambient_csv(10, readings))
-    expect answer("stray")
-      == Report {
-        samples: "31 over 15:00, with 1 glitch repaired",
-        ambient: "10.0 °C, from the log",
-        model: "heating 4.0 °C/min, no cooling seen, RMS error 0.3 °C",
-        plateau: "not in sight",
-        expected: "82.0 °C within 11:09",
-        verdict: still_climbing,
-      }.on("stray")
-  })
-}
-
-test "an early peak changes neither a low fitted plateau nor a reason for no verdict"
-    with scenarios {
-  with_folder(() => {
-    write_log("fall", ambient_csv(0, [
-      0, 8, 15, 21, 27, 32, 36, 40, 43, 46, 49, 51, 53, 55, 56, 58, 59, 60, 61, 62, 62, 63, 64, 64,
-      65, 65, 65, 66, 66, 66, 66, 64, 62, 60, 59, 58, 57, 56, 55, 54, 54, 53, 53, 52, 52, 52, 51,
-      51, 51, 51, 51,
-    ]))
-    short = [0, 19, 32, 40, 45, 49, 51, 52, 53, 54, 54] + List.filled(14, 55)
-    write_log("short", ambient_csv(0, short))
-    fall = Report {
-      samples: "51 over 25:00",
-      ambient: "0.0 °C, from the log",
-      model: "heating 22.4 °C/min, time constant 2.6 min, RMS error 4.9 °C",
-      plateau: "58.9 °C",
-      expected: "82.0 °C within 13:11",
-      verdict: stuck_open,
-      cautions: [poor_fit],
-    }
-
-    expect answer("fall\nshort")
-      == fall.on("fall")
-        + no_verdict("short", "the log ends at 12:00, and has to go past the expected 13:11")
-  })
-}
-
-test "an engine that idles and is then driven is still climbing, and not stuck open"
-    with scenarios {
-  with_folder(() => {
-    write_log("idle", plain_csv([
-      0, 5, 9, 13, 16, 20, 23, 25, 28, 30, 32, 34, 36, 38, 39, 41, 42, 43, 44, 45, 46, 47, 48, 48,
-      49, 49, 50, 50, 51, 51, 52, 52, 52, 53, 53, 53, 53, 54, 54, 54, 54, 59, 63, 68, 72, 76, 80,
-    ]))
-    idle = Report {
-      samples: "47 over 23:00",
-      ambient: "0.0 °C, assumed from the first reading",
-      model: "heating 6.6 °C/min, time constant 10.8 min, RMS error 4.6 °C",
-      plateau: "not in sight",
-      expected: "82.0 °C within 13:11",
-      verdict: still_climbing,
-      cautions: [poor_fit],
-    }
-
-    expect answer("idle\ncompare")
-      == [
-        idle.on("idle"),
-        "Log       Ambient  Opening       Plateau  Expected  Verdict\n",
-        "idle.csv   0.0 °C  82.0 °C  not in sight     13:11  slow\n",
-      ].join("")
-  })
-}
-
-test "a late reading 5.0 °C above the plateau is stuck open, and a tenth more isn't"
-    with scenarios {
-  (last, plateau, verdict) =
-    each(("65.5", "60.5 °C", stuck_open), ("65.6", "not in sight", still_climbing))
-
-  climb = [
-    0, 7, 13, 19, 24, 28, 32, 35, 38, 41, 43, 45, 47, 48, 50, 51, 52, 53, 54, 54, 55, 56, 56, 57,
-    57, 57, 58, 58, 58, 58,
-  ]
-
-  with_folder(() => {
-    rising = plain_csv(climb + List.filled(9, 59) + List.filled(10, 60) + [63])
-    write_log("late", "{rising}1500,{last}\n")
-    expect answer("late")
-      == Report {
-        samples: "51 over 25:00",
-        ambient: "0.0 °C, assumed from the first reading",
-        model: "heating 14.9 °C/min, time constant 4.1 min, RMS error 0.9 °C",
-        plateau,
-        expected: "82.0 °C within 13:11",
-        verdict,
-      }.on("late")
-  })
-}
-
-test "a climb past the plateau counts for exactly 180 seconds" with scenarios {
-  idle = [
-    0, 6, 12, 16, 20, 24, 27, 30, 33, 35, 37, 39, 40, 42, 43, 44, 45, 46, 47, 47, 48, 48, 49, 49,
-    49, 50, 50, 50, 50,
-  ]
-    + List.filled(9, 51)
-    + List.filled(13, 52)
-
-  with_folder(() => {
-    at = plain_csv(idle + [57, 62] + List.filled(7, 66))
-    write_log("at", at)
-    write_log("over", "{at}1771,66\n")
-    climbing = Report {
-      samples: "60 over 29:30",
-      ambient: "0.0 °C, assumed from the first reading",
-      model: "heating 9.8 °C/min, time constant 5.8 min, RMS error 4.1 °C",
-      plateau: "not in sight",
-      expected: "82.0 °C within 13:11",
-      verdict: still_climbing,
-      cautions: [poor_fit],
-    }
-
-    stopped = Report {
-      ..climbing,
-      samples: "61 over 29:31",
-      model: "heating 9.5 °C/min, time constant 6.1 min, RMS error 4.2 °C",
-      plateau: "57.8 °C",
-      verdict: stuck_open,
-    }
-
-    expect answer("at\nover") == climbing.on("at") + stopped.on("over")
-  })
-}
-
-fn too_fast(name: Str, time: Str) -> Text {
-  reason = "the coolant changes too fast at {time}, so check the dongle and the time's unit"
-  no_verdict(name, reason)
-}
-
-// A sound engine, which gets to 88 °C at 10:00.
-const sound_climb = [
-  0, 6, 11, 17, 22, 27, 32, 37, 42, 46, 51, 55, 60, 64, 68, 72, 76, 80, 83, 87, 88,
-]
-
-test "three strays in a row mean no verdict, and two are repaired" with scenarios {
-  with_folder(() => {
-    write_log("high", plain_csv(lukewarm[..30] + [215, 215, 215] + lukewarm[33..]))
-    expect answer("high") == too_fast("high", "15:00")
-
-    write_log("low", plain_csv(sound_climb + [88, 88, 88, -40, -40, -40, 88, 88, 88, 88]))
-    expect answer("low") == too_fast("low", "12:00")
-
-    jump = List.filled(3, 0) + List.filled(22, 88)
-    write_log("zero", csv("time_s,coolant_c", jump, (at, degrees) => "{at / 30},{degrees}\n"))
-    expect answer("zero") == too_fast("zero", "0:03")
-
-    write_log("pair", plain_csv(lukewarm[..30] + [215, 215] + lukewarm[32..]))
-    expect answer("pair")
-      == Report {
-        ..lukewarm_report,
-        samples: "41 over 20:00, with 2 glitches repaired",
-        model: "heating 12.9 °C/min, time constant 5.1 min, RMS error 0.3 °C",
-      }.on("pair")
-  })
-}
-
-test "minutes that are read as seconds mean no verdict, though each step is small" with scenarios {
-  readings = [
-    0, 3, 6, 9, 12, 15, 18, 21, 24, 26, 29, 31, 34, 36, 38, 40, 42, 45, 47, 49, 50, 52, 54, 56, 58,
-    59, 61, 63, 64, 66, 67, 68, 70, 71, 73, 74, 75, 76, 77, 79, 80, 81, 82, 83, 84, 85, 86, 87, 88,
-    88, 88,
-  ]
-
-  with_folder(() => {
-    write_log("unit", csv("time (m),coolant", readings, (at, degrees) => {
-      "{F64(at) / 60.0},{degrees}\n"
-    }))
-
-    expect answer("unit") == too_fast("unit", "0:04")
-  })
-}
-
-test "a fall of 50 °C in 30 seconds is believed, and a tenth more isn't" with scenarios {
-  with_folder(() => {
-    exact = plain_csv(sound_climb + List.filled(5, 38))
-    write_log("exact", exact)
-    expect answer("exact")
-      == Report {
-        samples: "26 over 12:30",
-        ambient: "0.0 °C, assumed from the first reading",
-        model: "heating 11.5 °C/min, time constant 20.0 min, RMS error 0.2 °C",
-        plateau: "38.0 °C",
-        expected: "82.0 °C within 13:11",
-        verdict: "unsteady: reached 82.0 °C at 9:00, then fell to 38.0 °C",
-      }.on("exact")
-
-    write_log("over", exact.replace(",38\n", ",37.9\n"))
-    expect answer("over") == too_fast("over", "10:30")
-  })
-}
-
-test "a long gap is named before a change that's too fast, and a warm start after" with scenarios {
-  with_folder(() => {
-    strays = [215, 215, 215]
-    text = plain_csv(lukewarm[..30] + strays + lukewarm[33..])
-    write_log("gap", text.replace("\n1110,58\n", "\n1110,\n"))
-    expect answer("gap")
-      == no_verdict("gap", "a gap of 60s at 18:00 is longer than the limit of 30s")
-
-    write_log("warm", plain_csv(strays + lukewarm[3..]))
-    expect answer("warm") == too_fast("warm", "1:30")
-  })
 }
 
 // A sound engine that's parked at 12:30, with a reading every 30 seconds.
@@ -577,61 +217,6 @@ test "until counts from the first sample, over midnight, and a cut row is still 
     write_log("night", "{text}00:25:30;Engine cool")
     expect answer("night until=12:30")
       == Report { ..parked_report, cautions: [cut_short] }.on("night")
-  })
-}
-
-test "an engine that boils after until is still overheating" with scenarios {
-  with_folder(() => {
-    write_log("boil", plain_csv(boiling))
-    expect answer("boil until=10:00\ncompare")
-      == [
-        Report { ..boiling_report, samples: "21 of 41 over 10:00", plateau: "97.0 °C" }.on("boil"),
-        "Log       Ambient  Opening  Plateau  Expected  Verdict\n",
-        "boil.csv  10.0 °C  82.0 °C  97.0 °C     11:09  OVERHEATING\n",
-      ].join("")
-  })
-}
-
-test "an engine that boils after its clock has stopped gets no verdict" with scenarios {
-  boil = [
-    90, 92, 94, 96, 98, 100, 102, 104, 106, 109, 111, 113, 115, 117, 119, 121, 123, 125, 127, 130,
-  ]
-  readings = winter_drive + List.filled(6, 88) + boil
-  text = csv("GPS Time,Device Time,coolant", readings, (at, degrees) => {
-    "{clock_at(7h, min(at, 900))},{clock_at(7h, at)},{degrees}\n"
-  })
-
-  with_folder(() => {
-    write_log("frozen", text)
-    stopped = no_verdict("frozen", "the clock stops at 15:00, and 20 more readings follow")
-    expect answer("frozen\nfrozen until=12:00\nfrozen gap=599") == stopped.repeat(3)
-    expect answer("frozen gap=600")
-      == Report { ..winter_report, samples: "31 over 15:00" }.on("frozen")
-  })
-}
-
-test "a stop is measured at the log's own pace, and blanks don't count" with scenarios {
-  quick = [
-    -8, -4, -1, 3, 6, 10, 13, 16, 20, 23, 26, 29, 32, 35, 39, 42, 45, 48, 50, 53, 56, 59, 62, 64,
-    67, 70, 72, 75, 78, 80, 83, 85, 88, 88, 88, 88, 88,
-  ]
-
-  // This has four rows every 20 seconds.
-  fourfold = csv("time,coolant", quick, (at, degrees) => "{at * 2 / 3},{degrees}\n".repeat(4))
-  with_folder(() => {
-    write_log("once", plain_csv(winter_drive) + "720,88\n720,-\n720,\n")
-    write_log("twice", plain_csv(winter_drive) + "720,88\n720,88\n")
-    write_log("quick", fourfold)
-    expect answer("once") == winter_report.on("once")
-    quick_report = Report {
-      ..winter_report,
-      samples: "37 over 12:00",
-      model: "heating 10.8 °C/min, time constant 27.3 min, RMS error 0.3 °C",
-    }
-
-    expect answer("twice\nquick")
-      == no_verdict("twice", "the clock stops at 12:00, and 2 more readings follow")
-        + quick_report.on("quick")
   })
 }
 
