@@ -9,8 +9,8 @@ pub fn with_folder(scene: fn()) {
 
 test "the folder has to exist, and is the current one by default" with scenarios {
   with_folder(() => {
-    expect run_command("x")
-      == CommandResult { exit_code: 2, stderr: "warmup: \"x\": no such file or folder\n" }
+    expect run_command("garage", input: each("", "list\n"))
+      == CommandResult { exit_code: 2, stderr: "warmup: \"garage\": no such file or folder\n" }
     expect run_command("", input: "list").stderr == "warmup: there are no .csv logs in the folder\n"
     expect run_command(each("logs logs", "--fast")).exit_code == 2
     expect run_command("--help").stdout.contains("usage")

@@ -1,7 +1,9 @@
-// Comments, cut rows, line ends, separators and damage.
+// Comments, cut rows, line ends and separators.
 import server/scenarios
 import ../main { with_folder }
-import ./drives { lukewarm, lukewarm_report, winter_drive, winter_report }
+import ./drives {
+  chilly_drive, chilly_report, lukewarm, lukewarm_report, winter_drive, winter_report,
+}
 import ./harness { answer, csv, fahrenheit, plain_csv, write_log }
 import ./reports { Report, close_call, cut_short, no_verdict, stuck_open }
 
@@ -117,17 +119,20 @@ test "another separator in a column that isn't used doesn't get a log refused" w
   })
 }
 
+test "quotes around a heading keep its bar from being taken for the separator" with scenarios {
+  with_folder(() => {
+    write_log("quoted", csv(`time,"Speed|Load",coolant`, chilly_drive, (at, degrees) => {
+      "{at},40|{20 + at / 30},{degrees}\n"
+    }))
+
+    expect answer("quoted") == chilly_report.on("quoted")
+  })
+}
+
 test "a log that no separator can read has the reason for the likeliest one" with scenarios {
   with_folder(() => {
     text = "time,coolant\n0,-8\n30,-3\n60,NO DATA\n90,8\n"
     write_log("word", text.replace(",", each(",", ";", "\t", "|")))
     expect answer("word") == no_verdict("word", "line 4: coolant \"NO DATA\" isn't a number")
-  })
-}
-
-test "a damaged log gets no verdict" with scenarios {
-  with_folder(() => {
-    write_log("bad", "time,coolant\n0,hot\n")
-    expect answer("bad") == no_verdict("bad", "line 2: coolant \"hot\" isn't a number")
   })
 }

@@ -32,6 +32,18 @@ pub const sound_report = Report {
   verdict: "healthy: reached 82.0 °C at 9:00",
 }
 
+// A sound engine on a morning of 2 °C, which reaches exactly 82 °C at 9:00.
+pub const chilly_drive = [
+  2, 7, 13, 18, 23, 28, 33, 37, 42, 46, 51, 55, 59, 63, 67, 71, 75, 78, 82, 85, 88, 88, 88, 88, 88,
+  88, 88, 88, 88, 88, 88,
+]
+
+pub const chilly_report = Report {
+  ..sound_report,
+  ambient: "2.0 °C, assumed from the first reading",
+  expected: "82.0 °C within 12:46",
+}
+
 // A sound engine on a morning of -8 °C, up to 12:00.
 pub const winter_drive = [
   -8, -3, 3, 8, 13, 18, 23, 28, 32, 37, 42, 46, 50, 55, 59, 63, 67, 71, 75, 79, 83, 86, 88, 88, 88,

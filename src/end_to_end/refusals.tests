@@ -1,9 +1,49 @@
-// Logs that get no verdict, because they change too fast or their clock stops.
+// Logs that get no verdict, because they can't be read or can't be trusted.
 import server/scenarios
 import ../main { with_folder }
-import ./drives { lukewarm, lukewarm_report, winter_drive, winter_report }
-import ./harness { answer, clock_at, csv, plain_csv, write_log }
+import ./drives {
+  chilly_drive, chilly_report, lukewarm, lukewarm_report, winter_drive, winter_report,
+}
+import ./harness { ambient_csv, answer, clock_at, csv, plain_csv, write_log }
 import ./reports { Report, no_verdict }
+
+test "a damaged log gets no verdict" with scenarios {
+  with_folder(() => {
+    write_log("bad", "time,coolant\n0,hot\n")
+    expect answer("bad") == no_verdict("bad", "line 2: coolant \"hot\" isn't a number")
+  })
+}
+
+test "a log with unclear columns or an impossible reading is told why" with scenarios {
+  (text, reason) = each(
+    ("", "it has no time column"),
+    ("time,coolant,coolant\n0,5,5\n", "two columns have the same name, on line 1"),
+    ("time,coolant (outside hose)\n0,5\n", "one column's heading fits both coolant and ambient"),
+    ("time,coolant\n0,5\n30,216\n", `line 3: coolant "216" is outside -60 to 215 °C`),
+  )
+
+  with_folder(() => {
+    write_log("bad", text)
+    expect answer("bad") == no_verdict("bad", reason)
+  })
+}
+
+test "an engine that warms by less than 10 °C gets no verdict" with scenarios {
+  with_folder(() => {
+    write_log("flat", plain_csv(List.filled_by(40, i => min(4 + i, 13))))
+    expect answer("flat")
+      == no_verdict("flat", "the coolant only got to 13.0 °C, so was the engine running?")
+  })
+}
+
+test "an ambient above 60 °C means no verdict, unless I set another" with scenarios {
+  with_folder(() => {
+    write_log("oven", ambient_csv(61, chilly_drive))
+    expect answer("oven") == no_verdict("oven", "the log's ambient of 61.0 °C can't be right")
+    expect answer("oven ambient=2")
+      == Report { ..chilly_report, ambient: "2.0 °C, as you set it" }.on("oven")
+  })
+}
 
 fn too_fast(name: Str, time: Str) -> Text {
   reason = "the coolant changes too fast at {time}, so check the dongle and the time's unit"

@@ -1,7 +1,9 @@
 // The units of a time, clock times and dates.
 import server/scenarios
 import ../main { with_folder }
-import ./drives { lukewarm, lukewarm_report, sound_drive, sound_report }
+import ./drives {
+  chilly_drive, chilly_report, lukewarm, lukewarm_report, sound_drive, sound_report,
+}
 import ./harness { answer, clock_at, csv, write_log }
 import ./reports { Report, no_verdict }
 
@@ -13,6 +15,18 @@ test "a slow engine is slow in a log whose time is headed minute" with scenarios
     }))
 
     expect answer("late").contains("  Verdict   slow: reached 82.0 °C, but not until 20:30\n")
+  })
+}
+
+test "minutes count from the first sample, in a log with tabs, CRLF and a byte-order mark"
+    with scenarios {
+  text = csv("\u{feff}elapsed (min)\tECT", chilly_drive, (at, degrees) => {
+    "{(10.0 + F64(at) / 60.0).to_fixed(1)}\t{degrees}\n"
+  })
+
+  with_folder(() => {
+    write_log("minutes", text.replace("\n", "\r\n"))
+    expect answer("minutes") == chilly_report.on("minutes")
   })
 }
 
