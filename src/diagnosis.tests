@@ -1,17 +1,17 @@
-import ./engines { Dongle, Engine, log_of, with_ambient }
+import ./engines { Dongle, Engine, Weather, log_of, quick_climb, steady_climb, stuck, with_ambient }
 
-const stuck = Engine { ambient: -8, rise: 70, time_constant: 300 }
 const sound = Engine { ambient: -8, rise: 220, time_constant: 1200, holds_at: 88.0 }
 
 fn verdict_of(log: CoolantLog) -> Verdict { diagnose(log, Settings {}).verdict }
 
-type Weather = Ambient where -40 <= it <= 45
+// A log with no strays can start this close to the limit on a cold start.
+type WeatherWithHeatwaves = Ambient where -40 <= it <= 45
 type SoundRise = Int where 200 <= it <= 400
 type SoundTimeConstant = Int where 500 <= it <= 1400
 type Seconds = Int where 0 <= it <= 2400
 
 test "a sound engine is never called anything but healthy, whenever its log stops" (
-  ambient: Weather,
+  ambient: WeatherWithHeatwaves,
   rise: SoundRise,
   time_constant: SoundTimeConstant,
   seconds: Seconds,
@@ -40,10 +40,9 @@ test "a stray that's too small to repair can still be too fast" {
 
 // Noise can delay a reading by a few samples, so these engines have that much time in hand.
 type BriskTimeConstant = Int where 500 <= it <= 1100
-type StartingWeather = Ambient where -40 <= it <= 40
 
 test "a sound engine is healthy through noise and stray readings, whenever its log stops" (
-  ambient: StartingWeather,
+  ambient: Weather,
   rise: SoundRise,
   time_constant: BriskTimeConstant,
   seconds: Seconds,
@@ -66,7 +65,7 @@ test "a sound engine is healthy through noise and stray readings, whenever its l
 }
 
 test "a sound engine isn't stuck open, however long the dongle was logging before it started" (
-  ambient: StartingWeather,
+  ambient: Weather,
   rise: SoundRise,
   time_constant: SoundTimeConstant,
   wait: Seconds,
@@ -94,7 +93,7 @@ type LowPlateau = Int where 56 <= it <= 80
 type StuckTimeConstant = Int where 120 <= it <= 900
 
 test "an engine that levels off low is flagged, even through noise" (
-  ambient: Weather,
+  ambient: WeatherWithHeatwaves,
   plateau: LowPlateau,
   time_constant: StuckTimeConstant,
 ) {
@@ -109,7 +108,7 @@ test "an engine that levels off low is flagged, even through noise" (
 type StuckPlateau = Int where 56 <= it <= 78
 
 test "a stuck engine is flagged, with its own plateau, through noise and stray readings" (
-  ambient: StartingWeather,
+  ambient: Weather,
   plateau: StuckPlateau,
   time_constant: StuckTimeConstant,
   dongle: Dongle,
@@ -146,9 +145,6 @@ test "a slow engine isn't stuck open" {
   expect verdict_of(slow.drive(21m)) == :still_climbing
   expect verdict_of(slow.drive(40m)) is :opened_late(_)
 }
-
-// This is too straight for the model to find a plateau. Its last reading is 70 °C, at 20:00.
-fn steady_climb() -> List<Int> { List.filled_by(121, i => 10 + i / 2) }
 
 fn after_steady_climb(readings: [Int]) -> (Verdict, Celsius?) {
   found = diagnose(log_of(steady_climb() + readings), Settings {})
@@ -200,9 +196,8 @@ test "the limit on a change is exact, whatever time the dongle counts from" (sta
 }
 
 test "an engine may dip ten degrees after it opens, but no more" {
-  climb = List.filled_by(30, i => 3 * i)
-  expect verdict_of(log_of(climb + [72, 85])) == :healthy(280s)
-  expect verdict_of(log_of(climb + [71, 85])) == :fell_back(280s, 71)
+  expect verdict_of(log_of(quick_climb() + [72, 85])) == :healthy(280s)
+  expect verdict_of(log_of(quick_climb() + [71, 85])) == :fell_back(280s, 71)
 }
 
 test "the limits on samples and gaps are exact" {
@@ -270,9 +265,6 @@ test "nor is one whose log is too long for every sample to be surveyed" {
   expect verdict_of(engine.drive((engine.starts_at + each(60, 120, 300)) * 1s)) == :still_climbing
 }
 
-// This reaches 82 °C at 4:40, and its last reading is 87 °C, at 4:50.
-fn quick_climb() -> List<Int> { List.filled_by(30, i => 3 * i) }
-
 fn verdict_until(readings: [Int], until: Duration) -> Verdict {
   diagnose(log_of(readings), Settings { until }).verdict
 }
@@ -318,7 +310,7 @@ test "until never hides overheating from a log that gets a verdict" {
 type AnyRise = Int where 20 <= it <= 220
 
 test "a log is judged as if it had been trimmed by hand, unless it only overheats later" (
-  ambient: StartingWeather,
+  ambient: Weather,
   rise: AnyRise,
   time_constant: StuckTimeConstant,
   seconds: Seconds,

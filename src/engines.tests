@@ -11,6 +11,12 @@ pub data Engine {
   starts_at: Int = 0,     // in seconds from the first sample
 }
 
+// A thermostat that's stuck open, so that the coolant levels off at 62 °C.
+pub const stuck = Engine { ambient: -8, rise: 70, time_constant: 300 }
+
+// The mornings that most tests draw from.
+pub type Weather = Ambient where -40 <= it <= 40
+
 // Logs whole degrees every five seconds, as a dongle does.
 pub fn Engine.drive(self, time: Duration) -> CoolantLog {
   var samples = List<Sample>(), degrees = F64(@ambient)
@@ -52,6 +58,12 @@ pub fn log_of(readings: [Int]) -> CoolantLog {
     }),
   }
 }
+
+// Readings for `log_of`. This reaches 82 °C at 4:40, and its last reading is 87 °C, at 4:50.
+pub fn quick_climb() -> List<Int> { List.filled_by(30, i => 3 * i) }
+
+// This one is too straight for the model to find a plateau. Its last reading is 70 °C, at 20:00.
+pub fn steady_climb() -> List<Int> { List.filled_by(121, i => 10 + i / 2) }
 
 pub type Noise = Int where 0 <= it <= 2
 pub type Percent = Int where 0 <= it <= 30

@@ -1,12 +1,10 @@
-import ./engines { Dongle, Engine, log_of, with_ambient }
+import ./engines { Dongle, Engine, log_of, quick_climb, stuck, with_ambient }
 import ./expected
 
 fn report_on(log: CoolantLog, settings: Settings = Settings {}) -> Text {
   found = diagnosis.diagnose(log, settings) catch refusal { return of_refusal(refusal, settings) }
   of_diagnosis(log, found, settings)
 }
-
-const stuck = Engine { ambient: -8, rise: 70, time_constant: 300 }
 
 test "a report has the plateau, the expected time and the verdict" {
   expect report_on(stuck.drive(25m)).lines() == [
@@ -20,10 +18,9 @@ test "a report has the plateau, the expected time and the verdict" {
 }
 
 test "each other verdict is explained" {
-  climb = List.filled_by(30, i => 3 * i)
   slow = Engine { ambient: -8, rise: 130, time_constant: 1200 }
-  expect report_on(log_of(climb)).contains("healthy: reached 82.0 °C at 4:40\n")
-  expect report_on(log_of(climb + [70]))
+  expect report_on(log_of(quick_climb())).contains("healthy: reached 82.0 °C at 4:40\n")
+  expect report_on(log_of(quick_climb() + [70]))
     .contains("unsteady: reached 82.0 °C at 4:40, then fell to 70.0 °C\n")
   expect report_on(slow.drive(30m)).contains("slow: reached 82.0 °C, but not until 23:20\n")
   expect report_on(slow.drive(16m)).contains("Plateau   not in sight\n")
@@ -48,12 +45,9 @@ test "no verdict comes with its reason" {
 
 // The report's verdict, or its reason for none, without the label.
 fn conclusion(readings: [Int], settings: Settings, ambient: units.Reading? = none) -> Text {
-  log = with_ambient(log_of(readings), ambient)
-  found = diagnosis.diagnose(log, settings) catch refusal {
-    return of_refusal(refusal, settings).trim().trim_prefix("No verdict").trim()
-  }
-
-  lines = of_diagnosis(log, found, settings).lines().map(line => Text(line.trim()))
+  text = report_on(with_ambient(log_of(readings), ambient), settings)
+  if text.strip_prefix("  No verdict") is some(reason) { return reason.trim() }
+  lines = text.lines().map(line => Text(line.trim()))
   verdicts = lines.filter_map(line => Text(try line.strip_prefix("Verdict")?.trim()))
   expect verdicts.size == 1
   verdicts[0]
@@ -64,7 +58,7 @@ const custom = Settings { ambient: 54.9, opening: 90, min_samples: 5, max_gap: 1
 
 test "each verdict's line has its own word and figures, up to the edges of its rule" {
   expect expected.warm_up_time(54.9, 90) == 290s
-  climb = List.filled_by(29, i => 3 * i)
+  climb = copy quick_climb()[..29]
   expect conclusion(climb + [90, 80], custom) == "healthy: reached 90.0 °C at 4:50"
   expect conclusion(climb + [89, 90, 80], custom) == "slow: reached 90.0 °C, but not until 5:00"
   expect conclusion(climb + [87, 89], custom)
@@ -96,9 +90,7 @@ test "each reason for no verdict has its own figures" {
 
 test "a report says where its ambient came from" {
   log = stuck.drive(25m)
-  given = Settings { ambient: 3 }
-  expect of_diagnosis(log, diagnosis.diagnose(log, given), given)
-    .contains("3.0 °C, as you set it\n")
+  expect report_on(log, Settings { ambient: 3 }).contains("3.0 °C, as you set it\n")
   expect report_on(with_ambient(log, 2)).contains("2.0 °C, from the log\n")
   expect report_on(with_ambient(log, none)).contains("-8.0 °C, assumed from the first reading\n")
 }

@@ -1,8 +1,8 @@
 import random
 import sim
 import time
-import ./engines { Engine, column_median }
-import ./units { Ambient, Reading }
+import ./engines { Engine, Weather, column_median }
+import ./units { Reading }
 
 // The ways in which a heading can give its unit, as README.md lists them, and some near misses.
 // A * stands for any letters, or none.
@@ -81,7 +81,6 @@ fn Column.cell(self, reading: Reading) -> Text {
   if @is_fahrenheit { (F64(reading) * 1.8 + 32.0).to_fixed(2) } else { "{reading}" }
 }
 
-type Weather = Ambient where -40 <= it <= 40
 type Rise = Int where 40 <= it <= 160
 
 test "a drive gets the same report, however each heading gives its unit" (

@@ -1,6 +1,6 @@
 // What the end-to-end tests share to write logs and run the program on them.
 import server/scenarios { run_command, write_file }
-import ../engines { Engine }
+import ../engines { Engine, stuck }
 import ../main { with_folder }
 
 // Pipes these lines to the program, which has to carry out all of them.
@@ -46,8 +46,8 @@ pub const mild = "2024-04-03_commute_mild.csv"
 // Like `with_folder`, with logs of one stuck thermostat on a cold morning and on a mild one.
 pub fn with_commutes(scene: fn()) {
   with_folder(() => {
-    write_file("logs/{cold}", Engine { ambient: -8, rise: 70, time_constant: 300 }.csv(25m))
-    write_file("logs/{mild}", Engine { ambient: 15, rise: 70, time_constant: 300 }.csv(25m))
+    write_file("logs/{cold}", stuck.csv(25m))
+    write_file("logs/{mild}", Engine { ..stuck, ambient: 15 }.csv(25m))
     scene()
   })
 }
