@@ -2,8 +2,9 @@
 import csv
 import ./clock { Stamp }
 import ./glitches
+import ./median { median_of }
 import ./sheet { Sheet }
-import ./units { Celsius, Reading }
+import ./units { Reading }
 
 // Within this, the difference between any two times fits in a Duration.
 const max_seconds = 5e11
@@ -255,23 +256,10 @@ fn Column.temperature(self, rows: Sheet) -> Reading {
   fail @bad_cell(rows, "is outside -60 to 215 °C")
 }
 
-// Fewer than half of the readings are below the median, and at least half aren't above it.
-pub spec fn is_median(middle: Celsius, readings: [Reading]) -> Bool {
-  2 * readings.count(reading => reading < middle) < readings.size
-    and 2 * readings.count(reading => reading <= middle) >= readings.size
-}
-
-// Returns the lower of the two in the middle if there's an even number, and none if there are none.
-pub fn median(readings: [Reading]) -> Reading? {
-  claim if result is some(middle) { is_median(middle, readings) } else { readings.is_empty() }
-
-  readings.sorted().get((readings.size - 1) / 2)
-}
-
 // Returns the median ambient reading of the rows before that of the sample at this index. The index
 // after the last sample's takes in every row.
 pub fn CoolantLog.ambient_before(self, index: Size) -> Reading? {
-  median(@ambients.filter(air => air.samples_so_far <= index).map(air => air.degrees))
+  median_of(@ambients.filter(air => air.samples_so_far <= index).map(air => air.degrees))
 }
 
 fn has_clock_times(take rows: Sheet, times: [Column]) -> Bool {

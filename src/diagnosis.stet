@@ -1,6 +1,7 @@
 // Decides what a log says about the thermostat.
 import ./coolant_log { AmbientReading, CoolantLog, Sample }
 import ./expected
+import ./median { is_median, median_of }
 import ./thermal
 import ./units { Ambient, Celsius, Opening, Reading }
 
@@ -141,8 +142,7 @@ spec fn first_peaks_at(samples: [Sample], index: Int) -> Bool {
 spec fn is_median_from(plateau: Celsius?, samples: [Sample], index: Int) -> Bool {
   require 0 <= index < samples.size
 
-  plateau is some(level)
-    and coolant_log.is_median(level, samples[index..].map(sample => sample.coolant))
+  plateau is some(level) and is_median(level, samples[index..].map(sample => sample.coolant))
 }
 
 // Returns the samples that the warm-up is judged on.
@@ -163,11 +163,7 @@ fn logged_ambient(log: CoolantLog, settings: Settings) -> Reading? {
   // It's the median of the readings that no left-out sample comes before, or shares a row with.
   spec kept = kept_samples(log, settings)
   spec counted = log.ambients.filter(air => air.samples_so_far <= kept.size).map(air => air.degrees)
-  claim if result is some(middle) {
-    coolant_log.is_median(middle, counted)
-  } else {
-    counted.is_empty()
-  }
+  claim if result is some(middle) { is_median(middle, counted) } else { counted.is_empty() }
 
   log.ambient_before(kept_samples(log, settings).size)
 }
@@ -249,9 +245,7 @@ fn fitted_plateau(fit: thermal.Fit, end: Duration) -> Celsius? {
   units.celsius(try fit.plateau(end))
 }
 
-fn measured_plateau(held: [Sample]) -> Celsius? {
-  coolant_log.median(held.map(sample => sample.coolant))
-}
+fn measured_plateau(held: [Sample]) -> Celsius? { median_of(held.map(sample => sample.coolant)) }
 
 fn find_first_peak(samples: [Sample]) -> Int {
   claim 0 <= result < samples.size and first_peaks_at(samples, result)
