@@ -1,4 +1,5 @@
 import ./engines { Dongle, Engine, Weather, log_of, quick_climb, steady_climb, stuck, with_ambient }
+import ./reader/log_file
 
 const sound = Engine { ambient: -8, rise: 220, time_constant: 1200, holds_at: 88.0 }
 
@@ -179,7 +180,7 @@ test "the three minutes are exact, whatever time the dongle counts from" (start:
     text.add("{tenths / 10}.{tenths % 10},{reading}\n")
   }
 
-  expect verdict_of(coolant_log.parse(text))
+  expect verdict_of(log_file.parse(text))
     == if overrun == 0 { Verdict.still_climbing } else { Verdict.stuck_open }
 }
 
@@ -192,7 +193,7 @@ test "the limit on a change is exact, whatever time the dongle counts from" (sta
     text.add("{tenths / 10}.{tenths % 10},{F64(10 * first + step * i) / 10.0}\n")
   }
 
-  expect verdict_of(coolant_log.parse(text)) fails :too_fast(201s)
+  expect verdict_of(log_file.parse(text)) fails :too_fast(201s)
 }
 
 test "an engine may dip ten degrees after it opens, but no more" {
@@ -221,7 +222,7 @@ test "a stopped clock is named after too few samples and a long gap, and before 
 }
 
 test "a stop is measured exactly, even at the longest times that a log can have" {
-  log = coolant_log.parse("time,coolant\n-5e11,5\n" + "5e11,90\n".repeat(101))
+  log = log_file.parse("time,coolant\n-5e11,5\n" + "5e11,90\n".repeat(101))
   settings = Settings { min_samples: 2, max_gap: log.samples[1].at }
   expect diagnose(CoolantLog { ..log, repeats_before_last: 98 }, settings) fails :clock_stopped(
     _, _,

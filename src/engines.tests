@@ -1,6 +1,7 @@
 // Simulated engines, which step the heat balance and share nothing with the fitted formula.
 import random
 import ./coolant_log { AmbientReading, CoolantLog, Sample }
+import ./reader/log_file
 import ./units { Ambient, Celsius, Reading }
 
 pub data Engine {
@@ -87,5 +88,5 @@ pub fn Dongle.record(self, log: CoolantLog) -> CoolantLog {
     text.add("{sample.at.seconds()},{coolant},{ambient}\n")
   }
 
-  coolant_log.parse(text)
+  log_file.parse(text)
 }

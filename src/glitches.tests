@@ -1,5 +1,6 @@
 import ./diagnosis
 import ./engines { Engine, log_of }
+import ./reader/log_file
 
 fn repaired(readings: [Int]) -> Text {
   var samples = log_of(readings).samples
@@ -45,7 +46,7 @@ test "one stray reading, anywhere, doesn't change a verdict" {
   index = each(0, 1, 2, 90, 179, 180)
   rows[index + 1] = "{index * 5},{each(-40, 215)},5"
 
-  log = coolant_log.parse(rows.join("\n"))
+  log = log_file.parse(rows.join("\n"))
   expect log.glitch_count == 1
   verdict = diagnosis.diagnose(log, diagnosis.Settings {}).verdict
   expect if is_stuck { verdict is :stuck_open } else { verdict is :healthy(_) }

@@ -1,11 +1,11 @@
 // Carries out commands, and returns what to print.
 import printf
 import ./command { Mistake }
-import ./coolant_log
 import ./diagnosis { Diagnosis, Settings }
 import ./folder
 import ./history { History }
 import ./options
+import ./reader/log_file
 import ./report
 import ./search
 
@@ -144,7 +144,7 @@ fn Session.fit(edit self, fragment: Str, settings: Settings) -> Text {
 
 fn examine(contents: [u8], settings: Settings) -> (Text, Diagnosis?) {
   // The text and the diagnosis are both those of these contents, and any reason is passed on.
-  claim if coolant_log.parse(contents) returns log {
+  claim if log_file.parse(contents) returns log {
     if diagnosis.diagnose(log, settings) returns found {
       result.0 == report.of_diagnosis(log, found, settings) and identical(result.1, some(found))
     } else if diagnosis.diagnose(log, settings) fails refusal {
@@ -153,12 +153,12 @@ fn examine(contents: [u8], settings: Settings) -> (Text, Diagnosis?) {
       false
     }
   } else {
-    coolant_log.parse(contents) fails unreadable
+    log_file.parse(contents) fails unreadable
       and result.0 == report.no_verdict(unreadable.reason)
       and result.1 is none
   }
 
-  log = coolant_log.parse(contents) catch e { return (report.no_verdict(e.reason), none) }
+  log = log_file.parse(contents) catch e { return (report.no_verdict(e.reason), none) }
   found = diagnosis.diagnose(log, settings) catch e {
     return (report.of_refusal(e, settings), none)
   }

@@ -1,6 +1,7 @@
 import random
 import sim
 import time
+import ./coolant_log
 import ./engines { Engine, Weather, column_median }
 import ./units { Reading }
 
@@ -140,7 +141,7 @@ test "another word in a heading never changes its unit, in UTF-8 or in Latin-1" 
     word = remark.text.replace("*", accented).replace("#", "{number}")
     headings = "time,{coolant.heading} {word},{word} {air.heading}"
     for contents in encodings("{headings}\n0,{coolant.cell(10)},{air.cell(5)}\n") {
-      log = coolant_log.parse(contents)
+      log = log_file.parse(contents)
       expect log.samples[0].coolant == 10 and column_median(log) == Reading(5)
     }
   }
@@ -291,7 +292,7 @@ test "a sample at exactly until is kept, in every layout and kind of time" (
 ) {
   polls = Engine { ambient: 0, rise: 70, time_constant: 300 }.drive(25m).samples
     .map(sample => Poll { ms: sample.at.ms(), coolant: sample.coolant, ambient: none })
-  log = coolant_log.parse(app.export(polls))
+  log = log_file.parse(app.export(polls))
   expect diagnosis.kept_samples(log, Settings { until: parked * 5s }).size == parked + 1
 }
 
@@ -310,8 +311,8 @@ test "any readings make the same log in every layout and kind of time, with any 
     polls.push(Poll { ms, coolant: step.coolant, ambient: step.ambient })
   }
 
-  expect coolant_log.parse(app.export(polls)) == coolant_log.CoolantLog {
-    ..coolant_log.parse(plain_csv(polls)),
+  expect log_file.parse(app.export(polls)) == coolant_log.CoolantLog {
+    ..log_file.parse(plain_csv(polls)),
     is_cut_short: app.cut is not none,
   }
 }
@@ -389,7 +390,7 @@ test "the ambient is the median of the readings in rows before the first left-ou
 
 // Returns the log, or why it can't be read.
 fn outcome_of(contents: [u8]) -> (coolant_log.CoolantLog?, Text) {
-  log = coolant_log.parse(contents) catch e { return (none, e.reason) }
+  log = log_file.parse(contents) catch e { return (none, e.reason) }
   (log, "")
 }
 

@@ -1,5 +1,5 @@
 import random
-import ./engines { column_median, with_ambient }
+import ../engines { column_median, with_ambient }
 
 fn readings(text: Str) -> Text {
   parse(text).samples.map(sample => "{sample.at} {sample.coolant}").join(", ")
