@@ -6,6 +6,8 @@ import ../units { Reading }
 import ./clock { Stamp }
 import ./encoding
 import ./sheet { Sheet }
+import ./unit_names { Marking, Tick }
+import ./wording { with_parts, words_of }
 
 // Within this, the difference between any two times fits in a Duration.
 const max_seconds = 5e11
@@ -22,13 +24,6 @@ table Quantity | keywords: List<Text>                        | ruled_out_by: Lis
 
 pub type Unreadable { pub readonly reason: Text }
 
-// The unit of a time that's a number.
-type Tick = millisecond | second | minute
-
-// What a heading, a PID or a unit cell says of a temperature's unit. A lone F may mean something
-// else, as it does in F-150.
-type Marking = fahrenheit | celsius | lone_f | unmarked
-
 // The columns of a log that has one value a row.
 type PidLayout { pid: Size, value: Size, units: List<Size> }
 
@@ -42,83 +37,8 @@ type Column {
   layout: PidLayout? = none,
 }
 
-// Returns the runs of ASCII letters, in lower case.
-fn heading_words(heading: Str) -> List<Text> {
-  var letters = ""
-  for byte in heading.bytes {
-    letters.push(if byte.is_letter() { byte.lower_ascii() } else { ' ' })
-  }
-
-  letters.words().map(word => Text(word))
-}
-
-// Returns the heading, and then the same with a space wherever a capital follows a small letter. So
-// both `coolantTempF` and its parts, coolant, Temp and F, are words of the result.
-fn with_parts(heading: Str) -> Text {
-  var text = "{heading} ", follows_small = false
-  for char in heading.chars {
-    if follows_small and char is 'A'..='Z' { text.push(' ') }
-    text.push_char(char)
-    follows_small = char is 'a'..='z'
-  }
-
-  text
-}
-
 fn has_word(heading: Str, wanted: [Text]) -> Bool {
-  heading_words(heading).any(word => wanted.has(word))
-}
-
-// Whether one of the words is one of the spellings, or its plural.
-fn says(words: [Text], spellings: [Str]) -> Bool {
-  spellings.any(spelling => words.has(spelling) or words.has("{spelling}s"))
-}
-
-fn named_tick(words: [Text]) -> Tick {
-  if says(words, ["ms", "msec", "milli", "millisec", "millisecond"]) { return :millisecond }
-  if says(words, ["min", "minute"]) { :minute } else { :second }
-}
-
-// A float can't hold 0.001, so multiplying by that can put a time since 1970 a microsecond off.
-fn in_seconds(tick: Tick, count: F64) -> F64 {
-  match tick {
-    :millisecond => count / 1000.0
-    :second => count
-    :minute => count * 60.0
-  }
-}
-
-const fahrenheit_endings: List<Text> = ["degf", "degreef", "degreesf", "tempf"]
-
-fn spells_fahrenheit(word: Str) -> Bool {
-  word == "fahrenheit" or fahrenheit_endings.any(ending => word.ends_with(ending))
-}
-
-// This is for Latin letters, and accents that are written after one. Other scripts may have no
-// space before a unit.
-fn is_accented(char: Char) -> Bool {
-  char is 'À'..='Ö' | 'Ø'..='ö' | 'ø'..='ɏ' | 'Ḁ'..='ỿ' | '\u{300}'..='\u{36f}'
-}
-
-// ºF is typed with an ordinal sign, and øF is what becomes of DOS's °F.
-const fahrenheit_signs: List<Text> = ["℉", "°F", "°f", "ºF", "ºf", "øF"]
-const celsius_signs: List<Text> = ["℃", "°C", "°c", "ºC", "ºc", "øC"]
-
-// An f inside a word such as réf, or a code such as F150, isn't a unit.
-fn marking_of(heading: Str) -> Marking {
-  if fahrenheit_signs.any(sign => heading.contains(sign)) { return :fahrenheit }
-
-  var letters = " "
-  for char in heading.lower_ascii().chars {
-    continues_code = char.is_digit() and letters.ends_with(" f")
-    letters.push_char(
-      if char is 'a'..='z' or is_accented(char) or continues_code { char } else { ' ' }
-    )
-  }
-
-  if letters.words().any(word => spells_fahrenheit(word)) { return :fahrenheit }
-  if celsius_signs.any(sign => heading.contains(sign)) { return :celsius }
-  if letters.words().has("f") { :lone_f } else { :unmarked }
+  words_of(heading).any(word => wanted.has(word))
 }
 
 fn search_headings(headings: [Text], quantity: Quantity, by_parts: Bool) -> List<Column> {
@@ -131,8 +51,8 @@ fn search_headings(headings: [Text], quantity: Quantity, by_parts: Bool) -> List
       quantity,
       heading,
       index,
-      tick: named_tick(heading_words(parted)),
-      marking: marking_of(parted),
+      tick: unit_names.tick_of(heading),
+      marking: unit_names.marking_of(heading),
     })
   }
 
@@ -205,7 +125,7 @@ fn Column.time(self, rows: Sheet) -> Stamp {
     return @clock_time(rows) else fail @bad_cell(rows, "isn't a clock time")
   }
 
-  seconds = in_seconds(@tick, @number(rows))
+  seconds = @tick.in_seconds(@number(rows))
   if seconds.abs() > max_seconds { fail @bad_cell(rows, "is out of range") }
   at = Duration.from_float_seconds(seconds) else panic("the range was checked")
   Stamp { kind: :number, at }
@@ -215,7 +135,7 @@ fn Column.time(self, rows: Sheet) -> Stamp {
 fn Column.is_fahrenheit(self, rows: Sheet) -> Bool {
   if @marking is :fahrenheit { return true }
   layout = @layout else return @marking is :lone_f
-  unit_cells = layout.units.map(index => marking_of(with_parts(rows.cell(index))))
+  unit_cells = layout.units.map(index => unit_names.marking_of(rows.cell(index)))
   unit_cells.any(marking => marking is :fahrenheit | :lone_f)
     or (@marking is :lone_f and not unit_cells.has(:celsius))
 }
