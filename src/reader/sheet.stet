@@ -73,6 +73,9 @@ pub fn Sheet.cell(self, column: Size) -> Str { @reader.row[column] }
 // The line of the file on which the current row begins.
 pub fn Sheet.line(self) -> Size { @comment_lines + @reader.line }
 
+// Returns a copy to read on with, so that this sheet keeps its place. Both borrow the same text.
+pub fn Sheet.look_ahead(self) -> Sheet { self }
+
 // Moves to the next row, which has a cell for each heading. Returns false if there are no more.
 pub fn Sheet.next(edit self) -> Bool {
   loop {

@@ -19,6 +19,15 @@ test "a row that repeats the heading row is skipped, and its line still counts" 
 
 test "headings may repeat" { expect listing("a,a,,\n1,2,3,4\n") == "a a   / 2: 1 2 3 4" }
 
+test "looking ahead doesn't move a sheet, or tell it of a cut row" {
+  var sheet = Sheet("a,b\n1,2\n3,4\n5", none, _ => true)
+  expect sheet.next()
+  var ahead = sheet.look_ahead()
+  expect ahead.next() and ahead.cell(0) == "3"
+  expect not ahead.next() and ahead.is_cut_short
+  expect sheet.cell(0) == "1" and not sheet.is_cut_short
+}
+
 test "comments before the heading row are skipped, and their lines still count" {
   comments = each("#\n\n# 15\" wheels\n", "\u{feff}# x\r\n\r\n#,\"\r\n", "\n#x\n#,b\n")
   expect listing("{comments}a,b\n1,2\n") == "a b / 5: 1 2"
