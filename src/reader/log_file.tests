@@ -1,5 +1,8 @@
 import random
+import ../coolant_log { AmbientReading, Sample }
 import ../engines { column_median, with_ambient }
+import ../glitches
+import ../units { Reading }
 
 fn readings(text: Str) -> Text {
   parse(text).samples.map(sample => "{sample.at} {sample.coolant}").join(", ")
@@ -264,9 +267,11 @@ test "a log is made of its own cells, whatever the columns' order, separator and
 
   text = lines.map(cells => order.map(column => cells[column]).join(separator.text)).join("\n")
   end = samples.last()?.at
+  glitch_count = glitches.repair(edit samples)
   expect parse(text) == CoolantLog {
-    ..assemble(samples),
+    samples: samples.map(sample => Sample { ..sample, at: sample.at - samples[0].at }),
     ambients,
+    glitch_count,
     repeats_before_last: repeats.count(at => at != end),
     repeats_after_last: repeats.count(at => at == end),
   }
