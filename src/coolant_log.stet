@@ -1,5 +1,4 @@
 // A log once it has been read, whatever its file looked like.
-import ./median { median_of }
 import ./units { Reading }
 
 pub data Sample { at: Duration, coolant: Reading }
@@ -27,10 +26,4 @@ pub proof fn times_rise(log: CoolantLog, index: Int) {
 
   claim every i in 0..index { log.samples[i].at < log.samples[index].at }
   claim every i in index + 1..log.samples.size { log.samples[index].at < log.samples[i].at }
-}
-
-// Returns the median ambient reading of the rows before that of the sample at this index. The index
-// after the last sample's takes in every row.
-pub fn CoolantLog.ambient_before(self, index: Size) -> Reading? {
-  median_of(@ambients.filter(air => air.samples_so_far <= index).map(air => air.degrees))
 }

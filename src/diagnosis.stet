@@ -2,19 +2,10 @@
 import ./coolant_log { AmbientReading, CoolantLog, Sample }
 import ./expected
 import ./median { is_median, median_of }
+import ./parking { kept_samples, logged_ambient }
+import ./settings { Gap, Settings }
 import ./thermal
 import ./units { Ambient, Celsius, Opening, Reading }
-
-pub type SampleCount = Int where it >= 2
-pub type Gap = Duration where it > 0s
-
-pub data Settings {
-  opening: Opening = 82,
-  ambient: Ambient? = none,  // This overrides the log's.
-  min_samples: SampleCount = 20,
-  max_gap: Gap = 30s,
-  until: Duration? = none,  // Samples after this time are left out of the warm-up.
-}
 
 pub const warmest_cold_start: Celsius = 50
 const least_warming: Celsius = 10
@@ -143,29 +134,6 @@ spec fn is_median_from(plateau: Celsius?, samples: [Sample], index: Int) -> Bool
   require 0 <= index < samples.size
 
   plateau is some(level) and is_median(level, samples[index..].map(sample => sample.coolant))
-}
-
-// Returns the samples that the warm-up is judged on.
-pub fn kept_samples(log: CoolantLog, settings: Settings) -> [Sample] {
-  // They're the start of the log, and a sample is among them unless it's later than `until`.
-  claim result.size <= log.samples.size and result == log.samples[..result.size]
-  claim every i, sample in log.samples {
-    (i >= result.size) == (settings.until is some(limit) and sample.at > limit)
-  }
-
-  until = settings.until else return log.samples
-  first_late = log.samples.find_where(sample => sample.at > until) else return log.samples
-  log.samples[..first_late]
-}
-
-// Returns the ambient that the log's column gives for the drive.
-fn logged_ambient(log: CoolantLog, settings: Settings) -> Reading? {
-  // It's the median of the readings that no left-out sample comes before, or shares a row with.
-  spec kept = kept_samples(log, settings)
-  spec counted = log.ambients.filter(air => air.samples_so_far <= kept.size).map(air => air.degrees)
-  claim if result is some(middle) { is_median(middle, counted) } else { counted.is_empty() }
-
-  log.ambient_before(kept_samples(log, settings).size)
 }
 
 fn check_gaps(samples: [Sample], max_gap: Gap) {
@@ -521,7 +489,8 @@ pub fn diagnose(log: CoolantLog, settings: Settings) -> Diagnosis {
     (measured_plateau(held), judge_opened(held, settings.opening, expected_time))
   }
 
-  // Leaving samples out never hides that the engine overheated.
+  // Overheating counts even after `until`. But it only replaces a verdict, so a log that `until`
+  // leaves too short for one has already been refused.
   verdict = find_overheating(samples) else find_overheating(log.samples) else warm_up
   Diagnosis { ambient, ambient_source, expected: expected_time, fit, plateau, verdict }
 }

@@ -1,7 +1,9 @@
 // Simulated engines, which step the heat balance and share nothing with the fitted formula.
 import random
 import ./coolant_log { AmbientReading, CoolantLog, Sample }
+import ./parking
 import ./reader/log_file
+import ./settings { Settings }
 import ./units { Ambient, Celsius, Reading }
 
 pub data Engine {
@@ -43,7 +45,7 @@ pub fn with_ambient(log: CoolantLog, ambient: Reading?) -> CoolantLog {
   CoolantLog { ..log, ambients: [AmbientReading { degrees, samples_so_far: 1 }] }
 }
 
-pub fn column_median(log: CoolantLog) -> Reading? { log.ambient_before(log.samples.size) }
+pub fn column_median(log: CoolantLog) -> Reading? { parking.logged_ambient(log, Settings {}) }
 
 pub fn Engine.csv(self, time: Duration) -> Text {
   rows = @drive(time).samples.map(sample => "{sample.at.seconds()},{sample.coolant},{@ambient}\n")

@@ -1,6 +1,7 @@
 import ./diagnosis
 import ./engines { Engine, log_of }
 import ./reader/log_file
+import ./settings { Settings }
 
 fn repaired(readings: [Int]) -> Text {
   var samples = log_of(readings).samples
@@ -48,6 +49,6 @@ test "one stray reading, anywhere, doesn't change a verdict" {
 
   log = log_file.parse(rows.join("\n"))
   expect log.glitch_count == 1
-  verdict = diagnosis.diagnose(log, diagnosis.Settings {}).verdict
+  verdict = diagnosis.diagnose(log, Settings {}).verdict
   expect if is_stuck { verdict is :stuck_open } else { verdict is :healthy(_) }
 }

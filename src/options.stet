@@ -1,6 +1,6 @@
 // Settings as they're typed, such as ambient=-5.
 import ./command { Mistake }
-import ./diagnosis { Gap, SampleCount, Settings }
+import ./settings { Gap, SampleCount, Settings }
 import ./units { Ambient, Celsius, Opening }
 
 table Key | takes: Str {

@@ -1,7 +1,9 @@
 // Puts a diagnosis, or the reason for none, into words.
 import unicode
 import ./coolant_log { CoolantLog }
-import ./diagnosis { AmbientSource, Diagnosis, Refusal, Settings, Verdict }
+import ./diagnosis { AmbientSource, Diagnosis, Refusal, Verdict }
+import ./parking
+import ./settings { Settings }
 import ./thermal
 import ./units { Celsius, minutes }
 
@@ -68,7 +70,7 @@ fn refusal_text(refusal: Refusal, settings: Settings) -> Text {
 }
 
 fn samples_text(log: CoolantLog, settings: Settings) -> Text {
-  kept = diagnosis.kept_samples(log, settings)
+  kept = parking.kept_samples(log, settings)
   last = kept.last() else return "0"
   of_all = if kept.size < log.samples.size { " of {log.samples.size}" } else { "" }
   counted = "{kept.size}{of_all} over {minutes(last.at)}"

@@ -1,13 +1,14 @@
 // Carries out commands, and returns what to print.
 import printf
 import ./command { Mistake }
-import ./diagnosis { Diagnosis, Settings }
+import ./diagnosis { Diagnosis }
 import ./folder
 import ./history { History }
 import ./options
 import ./reader/log_file
 import ./report
 import ./search
+import ./settings { Settings }
 
 const runners_up_shown = 3
 

@@ -3,6 +3,7 @@ import sim
 import time
 import ./coolant_log
 import ./engines { Engine, Weather, column_median }
+import ./parking
 import ./units { Reading }
 
 // The ways in which a heading can give its unit, as README.md lists them, and some near misses.
@@ -293,7 +294,7 @@ test "a sample at exactly until is kept, in every layout and kind of time" (
   polls = Engine { ambient: 0, rise: 70, time_constant: 300 }.drive(25m).samples
     .map(sample => Poll { ms: sample.at.ms(), coolant: sample.coolant, ambient: none })
   log = log_file.parse(app.export(polls))
-  expect diagnosis.kept_samples(log, Settings { until: parked * 5s }).size == parked + 1
+  expect parking.kept_samples(log, Settings { until: parked * 5s }).size == parked + 1
 }
 
 type StepMs = Int where 0 <= it < 43_200_000  // A clock with no date can't show every longer step.

@@ -1,9 +1,10 @@
 // Whole sessions, piped and pasted, against a plain model.
 import server/scenarios { read_file, run_command, start_command, write_file }
-import ../diagnosis { Settings }
+import ../diagnosis
 import ../engines { Engine }
 import ../main { with_folder }
 import ../report
+import ../settings { Settings }
 import ../units
 import ./terminal { pasted, press }
 
