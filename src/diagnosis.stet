@@ -1,17 +1,12 @@
 // Decides what a log says about the thermostat.
+import ./checks { Refusal, changes_too_fast, has_long_gap, has_stopped_clock, is_first_too_fast }
 import ./coolant_log { AmbientReading, CoolantLog, Sample }
 import ./expected
 import ./median { is_median, median_of }
 import ./parking { kept_samples, logged_ambient }
-import ./settings { Gap, Settings }
+import ./settings { Settings }
 import ./thermal
 import ./units { Ambient, Celsius, Opening, Reading }
-
-pub const warmest_cold_start: Celsius = 50
-const least_warming: Celsius = 10
-
-// Two readings can differ by this many degrees, and by 1 °C more for each second between them.
-const largest_jump: Celsius = 20
 
 // A working thermostat lets the coolant dip a little as it opens.
 const normal_dip: Celsius = 10
@@ -24,17 +19,6 @@ const normal_overshoot: Celsius = 5
 
 // This is above any opening temperature, so an engine that overheats has reached that too.
 pub const hottest_normal: Celsius = 115
-
-// Why a log gets no verdict.
-pub type Refusal =
-  | too_few_samples(count: Int)
-  | long_gap(from: Duration, to: Duration)
-  | clock_stopped(at: Duration, readings: Int)
-  | too_fast(at: Duration)
-  | warm_start(Reading)
-  | never_warmed(peak: Reading)
-  | impossible_ambient(Reading)
-  | ended_early(end: Duration, expected: Duration)
 
 pub type Verdict =
   | healthy(opened: Duration)
@@ -53,43 +37,6 @@ pub data Diagnosis {
   fit: thermal.Fit,
   plateau: Celsius?,
   verdict: Verdict,
-}
-
-spec fn has_long_gap(samples: [Sample], limit: Duration) -> Bool {
-  any i in 1..samples.size { samples[i].at - samples[i - 1].at > limit }
-}
-
-// Whether the readings after the last sample would last longer than the limit, at the pace of those
-// before it.
-spec fn has_stopped_clock(log: CoolantLog, limit: Duration) -> Bool {
-  readings_before = log.samples.size - 1 + log.repeats_before_last
-  log.samples.last() is some(last)
-    and log.repeats_after_last * last.at.micros() > readings_before * limit.micros()
-}
-
-// Whether two samples differ by more than 20 °C, plus 1 °C for each second between them.
-spec fn is_too_fast(earlier: Sample, later: Sample) -> Bool {
-  tenths = (later.coolant.units - earlier.coolant.units).abs()
-  (tenths - 200) * 100_000 > later.at.micros() - earlier.at.micros()
-}
-
-// Whether the sample at this index is too far from some earlier one.
-spec fn is_too_fast_at(samples: [Sample], index: Int) -> Bool {
-  require 0 <= index < samples.size
-
-  any earlier in 0..index { is_too_fast(samples[earlier], samples[index]) }
-}
-
-spec fn changes_too_fast(samples: [Sample]) -> Bool {
-  any i in 0..samples.size { is_too_fast_at(samples, i) }
-}
-
-spec fn is_first_too_fast(samples: [Sample], time: Duration) -> Bool {
-  any i in 0..samples.size {
-    samples[i].at == time
-      and is_too_fast_at(samples, i)
-      and every earlier in 0..i { not is_too_fast_at(samples, earlier) }
-  }
 }
 
 // The ambient is the user's setting, or else the log's column, or else the first reading.
@@ -136,77 +83,10 @@ spec fn is_median_from(plateau: Celsius?, samples: [Sample], index: Int) -> Bool
   plateau is some(level) and is_median(level, samples[index..].map(sample => sample.coolant))
 }
 
-fn check_gaps(samples: [Sample], max_gap: Gap) {
-  for i in 1..samples.size {
-    if samples[i].at - samples[i - 1].at > max_gap {
-      fail Refusal.long_gap(samples[i - 1].at, samples[i].at)
-    }
-  }
-}
-
-// With no long gap, a log's pace is at most the limit.
-proof fn time_is_within_gaps(log: CoolantLog, limit: Duration, index: Int) {
-  require 0 <= index < log.samples.size, not has_long_gap(log.samples, limit)
-
-  claim log.samples[index].at.micros() <= index * limit.micros()
-
-  if index > 0 { time_is_within_gaps(log, limit, index - 1) }
-}
-
-// A clock that stops and goes on again leaves a gap, but one that stays stopped hides the log's
-// end.
-fn check_clock(log: CoolantLog, max_gap: Gap) {
-  end = log.samples[log.samples.size - 1].at
-  readings_before = log.samples.size - 1 + log.repeats_before_last
-  if i128(log.repeats_after_last) * end.micros() > i128(readings_before) * max_gap.micros() {
-    fail Refusal.clock_stopped(end, log.repeats_after_last)
-  }
-}
-
-// At 1 °C a second, a millionth of a degree takes a microsecond.
-fn millionths(degrees: Celsius) -> Int { degrees.units * 100_000 }
-
-fn reading_minus_time(sample: Sample) -> Int { millionths(sample.coolant) - sample.at.micros() }
-
-fn reading_plus_time(sample: Sample) -> Int { millionths(sample.coolant) + sample.at.micros() }
-
-// Holds each sample against all the earlier ones, in one pass. A rise is too fast if the reading
-// minus the time has gone up by more than a jump, and a fall if their sum has gone down by more.
-fn check_pace(samples: [Sample]) {
-  claim if changes_too_fast(samples) {
-    fails Refusal.too_fast(time) and is_first_too_fast(samples, time)
-  } else {
-    succeeds
-  }
-
-  // These are the indexes of the least difference and the greatest sum so far.
-  var lowest = 0, highest = 0
-  for index, sample in samples {
-    // No earlier sample was too fast, so one that fails here is the first.
-    invariant every i in 0..index { not is_too_fast_at(samples, i) }
-
-    rise = reading_minus_time(sample) - reading_minus_time(samples[lowest])
-    fall = reading_plus_time(samples[highest]) - reading_plus_time(sample)
-    if max(rise, fall) > millionths(largest_jump) { fail Refusal.too_fast(sample.at) }
-    if rise < 0 { lowest = index }
-    if fall < 0 { highest = index }
-  }
-}
-
-// An engine that was warm already, or never ran, shows nothing about a warm-up.
-fn check_warm_up(samples: [Sample]) {
-  start = samples[0].coolant
-  if start > warmest_cold_start { fail Refusal.warm_start(start) }
-  peak = samples.map(sample => sample.coolant).max() else panic("there's a first sample")
-  if peak - start < least_warming { fail Refusal.never_warmed(peak) }
-}
-
-fn find_ambient(log: CoolantLog, settings: Settings) -> (Ambient, AmbientSource) {
-  if settings.ambient is some(ambient) { return (ambient, :setting) }
-  logged = logged_ambient(log, settings)
-  reading = logged else log.samples[0].coolant
-  ambient = Ambient.of(reading) else fail Refusal.impossible_ambient(reading)
-  (ambient, if logged is none { :first_reading } else { :column })
+fn find_ambient(log: CoolantLog, settings: Settings) -> (Reading, AmbientSource) {
+  if settings.ambient is some(given) { return (given, :setting) }
+  if logged_ambient(log, settings) is some(logged) { return (logged, :column) }
+  (log.samples[0].coolant, :first_reading)
 }
 
 fn fitted_plateau(fit: thermal.Fit, end: Duration) -> Celsius? {
@@ -251,14 +131,8 @@ fn judge_opened(held: [Sample], opening: Opening, expected_time: Duration) -> Ve
   if opened <= expected_time { :healthy(opened) } else { :opened_late(opened) }
 }
 
-// Judges a log that never reached the opening temperature.
-fn judge_unopened(
-  end: Duration,
-  plateau: Celsius?,
-  opening: Opening,
-  expected_time: Duration,
-) -> Verdict {
-  if end <= expected_time { fail Refusal.ended_early(end, expected_time) }
+// Judges a log that never reached the opening temperature, and goes past the expected time.
+fn judge_unopened(plateau: Celsius?, opening: Opening) -> Verdict {
   if plateau is some(level) and level < opening { :stuck_open } else { :still_climbing }
 }
 
@@ -463,15 +337,12 @@ pub fn diagnose(log: CoolantLog, settings: Settings) -> Diagnosis {
     every sample in fitted { not (settings.until is some(limit) and sample.at > limit) }
   }
 
+  checks.check_log(log, settings)
   samples = kept_samples(log, settings)
-  if samples.size < settings.min_samples { fail Refusal.too_few_samples(samples.size) }
-  check_gaps(log.samples, settings.max_gap)
-  proof time_is_within_gaps(log, settings.max_gap, log.samples.size - 1)
-  check_clock(log, settings.max_gap)
-  check_pace(log.samples)
-  check_warm_up(samples)
-  (ambient, ambient_source) = find_ambient(log, settings)
+  (reading, ambient_source) = find_ambient(log, settings)
+  ambient = checks.check_ambient(reading)
   expected_time = expected.warm_up_time(ambient, settings.opening)
+  checks.check_length(samples, settings.opening, expected_time)
 
   // Once the thermostat opens it sets the temperature, so the model only applies until then.
   opened = samples.find_where(sample => sample.coolant >= settings.opening)
@@ -482,7 +353,7 @@ pub fn diagnose(log: CoolantLog, settings: Settings) -> Diagnosis {
     prove first_peaks_at(samples, peak)
     proof coolant_log.times_rise(log, peak)
     level = unopened_plateau(samples, fit, settings.opening)
-    (level, judge_unopened(samples[last].at, level, settings.opening, expected_time))
+    (level, judge_unopened(level, settings.opening))
   } else {
     held = samples[last..]
     proof coolant_log.times_rise(log, last)

@@ -1,7 +1,8 @@
 // Puts a diagnosis, or the reason for none, into words.
 import unicode
+import ./checks { Refusal }
 import ./coolant_log { CoolantLog }
-import ./diagnosis { AmbientSource, Diagnosis, Refusal, Verdict }
+import ./diagnosis { AmbientSource, Diagnosis, Verdict }
 import ./parking
 import ./settings { Settings }
 import ./thermal
