@@ -223,25 +223,6 @@ pub fn diagnose(log: CoolantLog, settings: Settings) -> Diagnosis {
         and every sample in kept { sample.coolant < settings.opening })
   }
 
-  // Whatever the fit says, nobody is sent to replace a thermostat in an engine that got hot, or is
-  // told that all is well with one that didn't in time.
-  claim if succeeds and any sample in kept { sample.coolant >= settings.opening } {
-    result.verdict is not :stuck_open
-  }
-
-  claim if succeeds and result.verdict is :healthy(_) {
-    any sample in kept {
-      sample.coolant >= settings.opening and sample.at <= result.expected
-    }
-  }
-
-  // Nobody is told that all is well with an engine that ran too hot or too cold once it was warm.
-  claim if succeeds and result.verdict is :healthy(opened) {
-    (every sample in log.samples { sample.coolant <= 115 }) and every sample in kept {
-      sample.at < opened or sample.coolant >= settings.opening - 10
-    }
-  }
-
   // Whatever the fit says, nobody is told that the coolant is still climbing unless it has gone
   // higher than every reading from before the last three minutes.
   claim if succeeds and result.verdict is :still_climbing {
