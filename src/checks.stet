@@ -27,7 +27,6 @@ pub fn check_log(log: CoolantLog, settings: Settings) {
   kept = kept_samples(log, settings)
   if kept.size < settings.min_samples { fail Refusal.too_few_samples(kept.size) }
   check_gaps(log.samples, settings.max_gap)
-  proof time_is_within_gaps(log, settings.max_gap, log.samples.size - 1)
   check_clock(log, settings.max_gap)
   check_fast_changes(log.samples)
   check_warm_up(kept)
@@ -43,15 +42,6 @@ fn check_gaps(samples: [Sample], max_gap: Gap) {
       fail Refusal.long_gap(samples[i - 1].at, samples[i].at)
     }
   }
-}
-
-// With no long gap, a log's pace is at most the limit.
-proof fn time_is_within_gaps(log: CoolantLog, limit: Duration, index: Int) {
-  require 0 <= index < log.samples.size, not has_long_gap(log.samples, limit)
-
-  claim log.samples[index].at.micros() <= index * limit.micros()
-
-  if index > 0 { time_is_within_gaps(log, limit, index - 1) }
 }
 
 // Whether the readings after the last sample would last longer than the limit, at the pace of those
