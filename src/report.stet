@@ -96,7 +96,7 @@ fn plateau_text(plateau: Celsius?) -> Text {
   if plateau is some(level) { "{level} °C" } else { "not in sight" }
 }
 
-fn cautions(found: Diagnosis, opening: Celsius) -> List<Text> {
+fn cautions(log: CoolantLog, found: Diagnosis, opening: Celsius) -> List<Text> {
   var notes = List<Text>()
   if found.verdict is :stuck_open
       and found.plateau is some(level)
@@ -108,6 +108,7 @@ fn cautions(found: Diagnosis, opening: Celsius) -> List<Text> {
     notes.push("the model fits poorly, so try a steadier drive with the engine on throughout")
   }
 
+  if log.is_cut_short { notes.push("the last row is cut short, so it was left out") }
   notes
 }
 
@@ -133,11 +134,7 @@ fn diagnosis_rows(log: CoolantLog, found: Diagnosis, settings: Settings) -> List
     row("Expected", "{settings.opening} °C within {minutes(found.expected)}"),
     row("Verdict", verdict_text(found.verdict, settings.opening)),
   ]
-  for caution in cautions(found, settings.opening) { rows.push(row("Caution", caution)) }
-  if log.is_cut_short {
-    rows.push(row("Caution", "the last row is cut short, so it was left out"))
-  }
-
+  for caution in cautions(log, found, settings.opening) { rows.push(row("Caution", caution)) }
   rows
 }
 

@@ -114,12 +114,13 @@ test "an until that leaves nothing out doesn't change a report" (
 }
 
 test "the limits on cautions are exact" {
-  found = diagnosis.diagnose(stuck.drive(25m), Settings {})
-  expect cautions(Diagnosis { ..found, plateau: 79 }, 82).size == 1
-  expect cautions(Diagnosis { ..found, plateau: 78.9 }, 82).is_empty()
-  expect cautions(Diagnosis { ..found, plateau: 82, verdict: :healthy(5m) }, 82).is_empty()
+  log = stuck.drive(25m)
+  found = diagnosis.diagnose(log, Settings {})
+  expect cautions(log, Diagnosis { ..found, plateau: 79 }, 82).size == 1
+  expect cautions(log, Diagnosis { ..found, plateau: 78.9 }, 82).is_empty()
+  expect cautions(log, Diagnosis { ..found, plateau: 82, verdict: :healthy(5m) }, 82).is_empty()
   rms_error = each(3.0, 3.001)
-  expect cautions(Diagnosis { ..found, fit: thermal.Fit { ..found.fit, rms_error } }, 82).size
+  expect cautions(log, Diagnosis { ..found, fit: thermal.Fit { ..found.fit, rms_error } }, 82).size
     == if rms_error == 3.0 { 0 } else { 1 }
 }
 
