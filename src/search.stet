@@ -60,12 +60,26 @@ fn is_whole(name: Str, fragment: Str) -> Bool {
   is_match(name, fragment) and is_match(fragment, name)
 }
 
-// Higher is better. A whole name always wins, and most of all if it's typed exactly, so that every
-// log can be chosen.
-fn rank(name: Str, fragment: Str, query: fuzzy.Query) -> (Bool, Bool, Bool, Int) {
+// How well a name fits a fragment. Higher is better, and an earlier field outweighs the later ones.
+type Rank {
+  is_exact: Bool,
+  is_exact_stem: Bool,  // The stem is the name without its .csv.
+  is_whole: Bool,       // The name or its stem was typed in full, in any case and with any spaces.
+  score: Int,
+}
+
+Rank is Ordered
+
+// A name that's typed exactly always wins. But the prompt reads several spaces as one, so a name
+// with a double space can't be typed exactly, and may always lose to its twin.
+fn rank(name: Str, fragment: Str, query: fuzzy.Query) -> Rank {
   stem = name.cut_last('.').0
-  whole = is_whole(name, fragment) or is_whole(stem, fragment)
-  (name == fragment, stem == fragment, whole, query.score(name) else Int.min_value())
+  Rank {
+    is_exact: name == fragment,
+    is_exact_stem: stem == fragment,
+    is_whole: is_whole(name, fragment) or is_whole(stem, fragment),
+    score: query.score(name) else Int.min_value(),
+  }
 }
 
 // Returns the names that match, best first. Ties go to the name that sorts last, which is the
