@@ -61,13 +61,18 @@ fn amended(line: [Text], words: [Text]) -> List<Text> {
     kept.insert(0, "fit")
   }
 
+  // The claim is about filters of the finished line, and the prover needs these steps to follow
+  // them through the edits. First, a new fragment leaves just "fit" and the old settings.
   prove if asks_for_fit(line) and not others_in(words).is_empty() {
     kept[1..] == settings_in(line) and others_in(kept[1..]).is_empty()
   }
 
+  // Either way the old settings are all still there, and the new ones will come after them.
   prove settings_in(settings_in(line)) == settings_in(line)
   prove settings_in(kept) == settings_in(line)
   prove settings_in(kept + words) == settings_in(kept) + settings_in(words)
+
+  // The first word stays first, so no new word is mistaken for a leading "fit".
   prove if kept.size > 0 { (kept + words)[1..] == kept[1..] + words }
   prove if kept.size > 0 {
     fragment_in(kept + words) == fragment_in(kept) + others_in(words)

@@ -13,8 +13,6 @@ pub proof fn late_until_changes_nothing(log: CoolantLog, settings: Settings, unt
   } else {
     false
   }
-
-  prove kept_samples(log, Settings { ..settings, until }) == kept_samples(log, settings)
 }
 
 // The ambient readings from a left-out sample's row onward change neither a diagnosis nor a reason
