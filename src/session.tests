@@ -1,9 +1,10 @@
 import random
 import sim
-import time
-import ./coolant_log
+import ./coolant_log { CoolantLog }
 import ./engines { Engine, Weather, column_median }
 import ./parking
+import ./reader/apps { App, Poll, plain_csv }
+import ./reader/helpers { cell }
 import ./units { Reading }
 
 // The ways in which a heading can give its unit, as README.md lists them, and some near misses.
@@ -79,10 +80,6 @@ fn column(name: Str, unit: Spelling, style: Style) -> Column {
   Column { heading: text, is_fahrenheit: unit.is_fahrenheit or has_fahrenheit_part(text) }
 }
 
-fn Column.cell(self, reading: Reading) -> Text {
-  if @is_fahrenheit { (F64(reading) * 1.8 + 32.0).to_fixed(2) } else { "{reading}" }
-}
-
 type Rise = Int where 40 <= it <= 160
 
 test "a drive gets the same report, however each heading gives its unit" (
@@ -100,7 +97,7 @@ test "a drive gets the same report, however each heading gives its unit" (
     coolant = column("coolant", coolant_unit, coolant_style)
     air = column("ambient", sim.one_of(Spelling.all), ambient_style)
     rows = samples.map(sample => {
-      "{sample.at.seconds()},{coolant.cell(sample.coolant)},{air.cell(ambient)}\n"
+      "{sample.at.seconds()},{cell(sample.coolant, coolant.is_fahrenheit)},{cell(ambient, air.is_fahrenheit)}\n"
     })
 
     text = "time,{coolant.heading},{air.heading}\n{rows.join("")}"
@@ -141,123 +138,12 @@ test "another word in a heading never changes its unit, in UTF-8 or in Latin-1" 
   for remark in Remark.all {
     word = remark.text.replace("*", accented).replace("#", "{number}")
     headings = "time,{coolant.heading} {word},{word} {air.heading}"
-    for contents in encodings("{headings}\n0,{coolant.cell(10)},{air.cell(5)}\n") {
+    row = "0,{cell(10, coolant.is_fahrenheit)},{cell(5, air.is_fahrenheit)}"
+    for contents in encodings("{headings}\n{row}\n") {
       log = log_file.parse(contents)
       expect log.samples[0].coolant == 10 and column_median(log) == Reading(5)
     }
   }
-}
-
-type TimeKind = seconds | millis | clock | iso_date | named_date
-
-// Writes a time that's this many milliseconds after 1970.
-fn TimeKind.cell(self, ms: Int) -> Text {
-  moment = Moment.from_ms(ms)
-  iso = time.format_ms(moment)
-  month = time.month_names[time.date(moment).month - 1][..3]
-  match self {
-    :seconds => "{ms / 1000}.{(ms % 1000).zero_pad(3)}"
-    :millis => "{ms}"
-    :clock => Text(iso[11..23].trim_prefix("0"))
-    :iso_date => iso
-    :named_date => "{iso[8..10]}-{month}-{iso[..4]} {iso[11..23]}"
-  }
-}
-
-type Day = Int where 0 <= it <= 30_000
-type LeadMs = Int where 0 <= it <= 1_800_000
-
-// How an app writes its logs.
-data App {
-  is_value_a_row: Bool,
-  kind: TimeKind,
-  day: Day,
-  lead_ms: LeadMs,  // The log starts this long before that day's end.
-  separator: u8,
-  is_quoted: Bool,
-  has_decimal_commas: Bool,
-  has_crlf: Bool,
-  has_comments: Bool,
-  cut: u8?,  // Where an extra row at the end is cut.
-  seed: u16,
-}
-
-fn App.line(self, cells: [Text]) -> Text {
-  separator = [",", ";", "\t", "|"][@separator % 4]
-  written = cells.map(cell => {
-    text = if @has_decimal_commas { cell.replace(".", ",") } else { cell }
-    if @is_quoted or text.contains(separator) { "\"{text}\"" } else { text }
-  })
-
-  "{written.join(separator)}{if @has_crlf { "\r\n" } else { "\n" }}"
-}
-
-// One moment of a drive.
-data Poll { ms: Int, coolant: Reading?, ambient: Reading? }
-
-fn App.export(self, polls: [Poll]) -> Text {
-  time_heading = if @kind is :seconds { "Time (s)" } else { "Time (ms)" }
-  headings = @line(
-    if @is_value_a_row {
-      [time_heading, "PID", "Value", "Units"]
-    } else {
-      [time_heading, "Coolant", "Ambient °F", "Speed", "Speed"]
-    }
-  )
-
-  comments = if @has_comments {
-    "# 15\" wheels\n\n" + "# a;b,c|d\te\n".repeat(25)
-  } else {
-    Text("")
-  }
-
-  var text = comments + headings, rng = random.new(@seed)
-  in_fahrenheit = Column { heading: "°F", is_fahrenheit: true }
-  for poll in polls {
-    at = @kind.cell((@day + 1) * 86_400_000 - @lead_ms + poll.ms)
-    blank = Text(["", "-", " - "][rng.below(3)])
-    ambient = poll.ambient.map(reading => in_fahrenheit.cell(reading)) else blank
-    if @is_value_a_row {
-      unit = if rng.chance(0.5) {
-        in_fahrenheit
-      } else {
-        Column { heading: "℃", is_fahrenheit: false }
-      }
-
-      text.add(@line([
-        at,
-        "Coolant",
-        poll.coolant.map(reading => unit.cell(reading)) else blank,
-        unit.heading,
-      ]))
-      text.add(@line(["n/a", "Coolant level", "low", "%"]))
-      text.add(@line([at, "Ambient °F", ambient, ""]))
-    } else {
-      text.add(@line([
-        at,
-        poll.coolant.map(reading => "{reading}") else blank,
-        ambient,
-        "1.5",
-        "2",
-      ]))
-    }
-
-    if rng.chance(0.1) { text.add(headings) }
-  }
-
-  // This row has a second coolant PID, and is cut before its fourth cell.
-  extra = @line(["1.5", "ECT", "99"]).trim_end()
-  if @cut is some(place) { text.add(extra[..1 + Int(place) % extra.size]) }
-  text
-}
-
-fn plain_csv(polls: [Poll]) -> Text {
-  rows = polls.map(poll => {
-    cells = [poll.coolant, poll.ambient].map(reading => reading.map(degrees => "{degrees}") else "")
-    "{F64(poll.ms) / 1000.0},{cells.join(",")}\n"
-  })
-
-  "time,coolant,ambient\n{rows.join("")}"
 }
 
 test "a drive gets the same report in every layout and kind of time, with any clutter" (
@@ -312,10 +198,8 @@ test "any readings make the same log in every layout and kind of time, with any 
     polls.push(Poll { ms, coolant: step.coolant, ambient: step.ambient })
   }
 
-  expect log_file.parse(app.export(polls)) == coolant_log.CoolantLog {
-    ..log_file.parse(plain_csv(polls)),
-    is_cut_short: app.cut is not none,
-  }
+  expect log_file.parse(app.export(polls))
+    == CoolantLog { ..log_file.parse(plain_csv(polls)), is_cut_short: app.cut is not none }
 }
 
 type Repeats = Int where 0 <= it <= 3
@@ -390,7 +274,7 @@ test "the ambient is the median of the readings in rows before the first left-ou
 }
 
 // Returns the log, or why it can't be read.
-fn outcome_of(contents: [u8]) -> (coolant_log.CoolantLog?, Text) {
+fn outcome_of(contents: [u8]) -> (CoolantLog?, Text) {
   log = log_file.parse(contents) catch e { return (none, e.reason) }
   (log, "")
 }

@@ -3,14 +3,8 @@ import ../coolant_log { AmbientReading, Sample }
 import ../engines { column_median, with_ambient }
 import ../glitches
 import ../units { Reading }
-
-fn readings(text: Str) -> Text {
-  parse(text).samples.map(sample => "{sample.at} {sample.coolant}").join(", ")
-}
-
-fn problem(text: Str) -> Text {
-  _ = parse(text) catch e { return e.reason }
-  "none"
+import ./helpers {
+  Separator, TimeUnit, capitalized, cell, first_temperatures, problem, readings, temperatures,
 }
 
 test "columns are found by their headings, and times count from the first sample" {
@@ -194,22 +188,9 @@ test "damage never crashes the reader" (position: u16, new_byte: u8?) {
   _ = parse(input) catch _ { return }
 }
 
-table Separator | text: Str {
-  comma         | ","
-  semicolon     | ";"
-  tab           | "\t"
-  bar           | "|"
-}
-
-table TimeUnit | heading: Str   | ms_each: F64 {
-  seconds      | "Time (s)"     | 1000.0
-  millis       | "timestamp_ms" | 1.0
-  minutes      | "Elapsed min"  | 60000.0
-}
-
 // Each way to write a unit, short or in full, which may have an s after it.
-fn TimeUnit.spellings(self) -> List<Text> {
-  match self {
+fn spellings(unit: TimeUnit) -> List<Text> {
+  match unit {
     :seconds => ["s", "sec", "second"]
     :millis => ["ms", "msec", "milli", "millisec", "millisecond"]
     :minutes => ["min", "minute"]
@@ -219,7 +200,7 @@ fn TimeUnit.spellings(self) -> List<Text> {
 test "a time is the same, however its unit is spelled" (count: u16) {
   unit = each(TimeUnit.all)
   (before, after) = each(("time_", ""), ("Time (", ")"), ("elapsed [", "s]"))
-  for spelling in unit.spellings() {
+  for spelling in spellings(unit) {
     for word in [spelling, spelling.upper_ascii()] {
       log = parse("{before}{word}{after},coolant\n0,5\n{Int(count) + 1},6\n")
       expect F64(log.samples[1].at.ms()) == F64(Int(count) + 1) * unit.ms_each
@@ -230,10 +211,6 @@ test "a time is the same, however its unit is spelled" (count: u16) {
 type StepMs = Int where 0 <= it <= 60_000
 type StartMs = Int where 0 <= it <= 2_000_000_000_000  // Some dongles count from 1970.
 data Row { step_ms: StepMs, coolant: Reading?, ambient: Reading? }
-
-fn cell(reading: Reading?) -> Text {
-  if reading is some(degrees) { "{degrees}" } else { "" }
-}
 
 test "a log is made of its own cells, whatever the columns' order, separator and time unit" (
   rows: List<Row>,
@@ -321,20 +298,6 @@ test "a log is read exactly when each quantity has a column to itself, and from 
   }
 }
 
-// Returns the log's first coolant reading and its ambient, or why it can't be read.
-fn first_temperatures(text: Str) -> Text {
-  log = parse(text) catch e { return e.reason }
-  "{log.samples[0].coolant} {cell(column_median(log))}"
-}
-
-// The same for one row of these columns, each a heading and its cell.
-fn temperatures(columns: [(Text, Int)]) -> Text {
-  headings = columns.map(column => column.0).join(",")
-  first_temperatures("{headings}\n{columns.map(column => "{column.1}").join(",")}\n")
-}
-
-fn capitalized(word: Str) -> Text { "{word[..1].upper_ascii()}{word[1..]}" }
-
 // Each bit of `capitals` makes one of the word's letters a capital.
 fn in_capitals(word: Str, capitals: u8) -> Text {
   List
@@ -403,7 +366,7 @@ test "a temperature's unit counts as a part of a word, but not inside a part" (f
 
 test "a time's unit counts as a part of a word, but not inside a part" (fillers: Fillers) {
   unit = each(TimeUnit.all)
-  for spelling in unit.spellings() {
+  for spelling in spellings(unit) {
     for word in as_parts(spelling, fillers) {
       expect F64(parse("time {word},coolant\n0,5\n1,6\n").samples[1].at.ms()) == unit.ms_each
     }
@@ -549,8 +512,8 @@ test "a log is read by the first separator that can, whatever marks its cells ha
 
   lines = rows.map(cells => order.map(column => cells[column]).join(separator.text))
   text = "{each("", "# a;b,c|d\te\n")}{lines.join("\n")}\n"
-  readable = ["\t", ";", "|", ","]
-    .map(mark => in_quotes(lines, mark))
+  readable = Separator.all
+    .map(mark => in_quotes(lines, mark.text))
     .filter(quoted => problem(quoted) == "none")
   expect is_damaged or not readable.is_empty()
   if readable.first() is some(quoted) {
