@@ -1,7 +1,8 @@
 import ./engines { Dongle, Engine, log_of, quick_climb, stuck, with_ambient }
 import ./expected
 
-fn report_on(log: CoolantLog, settings: Settings = Settings {}) -> Text {
+// The report on a log, or its reason for no verdict.
+pub fn report_on(log: CoolantLog, settings: Settings = Settings {}) -> Text {
   found = diagnosis.diagnose(log, settings) catch refusal { return of_refusal(refusal, settings) }
   of_diagnosis(log, found, settings)
 }

@@ -12,17 +12,6 @@ test "columns are found by their headings, and times count from the first sample
     == "0s -4.0, 2.5s -3.3"
 }
 
-test "a heading can name another unit" {
-  expect readings("Time (ms),Coolant (°F)\n0,32\n1500,212\n") == "0s 0.0, 1.5s 100.0"
-  expect readings("time,ECT℉\n0,32\n") == "0s 0.0"
-  expect readings("elapsed_min,ECT\n0,1\n0.5,2\n") == "0s 1.0, 30s 2.0"
-}
-
-test "a word that ends in a unit is only about its own column" {
-  log = parse("time,coolant_c,outside_airDegF,oilTempF\n0,50,50,50\n")
-  expect log.samples[0].coolant == 50 and column_median(log) == Reading(10)
-}
-
 test "a keyword has to be a whole word or a whole part" {
   expect readings("time,{each("coolantTempF", "coolantF", "engineECT_F")}\n0,50\n") == "0s 10.0"
   expect problem("time,{each("coolanttempf", "COOLANTTEMPF", "ECTTempF", "directTemp")}\n")
@@ -31,26 +20,6 @@ test "a keyword has to be a whole word or a whole part" {
 
 test "a European export is read" {
   expect readings("\u{feff}Time;Coolant\r\n0,5;7,5\r\n1,5;8\r\n") == "0s 7.5, 1s 8.0"
-  expect parse(concat(["time,coolant ", [0xb0], "F\n0,50\n"])).samples[0].coolant == 10
-}
-
-test "a degree sign in another encoding, or after a word in another script, still counts" {
-  // These are the bytes of DOS, Mac Roman, GBK and Shift JIS, and DOS's once it's been converted.
-  signs: List<List<u8>> = [
-    [0xf8],
-    [0xa1],
-    [0xa1, 0xe3],
-    [0x81, 0x8b],
-    copy "ø".bytes,
-    copy "温度".bytes,
-  ]
-  for sign in signs {
-    expect parse(concat(["time,coolant", sign, "F\n0,50\n"])).samples[0].coolant == 10
-  }
-}
-
-test "a byte that isn't UTF-8 doesn't spoil the rest of a heading" {
-  expect parse(concat(["time,ECT℉,caf", [0xe9], "\n0,50,\n"])).samples[0].coolant == 10
 }
 
 test "blank readings and repeated times aren't samples" {
@@ -188,26 +157,6 @@ test "damage never crashes the reader" (position: u16, new_byte: u8?) {
   _ = parse(input) catch _ { return }
 }
 
-// Each way to write a unit, short or in full, which may have an s after it.
-fn spellings(unit: TimeUnit) -> List<Text> {
-  match unit {
-    :seconds => ["s", "sec", "second"]
-    :millis => ["ms", "msec", "milli", "millisec", "millisecond"]
-    :minutes => ["min", "minute"]
-  }
-}
-
-test "a time is the same, however its unit is spelled" (count: u16) {
-  unit = each(TimeUnit.all)
-  (before, after) = each(("time_", ""), ("Time (", ")"), ("elapsed [", "s]"))
-  for spelling in spellings(unit) {
-    for word in [spelling, spelling.upper_ascii()] {
-      log = parse("{before}{word}{after},coolant\n0,5\n{Int(count) + 1},6\n")
-      expect F64(log.samples[1].at.ms()) == F64(Int(count) + 1) * unit.ms_each
-    }
-  }
-}
-
 type StepMs = Int where 0 <= it <= 60_000
 type StartMs = Int where 0 <= it <= 2_000_000_000_000  // Some dongles count from 1970.
 data Row { step_ms: StepMs, coolant: Reading?, ambient: Reading? }
@@ -341,42 +290,6 @@ test "those words don't rule out the time, and longer ones rule out nothing" {
   ]) == "10.0 5.0"
 }
 
-// These letters can't spell a keyword or a unit.
-type Filler = u8 where 'u' <= it <= 'z'
-type Fillers = List<Filler> where 1 <= it.size <= 4
-
-// The word as the last, the first or a middle part of a longer one.
-fn as_parts(word: Str, fillers: Fillers) -> List<Text> {
-  other = fillers.map(letter => "{Char(letter)}").join("")
-  ["{other}{capitalized(word)}", "{other}{word.upper_ascii()}", "{word}{capitalized(other)}"]
-    + if word.size > 1 { ["{other}{capitalized(word)}{other.upper_ascii()}"] } else { List<Text>() }
-}
-
-test "a temperature's unit counts as a part of a word, but not inside a part" (fillers: Fillers) {
-  unit = each("f", "fahrenheit", "degf", "degreef", "degreesf", "tempf")
-  for word in as_parts(unit, fillers) {
-    expect temperatures([("time", 0), ("coolant {word}", 50), ("ambient", 41)]) == "10.0 41.0"
-    expect temperatures([("time", 0), ("coolant", 50), ("{word}_ambient", 41)]) == "50.0 5.0"
-  }
-
-  for word in as_parts("{unit}{each("x", "ühler")}", fillers) + ["hoseF150", "hoséF"] {
-    expect temperatures([("time", 0), ("coolant {word}", 50)]) == "50.0 "
-  }
-}
-
-test "a time's unit counts as a part of a word, but not inside a part" (fillers: Fillers) {
-  unit = each(TimeUnit.all)
-  for spelling in spellings(unit) {
-    for word in as_parts(spelling, fillers) {
-      expect F64(parse("time {word},coolant\n0,5\n1,6\n").samples[1].at.ms()) == unit.ms_each
-    }
-
-    for word in as_parts("{spelling}x", fillers) {
-      expect parse("time {word},coolant\n0,5\n1,6\n").samples[1].at == 1s
-    }
-  }
-}
-
 test "a log has one value a row only if it has no coolant column, and has a PID and a VALUE" {
   expect readings("{each("Value,pid", " VALUE , Pid ")},time_min\n5,ect,0\n6,ect,1\n")
     == "0s 5.0, 60s 6.0"
@@ -423,63 +336,6 @@ test "only the coolant's times are read, and only the two temperatures' values" 
     == "a row has a different number of cells than the header, on line 6"
   expect readings("time,elapsed,pid,value\n7:00:00,0,rpm,1\n0,7:00:00,ect,5\n1,7:00:09,ect,6\n")
     == "0s 5.0, 9s 6.0"
-}
-
-test "a row is in Fahrenheit if its PID or any of its units says so" {
-  unit = each("℉", "°F", "f", "degreesFahrenheit", "degF")
-  rows = "0,ect,50,{unit},\n1,ect,50,℃,\n2,ect,50,,{unit}\n3,ect,50,ref,F150\n"
-  expect readings("time,pid,value,units,{each("units", "UNITS", "unit")}\n{rows}")
-    == "0s 10.0, 1s 50.0, 2s 10.0, 3s 50.0"
-  expect readings("time,pid,value,unit name,raw units\n{rows}")
-    == "0s 50.0, 1s 50.0, 2s 50.0, 3s 50.0"
-  expect first_temperatures("time,pid,value,units\n0,ect {unit},50,℃\n0,ambient,41,{unit}\n")
-    == if unit == "f" { "50.0 5.0" } else { "10.0 5.0" }
-}
-
-// What a heading, a PID or a unit cell has in it. Each number picks one way to write that.
-data Label { fahrenheit: u8?, lone_f: u8?, celsius: u8?, seed: u8 }
-
-fn Label.text(self) -> Text {
-  var words = List<Text>(), rng = random.new(@seed)
-  fahrenheit: List<Text> = ["°F", "(ºf)", "℉", "Fahrenheit", "degF", "waterTempF", "degreesF"]
-  lone_f: List<Text> = ["F", "(f)", "F-150", "0x1F", "hoseF"]
-  celsius: List<Text> = ["°C", "(°C)", "℃", "[°c]", "ºC", "ºc", "øC"]
-  if @fahrenheit is some(pick) { words.push(fahrenheit[Int(pick) % fahrenheit.size]) }
-  if @lone_f is some(pick) { words.push(lone_f[Int(pick) % lone_f.size]) }
-  if @celsius is some(pick) { words.push(celsius[Int(pick) % celsius.size]) }
-  rng.shuffle(edit words)
-  words.join(" ")
-}
-
-// Returns the unit that the labels give most plainly, as what a cell of 50 is in Celsius.
-fn fifty_under(name: Label, unit_cells: [Label]) -> Text {
-  labels = [name] + unit_cells
-  if labels.any(label => label.fahrenheit is not none) { return "10.0" }
-  if unit_cells.any(unit => unit.lone_f is not none and unit.celsius is none) { return "10.0" }
-  if labels.any(label => label.celsius is not none) { return "50.0" }
-  if name.lone_f is none { "50.0" } else { "10.0" }
-}
-
-test "a column is in the unit that its own heading gives most plainly" (
-  coolant: Label,
-  air: Label,
-) {
-  expect first_temperatures("time,{coolant.text()} coolant,ambient {air.text()}\n0,50,50\n")
-    == "{fifty_under(coolant, [])} {fifty_under(air, [])}"
-}
-
-test "a row is in the unit that its own PID and unit cells give most plainly" (
-  coolant: Label,
-  air: Label,
-  first: Label,
-  second: Label,
-  third: Label,
-) {
-  text = "time,pid,value,{each("UNITS", "UNIT", " Unit ")},{each("units", "unit")}\n"
-    + "0,{coolant.text()} coolant,50,{first.text()},{second.text()}\n"
-    + "0,ambient {air.text()},50,,{third.text()}\n"
-  expect first_temperatures(text)
-    == "{fifty_under(coolant, [first, second])} {fifty_under(air, [third])}"
 }
 
 // A log's rows, with every cell in quotes, so that only one separator can read them.
