@@ -1,4 +1,6 @@
 // Returns the headings and then each row with its line, or why the text can't be read.
+import ./helpers { problem, readings }
+
 fn listing(text: Str) -> Text {
   {
     var sheet = Sheet(text, none, cells => cells.has("b")), listed = sheet.headings.join(" ")
@@ -15,6 +17,10 @@ fn listing(text: Str) -> Text {
 test "a row that repeats the heading row is skipped, and its line still counts" {
   expect listing("a,b\n1,2\na,b\n\"a\",\"b\"\n3,4\na,b") == "a b / 2: 1 2 / 5: 3 4"
   expect listing("a,b\na,2\nb,a\n") == "a b / 2: a 2 / 3: b a"
+}
+
+test "a repeated heading row isn't a sample" {
+  expect readings("time,coolant\n0,5\ntime,coolant\n60,6\n") == "0s 5.0, 60s 6.0"
 }
 
 test "headings may repeat" { expect listing("a,a,,\n1,2,3,4\n") == "a a   / 2: 1 2 3 4" }
@@ -40,6 +46,19 @@ test "comments before the heading row are skipped, and their lines still count" 
 
 test "comments don't choose the separator" {
   expect listing("# x;y;z\n".repeat(30) + "a,b\n1,2\n") == "a b / 32: 1 2"
+}
+
+test "a first line with a time and a separate coolant is the heading row, even after a #" {
+  expect readings("{each("", "\n", "\u{feff}")}# time,coolant\n0,5\n# time,coolant\n") == "0s 5.0"
+  expect readings("#;\"run\ntime\";engineEct\n1;0,5;7,5\n") == "0s 7.5"
+  expect problem("# time,coolant,ect\n0,5,6\n") == "it has more than one coolant column"
+}
+
+test "any other line with a # before the heading row is a comment" {
+  comment = each("# coolant by time", "# time,coolant level", "# time,rpm", "#\n# time,coolant")
+  expect readings("{comment}\nect,seconds\n5,0\n6,9\n") == "0s 5.0, 9s 6.0"
+  expect problem("# a\n# b\ntime,coolant\n0,x\n") == `line 4: coolant "x" isn't a number`
+  expect problem("# a\n\ntime,ect,ect\n") == "two columns have the same name, on line 3"
 }
 
 test "a last line with no end is left out if it has too few cells or an unclosed quote" {
