@@ -20,6 +20,12 @@ pub const stuck = Engine { ambient: -8, rise: 70, time_constant: 300 }
 // The mornings that most tests draw from.
 pub type Weather = Ambient where -40 <= it <= 40
 
+// A rise that may leave an engine stuck, sound or overheating.
+pub type Rise = Int where 40 <= it <= 160
+
+// A number of five-second steps into a 25-minute drive.
+pub type Parked = Int where 1 <= it <= 299
+
 // Logs whole degrees every five seconds, as a dongle does.
 pub fn Engine.drive(self, time: Duration) -> CoolantLog {
   var samples = List<Sample>(), degrees = F64(@ambient)

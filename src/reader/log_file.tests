@@ -1,15 +1,12 @@
 import random
-import ../engines { column_median }
+import ../engines { Engine, Rise, Weather }
+import ../report { report_on }
 import ../units { Reading }
+import ./apps { App, Poll, plain_csv }
 import ./helpers { Separator, problem, readings }
 
 test "a European export is read" {
   expect readings("\u{feff}Time;Coolant\r\n0,5;7,5\r\n1,5;8\r\n") == "0s 7.5, 1s 8.0"
-}
-
-test "ambient is the median of its column" {
-  expect column_median(parse("time,coolant,outside\n0,5,30\n1,,4\n2,6,\n3,7,3\n")) == Reading(4)
-  expect column_median(parse("time,coolant,outside\n0,5,\n")) is none
 }
 
 test "a damaged log is refused, with the place" {
@@ -80,4 +77,74 @@ test "if no separator can read a log, the reason is that of the one that its sha
     == "one column's heading fits both time and coolant"
   expect problem("time;coolant;GPS (lat, lon)\n0;x;51.5, -0.1\n")
     == `line 2: coolant "x" isn't a number`
+}
+
+test "a drive gets the same report in every layout and kind of time, with any clutter" (
+  ambient: Weather,
+  rise: Rise,
+  app: App,
+) {
+  var polls = List<Poll>(), rng = random.new(app.seed)
+  for sample in Engine { ambient, rise, time_constant: 300 }.drive(25m).samples {
+    ms = sample.at.ms() + rng.below(1000)
+    polls.push(Poll { ms, coolant: sample.coolant, ambient: none })
+    if rng.chance(0.1) {
+      polls.push(Poll { ms, coolant: none, ambient: sample.coolant.clamp(-9, 9) })
+    }
+  }
+
+  plain = report_on(parse(plain_csv(polls)))
+  expect plain.contains("  Verdict ")
+  caution = if app.cut is none {
+    ""
+  } else {
+    "  Caution   the last row is cut short, so it was left out\n"
+  }
+
+  expect report_on(parse(app.export(polls))) == plain + caution
+}
+
+type StepMs = Int where 0 <= it < 43_200_000  // A clock with no date can't show every longer step.
+data Step { ms: StepMs, coolant: Reading?, ambient: Reading? }
+
+test "any readings make the same log in every layout and kind of time, with any clutter" (
+  first: Reading,
+  steps: List<Step>,
+  app: App,
+) {
+  var polls: List<Poll> = [Poll { ms: 0, coolant: first, ambient: none }], sampled = 0
+  for step in steps {
+    ms = sampled + step.ms
+    if step.coolant is not none { sampled = ms }
+    polls.push(Poll { ms, coolant: step.coolant, ambient: step.ambient })
+  }
+
+  expect parse(app.export(polls))
+    == CoolantLog { ..parse(plain_csv(polls)), is_cut_short: app.cut is not none }
+}
+
+// Returns the log, or why it can't be read.
+fn outcome_of(contents: [u8]) -> (CoolantLog?, Text) {
+  log = parse(contents) catch e { return (none, e.reason) }
+  (log, "")
+}
+
+type FewSteps = List<Step> where it.size <= 3
+
+test "wherever a log with CRLF is cut, it's read as the same log with LF is" (
+  steps: FewSteps,
+  app: App,
+) {
+  var polls = List<Poll>(), ms = 0
+  for step in steps {
+    ms += step.ms
+    polls.push(Poll { ms, coolant: step.coolant, ambient: step.ambient })
+  }
+
+  text = App { ..app, has_crlf: true, has_comments: false }.export(polls)
+  contents = concat([each("", "# made by a dongle app\r\n\r\n"), text])
+  for size in 0..=contents.size {
+    with_lf = contents[..size].replace("\r\n", "\n").replace("\r", "\n")
+    expect outcome_of(contents[..size]) == outcome_of(with_lf)
+  }
 }

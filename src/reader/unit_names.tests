@@ -1,6 +1,6 @@
 import random
 import sim
-import ../engines { Engine, Weather, column_median }
+import ../engines { Engine, Rise, Weather, column_median }
 import ../report { report_on }
 import ../units { Reading }
 import ./helpers { TimeUnit, capitalized, cell, first_temperatures, readings, temperatures }
@@ -145,8 +145,6 @@ fn column(name: Str, unit: Spelling, style: Style) -> Column {
   text = heading(name, unit, style)
   Column { heading: text, is_fahrenheit: unit.is_fahrenheit or has_fahrenheit_part(text) }
 }
-
-type Rise = Int where 40 <= it <= 160
 
 test "a drive gets the same report, however each heading gives its unit" (
   ambient: Weather,
