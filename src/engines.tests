@@ -26,6 +26,8 @@ pub type Rise = Int where 40 <= it <= 160
 // A number of five-second steps into a 25-minute drive.
 pub type Parked = Int where 1 <= it <= 299
 
+pub type StartTenths = Int where 0 <= it <= 20_000_000_000  // Some dongles count from 1970.
+
 // Logs whole degrees every five seconds, as a dongle does.
 pub fn Engine.drive(self, time: Duration) -> CoolantLog {
   var samples = List<Sample>(), degrees = F64(@ambient)

@@ -1,9 +1,21 @@
 import random
-import ./diagnosis { diagnose }
-import ./engines { Engine, Parked, Weather, column_median }
+import ./diagnosis { Diagnosis, Seconds, StuckTimeConstant, Verdict, diagnose }
+import ./engines {
+  Engine, Parked, Weather, column_median, log_of, quick_climb, steady_climb, with_ambient,
+}
 import ./reader/apps { App, Poll, plain_csv }
 import ./reader/log_file { parse }
 import ./report { report_on }
+
+fn verdict_until(readings: [Int], until: Duration) -> Verdict {
+  diagnose(log_of(readings), Settings { until }).verdict
+}
+
+test "a sample at exactly until is kept, and a later one isn't" {
+  parked = quick_climb() + [80, 71]
+  expect verdict_until(parked, 310s) == :fell_back(280s, 71)
+  expect verdict_until(parked, 310s - 1us) == :healthy(280s)
+}
 
 test "a sample at exactly until is kept, in every layout and kind of time" (
   parked: Parked,
@@ -13,6 +25,71 @@ test "a sample at exactly until is kept, in every layout and kind of time" (
     .map(sample => Poll { ms: sample.at.ms(), coolant: sample.coolant, ambient: none })
   log = parse(app.export(polls))
   expect kept_samples(log, Settings { until: parked * 5s }).size == parked + 1
+}
+
+test "only kept samples count toward the fewest, the rise and the expected time" {
+  expect verdict_until(quick_climb(), 189s) fails :too_few_samples(19)
+  expect verdict_until([], 0s) fails :too_few_samples(0)
+  expect verdict_until(List.filled(20, 0) + quick_climb(), 235s) fails :never_warmed(9)
+  expect verdict_until(quick_climb(), 275s) fails :ended_early(270s, _)
+}
+
+test "the three minutes count back from the last kept sample" {
+  held = steady_climb() + List.filled(60, 70)
+  expect verdict_until(held, 23m + 9s) == :still_climbing
+  expect verdict_until(held, 23m + 10s) == :stuck_open
+}
+
+test "a gap or a fast change after until still means no verdict" {
+  expect verdict_until(quick_climb() + [87, 20], 290s) fails :too_fast(310s)
+  samples = log_of(quick_climb()).samples + [Sample { at: 321s, coolant: 87 }]
+  expect diagnose(CoolantLog { samples }, Settings { until: 290s }) fails :long_gap(290s, 321s)
+  expect diagnose(CoolantLog { samples }, Settings { until: 1m }) fails :too_few_samples(7)
+}
+
+test "until never hides overheating from a log that gets a verdict" {
+  boil = [90, 105, 116, 121, 110]
+  expect verdict_until(quick_climb() + boil, 290s) == :overheating(320s, 121)
+  expect verdict_until(quick_climb() + boil, 320s) == :overheating(320s, 116)
+  expect verdict_until(quick_climb() + boil, 270s) fails :ended_early(_, _)
+  expect verdict_until(quick_climb() + [100, 115], 290s) == :healthy(280s)
+
+  // Without the boiling, these would be still climbing and stuck open.
+  held = steady_climb() + List.filled(30, 70)
+  expect verdict_until(held + boil, each(20m, 25m)) == :overheating(1530s, 121)
+}
+
+type AnyRise = Int where 20 <= it <= 220
+
+test "a log is judged as if it had been trimmed by hand, unless it only overheats later" (
+  ambient: Weather,
+  rise: AnyRise,
+  time_constant: StuckTimeConstant,
+  seconds: Seconds,
+  after_parking: List<Bool>,
+) {
+  var samples = Engine { ambient, rise, time_constant, holds_at: 88.0 }.drive(seconds * 1s).samples
+  trimmed = with_ambient(CoolantLog { samples }, ambient)
+  for is_rise in after_parking {
+    last = samples[samples.size - 1]
+    coolant = (last.coolant + if is_rise { 15 } else { -10 }).clamp(-60, 215)
+    samples.push(Sample { at: last.at + 30s, coolant })
+  }
+
+  settings = Settings { until: seconds * 1s }
+  by_hand = diagnose(trimmed, Settings {}) catch refusal {
+    expect diagnose(with_ambient(CoolantLog { samples }, ambient), settings) fails reason
+      and reason == refusal
+    return
+  }
+
+  found = diagnose(with_ambient(CoolantLog { samples }, ambient), settings)
+  expect Diagnosis { ..found, verdict: by_hand.verdict } == by_hand
+  if samples.any(sample => sample.coolant > 115) {
+    expect found.verdict is :overheating(_, _)
+  } else {
+    expect found.verdict == by_hand.verdict
+  }
 }
 
 test "ambient is the median of its column" {
