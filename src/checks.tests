@@ -1,7 +1,7 @@
 import random
 import ./diagnosis { diagnose, verdict_of }
 import ./engines { Dongle, Engine, Parked, Rise, StartTenths, log_of, stuck }
-import ./reader/apps { App, Poll, plain_csv }
+import ./reader/apps { App, Poll, plain_export }
 import ./reader/log_file { parse }
 import ./report { report_on }
 
@@ -66,7 +66,7 @@ test "readings at a repeated time change no report, unless those at the end outl
       == if 5s <= max_gap < lasting {
         "  No verdict  the clock stops at 25:00, and {after} more readings follow\n"
       } else {
-        report_on(parse(plain_csv(sampled)), settings)
+        report_on(parse(plain_export(sampled)), settings)
       }
   }
 }

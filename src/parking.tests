@@ -3,7 +3,7 @@ import ./diagnosis { Diagnosis, Seconds, StuckTimeConstant, Verdict, diagnose }
 import ./engines {
   Engine, Parked, Weather, column_median, log_of, quick_climb, steady_climb, with_ambient,
 }
-import ./reader/apps { App, Poll, plain_csv }
+import ./reader/apps { App, Poll, plain_export }
 import ./reader/log_file { parse }
 import ./report { report_on }
 
@@ -125,5 +125,5 @@ test "the ambient is the median of the readings in rows before the first left-ou
   expect diagnose(log, settings).ambient == (counted.get((counted.size - 1) / 2) else 0)
 
   for edit poll in polls[first_left_out..] { poll.ambient = none }
-  expect report_on(log, settings) == report_on(parse(plain_csv(polls)), settings)
+  expect report_on(log, settings) == report_on(parse(plain_export(polls)), settings)
 }

@@ -91,7 +91,7 @@ pub fn App.export(self, polls: [Poll]) -> Text {
   text
 }
 
-pub fn plain_csv(polls: [Poll]) -> Text {
+pub fn plain_export(polls: [Poll]) -> Text {
   rows = polls.map(poll => "{F64(poll.ms) / 1000.0},{cell(poll.coolant)},{cell(poll.ambient)}\n")
   "time,coolant,ambient\n{rows.join("")}"
 }

@@ -2,7 +2,7 @@ import random
 import ../engines { Engine, Rise, Weather }
 import ../report { report_on }
 import ../units { Reading }
-import ./apps { App, Poll, plain_csv }
+import ./apps { App, Poll, plain_export }
 import ./helpers { Separator, problem, readings }
 
 test "a European export is read" {
@@ -93,7 +93,7 @@ test "a drive gets the same report in every layout and kind of time, with any cl
     }
   }
 
-  plain = report_on(parse(plain_csv(polls)))
+  plain = report_on(parse(plain_export(polls)))
   expect plain.contains("  Verdict ")
   caution = if app.cut is none {
     ""
@@ -120,7 +120,7 @@ test "any readings make the same log in every layout and kind of time, with any 
   }
 
   expect parse(app.export(polls))
-    == CoolantLog { ..parse(plain_csv(polls)), is_cut_short: app.cut is not none }
+    == CoolantLog { ..parse(plain_export(polls)), is_cut_short: app.cut is not none }
 }
 
 // Returns the log, or why it can't be read.
